@@ -1,0 +1,3 @@
+# Battery site telecontrol station
+
+An IEC 60870-5-104 server for a simulated grid battery.

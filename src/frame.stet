@@ -1,0 +1,79 @@
+// The frames of IEC 60870-5-104 (APDUs): a start byte, a length, four control bytes and, in a
+// numbered frame, one message (an ASDU).
+
+const start_byte: u8 = 0x68
+const control_size = 4
+const max_length = 253
+
+pub const sequence_modulus = 32_768
+
+pub type Sequence = Int where 0 <= it < sequence_modulus
+pub type Payload = List<u8> where 1 <= it.size <= max_length - control_size
+
+// The link-control functions: STARTDT, STOPDT and TESTFR, and their confirmations.
+pub table Control | code: u8 {
+  start           | 0x07
+  start_confirmed | 0x0b
+  stop            | 0x13
+  stop_confirmed  | 0x23
+  test            | 0x43
+  test_confirmed  | 0x83
+}
+
+// The I, S and U formats. `expects` is the number of the next frame that the sender expects, so it
+// acknowledges all those before it.
+pub type Frame =
+  | numbered(number: Sequence, expects: Sequence, payload: Payload)
+  | acknowledgment(expects: Sequence)
+  | control(Control)
+
+pub data BadFrame {}
+
+BadFrame is Shown {
+  fn text(self) -> LogLine { "it sent a malformed frame" }
+}
+
+// Returns the frame that `input` begins with and its size, or none if it hasn't all arrived.
+pub fn decode(input: [u8]) -> (Frame, Size)? fails BadFrame {
+  claim never panics
+
+  if (try input.get(0)) != start_byte { fail BadFrame {} }
+  length = Int(try input.get(1))
+  if not control_size <= length <= max_length { fail BadFrame {} }
+  body = try input.slice(2, 2 + length)
+  frame = decode_body(body) else fail BadFrame {}
+  (frame, 2 + length)
+}
+
+fn decode_body(body: [u8]) -> Frame? {
+  first = Int(try body.le16(0))
+  second = Int(try body.le16(2))
+  payload = body[control_size..]
+  if second % 2 != 0 { return none }
+  if first % 2 == 0 {
+    return :numbered(first / 2, second / 2, try Payload.of(copy payload))
+  }
+
+  if not payload.is_empty() { return none }
+  if first == 1 { return :acknowledgment(second / 2) }
+  if second != 0 { return none }
+  :control(try Control.all.first_where(control => Int(control.code) == first))
+}
+
+pub fn Frame.encode(self) -> List<u8> {
+  match self {
+    :numbered(number, expects, payload) => assemble(u16(2 * number), u16(2 * expects), payload)
+    :acknowledgment(expects) => assemble(1, u16(2 * expects), [])
+    :control(control) => assemble(control.code, 0, [])
+  }
+}
+
+fn assemble(first: u16, second: u16, payload: [u8]) -> List<u8> {
+  require payload.size <= max_length - control_size
+
+  var bytes: List<u8> = [start_byte, u8(control_size + payload.size)]
+  bytes.put_le16(first)
+  bytes.put_le16(second)
+  bytes.extend(payload)
+  bytes
+}
