@@ -1,0 +1,103 @@
+fn at(elapsed: Duration) -> MonotonicTime { MonotonicTime.distant_past() + elapsed }
+
+fn started(send_window: Window = 2) -> Link {
+  settings = Settings {
+    send_window,
+    receive_window: 3,
+    reply_timeout: 15s,
+    ack_delay: 10s,
+    idle_time: 20s,
+  }
+
+  var link = Link.new(settings, at(0s))
+  expect link.receive(:control(:start), at(0s)) == :control(:start_confirmed)
+  link
+}
+
+fn Link.hear(edit self, received: Frame, elapsed: Duration = 0s) {
+  expect @receive(received, at(elapsed)) is none
+}
+
+fn Link.fill_window(edit self, elapsed: Duration = 0s) {
+  while @can_send() { _ = @send([1], at(elapsed)) }
+}
+
+test "an acknowledgment opens the window by as much as it covers" {
+  var link = started()
+  link.fill_window()
+  link.hear(:acknowledgment(0))
+  expect not link.can_send()
+  link.hear(:numbered(0, 1, [1]))
+  expect link.send([7], at(0s)) == :numbered(2, 1, [7])
+  expect not link.can_send()
+}
+
+test "numbers wrap around in both directions" {
+  var link = started()
+  for count in 0..70_000 {
+    number = count % 32_768
+    link.hear(:numbered(number, number, [1]))
+    expect link.send([1], at(0s)) == :numbered(number, (count + 1) % 32_768, [1])
+  }
+}
+
+test "the largest window can be acknowledged at once" {
+  var link = started(send_window: 32_767)
+  link.fill_window()
+  link.hear(:acknowledgment(32_767))
+  expect link.reply_deadline() is none
+}
+
+test "a frame that doesn't fit the numbering is a fault" {
+  var link = started()
+  link.fill_window()
+  link.hear(:acknowledgment(1))
+  expect link.receive(:acknowledgment(each(0, 3)), at(0s)) fails :bad_acknowledgment
+  expect link.receive(:numbered(1, 1, [1]), at(0s)) fails :out_of_sequence
+}
+
+test "frames are acknowledged after w of them, or t2 after the first" {
+  var link = started()
+  for number in 0..3 {
+    expect link.due_frames(at(0s)).is_empty()
+    link.hear(:numbered(number, 0, [1]))
+  }
+
+  expect link.due_frames(at(0s)) == [:acknowledgment(3)]
+
+  link.hear(:numbered(3, 0, [1]), 1s)
+  link.hear(:numbered(4, 0, [1]), 5s)
+  expect link.next_deadline() == at(11s)
+  expect link.due_frames(at(11s)) == [:acknowledgment(5)]
+}
+
+test "t1 runs from when the oldest unacknowledged frame was sent" {
+  var link = started()
+  _ = link.send([1], at(0s))
+  _ = link.send([1], at(4s))
+  link.hear(:acknowledgment(1), 14s)
+  expect link.due_frames(at(18.999s)).is_empty()
+  expect link.due_frames(at(19s)) fails :no_reply
+}
+
+test "only its confirmation answers a test" {
+  var link = started()
+  expect link.due_frames(at(20s)) == [:control(:test)]
+  link.hear(:control(:test_confirmed), 21s)
+  expect link.next_deadline() == at(41s)
+  expect link.due_frames(at(41s)) == [:control(:test)]
+  link.hear(:acknowledgment(0), 50s)
+  expect link.due_frames(at(56s)) fails :no_reply
+}
+
+test "a stop is confirmed once both sides have acknowledged everything" {
+  var link = started()
+  _ = link.send([1], at(0s))
+  link.hear(:numbered(0, 0, [1]))
+  link.hear(:control(:stop))
+  expect not link.can_send()
+  expect link.due_frames(at(0s)) == [:acknowledgment(1)]
+  link.hear(:acknowledgment(1))
+  expect link.due_frames(at(0s)) == [:control(:stop_confirmed)]
+  expect link.receive(:numbered(1, 1, [1]), at(0s)) fails :not_started
+}
