@@ -1,25 +1,55 @@
-// Runs one connection: it moves frames to and from the socket.
-import server/listener
+// Runs one connection: it moves frames between the socket and the session, and keeps time for it.
+import tasks
+import server/listener { Connection, EndReason }
 import ./frame { Frame }
+import ./session { Session, Settings }
 
-pub const options: listener.Options = listener.Options {
-  shutdown_timeout: 4s,
-  files_per_connection: 0,
+const never_woken = tasks.Notify.new()
+
+pub fn listener_options(settings: Settings) -> listener.Options {
+  listener.Options {
+    idle_timeout: forever,  // The link tests an idle peer itself.
+    read_timeout: settings.link.reply_timeout,
+    shutdown_timeout: 4s,
+    files_per_connection: 0,
+  }
 }
 
-pub fn handle_connection(edit connection: listener.Connection) fails listener.EndReason {
+pub fn handle_connection(edit connection: Connection, settings: Settings) fails EndReason {
+  var session = Session.new(settings, Clock.monotonic())
   loop {
     connection.mark_idle()
-    decoded = frame.decode(connection.buffered()) catch e {
+    if listener.is_draining() { fail :draining }
+    woken_by = connection.wait_for_more_input_or(
+      never_woken,
+      session.link.next_deadline() - Clock.monotonic(),
+      () => false,
+    )
+
+    // A busy peer's waits never time out, so every step looks at the timers.
+    frames = {
+      received = if woken_by is :input { take_frame(edit connection) } else { none }
+      session.step(received, Clock.monotonic())
+    } catch e {
       return Log.line("closing a connection: {e}")
     }
 
-    (received, size) = decoded else {
-      connection.fill_buffer()
-      continue
-    }
-
-    connection.skip(size)
-    if received is :control(:test) { connection.send(Frame.control(:test_confirmed).encode()) }
+    // A peer that has stopped reading mustn't hold its connection past t1.
+    deadline = session.link.reply_deadline() else (Clock.monotonic() + settings.link.reply_timeout)
+    write(edit connection, frames, deadline)
   }
+}
+
+fn take_frame(edit connection: Connection) -> Frame? {
+  (received, size) = try frame.decode(connection.buffered())
+  connection.skip(size)
+  received
+}
+
+fn write(edit connection: Connection, frames: [Frame], deadline: MonotonicTime) {
+  if frames.is_empty() { return }
+  tasks.limit_waits(deadline - Clock.monotonic(), () => {
+    connection.send(frames.flat_map(outgoing => outgoing.encode()))
+    connection.flush()
+  })
 }
