@@ -1,0 +1,70 @@
+import ./selection { Selector, Setpoint }
+
+const limits = Limits {
+  capacity: 1000,
+  charge_rating: 400,
+  discharge_rating: 500,
+  min_charge: 10,
+  max_charge: 90,
+  alarm_margin: 5,
+}
+
+fn at(elapsed: Duration) -> MonotonicTime { MonotonicTime.distant_past() + elapsed }
+
+fn Battery.command(edit self, kilowatts: F32) -> Bool {
+  setpoint = Setpoint { kilowatt_bits: kilowatts.bits(), qualifier: 0 }
+  var selector = Selector.new()
+  selector.select(setpoint, at(1s))
+  @execute(selector.execute(setpoint, at(0s)) else panic("it was selected"))
+}
+
+test "each direction has its own rating" {
+  var battery = Battery.new(limits, 50, at(0s))
+  expect battery.command(500.0) and battery.command(-400.0)
+  expect not battery.command(each(500.001, -400.001, F32.nan()))
+  expect battery.power() == -400_000
+}
+
+test "a discharge raises the alarm, and stops at the lower limit" {
+  var battery = Battery.new(limits, 50, at(0s))
+  expect battery.command(100.0)
+  battery.advance(at(209m))
+  expect battery.charge_permille() == 152 and not battery.is_low()
+  battery.advance(at(210m))
+  expect battery.is_low() and not battery.is_empty() and battery.power() == 100_000
+  battery.advance(at(5h))
+  expect battery.charge_permille() == 100 and battery.is_empty()
+  expect battery.power() == 0 and battery.setpoint == 100_000
+  expect not battery.command(1.0) and battery.command(-1.0)
+}
+
+test "a charge raises the alarm, and stops at the upper limit" {
+  var battery = Battery.new(limits, 84, at(0s))
+  expect battery.command(-100.0) and not battery.is_high()
+  battery.advance(at(6m))
+  expect battery.is_high() and not battery.is_full()
+  battery.advance(at(36m))
+  expect battery.is_full() and battery.power() == 0
+  expect not battery.command(-1.0) and battery.command(0.0)
+}
+
+test "the charge doesn't depend on how often it's advanced" (steps: [u32]) {
+  var often = Battery.new(limits, 50, at(0s)), elapsed = 0s
+  expect often.command(each(-333.3, 0.007))
+  var once = copy often
+  for micros in steps {
+    elapsed += Int(micros) * 1us
+    often.advance(at(elapsed))
+  }
+
+  once.advance(at(elapsed))
+  expect often.energy == once.energy
+}
+
+test "the largest battery can run for a thousand years" {
+  largest = Limits { ..limits, capacity: 100_000_000, charge_rating: 10_000_000 }
+  var battery = Battery.new(largest, 10, at(0s))
+  expect battery.command(-1e7)
+  battery.advance(at(24h * 365_000))
+  expect battery.charge_permille() == 900
+}
