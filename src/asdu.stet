@@ -1,0 +1,137 @@
+// The messages inside numbered frames (ASDUs). Each has a type, a count of objects, a cause, an
+// originator and the station's address, and then its objects, which begin with their addresses.
+import ./frame { Payload }
+import ./points { Kind, Reading }
+import ./selection { Setpoint }
+
+const header_size = 6
+const object_address_size = 3
+
+const setpoint_type: u8 = 50        // C_SE_NC_1
+const interrogation_type: u8 = 100  // C_IC_NA_1
+
+const activation: u8 = 6
+const deactivation: u8 = 8
+const interrogated: u8 = 20
+const test_bit: u8 = 0x80
+
+const select_bit: u8 = 0x80
+const whole_station: u8 = 20
+const broadcast_address = 0xffff
+
+pub type StationAddress = Int where 1 <= it < broadcast_address
+
+// A reply repeats its request with another cause, in which 0x40 marks a refusal.
+pub table Reply   | cause: u8 {
+  confirmed       | 7
+  refused         | 0x40 + 7
+  canceled        | 9
+  not_canceled    | 0x40 + 9
+  finished        | 10
+  unknown_type    | 0x40 + 44
+  unknown_cause   | 0x40 + 45
+  unknown_station | 0x40 + 46
+  unknown_object  | 0x40 + 47
+}
+
+pub type Command =
+  | interrogate
+  | cancel_interrogation
+  | select(Setpoint)
+  | execute(Setpoint)
+  | cancel_selection
+  | unsupported(Reply)
+
+pub type Request { pub readonly command: Command, bytes: Payload } where bytes.size >= header_size
+
+pub data BadMessage {}
+
+BadMessage is Shown {
+  fn text(self) -> LogLine { "it sent a malformed message" }
+}
+
+pub fn parse(payload: Payload, station: StationAddress) -> Request fails BadMessage {
+  claim never panics
+
+  if payload.size < header_size { fail BadMessage {} }
+
+  // An interrogation may be broadcast, and is answered under the station's own address.
+  var bytes = copy payload
+  if bytes[0] == interrogation_type and bytes.le16(4) == broadcast_address {
+    bytes[4] = u8(station % 256)
+    bytes[5] = u8(station / 256)
+  }
+
+  command = parse_command(bytes, station) else fail BadMessage {}
+  Request { command, bytes }
+}
+
+fn parse_command(bytes: [u8], station: StationAddress) -> Command? {
+  [type_id, count, cause, _, _, _, ..] = bytes else return none
+  if type_id != interrogation_type and type_id != setpoint_type {
+    return :unsupported(:unknown_type)
+  }
+
+  is_setpoint = type_id == setpoint_type
+  (object, value_size) = if is_setpoint { (points.command_address, 5) } else { (0, 1) }
+  value_at = header_size + object_address_size
+  if count != 1 or bytes.size != value_at + value_size { return none }
+
+  is_cancel = (cause & ~test_bit) == deactivation
+  if Int(try bytes.le16(4)) != station { return :unsupported(:unknown_station) }
+  if not is_cancel and (cause & ~test_bit) != activation { return :unsupported(:unknown_cause) }
+  if Int(try bytes.le16(header_size)) != object or bytes[header_size + 2] != 0 {
+    return :unsupported(:unknown_object)
+  }
+
+  // A message that's marked as a test must not operate anything.
+  qualifier = bytes[bytes.size - 1]
+  if (cause & test_bit) != 0 or (not is_setpoint and qualifier != whole_station) {
+    return :unsupported(if is_cancel { :not_canceled } else { :refused })
+  }
+
+  if not is_setpoint {
+    return if is_cancel { :cancel_interrogation } else { :interrogate }
+  }
+
+  if is_cancel { return :cancel_selection }
+  setpoint = Setpoint {
+    kilowatt_bits: try bytes.le32(value_at),
+    qualifier: qualifier & ~select_bit,
+  }
+
+  if (qualifier & select_bit) != 0 { :select(setpoint) } else { :execute(setpoint) }
+}
+
+pub fn Request.reply(self, reply: Reply) -> Payload {
+  var bytes = copy @bytes
+  bytes[2] = (bytes[2] & test_bit) | reply.cause
+  bytes
+}
+
+table reading_type(kind: Kind) -> u8 {
+  :status      => 1   // M_SP_NA_1
+  :measurement => 13  // M_ME_NC_1
+}
+
+// Answers an interrogation with those of the readings that are of one kind.
+pub fn Request.report(self, kind: Kind, readings: [Reading]) -> Payload {
+  chosen = readings.filter(reading => reading.point.kind == kind)
+  var bytes: List<u8> = [reading_type(kind), u8(chosen.size), interrogated]
+  bytes.extend(@bytes[3..header_size])  // the originator and the station's address
+  for reading in chosen { put_reading(edit bytes, reading) }
+  bytes
+}
+
+// No quality flag is ever set, since a simulated reading is always good.
+fn put_reading(edit bytes: List<u8>, reading: Reading) {
+  bytes.put_le16(reading.point.address)
+  bytes.push(0)
+  match reading.point.kind {
+    :status => bytes.push(u8(reading.value))
+    :measurement => {
+      bytes.put_le32(F32(F64(reading.value) / 1000.0).bits())
+      bytes.push(0)
+    }
+  }
+}
