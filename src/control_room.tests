@@ -1,8 +1,17 @@
 // The control room's end of a connection, for tests that run the real main.
 import server/scenarios { write_bytes, write_bytes_until }
-import ./frame { Frame }
+import ./frame { Frame, Payload }
 
-pub data ControlRoom { name: Text, is_closed: Bool = false }
+pub const interrogation: Payload = [100, 1, 6, 0, 1, 0, 0, 0, 0, 20]
+
+// `sent` and `received` count numbered frames.
+pub data ControlRoom {
+  name: Text,
+  sent: Size = 0,
+  received: Size = 0,
+  acknowledged: Size = 0,
+  is_closed: Bool = false,
+}
 
 // Connects and starts data transfer.
 pub fn ControlRoom.start(name: Str) -> ControlRoom {
@@ -16,6 +25,23 @@ pub fn ControlRoom.send(edit self, frames: [Frame]) -> List<Frame> {
   @take_in(write_bytes(@name, frames.flat_map(outgoing => outgoing.encode()), 10ms))
 }
 
+// Sends messages without acknowledging anything more, and describes what comes straight back.
+pub fn ControlRoom.ask(edit self, messages: [Payload]) -> List<Text> {
+  var frames = List<Frame>()
+  for message in messages {
+    frames.push(:numbered(@sent % 32_768, @acknowledged % 32_768, message))
+    @sent += 1
+  }
+
+  @send(frames).map(describe)
+}
+
+// Acknowledges all that has arrived, and describes what comes straight back.
+pub fn ControlRoom.acknowledge(edit self) -> List<Text> {
+  @acknowledged = @received
+  @send([:acknowledgment(@acknowledged % 32_768)]).map(describe)
+}
+
 // Returns the frames that arrive in the given time.
 pub fn ControlRoom.listen(edit self, duration: Duration) -> List<Frame> {
   @take_in(write_bytes_until(@name, [], duration, _ => false))
@@ -27,9 +53,57 @@ fn ControlRoom.take_in(edit self, reply: scenarios.Reply) -> List<Frame> {
   var frames = List<Frame>(), at = 0
   while at < bytes.size {
     (received, size) = frame.decode(bytes[at..]) else panic("the station sent part of a frame")
+    if received is :numbered(number, _, _) {
+      expect number == @received % 32_768
+      @received += 1
+    }
+
     frames.push(received)
     at += size
   }
 
   frames
+}
+
+// Puts a frame in words, going by the standard and not by the station's own code.
+pub fn describe(received: Frame) -> Text {
+  match received {
+    :acknowledgment(expects) => "acknowledged {expects}"
+    :control(control) => "{control.name}"
+    :numbered(_, _, message) => match (message[0], message[2]) {
+      (1 | 13, 20) => "report {readings(message).map(((at, value)) => "{at}={value}").join(" ")}"
+      (100, cause) => "interrogation {cause_name(cause)}"
+      (type_id, cause) => "type {type_id} {cause_name(cause)}"
+    }
+  }
+}
+
+table cause_name(cause: u8) -> Str {
+  7    => "confirmed"
+  0x47 => "refused"
+  9    => "canceled"
+  0x49 => "not canceled"
+  10   => "finished"
+  0x6c => "unknown"
+  0x6e => "misaddressed"
+  else => "with another cause"
+}
+
+// Returns the address and the value of each object in a message.
+pub fn readings(message: [u8]) -> List<(Int, F32)> {
+  is_status = message[0] == 1
+  objects = message[6..].chunks(if is_status { 4 } else { 8 })
+  var found = List<(Int, F32)>()
+  for object in objects {
+    value = if is_status {
+      F32(object[3])
+    } else {
+      F32.from_bits(object.le32(3) else panic("short"))
+    }
+
+    found.push((Int(object.le16(0) else panic("short")), value))
+  }
+
+  expect found.size == Int(message[1])
+  found
 }

@@ -12,6 +12,7 @@ pub fn listener_options(settings: Settings) -> listener.Options {
     read_timeout: settings.link.reply_timeout,
     shutdown_timeout: 4s,
     files_per_connection: 0,
+    memory_per_connection: 4 << 20,  // a full outbox and a full window
   }
 }
 
@@ -52,4 +53,13 @@ fn write(edit connection: Connection, frames: [Frame], deadline: MonotonicTime) 
     connection.send(frames.flat_map(outgoing => outgoing.encode()))
     connection.flush()
   })
+}
+
+// The protocol has no message for the end of a connection, so only the log says why it ended.
+pub fn log_end(reason: EndReason) {
+  match reason {
+    :idle => Log.line("closing a connection: it stalled partway through a frame")
+    :aborted => Log.line("closing a connection: it was reset, or it stopped reading")
+    :closed | :draining | :full | :too_long | :stopped(_) => {}
+  }
 }
