@@ -4,6 +4,14 @@ import ./frame { Frame, Payload }
 
 pub const interrogation: Payload = [100, 1, 6, 0, 1, 0, 0, 0, 0, 20]
 
+pub fn select(kilowatts: F32) -> Payload { setpoint_command(6, kilowatts, 0x80) }
+
+pub fn execute(kilowatts: F32) -> Payload { setpoint_command(6, kilowatts, 0) }
+
+pub fn setpoint_command(cause: u8, kilowatts: F32, qualifier: u8) -> Payload {
+  concat([[50, 1, cause, 0, 1, 0, 0xb9, 0x0b, 0], kilowatts.bits().le_bytes(), [qualifier]])
+}
+
 // `sent` and `received` count numbered frames.
 pub data ControlRoom {
   name: Text,
@@ -34,6 +42,30 @@ pub fn ControlRoom.ask(edit self, messages: [Payload]) -> List<Text> {
   }
 
   @send(frames).map(describe)
+}
+
+// Like `ask`, but it keeps the window open, and leaves out all but the replies to setpoints.
+pub fn ControlRoom.command(edit self, messages: [Payload]) -> List<Text> {
+  (@ask(messages) + @drain()).filter_map(
+    line => line.strip_prefix("setpoint ").map(rest => "{rest}")
+  )
+}
+
+// Interrogates the station, and describes the measurements that it reports.
+pub fn ControlRoom.measurements(edit self) -> Text {
+  lines = @ask([interrogation]) + @drain()
+  report = lines.first_where(line => line.starts_with("report 2001")) else panic("no report")
+  report.trim_prefix("report ")
+}
+
+// Acknowledges until nothing more arrives, and describes all that did.
+pub fn ControlRoom.drain(edit self) -> List<Text> {
+  var lines = List<Text>()
+  loop {
+    more = @acknowledge()
+    if more.is_empty() { return lines }
+    lines.append(more)
+  }
 }
 
 // Acknowledges all that has arrived, and describes what comes straight back.
@@ -72,6 +104,7 @@ pub fn describe(received: Frame) -> Text {
     :control(control) => "{control.name}"
     :numbered(_, _, message) => match (message[0], message[2]) {
       (1 | 13, 20) => "report {readings(message).map(((at, value)) => "{at}={value}").join(" ")}"
+      (50, cause) => "setpoint {cause_name(cause)}"
       (100, cause) => "interrogation {cause_name(cause)}"
       (type_id, cause) => "type {type_id} {cause_name(cause)}"
     }

@@ -1,6 +1,7 @@
 // These tests run the real main on a simulated network and clock.
+import tasks
 import server/scenarios { checkpoint, run_command, send_sigterm, wait, write_bytes }
-import ./control_room { ControlRoom, interrogation }
+import ./control_room { ControlRoom, execute, interrogation, select, setpoint_command }
 import ./frame
 
 with scenarios
@@ -135,5 +136,89 @@ test "a peer that stops reading is closed at t1" {
     wait(1s)
     expect since.was_logged("stopped reading")
     expect write_bytes("a", [], 10ms).is_closed()
+  })
+}
+
+test "a selection changes nothing, and its execute sets the power, once" {
+  with_server("", () => {
+    var room = ControlRoom.start("a")
+    expect room.command([select(-12.5)]) == ["confirmed"]
+    expect room.measurements() == "2001=50 2002=0 2003=0"
+    expect room.command([execute(-12.5)]) == ["confirmed", "finished"]
+    expect room.measurements() == "2001=50 2002=-12.5 2003=-12.5"
+    expect room.command([execute(-12.5)]) == ["refused"]
+  })
+}
+
+test "an execute is refused once its selection is gone" {
+  with_server("--select-timeout 3s", () => {
+    var room = ControlRoom.start("a")
+    expect room.command([select(100.0)]) == ["confirmed"]
+    match each(0..8) {
+      0 => wait(3s)
+      1 => expect room.command([execute(100.00001)]) == ["refused"]
+      2 => expect room.command([setpoint_command(6, 100.0, 1)]) == ["refused"]
+      3 => expect room.command([select(200.0)]) == ["confirmed"]
+      4 => expect room.command([select(501.0)]) == ["refused"]
+      5 => {
+        cancel = setpoint_command(8, 100.0, 0x80)
+        expect room.command([cancel, cancel]) == ["canceled", "not canceled"]
+      }
+      6 => expect room.send([:control(:stop), :control(:start)]).size == 2
+      else => {
+        scenarios.close("a")
+        room = ControlRoom.start("a")
+      }
+    }
+
+    expect room.command([execute(100.0)]) == ["refused"]
+    expect room.measurements() == "2001=50 2002=0 2003=0"
+  })
+}
+
+test "another connection can neither execute a selection nor spoil it" {
+  with_server("", () => {
+    var owner = ControlRoom.start("a"), other = ControlRoom.start("b")
+    expect owner.command([select(100.0)]) == ["confirmed"]
+    expect other.command([execute(100.0), select(7.0)]) == ["refused", "confirmed"]
+    wait(9s)
+    expect owner.command([execute(100.0)]) == ["confirmed", "finished"]
+    expect other.measurements() == "2001=50 2002=100 2003=100"
+  })
+}
+
+test "a value past the rating, or that isn't a number, can't be selected or executed" {
+  with_server("--max-charge-kw 200 --max-discharge-kw 300", () => {
+    value: F32 = each(300.01, -200.01, F32.nan(), F32.infinity(), F32.min_value())
+    var room = ControlRoom.start("a")
+    expect room.command([select(value), execute(value)]) == ["refused", "refused"]
+    expect room.command([select(300.0), select(-200.0)]) == ["confirmed", "confirmed"]
+  })
+}
+
+test "an execute is refused if the battery has emptied since the selection" {
+  with_server("--capacity-kwh 1 --k 500", () => {
+    var room = ControlRoom.start("a")
+    expect room.command([select(360.0), execute(360.0), select(5.0)]).last() == "confirmed"
+    wait(4s)
+    expect room.command([execute(5.0), select(5.0)]) == ["refused", "refused"]
+    expect room.measurements() == "2001=10 2002=0 2003=360"
+    expect room.command([select(-5.0), execute(-5.0)]).last() == "finished"
+  })
+}
+
+test "of control rooms that all execute at once, only the one that selected succeeds" {
+  with_server("", () => {
+    var rooms = List.filled_by(3, i => ControlRoom.start("room-{i}"))
+    simulate(only: [], () => tasks.each(edit rooms, (i, room) => {
+      if i == 1 {
+        expect room.command([select(9.0)]) == ["confirmed"]
+        expect room.command([execute(9.0)]) == ["confirmed", "finished"]
+      } else {
+        for _ in 0..2 { expect room.command([execute(9.0)]) == ["refused"] }
+      }
+    }))
+
+    expect rooms[0].measurements() == "2001=50 2002=9 2003=9"
   })
 }

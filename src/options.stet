@@ -19,6 +19,7 @@ pub data Options {
   max_percent: Percent = 90,  // the charge at which charging stops
   initial_percent: Percent = 50,  // the charge to start with
   alarm_margin: Percent = 5,  // how many percent before either limit its alarm is raised
+  select_timeout: Timeout = 10s,  // how long a selection can be executed for
   k: Window = 12,  // the most frames to send without an acknowledgment
   w: Window = 8,  // the most frames to receive before acknowledging them
   t1: Timeout = 15s,  // how long to wait for an acknowledgment or a test's confirmation
@@ -42,6 +43,7 @@ pub fn Options.session_settings(self) -> session.Settings {
       idle_time: @t3,
     },
     address: @common_address,
+    select_timeout: @select_timeout,
   }
 }
 

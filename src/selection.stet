@@ -7,10 +7,10 @@ pub data Setpoint {
   qualifier: u8,
 }
 
+pub fn Setpoint.kilowatts(self) -> F32 { F32.from_bits(@kilowatt_bits) }
+
 // The value to the nearest watt, or none if it isn't a finite number that an Int can hold.
-pub fn Setpoint.watts(self) -> Int? {
-  (F64(F32.from_bits(@kilowatt_bits)) * 1000.0).round().to_int()
-}
+pub fn Setpoint.watts(self) -> Int? { (F64(@kilowatts()) * 1000.0).round().to_int() }
 
 pub data Selection { setpoint: Setpoint, expires: MonotonicTime }
 

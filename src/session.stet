@@ -3,23 +3,32 @@ import ./asdu { Request, StationAddress }
 import ./frame { Frame }
 import ./link { Link }
 import ./outbox { Outbox, TooManyReplies }
+import ./selection { Selector, Setpoint }
 import ./station { Site }
 
-pub data Settings { link: link.Settings, address: StationAddress }
+pub data Settings { link: link.Settings, address: StationAddress, select_timeout: Duration }
 
-pub type Session { settings: Settings, pub readonly link: Link, outbox: Outbox }
+pub type Session { settings: Settings, pub readonly link: Link, outbox: Outbox, selector: Selector }
 
 pub fn Session.new(settings: Settings, now: MonotonicTime) -> Session {
-  Session { settings, link: Link.new(settings.link, now), outbox: Outbox.new() }
+  Session {
+    settings,
+    link: Link.new(settings.link, now),
+    outbox: Outbox.new(),
+    selector: Selector.new(),
+  }
 }
 
 // Handles a frame, if one has arrived, and returns the frames to send now. A failure ends the
 // connection.
 pub fn Session.step(edit self, received: Frame?, now: MonotonicTime) -> List<Frame> {
+  Site.advance(now)
+
   var frames = List<Frame>()
   if received is some(incoming) {
     if @link.receive(incoming, now) is some(confirmation) { frames.push(confirmation) }
-    if incoming is :numbered(_, _, payload) { @answer(asdu.parse(payload, @settings.address)) }
+    if incoming is :numbered(_, _, payload) { @answer(asdu.parse(payload, @settings.address), now) }
+    if incoming is :control(:stop) { @selector.clear() }
   }
 
   latest = Site.snapshot()
@@ -31,13 +40,47 @@ pub fn Session.step(edit self, received: Frame?, now: MonotonicTime) -> List<Fra
   frames + @link.due_frames(now)
 }
 
-fn Session.answer(edit self, request: Request) {
+fn Session.answer(edit self, request: Request, now: MonotonicTime) {
+  // The battery is only told a value that this request executes and this connection has selected.
+  claim before Site.execute(permit) {
+    request.command == :execute(permit.setpoint)
+      and old @selector.selection is some(held)
+      and held.setpoint == permit.setpoint
+      and now < held.expires
+  }
+
+  // Only a select makes a selection, and it lasts for the timeout.
+  claim if @selector.selection is some(held) and old @selector.selection != held {
+    request.command == :select(held.setpoint) and held.expires == now + @settings.select_timeout
+  }
+
+  claim if succeeds and request.command is :execute(_) { @selector.selection is none }
+
   if @outbox.is_full() { fail TooManyReplies {} }
   match request.command {
     :interrogate => @outbox.interrogate(request, Site.snapshot())
     :cancel_interrogation => @outbox.cancel_interrogation(request)
-    :select(_) | :execute(_) => @outbox.reply(request, :refused)
-    :cancel_selection => @outbox.reply(request, :not_canceled)
+    :select(setpoint) => @select(request, setpoint, now)
+    :execute(setpoint) => @execute(request, setpoint, now)
+    :cancel_selection => {
+      @outbox.reply(request, if @selector.is_selected(now) { :canceled } else { :not_canceled })
+      @selector.clear()
+    }
     :unsupported(reply) => @outbox.reply(request, reply)
   }
+}
+
+fn Session.select(edit self, request: Request, setpoint: Setpoint, now: MonotonicTime) {
+  @selector.clear()  // Even if this one is refused, the operator no longer wants the last.
+  if not Site.allows(setpoint) { return @outbox.reply(request, :refused) }
+  @selector.select(setpoint, now + @settings.select_timeout)
+  @outbox.reply(request, :confirmed)
+}
+
+fn Session.execute(edit self, request: Request, setpoint: Setpoint, now: MonotonicTime) {
+  permit = @selector.execute(setpoint, now) else return @outbox.reply(request, :refused)
+  if not Site.execute(permit) { return @outbox.reply(request, :refused) }
+  Log.line("the setpoint is now {setpoint.kilowatts()} kW")
+  @outbox.reply(request, :confirmed)
+  @outbox.reply(request, :finished)
 }
