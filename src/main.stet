@@ -7,6 +7,12 @@ import ./options { Options }
 import ./station { Site, Station }
 import ./talk
 
+const tick = 100ms
+
+fn run_battery() {
+  while tasks.sleep(tick) is :woke { Site.advance(Clock.monotonic()) }
+}
+
 // The exit code is 2 for a bad option, and 1 for any other failure.
 fn main() {
   given = cli.read<Options>("station")
@@ -19,6 +25,7 @@ fn main() {
       port => Console.line("listening on {given.listen.line_with_port(port)}"),
       connection => talk.handle_connection(edit connection, settings),
       (_, reason) => talk.log_end(reason),
+      background: run_battery,
     )
     if not has_listened { tasks.quit(1) }
   }

@@ -1,25 +1,51 @@
-// What all the connections share. A panic here would end the process, so the guards are proved.
+// What all the connections share: the battery, and the events that its changes make. A panic here
+// would end the process, so the guards are proved.
 must only panic explicitly
 
+import tasks
 import ./battery { Battery }
-import ./points { Reading }
+import ./events { Event, EventLog }
+import ./points { Point, Reading }
 import ./selection { Permit, Setpoint }
 
-pub shared port Site = Station { snapshot, allows, execute, advance }
+pub const event_added = tasks.Notify.new()
 
-pub type Station { battery: Battery }
+pub shared port Site = Station {
+  snapshot,
+  allows,
+  execute,
+  advance,
+  event,
+  event_count,
+  first_unacknowledged,
+  acknowledge,
+}
+
+pub type Station { battery: Battery, events: EventLog }
   claim every method except [execute] { @battery.setpoint == old @battery.setpoint }
 
-pub data Snapshot { readings: List<Reading> }
+// The readings as they stand after the first `event_count` events.
+pub data Snapshot { readings: List<Reading>, event_count: Size }
 
-pub fn Station.new(battery: Battery) -> Station { Station { battery } }
+pub fn Station.new(battery: Battery, event_capacity: Size = 100_000) -> Station {
+  Station { battery, events: EventLog.new(event_capacity) }
+}
 
-pub fn Station.snapshot(self) -> Snapshot { Snapshot { readings: points.read_all(@battery) } }
+pub fn Station.snapshot(self) -> Snapshot {
+  Snapshot { readings: points.read_all(@battery), event_count: @event_count() }
+}
 
-pub fn Station.advance(edit self, now: MonotonicTime) { @battery.advance(now) }
+pub fn Station.advance(edit self, now: MonotonicTime) {
+  before = @battery
+  @battery.advance(now)
+  record_changes(edit @events, before, @battery)
+}
 
+// Events can't be dropped, so while too many wait, only a stop is allowed. That bounds them, since
+// a battery that's left alone reaches a limit and makes no more.
 pub fn Station.allows(self, setpoint: Setpoint) -> Bool {
-  setpoint.watts() is some(watts) and @battery.allows(watts)
+  watts = setpoint.watts() else return false
+  @battery.allows(watts) and (watts == 0 or not @events.is_backed_up())
 }
 
 // Returns whether the permit's value became the setpoint. Call `advance` first, so that the time
@@ -28,6 +54,41 @@ pub fn Station.execute(edit self, permit: Permit) -> Bool {
   claim result == (old self).allows(permit.setpoint)
   claim if result { permit.setpoint.watts() == @battery.setpoint }
   claim if not result { @battery.setpoint == old @battery.setpoint }
+  claim if permit.setpoint.watts() == 0 { result }  // The battery can always be stopped.
 
-  @battery.execute(permit)
+  before = @battery
+  if not @allows(permit.setpoint) or not @battery.execute(permit) { return false }
+  record_changes(edit @events, before, @battery)
+  true
 }
+
+fn record_changes(edit log: EventLog, before: Battery, after: Battery) {
+  // Each reading that changed gets an event, and each new event has the new reading.
+  claim every point in Point.all {
+    if point.read(after) != point.read(before) {
+      any number in (old log).count..log.count { log.get(number)?.reading == point.read(after) }
+    }
+  }
+
+  claim every number in (old log).count..log.count {
+    log.get(number) is some(event) and event.reading == event.reading.point.read(after)
+  }
+
+  time = Clock.now()
+  for point in Point.all {
+    reading = point.read(after)
+    if reading != point.read(before) {
+      log.add(Event { reading, time })
+      event_added.wake_all()
+    }
+  }
+}
+
+// Returns none if the event has been acknowledged, and so many have followed that it's gone.
+pub fn Station.event(self, number: Size) -> Event? { @events.get(number) }
+
+pub fn Station.event_count(self) -> Size { @events.count }
+
+pub fn Station.first_unacknowledged(self) -> Size { @events.acknowledged }
+
+pub fn Station.acknowledge(edit self, count: Size) { @events.acknowledge(count) }

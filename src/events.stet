@@ -1,0 +1,50 @@
+// The station's events, numbered from 0 in the order that they happened. Each connection keeps its
+// own place among them.
+must only panic explicitly
+
+import ./points { Reading }
+
+pub data Event { reading: Reading, time: Moment }
+
+// It keeps the latest `capacity` events, and any older ones that nobody has acknowledged.
+pub type EventLog {
+  capacity: Size,
+  kept: Deque<Event> = Deque(),
+  pub readonly count: Size = 0,         // how many events there have ever been
+  pub readonly acknowledged: Size = 0,  // the number of the first that nobody has acknowledged
+}
+  claim 0 <= @count - @kept.size <= @acknowledged <= @count
+
+  // An event stays, under the same number, until it has been acknowledged.
+  claim every method {
+    every number in @acknowledged..old @count {
+      @get(number) is not none and @get(number) == (old self).get(number)
+    }
+  }
+
+  claim every method except [acknowledge] { @acknowledged == old @acknowledged }
+
+pub fn EventLog.new(capacity: Size) -> EventLog { EventLog { capacity } }
+
+fn EventLog.first_kept(self) -> Int { @count - @kept.size }
+
+pub fn EventLog.get(self, number: Size) -> Event? { @kept.get(number - @first_kept()) }
+
+pub fn EventLog.is_backed_up(self) -> Bool { @count - @acknowledged >= @capacity }
+
+pub fn EventLog.add(edit self, event: Event) {
+  claim @count == old @count + 1
+  claim @get(old @count) == event
+
+  if @kept.size >= @capacity and @first_kept() < @acknowledged { @kept.pop_front() }
+  @kept.push_back(event)
+  @count += 1
+}
+
+// Records that the first `count` events have reached the control room.
+pub fn EventLog.acknowledge(edit self, count: Size) {
+  claim @acknowledged == max(old @acknowledged, count)
+
+  if count > @count { panic("only an event that has happened can have been sent") }
+  @acknowledged = max(@acknowledged, count)
+}

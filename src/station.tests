@@ -1,0 +1,53 @@
+import ./battery { Limits }
+import ./selection { Selector }
+
+const start = MonotonicTime.distant_past()
+
+pub fn small_station(event_capacity: Size) -> Station {
+  limits = Limits {
+    capacity: 1,
+    charge_rating: 100,
+    discharge_rating: 100,
+    min_charge: 40,
+    max_charge: 60,
+    alarm_margin: 5,
+  }
+
+  Station.new(Battery.new(limits, 50, start), event_capacity)
+}
+
+fn Station.command(edit self, kilowatts: F32) -> Bool {
+  setpoint = Setpoint { kilowatt_bits: kilowatts.bits(), qualifier: 0 }
+  var selector = Selector.new()
+  selector.select(setpoint, start + 1s)
+  @execute(selector.execute(setpoint, start) else panic("it was selected"))
+}
+
+fn Station.changes_from(self, first: Size) -> Text {
+  List
+    .filled_by(@event_count() - first, i => {
+      reading = (@event(first + i) else panic("it's gone")).reading
+      "{reading.point.name}={reading.value}"
+    })
+    .join(" ")
+}
+
+test "each reading that changes makes one event" {
+  var station = small_station(100)
+  expect station.command(36.0) and station.command(36.0)
+  expect station.changes_from(0) == "discharging=1 power=36000 setpoint=36000"
+  station.advance(start + 10ms)
+  station.advance(start + 1s)
+  expect station.changes_from(3) == "charge=49000"
+  station.advance(start + 1h)
+  station.advance(start + 2h)
+  expect station.changes_from(4) == "discharging=0 charge_low=1 empty=1 charge=40000 power=0"
+}
+
+test "while too many events wait, the battery can only be stopped" {
+  var station = small_station(3)
+  expect station.command(36.0)
+  expect not station.command(20.0) and station.command(0.0)
+  station.acknowledge(4)
+  expect station.command(20.0)
+}
