@@ -1,5 +1,7 @@
 // The messages inside numbered frames (ASDUs). Each has a type, a count of objects, a cause, an
 // originator and the station's address, and then its objects, which begin with their addresses.
+import time
+import ./events { Event }
 import ./frame { Payload }
 import ./points { Kind, Reading }
 import ./selection { Setpoint }
@@ -10,6 +12,7 @@ const object_address_size = 3
 const setpoint_type: u8 = 50        // C_SE_NC_1
 const interrogation_type: u8 = 100  // C_IC_NA_1
 
+const spontaneous: u8 = 3
 const activation: u8 = 6
 const deactivation: u8 = 8
 const interrogated: u8 = 20
@@ -121,6 +124,35 @@ pub fn Request.report(self, kind: Kind, readings: [Reading]) -> Payload {
   bytes.extend(@bytes[3..header_size])  // the originator and the station's address
   for reading in chosen { put_reading(edit bytes, reading) }
   bytes
+}
+
+table event_type(kind: Kind) -> u8 {
+  :status      => 30  // M_SP_TB_1
+  :measurement => 36  // M_ME_TF_1
+}
+
+pub fn event_message(event: Event, station: StationAddress) -> Payload {
+  var bytes: List<u8> = [event_type(event.reading.point.kind), 1, spontaneous, 0]
+  bytes.put_le16(u16(station))
+  put_reading(edit bytes, event.reading)
+  put_time(edit bytes, event.time)
+  bytes
+}
+
+// CP56Time2a, in UTC.
+fn put_time(edit bytes: List<u8>, moment: Moment) {
+  date = time.date(moment)
+  clock = time.time_of_day(moment)
+  bytes.put_le16(u16(1000 * clock.second + clock.ms))
+  for field in [
+    clock.minute,
+    clock.hour,
+    32 * date.weekday() + date.day,
+    date.month,
+    date.year % 100,
+  ] {
+    bytes.push(u8(field))
+  }
 }
 
 // No quality flag is ever set, since a simulated reading is always good.

@@ -19,12 +19,15 @@ pub data ControlRoom {
   received: Size = 0,
   acknowledged: Size = 0,
   is_closed: Bool = false,
+  backlog: List<Text> = [],  // what came straight after the start
 }
 
 // Connects and starts data transfer.
 pub fn ControlRoom.start(name: Str) -> ControlRoom {
   var room = ControlRoom { name }
-  expect room.send([:control(:start)]) == [:control(:start_confirmed)]
+  frames = room.send([:control(:start)])
+  expect frames.first() == :control(:start_confirmed)
+  room.backlog = frames[1..].map(describe)
   room
 }
 
@@ -103,7 +106,8 @@ pub fn describe(received: Frame) -> Text {
     :acknowledgment(expects) => "acknowledged {expects}"
     :control(control) => "{control.name}"
     :numbered(_, _, message) => match (message[0], message[2]) {
-      (1 | 13, 20) => "report {readings(message).map(((at, value)) => "{at}={value}").join(" ")}"
+      (1 | 13, 20) => "report {readings_text(message)}"
+      (30 | 36, 3) => "event {readings_text(message)}"
       (50, cause) => "setpoint {cause_name(cause)}"
       (100, cause) => "interrogation {cause_name(cause)}"
       (type_id, cause) => "type {type_id} {cause_name(cause)}"
@@ -122,10 +126,15 @@ table cause_name(cause: u8) -> Str {
   else => "with another cause"
 }
 
+fn readings_text(message: [u8]) -> Text {
+  readings(message).map(((address, value)) => "{address}={value}").join(" ")
+}
+
 // Returns the address and the value of each object in a message.
 pub fn readings(message: [u8]) -> List<(Int, F32)> {
-  is_status = message[0] == 1
-  objects = message[6..].chunks(if is_status { 4 } else { 8 })
+  is_status = message[0] is 1 | 30
+  time_size = if message[0] is 30 | 36 { 7 } else { 0 }
+  objects = message[6..].chunks(time_size + if is_status { 4 } else { 8 })
   var found = List<(Int, F32)>()
   for object in objects {
     value = if is_status {

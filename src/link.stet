@@ -16,6 +16,9 @@ pub data Settings {
 // confirms the stop.
 pub type Transfer = stopped | started | stopping
 
+// A frame that awaits its acknowledgment, which will vouch for the station's first `events` events.
+data Sent { at: MonotonicTime, events: Size }
+
 // The frames that have been received and not yet acknowledged.
 data Owed { count: Size, since: MonotonicTime }
 
@@ -24,7 +27,8 @@ pub type Link {
   pub readonly transfer: Transfer = :stopped,
   next_to_send: Sequence = 0,
   next_to_receive: Sequence = 0,
-  in_flight: Deque<MonotonicTime> = Deque(),  // when each unacknowledged frame was sent
+  in_flight: Deque<Sent> = Deque(),
+  pub readonly events_delivered: Size = 0,
   owed: Owed? = none,
   last_heard: MonotonicTime,
   test_sent: MonotonicTime? = none,
@@ -83,15 +87,19 @@ fn Link.release(edit self, expects: Sequence) fails Fault {
 
   outstanding = (@next_to_send - expects).floor_mod(sequence_modulus)
   if outstanding > @in_flight.size { fail Fault.bad_acknowledgment }
-  while @in_flight.size > outstanding { @in_flight.pop_front() }
+  while @in_flight.size > outstanding {
+    @events_delivered = @in_flight[0].events
+    @in_flight.pop_front()
+  }
 }
 
 pub fn Link.can_send(self) -> Bool {
   @transfer is :started and @in_flight.size < @settings.send_window
 }
 
-// Returns the next numbered frame, which also acknowledges all that has been received.
-pub fn Link.send(edit self, take payload: Payload, now: MonotonicTime) -> Frame {
+// Returns the next numbered frame, which also acknowledges all that has been received. `events` is
+// how many events the control room will have had once it gets this frame.
+pub fn Link.send(edit self, take payload: Payload, events: Size, now: MonotonicTime) -> Frame {
   proved require @can_send()
   claim result is :numbered(number, _, _) and number == old @next_to_send
   claim @next_to_send == (old @next_to_send + 1) % sequence_modulus
@@ -99,7 +107,7 @@ pub fn Link.send(edit self, take payload: Payload, now: MonotonicTime) -> Frame 
 
   number = @next_to_send
   @next_to_send = following(number)
-  @in_flight.push_back(now)
+  @in_flight.push_back(Sent { at: now, events })
   @owed = none
   :numbered(number, @next_to_receive, payload)
 }
@@ -109,7 +117,7 @@ pub fn Link.send(edit self, take payload: Payload, now: MonotonicTime) -> Frame 
 pub fn Link.due_frames(edit self, now: MonotonicTime) -> List<Frame> fails Fault {
   // The link is given up just when its oldest frame or its test has waited for t1.
   claim fails
-    == ((old @in_flight.first() is some(sent) and now >= sent + @settings.reply_timeout)
+    == ((old @in_flight.first() is some(sent) and now >= sent.at + @settings.reply_timeout)
       or (old @test_sent is some(tested) and now >= tested + @settings.reply_timeout))
 
   // Nothing that has waited for t2 goes unacknowledged, and nor do w frames.
@@ -154,7 +162,7 @@ fn Link.is_ack_due(self, now: MonotonicTime) -> Bool {
 
 // When the link counts as dead, if the station is waiting for a reply.
 pub fn Link.reply_deadline(self) -> MonotonicTime? {
-  earlier(@in_flight.first(), @test_sent).map(sent => sent + @settings.reply_timeout)
+  earlier(@in_flight.first()?.at, @test_sent).map(sent => sent + @settings.reply_timeout)
 }
 
 fn Link.test_deadline(self) -> MonotonicTime? {
@@ -164,7 +172,7 @@ fn Link.test_deadline(self) -> MonotonicTime? {
 // When `due_frames` next has something to do, if nothing arrives first.
 pub fn Link.next_deadline(self) -> MonotonicTime {
   // No timer is slept through.
-  claim if @in_flight.first() is some(sent) { result <= sent + @settings.reply_timeout }
+  claim if @in_flight.first() is some(sent) { result <= sent.at + @settings.reply_timeout }
   claim if @owed is some(owed) { result <= owed.since + @settings.ack_delay }
   claim match @test_sent {
     some(tested) => result <= tested + @settings.reply_timeout

@@ -19,7 +19,7 @@ fn Link.hear(edit self, received: Frame, elapsed: Duration = 0s) {
 }
 
 fn Link.fill_window(edit self, elapsed: Duration = 0s) {
-  while @can_send() { _ = @send([1], at(elapsed)) }
+  while @can_send() { _ = @send([1], 0, at(elapsed)) }
 }
 
 test "an acknowledgment opens the window by as much as it covers" {
@@ -28,7 +28,7 @@ test "an acknowledgment opens the window by as much as it covers" {
   link.hear(:acknowledgment(0))
   expect not link.can_send()
   link.hear(:numbered(0, 1, [1]))
-  expect link.send([7], at(0s)) == :numbered(2, 1, [7])
+  expect link.send([7], 0, at(0s)) == :numbered(2, 1, [7])
   expect not link.can_send()
 }
 
@@ -37,7 +37,7 @@ test "numbers wrap around in both directions" {
   for count in 0..70_000 {
     number = count % 32_768
     link.hear(:numbered(number, number, [1]))
-    expect link.send([1], at(0s)) == :numbered(number, (count + 1) % 32_768, [1])
+    expect link.send([1], 0, at(0s)) == :numbered(number, (count + 1) % 32_768, [1])
   }
 }
 
@@ -73,8 +73,8 @@ test "frames are acknowledged after w of them, or t2 after the first" {
 
 test "t1 runs from when the oldest unacknowledged frame was sent" {
   var link = started()
-  _ = link.send([1], at(0s))
-  _ = link.send([1], at(4s))
+  _ = link.send([1], 0, at(0s))
+  _ = link.send([1], 0, at(4s))
   link.hear(:acknowledgment(1), 14s)
   expect link.due_frames(at(18.999s)).is_empty()
   expect link.due_frames(at(19s)) fails :no_reply
@@ -92,7 +92,7 @@ test "only its confirmation answers a test" {
 
 test "a stop is confirmed once both sides have acknowledged everything" {
   var link = started()
-  _ = link.send([1], at(0s))
+  _ = link.send([1], 0, at(0s))
   link.hear(:numbered(0, 0, [1]))
   link.hear(:control(:stop))
   expect not link.can_send()
@@ -100,4 +100,13 @@ test "a stop is confirmed once both sides have acknowledged everything" {
   link.hear(:acknowledgment(1))
   expect link.due_frames(at(0s)) == [:control(:stop_confirmed)]
   expect link.receive(:numbered(1, 1, [1]), at(0s)) fails :not_started
+}
+
+test "events count as delivered only when their frame is acknowledged" {
+  var link = started()
+  _ = link.send([1], 41, at(0s))
+  _ = link.send([1], 42, at(0s))
+  expect link.events_delivered == 0
+  link.hear(:acknowledgment(1))
+  expect link.events_delivered == 41
 }

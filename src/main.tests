@@ -1,7 +1,7 @@
 // These tests run the real main on a simulated network and clock.
 import tasks
 import server/scenarios { checkpoint, run_command, send_sigterm, wait, write_bytes }
-import ./control_room { ControlRoom, execute, interrogation, select, setpoint_command }
+import ./control_room { ControlRoom, describe, execute, interrogation, select, setpoint_command }
 import ./frame
 
 with scenarios
@@ -220,5 +220,64 @@ test "of control rooms that all execute at once, only the one that selected succ
     }))
 
     expect rooms[0].measurements() == "2001=50 2002=9 2003=9"
+  })
+}
+
+const discharge_events: List<Text> = ["event 1002=1", "event 2002=360", "event 2003=360"]
+
+test "every started connection is told of changes as they happen" {
+  with_server("--t1 60s --t3 60s", () => {
+    var room = ControlRoom.start("a"), watcher = ControlRoom.start("b")
+    var unstarted = ControlRoom { name: "c" }
+    expect unstarted.listen(10ms).is_empty()
+    expect room.ask([select(360.0), execute(360.0)])[3..] == discharge_events
+    expect watcher.listen(4s).map(describe) == discharge_events
+    expect watcher.listen(12s).map(describe) == ["event 2001=49.9", "event 2001=49.8"]
+    expect unstarted.listen(10ms).is_empty()
+  })
+}
+
+test "events go out between an interrogation's replies, in the order of their readings" {
+  with_server("--k 1", () => {
+    var room = ControlRoom.start("a"), operator = ControlRoom.start("b")
+    expect room.ask([interrogation]) == ["interrogation confirmed"]
+    expect operator.command([select(36.0), execute(36.0)]).last() == "finished"
+    expect room.drain() == [
+      "report 1001=0 1002=0 1003=0 1004=0 1005=0 1006=0",
+      "event 1002=1",
+      "event 2002=36",
+      "event 2003=36",
+      "report 2001=50 2002=36 2003=36",
+      "interrogation finished",
+    ]
+  })
+}
+
+test "what a dead link didn't acknowledge, and what happened since, reaches the next connection" {
+  with_server("--capacity-kwh 10 --min-percent 49 --alarm-margin 0", () => {
+    var first = ControlRoom.start("a")
+    _ = first.ask([select(360.0), execute(360.0)])
+    _ = first.send([:acknowledgment(4)])  // the three replies and one event
+    scenarios.close("a")
+    wait(1m)
+
+    var second = ControlRoom.start("b")
+    expect second.backlog[..2] == discharge_events[1..]
+    rest = second.drain()
+    lines = second.backlog + rest
+    expect lines.count(line => line.starts_with("event 2001")) == 10
+    expect lines.last_items(5)
+      == ["event 1002=0", "event 1003=1", "event 1005=1", "event 2001=49", "event 2002=0"]
+    expect ControlRoom.start("c").backlog.is_empty()
+  })
+}
+
+test "events wait through a stop, even if another connection acknowledges them" {
+  with_server("", () => {
+    var room = ControlRoom.start("a"), operator = ControlRoom.start("b")
+    expect room.send([:control(:stop)]) == [:control(:stop_confirmed)]
+    expect operator.command([select(360.0), execute(360.0)]).last() == "finished"
+    expect room.listen(1s).is_empty()
+    expect room.send([:control(:start)])[1..].map(describe) == discharge_events
   })
 }

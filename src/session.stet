@@ -1,43 +1,85 @@
 // What the station does for one connection, apart from reading and writing its socket.
 import ./asdu { Request, StationAddress }
-import ./frame { Frame }
+import ./frame { Frame, Payload }
 import ./link { Link }
-import ./outbox { Outbox, TooManyReplies }
+import ./outbox { Item, Outbox, TooManyReplies }
 import ./selection { Selector, Setpoint }
 import ./station { Site }
 
 pub data Settings { link: link.Settings, address: StationAddress, select_timeout: Duration }
 
-pub type Session { settings: Settings, pub readonly link: Link, outbox: Outbox, selector: Selector }
+pub type Session {
+  settings: Settings,
+  pub readonly link: Link,
+  outbox: Outbox,
+  selector: Selector,
+  has_started: Bool = false,
+}
+
+pub data FellBehind {}
+
+FellBehind is Shown {
+  fn text(self) -> LogLine {
+    "it fell too far behind the events that another has acknowledged"
+  }
+}
 
 pub fn Session.new(settings: Settings, now: MonotonicTime) -> Session {
   Session {
     settings,
     link: Link.new(settings.link, now),
-    outbox: Outbox.new(),
+    outbox: Outbox.new(first_event: 0),
     selector: Selector.new(),
   }
 }
 
 // Handles a frame, if one has arrived, and returns the frames to send now. A failure ends the
-// connection.
+// connection. It never waits, so no other connection acts in the middle of it.
 pub fn Session.step(edit self, received: Frame?, now: MonotonicTime) -> List<Frame> {
   Site.advance(now)
 
   var frames = List<Frame>()
-  if received is some(incoming) {
-    if @link.receive(incoming, now) is some(confirmation) { frames.push(confirmation) }
-    if incoming is :numbered(_, _, payload) { @answer(asdu.parse(payload, @settings.address), now) }
-    if incoming is :control(:stop) { @selector.clear() }
+  if received is some(incoming) and @receive(incoming, now) is some(confirmation) {
+    frames.push(confirmation)
   }
 
   latest = Site.snapshot()
   while @link.can_send() {
-    payload = @outbox.next(latest) else break
-    frames.push(@link.send(payload, now))
+    item = @outbox.next(latest) else break
+    frames.push(@link.send(@message(item), @outbox.next_event, now))
   }
 
   frames + @link.due_frames(now)
+}
+
+pub fn Session.can_send_event(self) -> Bool {
+  @link.can_send() and @outbox.next_event < Site.event_count()
+}
+
+fn Session.message(self, item: Item) -> Payload {
+  match item {
+    :reply(payload) => payload
+    :report(report) => report.request.report(report.kind, report.snapshot.readings)
+    :event(number) =>
+      asdu.event_message(Site.event(number) else fail FellBehind {}, @settings.address)
+  }
+}
+
+fn Session.receive(edit self, incoming: Frame, now: MonotonicTime) -> Frame? {
+  confirmation = @link.receive(incoming, now)
+  Site.acknowledge(@link.events_delivered)
+  match incoming {
+    :numbered(_, _, payload) => @answer(asdu.parse(payload, @settings.address), now)
+    :control(:start) if not @has_started => {
+      // After a later stop and start, it carries on from where it was.
+      @has_started = true
+      @outbox = Outbox.new(first_event: Site.first_unacknowledged())
+    }
+    :control(:stop) => @selector.clear()
+    :control(_) | :acknowledgment(_) => {}
+  }
+
+  confirmation
 }
 
 fn Session.answer(edit self, request: Request, now: MonotonicTime) {

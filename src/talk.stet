@@ -3,8 +3,7 @@ import tasks
 import server/listener { Connection, EndReason }
 import ./frame { Frame }
 import ./session { Session, Settings }
-
-const never_woken = tasks.Notify.new()
+import ./station
 
 pub fn listener_options(settings: Settings) -> listener.Options {
   listener.Options {
@@ -22,9 +21,9 @@ pub fn handle_connection(edit connection: Connection, settings: Settings) fails 
     connection.mark_idle()
     if listener.is_draining() { fail :draining }
     woken_by = connection.wait_for_more_input_or(
-      never_woken,
+      station.event_added,
       session.link.next_deadline() - Clock.monotonic(),
-      () => false,
+      () => session.can_send_event(),
     )
 
     // A busy peer's waits never time out, so every step looks at the timers.
