@@ -4,8 +4,12 @@ import cli
 import tasks
 import server/listener
 import ./options { Options }
+import ./session
 import ./station { Site, Station }
 import ./talk
+
+// Session.answer, whose claims say when it may, is the only way to the setpoint.
+claim never uses Site.execute except [session.Session.answer]
 
 const tick = 100ms
 

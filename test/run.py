@@ -1,0 +1,162 @@
+#!/usr/bin/env python3
+"""Drives the built station over real sockets, at its largest sizes, with a client of its own."""
+import contextlib
+import datetime
+import os
+import socket
+import struct
+import subprocess
+import time
+
+START, START_CONFIRMED, TEST, TEST_CONFIRMED = 0x07, 0x0B, 0x43, 0x83
+CONFIRMED, FINISHED = 7, 10
+INTERROGATION = bytes([100, 1, 6, 0, 1, 0, 0, 0, 0, 20])
+
+
+@contextlib.contextmanager
+def station(flags):
+    command = [os.environ["PROGRAM"], "--listen", "127.0.0.1:" + os.environ["PORT"], *flags.split()]
+    with open("station.log", "w") as log:
+        process = subprocess.Popen(command, stdout=subprocess.PIPE, stderr=log)
+    try:
+        assert process.stdout.readline().startswith(b"listening")
+        yield
+        process.terminate()
+        assert process.wait(10) == 0
+    finally:
+        process.kill()
+
+
+def setpoint(kilowatts, qualifier):
+    return bytes([50, 1, 6, 0, 1, 0, 0xB9, 0x0B, 0]) + struct.pack("<fB", kilowatts, qualifier)
+
+
+class Client:
+    def __init__(self):
+        self.socket = socket.create_connection(("127.0.0.1", int(os.environ["PORT"])), 30)
+        self.socket.setsockopt(socket.IPPROTO_TCP, socket.TCP_NODELAY, 1)
+        self.input = self.socket.makefile("rb")
+        self.sent = self.received = self.acknowledged = 0
+        self.events = []  # (address, value, time tag)
+        self.send_frame(START, 0)
+        assert self.read_frame() == bytes([START_CONFIRMED, 0, 0, 0])
+
+    def send_frame(self, first, second, message=b""):
+        self.socket.sendall(struct.pack("<BBHH", 0x68, 4 + len(message), first, second) + message)
+
+    def read_frame(self):
+        head = self.input.read(2)
+        if not head:
+            return None
+        assert head[0] == 0x68
+        return self.input.read(head[1])
+
+    def ask(self, message):
+        self.send_frame(self.sent % 32768 * 2, self.acknowledged % 32768 * 2, message)
+        self.sent += 1
+
+    def acknowledge(self):
+        self.acknowledged = self.received
+        self.send_frame(1, self.received % 32768 * 2)
+
+    def read_message(self):
+        while (frame := self.read_frame())[0] & 1:
+            pass
+        assert struct.unpack_from("<H", frame)[0] == self.received % 32768 * 2
+        self.received += 1
+        if self.received - self.acknowledged >= 8:
+            self.acknowledge()
+        message = frame[4:]
+        if message[0] in (30, 36):
+            value = message[9] if message[0] == 30 else struct.unpack_from("<f", message, 9)[0]
+            self.events.append((struct.unpack_from("<H", message, 6)[0], value, message[-7:]))
+        return message
+
+    def read_reply(self, type_id):
+        while (message := self.read_message())[0] != type_id:
+            pass
+        return message[2]
+
+    def operate(self, kilowatts):
+        self.ask(setpoint(kilowatts, 0x80))
+        assert self.read_reply(50) == CONFIRMED
+        self.ask(setpoint(kilowatts, 0))
+        assert [self.read_reply(50), self.read_reply(50)] == [CONFIRMED, FINISHED]
+
+    def interrogate(self):
+        self.ask(INTERROGATION)
+        assert [self.read_reply(100), self.read_reply(100)] == [CONFIRMED, FINISHED]
+
+    def values(self, address):
+        return [value for at, value, _ in self.events if at == address]
+
+
+def many_clients_see_a_discharge():
+    with station("--capacity-kwh 1 --max-discharge-kw 1440"):
+        clients = [Client() for _ in range(100)]
+        clients[0].operate(1440)
+        for client in clients:
+            while client.values(2002) != [1440, 0]:
+                client.read_message()
+            assert client.events == clients[0].events
+        charges = clients[0].values(2001)
+        assert charges == sorted(set(charges), reverse=True) and charges[-1] == 10
+
+        ms, minute, hour, day, month, year = struct.unpack("<H5B", clients[0].events[-1][2])
+        utc = datetime.timezone.utc
+        tag = datetime.datetime(2000 + year, month, day & 31, hour, minute, ms // 1000, tzinfo=utc)
+        assert abs(tag.timestamp() - time.time()) < 60 and day >> 5 == tag.isoweekday()
+
+
+def numbers_wrap_around():
+    with station(""):
+        client = Client()
+        for count in range(17_000):
+            client.operate(count % 2 + 1)
+        client.interrogate()
+        assert client.sent > 32768 and client.values(2003) == [1, 2] * 8500
+
+
+def the_largest_backlog_arrives_through_the_largest_window():
+    with station("--k 32767 --capacity-kwh 100000000 --t1 60s"):
+        # These clients acknowledge nothing. Each execute reverses the power and so makes four
+        # events, and only 100,000 may wait, so the last executes are refused.
+        asked = []
+        for _ in range(9):
+            client = Client()
+            for _ in range(3000):
+                kilowatts = (len(asked) % 400 + 1) * (-1) ** len(asked)
+                client.ask(setpoint(kilowatts, 0x80))
+                client.ask(setpoint(kilowatts, 0))
+                asked.append(kilowatts)
+            client.send_frame(TEST, 0)
+            while client.read_frame()[0] != TEST_CONFIRMED:
+                pass
+
+        client = Client()
+        client.interrogate()
+        setpoints = client.values(2003)
+        assert 100_000 <= len(client.events) < 100_004
+        assert setpoints == asked[: len(setpoints)]
+        client.operate(1)
+
+
+def a_dead_link_is_closed():
+    with station("--k 1 --t1 2s --t2 100ms --t3 500ms"):
+        client = Client()
+        began = time.monotonic()
+        client.ask(INTERROGATION)
+        frames = list(iter(client.read_frame, None))
+        assert [frame[0] for frame in frames] == [0, TEST]
+        assert 2 <= time.monotonic() - began < 10
+
+
+for check in [
+    many_clients_see_a_discharge,
+    numbers_wrap_around,
+    the_largest_backlog_arrives_through_the_largest_window,
+    a_dead_link_is_closed,
+]:
+    began = time.monotonic()
+    check()
+    print(f"{check.__name__}: {time.monotonic() - began:.1f} s")
