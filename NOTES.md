@@ -20,3 +20,35 @@
    and a dead link is closed.
 5. No event is lost, and an interrogation doesn't hold events back until it ends.
 6. I never get an older reading of a point after a newer one.
+
+## Other rules
+**Commands**
+- An execute has to repeat the selection's value and qualifier bit for bit. The value is then
+  rounded to a watt, and one past the rating is refused, not clamped.
+- The rating and the charge are checked at the select, and again at the execute.
+- A selection also ends at any execute, another select (even a refused one), a deactivation or
+  STOPDT. It doesn't lock out other connections, and the latest execute wins.
+- An accepted execute gets a confirmation and a termination. Replies go ahead of waiting events.
+- The setpoint starts at 0, and stays in force when the connection that set it closes.
+- A command with the test bit, a group interrogation, and a second interrogation while one is
+  under way are refused. An interrogation may be broadcast or deactivated.
+- An unknown type, cause, common address or object is sent back with cause 44, 45, 46 or 47. That
+  includes clock synchronization.
+
+**Events**
+- The battery has no losses and no ramp. It's read every 100 ms, and as each frame arrives.
+- An event's time tag is this machine's clock, in UTC. If the clock is set back, so are the tags,
+  but the events stay in order.
+- At its first STARTDT, a connection gets the events that nobody has acknowledged, and then every
+  new one. After STOPDT and STARTDT it carries on from where it was.
+- An interrogation reads the statuses when it's accepted, and the measurements when the statuses
+  are sent.
+- While 100,000 events are unacknowledged, any setpoint but 0 is refused, so none has to be dropped.
+
+**Closing**
+- STOPDT is confirmed once all of the station's frames have been acknowledged.
+- A connection is closed, with a line in the log, for a malformed frame or message, a wrong
+  sequence number, a numbered frame while stopped, or a confirmation of a start or a stop.
+- So is one that stalls for t1 partway through a frame or while the station writes to it, that
+  leaves 10,000 replies waiting, or that is owed an event that another has acknowledged and 100,000
+  more have followed.
