@@ -100,7 +100,7 @@ pub fn Link.can_send(self) -> Bool {
 // Returns the next numbered frame, which also acknowledges all that has been received. `events` is
 // how many events the control room will have had once it gets this frame.
 pub fn Link.send(edit self, take payload: Payload, events: Size, now: MonotonicTime) -> Frame {
-  proved require @can_send()
+  proved require @transfer is :started and @in_flight.size < @settings.send_window
   claim result is :numbered(number, _, _) and number == old @next_to_send
   claim @next_to_send == (old @next_to_send + 1) % sequence_modulus
   claim @in_flight.size == old @in_flight.size + 1
