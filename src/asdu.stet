@@ -53,8 +53,37 @@ BadMessage is Shown {
   fn text(self) -> LogLine { "it sent a malformed message" }
 }
 
+// The bytes of a real select or execute. These are written from the standard, and share no constant
+// with the parser.
+pub spec fn is_select(bytes: [u8], station: Int, setpoint: Setpoint) -> Bool {
+  activates(bytes, station, setpoint) and bytes[13] == setpoint.qualifier + 128
+}
+
+pub spec fn is_execute(bytes: [u8], station: Int, setpoint: Setpoint) -> Bool {
+  activates(bytes, station, setpoint) and bytes[13] == setpoint.qualifier and bytes[13] < 128
+}
+
+spec fn activates(bytes: [u8], station: Int, setpoint: Setpoint) -> Bool {
+  bytes.size == 14
+    and bytes[0] == 50  // a float setpoint
+    and bytes[1] == 1   // one object
+    and bytes[2] == 6   // an activation, which is neither a test nor negative
+    and little_endian(bytes[4..6]) == station
+    and little_endian(bytes[6..9]) == 3001
+    and little_endian(bytes[9..13]) == setpoint.kilowatt_bits
+}
+
 pub fn parse(payload: Payload, station: StationAddress) -> Request fails BadMessage {
   claim never panics
+
+  // Every real execute is read as one, with its own value, and nothing else is. So is a select.
+  claim every setpoint: Setpoint {
+    (succeeds and result.command == :execute(setpoint)) == is_execute(payload, station, setpoint)
+  }
+
+  claim every setpoint: Setpoint {
+    (succeeds and result.command == :select(setpoint)) == is_select(payload, station, setpoint)
+  }
 
   if payload.size < header_size { fail BadMessage {} }
 

@@ -25,6 +25,7 @@ test "what the station doesn't do is sent back with the reason" {
     ("32 01 06 00 0201 b90b01 0000c842 00", 0x6f),
     ("64 01 06 00 0201 010000 14", 0x6f),
     ("32 01 86 00 0201 b90b00 0000c842 00", 0xc7),  // a test
+    ("32 01 88 00 0201 b90b00 0000c842 80", 0xc9),  // a test of a deactivation
     ("64 01 06 00 0201 000000 15", 0x47),           // of a group
   )
   :unsupported(reply) = command(text) else panic("it was accepted")

@@ -33,9 +33,27 @@ BadFrame is Shown {
   fn text(self) -> LogLine { "it sent a malformed frame" }
 }
 
+// A frame's bytes, as the standard gives them.
+pub spec fn is_encoding(bytes: [u8], frame: Frame) -> Bool {
+  if bytes.size < 6 or bytes[0] != 0x68 or bytes[1] != bytes.size - 2 { return false }
+  first = bytes[2] + 256 * bytes[3]
+  second = bytes[4] + 256 * bytes[5]
+  match frame {
+    :numbered(number, expects, payload) =>
+      first == 2 * number and second == 2 * expects and bytes[6..] == payload
+    :acknowledgment(expects) => first == 1 and second == 2 * expects and bytes.size == 6
+    :control(control) => first == control.code and second == 0 and bytes.size == 6
+  }
+}
+
 // Returns the frame that `input` begins with and its size, or none if it hasn't all arrived.
 pub fn decode(input: [u8]) -> (Frame, Size)? fails BadFrame {
   claim never panics
+
+  // Only a frame's exact bytes are read as that frame.
+  claim if succeeds and result is some((frame, size)) {
+    size <= input.size and is_encoding(input[..size], frame)
+  }
 
   if (try input.get(0)) != start_byte { fail BadFrame {} }
   length = Int(try input.get(1))
@@ -61,6 +79,8 @@ fn decode_body(body: [u8]) -> Frame? {
 }
 
 pub fn Frame.encode(self) -> List<u8> {
+  claim is_encoding(result, self)
+
   match self {
     :numbered(number, expects, payload) => assemble(u16(2 * number), u16(2 * expects), payload)
     :acknowledgment(expects) => assemble(1, u16(2 * expects), [])

@@ -176,6 +176,22 @@ test "an execute is refused once its selection is gone" {
   })
 }
 
+test "no message that's one bit away from the selected execute sets the power" {
+  with_server("", () => {
+    for bit in 0..8 * execute(100.0).size {
+      if bit / 8 == 3 { continue }  // Any originator may execute.
+      var room = ControlRoom.start("room-{bit}"), message = execute(100.0)
+      message[bit / 8] ^= u8(1 << (bit % 8))
+      expect room.command([select(100.0)]) == ["confirmed"]
+      expect not room.ask([message]).has("setpoint finished")
+      scenarios.close(room.name)
+    }
+
+    var room = ControlRoom.start("a")
+    expect room.backlog.is_empty() and room.measurements() == "2001=50 2002=0 2003=0"
+  })
+}
+
 test "another connection can neither execute a selection nor spoil it" {
   with_server("", () => {
     var owner = ControlRoom.start("a"), other = ControlRoom.start("b")

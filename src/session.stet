@@ -15,6 +15,7 @@ pub type Session {
   selector: Selector,
   has_started: Bool = false,
 }
+  claim every method { @settings == old @settings }
 
 pub data FellBehind {}
 
@@ -25,6 +26,8 @@ FellBehind is Shown {
 }
 
 pub fn Session.new(settings: Settings, now: MonotonicTime) -> Session {
+  claim result.selector.selection is none
+
   Session {
     settings,
     link: Link.new(settings.link, now),
@@ -36,6 +39,28 @@ pub fn Session.new(settings: Settings, now: MonotonicTime) -> Session {
 // Handles a frame, if one has arrived, and returns the frames to send now. A failure ends the
 // connection. It never waits, so no other connection acts in the middle of it.
 pub fn Session.step(edit self, received: Frame?, now: MonotonicTime) -> List<Frame> {
+  // The battery is only told a value that this frame's bytes execute, and that this connection has
+  // selected and not yet let expire.
+  claim before Site.execute(permit) {
+    received is some(:numbered(_, _, payload))
+      and asdu.is_execute(payload, old @settings.address, permit.setpoint)
+      and old @selector.selection is some(held)
+      and held.setpoint == permit.setpoint
+      and now < held.expires
+  }
+
+  // Only the bytes of a select make a selection, and it lasts for the timeout from now.
+  claim if @selector.selection is some(held) and old @selector.selection != held {
+    received is some(:numbered(_, _, payload))
+      and asdu.is_select(payload, @settings.address, held.setpoint)
+      and held.expires == now + @settings.select_timeout
+  }
+
+  // One selection is good for one execute, and doesn't outlast a stop.
+  claim Site.execute.calls.size <= 1
+  claim if Site.execute called { @selector.selection is none }
+  claim if succeeds and received == :control(:stop) { @selector.selection is none }
+
   Site.advance(now)
 
   var frames = List<Frame>()

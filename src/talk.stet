@@ -16,6 +16,13 @@ pub fn listener_options(settings: Settings) -> listener.Options {
 }
 
 pub fn handle_connection(edit connection: Connection, settings: Settings) fails EndReason {
+  // The session is given only what has just been read from this connection, and the clock's time.
+  claim before Session.step(_, received, now) {
+    (received is none or last take_frame returned taken and taken == received)
+      and last Clock.monotonic returned time
+      and time == now
+  }
+
   var session = Session.new(settings, Clock.monotonic())
   loop {
     connection.mark_idle()
@@ -41,6 +48,12 @@ pub fn handle_connection(edit connection: Connection, settings: Settings) fails 
 }
 
 fn take_frame(edit connection: Connection) -> Frame? {
+  // A frame's bytes are taken from the stream, so none is read twice.
+  claim if succeeds and result is some(received) {
+    (old connection.consumed).is_prefix_of(connection.consumed)
+      and frame.is_encoding(connection.consumed[old connection.consumed.size..], received)
+  }
+
   (received, size) = try frame.decode(connection.buffered())
   connection.skip(size)
   received
