@@ -17,23 +17,36 @@ pub data Settings {
 pub type Transfer = stopped | started | stopping
 
 // A frame that awaits its acknowledgment, which will vouch for the station's first `events` events.
-data Sent { at: MonotonicTime, events: Size }
+pub data Sent { at: MonotonicTime, events: Size }
 
 // The frames that have been received and not yet acknowledged.
-data Owed { count: Size, since: MonotonicTime }
+pub data Owed { count: Size, since: MonotonicTime }
 
 pub type Link {
-  settings: Settings,
+  pub readonly settings: Settings,
   pub readonly transfer: Transfer = :stopped,
-  next_to_send: Sequence = 0,
-  next_to_receive: Sequence = 0,
-  in_flight: Deque<Sent> = Deque(),
+  pub readonly next_to_send: Sequence = 0,
+  pub readonly next_to_receive: Sequence = 0,
+  pub readonly in_flight: Deque<Sent> = Deque(),
   pub readonly events_delivered: Size = 0,
-  owed: Owed? = none,
-  last_heard: MonotonicTime,
-  test_sent: MonotonicTime? = none,
+  pub readonly owed: Owed? = none,
+  pub readonly last_heard: MonotonicTime,
+  pub readonly test_sent: MonotonicTime? = none,
 }
   claim @in_flight.size <= @settings.send_window
+  claim every method { @settings == old @settings }
+
+  // No timer is put back while it runs. Only an arrival ends the wait for a frame's
+  // acknowledgment, or the silence that t3 measures.
+  claim every method {
+    if old @owed is some(was) and @owed is some(owed) { owed.since == was.since }
+  }
+  claim every method {
+    if old @test_sent is some(was) and @test_sent is some(tested) { tested == was }
+  }
+  claim every method except [receive, release] {
+    (old @in_flight).items().is_prefix_of(@in_flight.items()) and @last_heard == old @last_heard
+  }
 
 // Each of these ends the connection.
 pub table Fault      | description: Literal {
@@ -49,11 +62,55 @@ Fault is Shown {
 }
 
 pub fn Link.new(settings: Settings, now: MonotonicTime) -> Link {
+  claim result.settings == settings and result.last_heard == now
+  claim result.in_flight.is_empty() and result.owed is none and result.test_sent is none
+
   Link { settings, last_heard: now }
+}
+
+// How many more of the station's frames `received` acknowledges. They're numbered in order, so the
+// oldest one in flight has the number `next_to_send - in_flight.size`.
+pub spec fn Link.acknowledged_by(self, received: Frame?) -> Int {
+  match received {
+    some(:numbered(_, expects, _)) | some(:acknowledgment(expects)) =>
+      (expects - (@next_to_send - @in_flight.size)).floor_mod(32_768)
+    some(:control(_)) | none => 0
+  }
+}
+
+// The frames that are owed an acknowledgment once `received` has arrived. The first starts t2.
+pub spec fn Link.is_owed_after(self, received: Frame?, now: MonotonicTime, owed: Owed?) -> Bool {
+  if received is not some(:numbered(_, _, _)) { return owed == @owed }
+  owed is some(after) and match @owed {
+    some(before) => after.count == before.count + 1 and after.since == before.since
+    none => after.count == 1 and after.since == now
+  }
 }
 
 // Takes in a frame, and returns the confirmation to send at once, if it needs one.
 pub fn Link.receive(edit self, received: Frame, now: MonotonicTime) -> Frame? fails Fault {
+  // A frame is refused just when it breaks the protocol.
+  claim fails
+    == ((old self).acknowledged_by(received) > old @in_flight.size
+      or (received is :numbered(number, _, _)
+        and (number != old @next_to_receive or old @transfer is not :started))
+      or received is :control(:start_confirmed) | :control(:stop_confirmed))
+
+  // An arrival restarts t3, may start t2, and stops t1 for just what it answers.
+  claim @last_heard == now
+  claim if succeeds { (old self).is_owed_after(received, now, @owed) }
+  claim if succeeds {
+    @in_flight.items() == (old @in_flight).items()[(old self).acknowledged_by(received)..]
+  }
+
+  claim @test_sent == if received == :control(:test_confirmed) { none } else { old @test_sent }
+
+  claim if succeeds and received is :numbered(number, _, _) {
+    @next_to_receive == (number + 1) % 32_768
+  } else {
+    @next_to_receive == old @next_to_receive
+  }
+
   @last_heard = now
   match received {
     :numbered(number, expects, _) => {
@@ -85,6 +142,10 @@ fn Link.release(edit self, expects: Sequence) fails Fault {
     (expects + @in_flight.size) % sequence_modulus == @next_to_send
   }
 
+  spec count = (old self).acknowledged_by(:acknowledgment(expects))
+  claim fails == (count > old @in_flight.size)
+  claim if succeeds { @in_flight.items() == (old @in_flight).items()[count..] }
+
   outstanding = (@next_to_send - expects).floor_mod(sequence_modulus)
   if outstanding > @in_flight.size { fail Fault.bad_acknowledgment }
   while @in_flight.size > outstanding {
@@ -105,11 +166,35 @@ pub fn Link.send(edit self, take payload: Payload, events: Size, now: MonotonicT
   claim @next_to_send == (old @next_to_send + 1) % sequence_modulus
   claim @in_flight.size == old @in_flight.size + 1
 
+  // Its own t1 starts now, and no other frame's or test's is touched.
+  claim @in_flight.items() == (old @in_flight).items() + [Sent { at: now, events }]
+  claim @test_sent == old @test_sent
+  claim result == :numbered(old @next_to_send, @next_to_receive, old payload) and @owed is none
+
   number = @next_to_send
   @next_to_send = following(number)
   @in_flight.push_back(Sent { at: now, events })
   @owed = none
   :numbered(number, @next_to_receive, payload)
+}
+
+// No timer has run out with nothing done about it.
+pub spec fn Link.is_on_time(self, now: MonotonicTime) -> Bool {
+  may_wait = @in_flight.first() is not some(_) or @is_within_t1(@in_flight[0].at, now)
+  may_owe = if @owed is some(owed) {
+    now < owed.since + @settings.ack_delay and owed.count < @settings.receive_window
+  } else {
+    true
+  }
+
+  may_wait and may_owe and match @test_sent {
+    some(tested) => tested == now or @is_within_t1(tested, now)
+    none => now < @last_heard + @settings.idle_time
+  }
+}
+
+spec fn Link.is_within_t1(self, sent: MonotonicTime, now: MonotonicTime) -> Bool {
+  now < sent + @settings.reply_timeout
 }
 
 // Returns the acknowledgment and the link-control frames that are due. None of them waits for room
@@ -131,6 +216,16 @@ pub fn Link.due_frames(edit self, now: MonotonicTime) -> List<Frame> fails Fault
   claim if succeeds and old @test_sent is none and now >= @last_heard + @settings.idle_time {
     result.has(:control(:test)) and @test_sent == now
   }
+
+  claim if succeeds {
+    @is_on_time(now) and result.all(due => due is not :numbered(_, _, _))
+  }
+
+  // It stops t2 only by acknowledging, and starts t1 only by testing.
+  claim @owed == old @owed
+    or (succeeds and @owed is none and result.has(:acknowledgment(@next_to_receive)))
+  claim @test_sent == old @test_sent
+    or (succeeds and @test_sent == now and result.has(:control(:test)))
 
   if @reply_deadline() is some(deadline) and now >= deadline { fail Fault.no_reply }
 

@@ -124,6 +124,38 @@ test "while the window is full, frames are acknowledged, the link is tested, and
   })
 }
 
+test "the frames that the station sends later don't put back t1" {
+  with_server("--k 100 --t1 9s --t2 2s", () => {
+    var room = ControlRoom.start("a")
+    for _ in 0..9 {
+      expect room.ask([interrogation]).size == 4 and not room.is_closed
+      _ = room.listen(1s)
+    }
+
+    expect room.is_closed
+  })
+}
+
+test "the frames that the station receives later don't put back t2" {
+  with_server("--k 1 --w 100 --t1 9s --t2 2s", () => {
+    var room = ControlRoom.start("a")
+    expect room.ask([interrogation]).size == 1
+    for _ in 0..3 {
+      expect room.ask([interrogation]).is_empty() and room.listen(600ms).is_empty()
+    }
+
+    expect room.listen(300ms) == [:acknowledgment(4)]
+  })
+}
+
+test "a confirmation of a start or a stop closes the connection" {
+  with_server("", () => {
+    var room = ControlRoom.start("a")
+    expect room.send([:control(each(:start_confirmed, :stop_confirmed))]).is_empty()
+    expect room.is_closed
+  })
+}
+
 test "a peer that stops reading is closed at t1" {
   with_server("--k 32767 --t1 5s --t2 1s", () => {
     _ = ControlRoom.start("a")

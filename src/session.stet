@@ -36,6 +36,20 @@ pub fn Session.new(settings: Settings, now: MonotonicTime) -> Session {
   }
 }
 
+spec fn numbered_in(frames: [Frame]) -> [Frame] {
+  frames.filter(outgoing => outgoing is :numbered(_, _, _))
+}
+
+spec fn is_numbered_from(frames: [Frame], first: Int) -> Bool {
+  every i, sent in frames {
+    sent is :numbered(number, _, _) and number == (first + i) % 32_768
+  }
+}
+
+spec fn acknowledges(sent: Frame, next: Int) -> Bool {
+  sent is :numbered(_, expects, _) | :acknowledgment(expects) and expects == next
+}
+
 // Handles a frame, if one has arrived, and returns the frames to send now. A failure ends the
 // connection. It never waits, so no other connection acts in the middle of it.
 pub fn Session.step(edit self, received: Frame?, now: MonotonicTime) -> List<Frame> {
@@ -61,6 +75,36 @@ pub fn Session.step(edit self, received: Frame?, now: MonotonicTime) -> List<Fra
   claim if Site.execute called { @selector.selection is none }
   claim if succeeds and received == :control(:stop) { @selector.selection is none }
 
+  // However full the window is, no timer is left overdue.
+  claim if succeeds { @link.is_on_time(now) }
+
+  // Each numbered frame gets the next number, and holds its place in the window, with the time
+  // that it left, until it's acknowledged.
+  claim if succeeds {
+    sent = numbered_in(result)
+    waiting = (old @link).in_flight.items()[(old @link).acknowledged_by(received)..]
+    is_numbered_from(sent, old @link.next_to_send)
+      and @link.next_to_send == (old @link.next_to_send + sent.size) % 32_768
+      and @link.in_flight.size == waiting.size + sent.size
+      and waiting.is_prefix_of(@link.in_flight.items())
+      and every i in waiting.size..@link.in_flight.size { @link.in_flight[i].at == now }
+  }
+
+  // t2 runs from the first frame that's owed an acknowledgment, until one is sent.
+  claim if succeeds {
+    (old @link).is_owed_after(received, now, @link.owed)
+      or (@link.owed is none
+        and result.any(outgoing => acknowledges(outgoing, @link.next_to_receive)))
+  }
+
+  // t3 runs from the last arrival, and a test's t1 from when it left until it's confirmed.
+  claim @link.last_heard == if received is none { old @link.last_heard } else { now }
+  claim if succeeds {
+    unanswered = if received == :control(:test_confirmed) { none } else { old @link.test_sent }
+    @link.test_sent == unanswered
+      or (unanswered is none and @link.test_sent == now and result.has(:control(:test)))
+  }
+
   Site.advance(now)
 
   var frames = List<Frame>()
@@ -68,13 +112,39 @@ pub fn Session.step(edit self, received: Frame?, now: MonotonicTime) -> List<Fra
     frames.push(confirmation)
   }
 
+  sent = @fill_window(now)
+  due = @link.due_frames(now)
+  prove numbered_in(frames) == [] and numbered_in(due) == [] and numbered_in(sent) == sent
+  prove numbered_in(frames + sent + due) == sent
+  frames + sent + due
+}
+
+// Returns a numbered frame for each thing that's waiting, as far as the window has room.
+fn Session.fill_window(edit self, now: MonotonicTime) -> List<Frame> {
+  claim if succeeds { has_sent(old @link, result, now, @link) }
+
+  var frames = List<Frame>()
   latest = Site.snapshot()
   while @link.can_send() {
+    invariant has_sent(old @link, frames, now, @link)
+
     item = @outbox.next(latest) else break
     frames.push(@link.send(@message(item), @outbox.next_event, now))
   }
 
-  frames + @link.due_frames(now)
+  frames
+}
+
+spec fn has_sent(before: Link, frames: [Frame], now: MonotonicTime, after: Link) -> Bool {
+  is_numbered_from(frames, before.next_to_send)
+    and after.next_to_send == (before.next_to_send + frames.size) % 32_768
+    and match frames.last() {
+      some(latest) => after.owed is none and acknowledges(latest, after.next_to_receive)
+      none => after.owed == before.owed
+    }
+    and after.in_flight.size == before.in_flight.size + frames.size
+    and before.in_flight.items().is_prefix_of(after.in_flight.items())
+    and every i in before.in_flight.size..after.in_flight.size { after.in_flight[i].at == now }
 }
 
 pub fn Session.can_send_event(self) -> Bool {

@@ -2,6 +2,7 @@
 import tasks
 import server/listener { Connection, EndReason }
 import ./frame { Frame }
+import ./link
 import ./session { Session, Settings }
 import ./station
 
@@ -21,6 +22,20 @@ pub fn handle_connection(edit connection: Connection, settings: Settings) fails 
     (received is none or last take_frame returned taken and taken == received)
       and last Clock.monotonic returned time
       and time == now
+  }
+
+  // What a step returns is written before the next, and no wait goes past the link's next timer.
+  claim before Session.step {
+    Session.step never called
+      or (last Session.step returned frames
+        and last write(_, written, _) returned _
+        and written == frames)
+  }
+
+  claim before Connection.wait_for_more_input_or(_, _, timeout, _) {
+    last link.Link.next_deadline returned deadline
+      and last Clock.monotonic returned time
+      and timeout == deadline - time
   }
 
   var session = Session.new(settings, Clock.monotonic())
