@@ -47,6 +47,7 @@ pub type Link {
   claim every method except [receive, release] {
     (old @in_flight).items().is_prefix_of(@in_flight.items()) and @last_heard == old @last_heard
   }
+  claim every method except [receive, release] { @events_delivered == old @events_delivered }
 
 // Each of these ends the connection.
 pub table Fault      | description: Literal {
@@ -63,6 +64,7 @@ Fault is Shown {
 
 pub fn Link.new(settings: Settings, now: MonotonicTime) -> Link {
   claim result.settings == settings and result.last_heard == now
+  claim result.transfer is :stopped and result.events_delivered == 0
   claim result.in_flight.is_empty() and result.owed is none and result.test_sent is none
 
   Link { settings, last_heard: now }
@@ -76,6 +78,13 @@ pub spec fn Link.acknowledged_by(self, received: Frame?) -> Int {
       (expects - (@next_to_send - @in_flight.size)).floor_mod(32_768)
     some(:control(_)) | none => 0
   }
+}
+
+// How many events have been delivered once `received` has arrived: as many as the last frame that
+// it acknowledges vouches for.
+pub spec fn Link.delivered_after(self, received: Frame?) -> Int {
+  count = @acknowledged_by(received)
+  if 0 < count <= @in_flight.size { @in_flight[count - 1].events } else { @events_delivered }
 }
 
 // The frames that are owed an acknowledgment once `received` has arrived. The first starts t2.
@@ -105,6 +114,7 @@ pub fn Link.receive(edit self, received: Frame, now: MonotonicTime) -> Frame? fa
 
   claim @test_sent == if received == :control(:test_confirmed) { none } else { old @test_sent }
 
+  claim if succeeds { @events_delivered == (old self).delivered_after(received) }
   claim if succeeds and received is :numbered(number, _, _) {
     @next_to_receive == (number + 1) % 32_768
   } else {
@@ -145,6 +155,7 @@ fn Link.release(edit self, expects: Sequence) fails Fault {
   spec count = (old self).acknowledged_by(:acknowledgment(expects))
   claim fails == (count > old @in_flight.size)
   claim if succeeds { @in_flight.items() == (old @in_flight).items()[count..] }
+  claim @events_delivered == (old self).delivered_after(:acknowledgment(expects))
 
   outstanding = (@next_to_send - expects).floor_mod(sequence_modulus)
   if outstanding > @in_flight.size { fail Fault.bad_acknowledgment }

@@ -320,6 +320,17 @@ test "what a dead link didn't acknowledge, and what happened since, reaches the 
   })
 }
 
+test "the next connection begins with the first event whose own frame wasn't acknowledged" {
+  with_server("", () => {
+    acknowledged = each(0..=6)  // of three replies and then three events
+    var first = ControlRoom.start("a")
+    expect first.ask([select(360.0), execute(360.0)]).size == 6
+    _ = first.send([:acknowledgment(acknowledged)])
+    scenarios.close("a")
+    expect ControlRoom.start("b").backlog == discharge_events[max(acknowledged - 3, 0)..]
+  })
+}
+
 test "events wait through a stop, even if another connection acknowledges them" {
   with_server("", () => {
     var room = ControlRoom.start("a"), operator = ControlRoom.start("b")

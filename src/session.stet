@@ -1,7 +1,7 @@
 // What the station does for one connection, apart from reading and writing its socket.
 import ./asdu { Request, StationAddress }
 import ./frame { Frame, Payload }
-import ./link { Link }
+import ./link { Link, Sent }
 import ./outbox { Item, Outbox, TooManyReplies }
 import ./selection { Selector, Setpoint }
 import ./station { Site }
@@ -15,7 +15,17 @@ pub type Session {
   selector: Selector,
   has_started: Bool = false,
 }
+  // No frame vouches for an event that this connection hasn't reached.
+  claim @link.events_delivered <= @outbox.next_event
+  claim every sent in @link.in_flight { sent.events <= @outbox.next_event }
+  claim if not @has_started {
+    @link.transfer is not :started and @link.in_flight.is_empty() and @link.events_delivered == 0
+  }
+
   claim every method { @settings == old @settings }
+  claim every method {
+    if old @has_started { @has_started }
+  }
 
 pub data FellBehind {}
 
@@ -26,7 +36,7 @@ FellBehind is Shown {
 }
 
 pub fn Session.new(settings: Settings, now: MonotonicTime) -> Session {
-  claim result.selector.selection is none
+  claim result.selector.selection is none and not result.has_started
 
   Session {
     settings,
@@ -48,6 +58,36 @@ spec fn is_numbered_from(frames: [Frame], first: Int) -> Bool {
 
 spec fn acknowledges(sent: Frame, next: Int) -> Bool {
   sent is :numbered(_, expects, _) | :acknowledgment(expects) and expects == next
+}
+
+// The frames carry the station's events from `first` up to `end`, in order. Each one's record
+// vouches for one more event if it carries the next, and otherwise for no more than the one before.
+spec fn carry_events(
+  frames: [Frame],
+  records: [Sent],
+  first: Int,
+  end: Int,
+  address: StationAddress,
+) -> Bool {
+  records.size == frames.size
+    and end == vouched_before(records, records.size, first)
+    and every i in 0..frames.size {
+      next = vouched_before(records, i, first)
+      records[i].events == next
+        or (records[i].events == next + 1 and carries(frames[i], next, address))
+    }
+}
+
+spec fn vouched_before(records: [Sent], at: Int, first: Int) -> Int {
+  if 0 < at <= records.size { records[at - 1].events } else { first }
+}
+
+spec fn carries(sent: Frame, number: Int, address: StationAddress) -> Bool {
+  any Site.event(asked) returned some(event) {
+    asked == number
+      and sent is :numbered(_, _, payload)
+      and payload == asdu.event_message(event, address)
+  }
 }
 
 // Handles a frame, if one has arrived, and returns the frames to send now. A failure ends the
@@ -105,6 +145,34 @@ pub fn Session.step(edit self, received: Frame?, now: MonotonicTime) -> List<Fra
       or (unanswered is none and @link.test_sent == now and result.has(:control(:test)))
   }
 
+  // Events are marked only as far as a frame that has been acknowledged vouches for them.
+  claim before Site.acknowledge(count) { count == (old @link).delivered_after(received) }
+  claim if succeeds {
+    @link.events_delivered == (old @link).delivered_after(received)
+  }
+
+  // A connection begins at the first event that isn't marked, and from then on carries on from
+  // where it was. Its frames vouch for no more events than they've carried.
+  claim if succeeds {
+    sent = numbered_in(result)
+    records = @link.in_flight.items()[@link.in_flight.size - sent.size..]
+    if received == :control(:start) and not old @has_started {
+      @has_started
+        and any Site.first_unacknowledged returned first {
+          carry_events(sent, records, first, @outbox.next_event, @settings.address)
+        }
+    } else {
+      @has_started == old @has_started
+        and carry_events(
+          sent,
+          records,
+          old @outbox.next_event,
+          @outbox.next_event,
+          @settings.address,
+        )
+    }
+  }
+
   Site.advance(now)
 
   var frames = List<Frame>()
@@ -122,11 +190,22 @@ pub fn Session.step(edit self, received: Frame?, now: MonotonicTime) -> List<Fra
 // Returns a numbered frame for each thing that's waiting, as far as the window has room.
 fn Session.fill_window(edit self, now: MonotonicTime) -> List<Frame> {
   claim if succeeds { has_sent(old @link, result, now, @link) }
+  claim if succeeds {
+    records = @link.in_flight.items()[old @link.in_flight.size..]
+    carry_events(result, records, old @outbox.next_event, @outbox.next_event, @settings.address)
+  }
 
   var frames = List<Frame>()
   latest = Site.snapshot()
   while @link.can_send() {
     invariant has_sent(old @link, frames, now, @link)
+    invariant carry_events(
+      frames,
+      @link.in_flight.items()[old @link.in_flight.size..],
+      old @outbox.next_event,
+      @outbox.next_event,
+      @settings.address,
+    )
 
     item = @outbox.next(latest) else break
     frames.push(@link.send(@message(item), @outbox.next_event, now))

@@ -24,6 +24,14 @@ pub shared port Site = Station {
 pub type Station { battery: Battery, events: EventLog }
   claim every method except [execute] { @battery.setpoint == old @battery.setpoint }
 
+  // An event is kept, under the same number, until `acknowledge` marks it.
+  claim every method except [acknowledge] { @events.acknowledged == old @events.acknowledged }
+  claim every method {
+    every number in @events.acknowledged..old @events.count {
+      @event(number) is not none and @event(number) == (old self).event(number)
+    }
+  }
+
 // The readings as they stand after the first `event_count` events.
 pub data Snapshot { readings: List<Reading>, event_count: Size }
 
@@ -89,6 +97,14 @@ pub fn Station.event(self, number: Size) -> Event? { @events.get(number) }
 
 pub fn Station.event_count(self) -> Size { @events.count }
 
-pub fn Station.first_unacknowledged(self) -> Size { @events.acknowledged }
+pub fn Station.first_unacknowledged(self) -> Size {
+  claim result == @events.acknowledged
 
-pub fn Station.acknowledge(edit self, count: Size) { @events.acknowledge(count) }
+  @events.acknowledged
+}
+
+pub fn Station.acknowledge(edit self, count: Size) {
+  claim @events.acknowledged == max(old @events.acknowledged, count)
+
+  @events.acknowledge(count)
+}
