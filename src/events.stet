@@ -43,8 +43,8 @@ pub fn EventLog.add(edit self, event: Event) {
 
 // Records that the first `count` events have reached the control room.
 pub fn EventLog.acknowledge(edit self, count: Size) {
+  proved require count <= @count
   claim @acknowledged == max(old @acknowledged, count)
 
-  if count > @count { panic("only an event that has happened can have been sent") }
   @acknowledged = max(@acknowledged, count)
 }

@@ -241,7 +241,10 @@ fn Session.message(self, item: Item) -> Payload {
 
 fn Session.receive(edit self, incoming: Frame, now: MonotonicTime) -> Frame? {
   confirmation = @link.receive(incoming, now)
-  Site.acknowledge(@link.events_delivered)
+  if not Site.acknowledge(@link.events_delivered) {
+    panic("only an event that has happened can have been sent")
+  }
+
   match incoming {
     :numbered(_, _, payload) => @answer(asdu.parse(payload, @settings.address), now)
     :control(:start) if not @has_started => {

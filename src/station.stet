@@ -103,8 +103,13 @@ pub fn Station.first_unacknowledged(self) -> Size {
   @events.acknowledged
 }
 
-pub fn Station.acknowledge(edit self, count: Size) {
-  claim @events.acknowledged == max(old @events.acknowledged, count)
+// Marks the first `count` events. If there haven't been so many, it returns false and marks none,
+// so that the caller's bug ends its own connection and not the process.
+pub fn Station.acknowledge(edit self, count: Size) -> Bool {
+  claim result == (count <= @events.count) and @events.count == old @events.count
+  claim @events.acknowledged == max(old @events.acknowledged, if result { count } else { 0 })
 
+  if count > @events.count { return false }
   @events.acknowledge(count)
+  true
 }

@@ -48,6 +48,12 @@ test "while too many events wait, the battery can only be stopped" {
   var station = small_station(3)
   expect station.command(36.0)
   expect not station.command(20.0) and station.command(0.0)
-  station.acknowledge(4)
-  expect station.command(20.0)
+  expect station.acknowledge(4) and station.command(20.0)
+}
+
+test "an event that hasn't happened can't be acknowledged, and the station carries on" {
+  var station = small_station(100)
+  expect station.command(36.0) and station.event_count() == 3
+  expect not station.acknowledge(4) and station.first_unacknowledged() == 0
+  expect station.acknowledge(3) and station.first_unacknowledged() == 3
 }
