@@ -44,6 +44,7 @@
 - An interrogation reads the statuses when it's accepted, and the measurements when the statuses
   are sent.
 - While 100,000 events are unacknowledged, any setpoint but 0 is refused, so none has to be dropped.
+  The same goes for good once nearly 2^56 events have happened, so their numbers never run out.
 
 **Closing**
 - STOPDT is confirmed once all of the station's frames have been acknowledged.

@@ -58,6 +58,8 @@ pub fn Battery.is_high(self) -> Bool {
 
 // The state of charge, to the nearest tenth of a percent.
 pub fn Battery.charge_permille(self) -> Int {
+  claim 0 <= result <= 1000
+
   step = @limits.capacity * (millijoules_per_kwh / 1000)
   (@energy + step / 2) / step
 }
@@ -107,6 +109,15 @@ pub fn Battery.execute(edit self, permit: Permit) -> Bool {
 
 // Lets the power flow until `now`. Part of a millisecond is left for the next call.
 pub fn Battery.advance(edit self, now: MonotonicTime) {
+  // The charge only moves the way that the setpoint drives it.
+  claim if @setpoint >= 0 {
+    @energy <= old @energy and @charge_permille() <= (old self).charge_permille()
+  }
+
+  claim if @setpoint <= 0 {
+    @energy >= old @energy and @charge_permille() >= (old self).charge_permille()
+  }
+
   elapsed_ms = (now - @as_of).ms()
   if elapsed_ms <= 0 { return }
   @as_of += Duration.from_ms(elapsed_ms)

@@ -1,14 +1,17 @@
 // The station's events, numbered from 0 in the order that they happened. Each connection keeps its
 // own place among them.
-must only panic explicitly
+must not panic
 
 import ./points { Reading }
+
+// How many events can ever be numbered, which is the largest Size.
+pub const max_count = 1 << 56
 
 pub data Event { reading: Reading, time: Moment }
 
 // It keeps the latest `capacity` events, and any older ones that nobody has acknowledged.
 pub type EventLog {
-  capacity: Size,
+  pub readonly capacity: Size,
   kept: Deque<Event> = Deque(),
   pub readonly count: Size = 0,         // how many events there have ever been
   pub readonly acknowledged: Size = 0,  // the number of the first that nobody has acknowledged
@@ -33,6 +36,7 @@ pub fn EventLog.get(self, number: Size) -> Event? { @kept.get(number - @first_ke
 pub fn EventLog.is_backed_up(self) -> Bool { @count - @acknowledged >= @capacity }
 
 pub fn EventLog.add(edit self, event: Event) {
+  proved require @count < max_count
   claim @count == old @count + 1
   claim @get(old @count) == event
 

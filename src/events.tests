@@ -2,6 +2,9 @@ fn numbered(value: Int) -> Event {
   Event { reading: Reading { point: :power, value }, time: Moment.epoch() }
 }
 
+// A log whose `count` events have all been acknowledged, and are gone.
+pub fn log_after(count: Size) -> EventLog { EventLog { capacity: 100, count, acknowledged: count } }
+
 test "only an acknowledged event makes room for a new one" {
   var log = EventLog.new(3)
   for number in 0..4 {

@@ -44,3 +44,18 @@ fn flag(is_on: Bool) -> Int {
 }
 
 pub fn read_all(battery: Battery) -> List<Reading> { Point.all.map(point => point.read(battery)) }
+
+// The most times that the readings can still change if the battery is left alone or stopped. The
+// charge only moves one way, and each alarm only flips once on that way.
+pub spec fn changes_left(battery: Battery) -> Int {
+  claim 0 <= result <= 1005
+
+  if battery.setpoint == 0 { return 0 }
+  steps_down = battery.charge_permille()
+    + flag(battery.is_full())
+    + flag(battery.is_high())
+    + flag(not battery.is_low())
+    + flag(not battery.is_empty())
+  steps = if battery.setpoint > 0 { steps_down } else { 1004 - steps_down }
+  steps + 1  // for the stop
+}

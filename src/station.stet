@@ -1,6 +1,6 @@
 // What all the connections share: the battery, and the events that its changes make. A panic here
-// would end the process, so the guards are proved.
-must only panic explicitly
+// would end the process, so it's proved that there's none.
+must not panic
 
 import tasks
 import ./battery { Battery }
@@ -21,7 +21,15 @@ pub shared port Site = Station {
   acknowledge,
 }
 
+// More events than an execute, all that the battery then does by itself, and a stop can make.
+const reserve = 10_000
+
 pub type Station { battery: Battery, events: EventLog }
+  // There's always room for all that the battery may still do, so the backlog has a limit and the
+  // events never run out of numbers.
+  claim @most_events() <= @events.acknowledged + @events.capacity + reserve
+  claim @most_events() <= events.max_count
+
   claim every method except [execute] { @battery.setpoint == old @battery.setpoint }
 
   // An event is kept, under the same number, until `acknowledge` marks it.
@@ -31,6 +39,11 @@ pub type Station { battery: Battery, events: EventLog }
       @event(number) is not none and @event(number) == (old self).event(number)
     }
   }
+
+// The most events that there can be until the next execute that isn't a stop.
+spec fn Station.most_events(self) -> Int {
+  @events.count + Point.all.size * points.changes_left(@battery)
+}
 
 // The readings as they stand after the first `event_count` events.
 pub data Snapshot { readings: List<Reading>, event_count: Size }
@@ -53,7 +66,8 @@ pub fn Station.advance(edit self, now: MonotonicTime) {
 // a battery that's left alone reaches a limit and makes no more.
 pub fn Station.allows(self, setpoint: Setpoint) -> Bool {
   watts = setpoint.watts() else return false
-  @battery.allows(watts) and (watts == 0 or not @events.is_backed_up())
+  has_room = not @events.is_backed_up() and @events.count <= events.max_count - reserve
+  @battery.allows(watts) and (watts == 0 or has_room)
 }
 
 // Returns whether the permit's value became the setpoint. Call `advance` first, so that the time
@@ -70,7 +84,14 @@ pub fn Station.execute(edit self, permit: Permit) -> Bool {
   true
 }
 
+spec fn reads_the_same(before: Battery, after: Battery) -> Bool {
+  every point in Point.all { point.read(before) == point.read(after) }
+}
+
 fn record_changes(edit log: EventLog, before: Battery, after: Battery) {
+  proved require reads_the_same(before, after) or log.count + Point.all.size <= events.max_count
+  claim log.count <= old log.count + if reads_the_same(before, after) { 0 } else { Point.all.size }
+
   // Each reading that changed gets an event, and each new event has the new reading.
   claim every point in Point.all {
     if point.read(after) != point.read(before) {

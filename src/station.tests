@@ -57,3 +57,13 @@ test "an event that hasn't happened can't be acknowledged, and the station carri
   expect not station.acknowledge(4) and station.first_unacknowledged() == 0
   expect station.acknowledge(3) and station.first_unacknowledged() == 3
 }
+
+test "as the events run out of numbers, the battery can still run down and be stopped" {
+  last_count = events.max_count - reserve
+  var station = Station { ..small_station(100), events: events.log_after(last_count) }
+  expect station.command(36.0) and not station.command(20.0)
+  for tenths in 0..=100 { station.advance(start + tenths * 100ms) }
+  expect station.command(0.0)
+  expect station.changes_from(station.event_count() - 3) == "charge=40000 power=0 setpoint=0"
+  expect station.event_count() == last_count + 108
+}
