@@ -67,6 +67,12 @@ pub fn Battery.charge_permille(self) -> Int {
 // Whether the rating and the charge allow this power now.
 pub fn Battery.allows(self, watts: Int) -> Bool {
   claim if watts == 0 { result }
+  claim if watts != 0 {
+    limit_percent = if watts > 0 { @limits.min_charge } else { @limits.max_charge }
+    result
+      == (-1000 * @limits.charge_rating <= watts <= 1000 * @limits.discharge_rating
+        and 100 * @energy != limit_percent * @limits.capacity * 3_600_000_000)
+  }
 
   if watts > 0 {
     return watts <= 1000 * @limits.discharge_rating and not @is_empty()
@@ -109,6 +115,9 @@ pub fn Battery.execute(edit self, permit: Permit) -> Bool {
 
 // Lets the power flow until `now`. Part of a millisecond is left for the next call.
 pub fn Battery.advance(edit self, now: MonotonicTime) {
+  // Time alone changes the power only by stopping it at a limit.
+  claim @power() == (old self).power() or (@power() == 0 and (@is_empty() or @is_full()))
+
   // The charge only moves the way that the setpoint drives it.
   claim if @setpoint >= 0 {
     @energy <= old @energy and @charge_permille() <= (old self).charge_permille()

@@ -255,6 +255,22 @@ test "an execute is refused if the battery has emptied since the selection" {
   })
 }
 
+test "a charge stops at the upper limit that the user gave" {
+  with_server("--capacity-kwh 1 --k 500 --max-percent 70 --alarm-margin 1", () => {
+    var room = ControlRoom.start("a")
+    expect room.ask([select(-360.0), execute(-360.0)]).has("setpoint finished")
+    expect room.listen(5s).map(describe).last_items(6) == [
+      "event 1004=1",
+      "event 2001=69.3",  // It gains 1% between readings.
+      "event 1001=0",
+      "event 1006=1",
+      "event 2001=70",
+      "event 2002=0",
+    ]
+    expect room.command([select(-1.0), select(1.0)]) == ["refused", "confirmed"]
+  })
+}
+
 test "of control rooms that all execute at once, only the one that selected succeeds" {
   with_server("", () => {
     var rooms = List.filled_by(3, i => ControlRoom.start("room-{i}"))

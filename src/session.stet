@@ -1,7 +1,9 @@
 // What the station does for one connection, apart from reading and writing its socket.
+part session_terms
+
 import ./asdu { Request, StationAddress }
 import ./frame { Frame, Payload }
-import ./link { Link, Sent }
+import ./link { Link }
 import ./outbox { Item, Outbox, TooManyReplies }
 import ./selection { Selector, Setpoint }
 import ./station { Site }
@@ -37,56 +39,14 @@ FellBehind is Shown {
 
 pub fn Session.new(settings: Settings, now: MonotonicTime) -> Session {
   claim result.selector.selection is none and not result.has_started
+  claim result.settings == settings and result.link.settings == settings.link
+  claim result.link.last_heard == now
 
   Session {
     settings,
     link: Link.new(settings.link, now),
     outbox: Outbox.new(first_event: 0),
     selector: Selector.new(),
-  }
-}
-
-spec fn numbered_in(frames: [Frame]) -> [Frame] {
-  frames.filter(outgoing => outgoing is :numbered(_, _, _))
-}
-
-spec fn is_numbered_from(frames: [Frame], first: Int) -> Bool {
-  every i, sent in frames {
-    sent is :numbered(number, _, _) and number == (first + i) % 32_768
-  }
-}
-
-spec fn acknowledges(sent: Frame, next: Int) -> Bool {
-  sent is :numbered(_, expects, _) | :acknowledgment(expects) and expects == next
-}
-
-// The frames carry the station's events from `first` up to `end`, in order. Each one's record
-// vouches for one more event if it carries the next, and otherwise for no more than the one before.
-spec fn carry_events(
-  frames: [Frame],
-  records: [Sent],
-  first: Int,
-  end: Int,
-  address: StationAddress,
-) -> Bool {
-  records.size == frames.size
-    and end == vouched_before(records, records.size, first)
-    and every i in 0..frames.size {
-      next = vouched_before(records, i, first)
-      records[i].events == next
-        or (records[i].events == next + 1 and carries(frames[i], next, address))
-    }
-}
-
-spec fn vouched_before(records: [Sent], at: Int, first: Int) -> Int {
-  if 0 < at <= records.size { records[at - 1].events } else { first }
-}
-
-spec fn carries(sent: Frame, number: Int, address: StationAddress) -> Bool {
-  any Site.event(asked) returned some(event) {
-    asked == number
-      and sent is :numbered(_, _, payload)
-      and payload == asdu.event_message(event, address)
   }
 }
 
@@ -109,6 +69,17 @@ pub fn Session.step(edit self, received: Frame?, now: MonotonicTime) -> List<Fra
       and asdu.is_select(payload, @settings.address, held.setpoint)
       and held.expires == now + @settings.select_timeout
   }
+
+  // An execute that matches does reach the battery, which has first been brought up to date.
+  claim if succeeds
+      and received is some(:numbered(_, _, payload))
+      and old @selector.selection is some(held) {
+    if asdu.is_execute(payload, @settings.address, held.setpoint) and now < held.expires {
+      Site.execute called
+    }
+  }
+
+  claim before Site.execute { Site.advance(now) called }
 
   // One selection is good for one execute, and doesn't outlast a stop.
   claim Site.execute.calls.size <= 1
@@ -153,24 +124,21 @@ pub fn Session.step(edit self, received: Frame?, now: MonotonicTime) -> List<Fra
 
   // A connection begins at the first event that isn't marked, and from then on carries on from
   // where it was. Its frames vouch for no more events than they've carried.
-  claim if succeeds {
-    sent = numbered_in(result)
-    records = @link.in_flight.items()[@link.in_flight.size - sent.size..]
-    if received == :control(:start) and not old @has_started {
-      @has_started
-        and any Site.first_unacknowledged returned first {
-          carry_events(sent, records, first, @outbox.next_event, @settings.address)
-        }
-    } else {
-      @has_started == old @has_started
-        and carry_events(
-          sent,
-          records,
-          old @outbox.next_event,
-          @outbox.next_event,
-          @settings.address,
-        )
-    }
+  spec is_first_start = received == :control(:start) and not old @has_started
+  claim if succeeds { @has_started == (old @has_started or is_first_start) }
+  claim if succeeds and is_first_start {
+    any Site.first_unacknowledged returned first { @has_carried(numbered_in(result), first) }
+  }
+
+  claim if succeeds and not is_first_start {
+    @has_carried(numbered_in(result), old @outbox.next_event)
+  }
+
+  // No event is left waiting while the window has room.
+  claim if succeeds
+      and @link.transfer is :started
+      and @link.in_flight.size < @link.settings.send_window {
+    last Site.snapshot returned latest and @outbox.next_event == latest.event_count
   }
 
   Site.advance(now)
@@ -189,41 +157,21 @@ pub fn Session.step(edit self, received: Frame?, now: MonotonicTime) -> List<Fra
 
 // Returns a numbered frame for each thing that's waiting, as far as the window has room.
 fn Session.fill_window(edit self, now: MonotonicTime) -> List<Frame> {
-  claim if succeeds { has_sent(old @link, result, now, @link) }
   claim if succeeds {
-    records = @link.in_flight.items()[old @link.in_flight.size..]
-    carry_events(result, records, old @outbox.next_event, @outbox.next_event, @settings.address)
+    has_sent(old @link, result, now, @link) and @has_carried(result, old @outbox.next_event)
   }
 
   var frames = List<Frame>()
   latest = Site.snapshot()
   while @link.can_send() {
     invariant has_sent(old @link, frames, now, @link)
-    invariant carry_events(
-      frames,
-      @link.in_flight.items()[old @link.in_flight.size..],
-      old @outbox.next_event,
-      @outbox.next_event,
-      @settings.address,
-    )
+    invariant @has_carried(frames, old @outbox.next_event)
 
     item = @outbox.next(latest) else break
     frames.push(@link.send(@message(item), @outbox.next_event, now))
   }
 
   frames
-}
-
-spec fn has_sent(before: Link, frames: [Frame], now: MonotonicTime, after: Link) -> Bool {
-  is_numbered_from(frames, before.next_to_send)
-    and after.next_to_send == (before.next_to_send + frames.size) % 32_768
-    and match frames.last() {
-      some(latest) => after.owed is none and acknowledges(latest, after.next_to_receive)
-      none => after.owed == before.owed
-    }
-    and after.in_flight.size == before.in_flight.size + frames.size
-    and before.in_flight.items().is_prefix_of(after.in_flight.items())
-    and every i in before.in_flight.size..after.in_flight.size { after.in_flight[i].at == now }
 }
 
 pub fn Session.can_send_event(self) -> Bool {

@@ -31,6 +31,10 @@ pub type Station { battery: Battery, events: EventLog }
   claim @most_events() <= events.max_count
 
   claim every method except [execute] { @battery.setpoint == old @battery.setpoint }
+  claim every method { @battery.limits == old @battery.limits }
+
+  // No reading changes without an event, and no event has a reading that's out of date.
+  claim every method { has_recorded(old @events, @events, old @battery, @battery) }
 
   // An event is kept, under the same number, until `acknowledge` marks it.
   claim every method except [acknowledge] { @events.acknowledged == old @events.acknowledged }
@@ -53,6 +57,9 @@ pub fn Station.new(battery: Battery, event_capacity: Size = 100_000) -> Station 
 }
 
 pub fn Station.snapshot(self) -> Snapshot {
+  claim result.event_count == @events.count
+  claim result.readings == Point.all.map(point => point.read(@battery))
+
   Snapshot { readings: points.read_all(@battery), event_count: @event_count() }
 }
 
@@ -65,6 +72,11 @@ pub fn Station.advance(edit self, now: MonotonicTime) {
 // Events can't be dropped, so while too many wait, only a stop is allowed. That bounds them, since
 // a battery that's left alone reaches a limit and makes no more.
 pub fn Station.allows(self, setpoint: Setpoint) -> Bool {
+  // What the battery allows is only refused when events are short of room.
+  claim if setpoint.watts() is some(watts) and @battery.allows(watts) {
+    result or @events.count >= min(@events.acknowledged + @events.capacity, (1 << 56) - 10_000)
+  }
+
   watts = setpoint.watts() else return false
   has_room = not @events.is_backed_up() and @events.count <= events.max_count - reserve
   @battery.allows(watts) and (watts == 0 or has_room)
@@ -84,6 +96,19 @@ pub fn Station.execute(edit self, permit: Permit) -> Bool {
   true
 }
 
+// Each reading that changed has a new event, and each new event has the new reading.
+spec fn has_recorded(was: EventLog, log: EventLog, before: Battery, after: Battery) -> Bool {
+  has_each_change = every point in Point.all {
+    if point.read(after) != point.read(before) {
+      any number in was.count..log.count { log.get(number)?.reading == point.read(after) }
+    }
+  }
+
+  was.count <= log.count and has_each_change and every number in was.count..log.count {
+    log.get(number) is some(event) and event.reading == event.reading.point.read(after)
+  }
+}
+
 spec fn reads_the_same(before: Battery, after: Battery) -> Bool {
   every point in Point.all { point.read(before) == point.read(after) }
 }
@@ -91,17 +116,7 @@ spec fn reads_the_same(before: Battery, after: Battery) -> Bool {
 fn record_changes(edit log: EventLog, before: Battery, after: Battery) {
   proved require reads_the_same(before, after) or log.count + Point.all.size <= events.max_count
   claim log.count <= old log.count + if reads_the_same(before, after) { 0 } else { Point.all.size }
-
-  // Each reading that changed gets an event, and each new event has the new reading.
-  claim every point in Point.all {
-    if point.read(after) != point.read(before) {
-      any number in (old log).count..log.count { log.get(number)?.reading == point.read(after) }
-    }
-  }
-
-  claim every number in (old log).count..log.count {
-    log.get(number) is some(event) and event.reading == event.reading.point.read(after)
-  }
+  claim has_recorded(old log, log, before, after)
 
   time = Clock.now()
   for point in Point.all {

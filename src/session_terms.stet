@@ -1,0 +1,55 @@
+// The terms that a session's claims use. None of this is built.
+part of session
+
+spec fn numbered_in(frames: [Frame]) -> [Frame] {
+  frames.filter(outgoing => outgoing is :numbered(_, _, _))
+}
+
+spec fn is_numbered_from(frames: [Frame], first: Int) -> Bool {
+  every i, sent in frames {
+    sent is :numbered(number, _, _) and number == (first + i) % 32_768
+  }
+}
+
+spec fn acknowledges(sent: Frame, next: Int) -> Bool {
+  sent is :numbered(_, expects, _) | :acknowledgment(expects) and expects == next
+}
+
+// The link went from `before` to `after` by sending just these frames, at `now`.
+spec fn has_sent(before: Link, frames: [Frame], now: MonotonicTime, after: Link) -> Bool {
+  is_numbered_from(frames, before.next_to_send)
+    and after.next_to_send == (before.next_to_send + frames.size) % 32_768
+    and match frames.last() {
+      some(latest) => after.owed is none and acknowledges(latest, after.next_to_receive)
+      none => after.owed == before.owed
+    }
+    and after.in_flight.size == before.in_flight.size + frames.size
+    and before.in_flight.items().is_prefix_of(after.in_flight.items())
+    and every i in before.in_flight.size..after.in_flight.size { after.in_flight[i].at == now }
+}
+
+// `frames`, which are the newest in flight, carry the events from `first` up to the outbox's next,
+// in order. Each vouches for one more event if it carries that one, and otherwise for no more.
+spec fn Session.has_carried(self, frames: [Frame], first: Int) -> Bool {
+  frames.size <= @link.in_flight.size and {
+    records = @link.in_flight.items()[@link.in_flight.size - frames.size..]
+    @outbox.next_event == vouched_before(records, frames.size, first)
+      and every i in 0..frames.size {
+        next = vouched_before(records, i, first)
+        records[i].events == next
+          or (records[i].events == next + 1 and carries(frames[i], next, @settings.address))
+      }
+  }
+}
+
+spec fn vouched_before(records: [link.Sent], at: Int, first: Int) -> Int {
+  if 0 < at <= records.size { records[at - 1].events } else { first }
+}
+
+spec fn carries(sent: Frame, number: Int, address: StationAddress) -> Bool {
+  any Site.event(asked) returned some(event) {
+    asked == number
+      and sent is :numbered(_, _, payload)
+      and payload == asdu.event_message(event, address)
+  }
+}
