@@ -47,7 +47,8 @@
   The same goes for good once nearly 2^56 events have happened, so their numbers never run out.
 
 **Closing**
-- STOPDT is confirmed once all of the station's frames have been acknowledged.
+- STOPDT is confirmed once all of the station's frames have been acknowledged. A STARTDT
+  before then withdraws the stop, which is never confirmed.
 - A connection is closed, with a line in the log, for a malformed frame or message, a wrong
   sequence number, a numbered frame while stopped, or a confirmation of a start or a stop.
 - So is one that stalls for t1 partway through a frame or while the station writes to it, that

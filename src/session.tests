@@ -1,21 +1,33 @@
 // Two control rooms take generated steps against one station. Each checks what it's sent by the
-// rules in NOTES.md.
-import ./control_room { describe, execute, interrogation, readings, select }
+// rules in NOTES.md, and keeps its own account of the timers.
+import ./control_room { describe, execute, interrogation, readings, select, setpoint_command }
 import ./points { Point }
 import ./station { small_station }
 
 const window = 3
+const most_owed = 2
+const t2 = 1s
+const tick = 100ms
 
-const settings = Settings {
-  link: link.Settings {
-    send_window: window,
-    receive_window: 2,
-    reply_timeout: 24h,
-    ack_delay: 1s,
-    idle_time: 24h,
-  },
-  address: 1,
-  select_timeout: 1s,
+// With `never_reached`, links last long enough for the battery to reach its limits.
+table Timers    | t1: Duration | t3: Duration {
+  never_reached | 24h          | 24h
+  test_first    | 3s           | 1.5s
+  give_up_first | 1.5s         | 2s
+}
+
+fn Timers.settings(self) -> Settings {
+  Settings {
+    link: link.Settings {
+      send_window: window,
+      receive_window: most_owed,
+      reply_timeout: @t1,
+      ack_delay: t2,
+      idle_time: @t3,
+    },
+    address: 1,
+    select_timeout: 1s,
+  }
 }
 
 table Value | kilowatts: F32 {
@@ -27,84 +39,162 @@ table Value | kilowatts: F32 {
 
 type Action =
   | interrogate
+  | cancel_interrogation
   | select(Value)
   | execute(Value)
   | operate(Value)
+  | cancel_selection
   | acknowledge(all_but: Few)
+  | start
+  | stop
+  | test_link
+  | confirm_test
   | pause(tenths: Tenths)
-  | reconnect
+  | reconnect(starts: Bool)
 
 type Few = Int where 0 <= it <= 2
-type Tenths = Int where 0 <= it <= 12
+type Tenths = Int where 0 <= it <= 35
 
 data Room {
   session: Session,
-  sent: Size = 0,
-  received: Size = 0,
+  timers: Timers,
+  transfer: link.Transfer = :stopped,
+
+  // What it has sent.
+  last_spoke: MonotonicTime,
+  sent_at: List<MonotonicTime> = [],  // by frame number
+  answered: Size = 0,                 // how many of those the station has acknowledged
+  selected: (Value, MonotonicTime)? = none,
+
+  // What it's waiting for, in order.
+  confirmations: List<frame.Control> = [],
+  replies: List<Text> = [],
+  reports: List<Text> = [],
+
+  // What it has received.
+  received_at: List<MonotonicTime> = [],  // by frame number
   acknowledged: Size = 0,
-  next_event: Size,
+  tested_at: MonotonicTime? = none,       // until it confirms the test
+  next_event: Size? = none,               // once it has started
   event_frames: Map<Size, Size> = Map(),  // each event's number, by the frame that it came in
   picture: Map<Int, F32> = Map(),         // the latest value of each point
-  selected: (Value, MonotonicTime)? = none,
-  interrogations: Int = 0,  // those confirmed and not finished
+}
+
+fn Room.new(timers: Timers, now: MonotonicTime) -> Room {
+  Room { session: Session.new(timers.settings(), now), timers, last_spoke: now }
+}
+
+fn Room.in_flight(self) -> Int { @received_at.size - @acknowledged }
+
+fn Room.is_dead(self, now: MonotonicTime) -> Bool {
+  [@received_at.get(@acknowledged), @tested_at].any(
+    since => since is some(time) and now >= time + @timers.t1
+  )
+}
+
+fn Room.is_ack_due(self, now: MonotonicTime) -> Bool {
+  oldest = @sent_at.get(@answered) else return false
+  @transfer is :stopping or @sent_at.size - @answered >= most_owed or now >= oldest + t2
+}
+
+fn Room.is_test_due(self, now: MonotonicTime) -> Bool {
+  @tested_at is none and now >= @last_spoke + @timers.t3
+}
+
+fn Room.is_stop_due(self) -> Bool { @transfer is :stopping and @in_flight() == 0 }
+
+// Nothing comes before it's due.
+fn Room.exchange(edit self, sent: Frame?, now: MonotonicTime) {
+  if sent is not none { @last_spoke = now }
+  for received in @session.step(sent, now) {
+    match received {
+      :numbered(number, expects, message) => {
+        expect @transfer is :started and @in_flight() < window
+        expect number == @received_at.size and expects == @sent_at.size
+        @read(describe(received), message)
+        @received_at.push(now)
+        @answered = expects
+      }
+      :acknowledgment(expects) => {
+        expect @is_ack_due(now) and expects == @sent_at.size
+        @answered = expects
+      }
+      :control(:test) => {
+        expect @is_test_due(now)
+        @tested_at = now
+      }
+      :control(:stop_confirmed) => {
+        expect @is_stop_due() and @answered == @sent_at.size
+        @transfer = :stopped
+      }
+      :control(control) => expect @confirmations.pop() == control
+    }
+  }
+}
+
+// Nothing that's due is still to come.
+fn Room.expect_up_to_date(self, now: MonotonicTime) {
+  expect not @is_ack_due(now) and not @is_test_due(now) and not @is_stop_due()
+  expect @confirmations.is_empty()
+  if @transfer is :started and @in_flight() < window {
+    expect @replies.is_empty() and @reports.is_empty() and @next_event == Site.event_count()
+  }
+}
+
+fn Room.read(edit self, line: Str, message: Payload) {
+  if @replies.first() is some(reply) {
+    expect line == reply
+    @replies.remove(0)
+  } else if line.starts_with("report") {
+    expect @reports.first() is some(report) and line.starts_with(report)
+    @reports.remove(0)
+    if @reports.is_empty() { @replies.push("interrogation finished") }
+
+    // Events keep the picture up to date, so a report that differs from it is out of turn.
+    for (address, value) in readings(message) {
+      expect @picture.get_or_insert(address, value) == value
+    }
+  } else {
+    number = @next_event else panic("it hasn't started")
+    expect message == asdu.event_message(Site.event(number) else panic("no such event"), 1)
+    for (address, value) in readings(message) {
+      expect @picture.get(address) != value
+      @picture[address] = value
+    }
+
+    @event_frames[@received_at.size] = number
+    @next_event = number + 1
+  }
+}
+
+fn Room.ask(edit self, message: Payload, replies: [Text], now: MonotonicTime) {
+  @replies.extend(replies)
+  @sent_at.push(now)
+  @exchange(:numbered(@sent_at.size - 1, @acknowledged, message), now)
 }
 
 data World {
+  timers: Timers,
   rooms: List<Room> = [],
   now: MonotonicTime = MonotonicTime.distant_past(),
   delivered: Set<Size> = Set(),  // the events that some control room has acknowledged
+  dead_links: Size = 0,
 }
 
-fn World.connect(self) -> Room {
-  var first_missing = 0
-  while @delivered.has(first_missing) { first_missing += 1 }
-  var room = Room { session: Session.new(settings, @now), next_event: first_missing }
-  room.exchange(:control(:start), @now)
-  room
-}
-
-fn Room.exchange(edit self, sent: Frame?, now: MonotonicTime) {
-  for received in @session.step(sent, now) {
-    :numbered(number, _, message) = received else continue
-    expect number == @received and @received - @acknowledged < window
-    line = describe(received)
-    if line == "interrogation confirmed" { @interrogations += 1 }
-    if line == "interrogation finished" { @interrogations -= 1 }
-
-    // Events keep the picture up to date, so a report that differs from it is out of turn.
-    if line.starts_with("report") {
-      for (address, value) in readings(message) {
-        expect @picture.get_or_insert(address, value) == value
-      }
-    }
-
-    if line.starts_with("event") {
-      expect message == asdu.event_message(Site.event(@next_event) else panic("no such event"), 1)
-      for (address, value) in readings(message) {
-        expect @picture.get(address) != value
-        @picture[address] = value
-      }
-
-      @event_frames[@received] = @next_event
-      @next_event += 1
-    }
-
-    @received += 1
-  }
-}
-
-fn Room.ask(edit self, message: Payload, now: MonotonicTime) {
-  @sent += 1
-  @exchange(:numbered(@sent - 1, @acknowledged, message), now)
-}
-
-fn Room.acknowledge(edit self, all_but: Size, edit delivered: Set<Size>, now: MonotonicTime) {
-  @acknowledged = max(@received - all_but, @acknowledged)
-  for number, event in @event_frames {
-    if number < @acknowledged { delivered.add(event) }
+fn World.new(timers: Timers) -> World {
+  var world = World { timers }
+  for at in 0..2 {
+    world.rooms.push(Room.new(timers, world.now))
+    world.act(at, :start)
   }
 
-  @exchange(:acknowledgment(@acknowledged), now)
+  world
+}
+
+fn World.first_undelivered(self) -> Size {
+  var number = 0
+  while @delivered.has(number) { number += 1 }
+  number
 }
 
 fn reading_of(point: Point) -> Int { Site.snapshot().readings[Int(point)].value }
@@ -118,66 +208,160 @@ fn is_possible(value: Value) -> Bool {
   }
 }
 
+// A control room starts data transfer before it asks for anything.
+fn Action.needs_transfer(self) -> Bool {
+  self is :interrogate | :cancel_interrogation | :select(_) | :execute(_) | :cancel_selection
+}
+
 fn World.act(edit self, at: Size, action: Action) {
+  if action.needs_transfer() and @rooms[at].transfer is not :started { @act(at, :start) }
+
   var setpoint = reading_of(:setpoint)
+  first_undelivered = @first_undelivered()
   edit room = @rooms[at]
+  held = if room.selected is some((value, until)) and @now < until { value } else { none }
   match action {
-    :interrogate => room.ask(interrogation, @now)
+    :interrogate => {
+      reply = if room.reports.is_empty() { "confirmed" } else { "refused" }
+      if room.reports.is_empty() { room.reports = ["report 1001", "report 2001"] }
+      room.ask(interrogation, ["interrogation {reply}"], @now)
+    }
+    :cancel_interrogation => {
+      reply = if room.reports.is_empty() { "not canceled" } else { "canceled" }
+      room.reports.clear()
+      room.ask([100, 1, 8, 0, 1, 0, 0, 0, 0, 20], ["interrogation {reply}"], @now)
+    }
     :select(value) => {
+      reply = if is_possible(value) { "confirmed" } else { "refused" }
       room.selected = if is_possible(value) { (value, @now + 1s) } else { none }
-      room.ask(select(value.kilowatts), @now)
+      room.ask(select(value.kilowatts), ["setpoint {reply}"], @now)
     }
     :execute(value) => {
-      is_selected = room.selected.take() is some((held, until)) and held == value and @now < until
-      if is_selected and is_possible(value) {
+      room.selected = none
+      if held == value and is_possible(value) {
         setpoint = 1000 * (value.kilowatts.to_int() else panic("not a number"))
+        room.ask(execute(value.kilowatts), ["setpoint confirmed", "setpoint finished"], @now)
+      } else {
+        room.ask(execute(value.kilowatts), ["setpoint refused"], @now)
       }
-
-      room.ask(execute(value.kilowatts), @now)
     }
     :operate(value) => {
       @act(at, :select(value))
       return @act(at, :execute(value))
     }
-    :acknowledge(all_but) => room.acknowledge(all_but, edit @delivered, @now)
-    :pause(tenths) => @now += tenths * 100ms
-    :reconnect => @rooms[at] = @connect()
+    :cancel_selection => {
+      reply = if held is none { "not canceled" } else { "canceled" }
+      room.selected = none
+      room.ask(setpoint_command(8, 0.0, 0x80), ["setpoint {reply}"], @now)
+    }
+    :acknowledge(all_but) => {
+      room.acknowledged = max(room.received_at.size - all_but, room.acknowledged)
+      for number, event in room.event_frames {
+        if number < room.acknowledged { @delivered.add(event) }
+      }
+
+      room.exchange(:acknowledgment(room.acknowledged), @now)
+    }
+    :start => {
+      room.transfer = :started
+      room.next_event = room.next_event else first_undelivered
+      room.confirmations.push(:start_confirmed)
+      room.exchange(:control(:start), @now)
+    }
+    :stop => {
+      room.transfer = :stopping
+      room.selected = none
+      room.exchange(:control(:stop), @now)
+    }
+    :test_link => {
+      room.confirmations.push(:test_confirmed)
+      room.exchange(:control(:test), @now)
+    }
+    :confirm_test => {
+      room.tested_at = none
+      room.exchange(:control(:test_confirmed), @now)
+    }
+    :pause(tenths) => for _ in 0..tenths {
+      @now += tick
+      Site.advance(@now)
+      @settle()
+    }
+    :reconnect(starts) => {
+      @rooms[at] = Room.new(@timers, @now)
+      if starts { @act(at, :start) }
+    }
   }
 
-  for edit other in @rooms { other.exchange(none, @now) }
+  @settle()
   expect reading_of(:setpoint) == setpoint
+  expect Site.first_unacknowledged() == @first_undelivered()
+}
+
+// Wakes just the sessions that ask to be woken, as talk.stet does, and replaces the dead links.
+fn World.settle(edit self) {
+  for edit room in @rooms {
+    is_woken = room.session.link.next_deadline() <= @now or room.session.can_send_event()
+    if room.is_dead(@now) {
+      expect is_woken
+      expect room.session.step(none, @now) fails link.Fault.no_reply
+      room = Room.new(@timers, @now)
+      @dead_links += 1
+    } else if is_woken {
+      room.exchange(none, @now)
+    }
+
+    room.expect_up_to_date(@now)
+  }
+
   expect 40_000 <= reading_of(:charge) <= 60_000
 }
 
 fn World.drain(edit self, at: Size) {
-  edit room = @rooms[at]
-  while room.acknowledged < room.received { room.acknowledge(0, edit @delivered, @now) }
+  while @rooms[at].in_flight() > 0 { @act(at, :acknowledge(0)) }
 }
 
-test "whatever two control rooms do, the rules hold" (steps: [(Bool, Action)])
-    with Site = small_station(100_000) {
-  var world = World {}
-  for _ in 0..2 { world.rooms.push(world.connect()) }
+fn play(timers: Timers, steps: [(Bool, Action)]) -> World {
+  var world = World.new(timers)
   for (is_second, action) in steps {
     world.act(if is_second { 1 } else { 0 }, action)
   }
 
   for at in 0..2 {
+    world.act(at, :start)
     world.drain(at)
     world.act(at, :interrogate)
     world.drain(at)
     room = world.rooms[at]
-    expect room.next_event == Site.event_count() and room.interrogations == 0
-    expect room.picture.size == 9
+    expect room.next_event == Site.event_count() and room.picture.size == 9
   }
 
   expect world.delivered.size == Site.event_count()
+  world
+}
+
+test "whatever two control rooms do, the rules hold" (steps: [(Bool, Action)])
+    with Site = small_station(100_000) {
+  _ = play(:never_reached, steps)
+}
+
+test "whatever two control rooms do, the rules hold as links are tested and given up" (
+  tests_first: Bool,
+  steps: [(Bool, Action)],
+) with Site = small_station(100_000) {
+  _ = play(if tests_first { :test_first } else { :give_up_first }, steps)
+}
+
+test "a link dies at t1 whether it's started, stopping or stopped, and its events aren't lost"
+    with Site = small_station(100_000) {
+  last: List<Action> = each([], [:stop], [:stop, :acknowledge(0)])
+  actions: List<Action> = [:operate(:discharge)] + last + [:pause(35), :pause(10)]
+  world = play(each(:test_first, :give_up_first), actions.map(action => (false, action)))
+  expect world.dead_links == 2
 }
 
 test "a connection that falls too far behind is closed, and never skips an event"
     with Site = small_station(8) {
-  var world = World {}
-  for _ in 0..2 { world.rooms.push(world.connect()) }
+  var world = World.new(:never_reached)
   for value in [Value.charge, :discharge, :charge, :discharge] {
     world.act(0, :operate(value))
     world.drain(0)
@@ -187,8 +371,7 @@ test "a connection that falls too far behind is closed, and never skips an event
 }
 
 test "a peer that asks without taking the answers is closed" with Site = small_station(8) {
-  world = World {}
-  var room = world.connect()
-  for _ in 0..window + outbox.max_replies { room.ask(execute(1.0), world.now) }
-  expect room.ask(execute(1.0), world.now) fails TooManyReplies {}
+  var world = World.new(:never_reached)
+  for _ in 0..window + outbox.max_replies { world.act(0, :execute(:discharge)) }
+  expect world.act(0, :execute(:discharge)) fails TooManyReplies {}
 }
