@@ -121,6 +121,12 @@ pub fn Link.receive(edit self, received: Frame, now: MonotonicTime) -> Frame? fa
     @next_to_receive == old @next_to_receive
   }
 
+  claim @transfer == match received {
+    :control(:start) => :started
+    :control(:stop) => :stopping
+    else => old @transfer
+  }
+
   @last_heard = now
   match received {
     :numbered(number, expects, _) => {
@@ -237,6 +243,13 @@ pub fn Link.due_frames(edit self, now: MonotonicTime) -> List<Frame> fails Fault
     or (succeeds and @owed is none and result.has(:acknowledgment(@next_to_receive)))
   claim @test_sent == old @test_sent
     or (succeeds and @test_sent == now and result.has(:control(:test)))
+
+  // A stop is confirmed just when nothing is left in flight.
+  claim if succeeds {
+    is_done = old @transfer is :stopping and @in_flight.is_empty()
+    result.has(:control(:stop_confirmed)) == is_done
+      and @transfer == if is_done { :stopped } else { old @transfer }
+  }
 
   if @reply_deadline() is some(deadline) and now >= deadline { fail Fault.no_reply }
 

@@ -156,18 +156,37 @@ test "a confirmation of a start or a stop closes the connection" {
   })
 }
 
+// Asks for more replies than the socket holds, and reads none of them.
+fn stop_reading(name: Str, first_number: frame.Sequence) {
+  unknown: frame.Payload = List.filled(249, u8(200))
+  flood = List.filled_by(400, i => frame.Frame.numbered(first_number + i, 0, unknown).encode())
+  _ = scenarios.write_bytes_until(name, flood.join([]), 0s, _ => true)
+}
+
 test "a peer that stops reading is closed at t1" {
   with_server("--k 32767 --t1 5s --t2 1s", () => {
     _ = ControlRoom.start("a")
-    unknown: frame.Payload = List.filled(249, u8(200))
-    flood = List.filled_by(400, i => frame.Frame.numbered(i, 0, unknown).encode())
-    _ = scenarios.write_bytes_until("a", flood.join([]), 0s, _ => true)
+    stop_reading("a", first_number: 0)
     since = checkpoint()
     wait(4.5s)
     expect not since.was_logged("closing")
     wait(1s)
     expect since.was_logged("stopped reading")
     expect write_bytes("a", [], 10ms).is_closed()
+  })
+}
+
+test "a peer that stops reading is closed at t1 from its oldest unacknowledged frame" {
+  with_server("--k 32767 --t1 5s --t2 1s", () => {
+    var room = ControlRoom.start("a")
+    expect room.ask([interrogation]).size == 4
+    wait(3s)
+    stop_reading("a", first_number: 1)
+    since = checkpoint()
+    wait(1.5s)
+    expect not since.was_logged("closing")
+    wait(1s)
+    expect since.was_logged("stopped reading")
   })
 }
 
@@ -298,6 +317,16 @@ test "every started connection is told of changes as they happen" {
     expect watcher.listen(4s).map(describe) == discharge_events
     expect watcher.listen(12s).map(describe) == ["event 2001=49.9", "event 2001=49.8"]
     expect unstarted.listen(10ms).is_empty()
+  })
+}
+
+test "a connection is woken for a change to the setpoint alone" {
+  with_server("--capacity-kwh 1 --k 500", () => {
+    var room = ControlRoom.start("a"), watcher = ControlRoom.start("b")
+    _ = room.ask([select(360.0), execute(360.0)])
+    expect watcher.listen(5s).map(describe).last() == "event 2002=0"
+    expect room.command([select(0.0), execute(0.0)]).last() == "finished"
+    expect watcher.listen(10ms).map(describe) == ["event 2003=0"]
   })
 }
 

@@ -221,7 +221,9 @@ fn Session.answer(edit self, request: Request, now: MonotonicTime) {
     request.command == :select(held.setpoint) and held.expires == now + @settings.select_timeout
   }
 
-  claim if succeeds and request.command is :execute(_) { @selector.selection is none }
+  claim if succeeds and request.command is :execute(_) | :cancel_selection {
+    @selector.selection is none
+  }
 
   if @outbox.is_full() { fail TooManyReplies {} }
   match request.command {

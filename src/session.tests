@@ -5,22 +5,21 @@ import ./points { Point }
 import ./station { small_station }
 
 const window = 3
-const most_owed = 2
 const t2 = 1s
 const tick = 100ms
 
 // With `never_reached`, links last long enough for the battery to reach its limits.
-table Timers    | t1: Duration | t3: Duration {
-  never_reached | 24h          | 24h
-  test_first    | 3s           | 1.5s
-  give_up_first | 1.5s         | 2s
+table Timers    | t1: Duration | t3: Duration | w: link.Window {
+  never_reached | 24h          | 24h          | 2
+  test_first    | 3s           | 1.5s         | 4
+  give_up_first | 1.5s         | 2s           | 2
 }
 
 fn Timers.settings(self) -> Settings {
   Settings {
     link: link.Settings {
       send_window: window,
-      receive_window: most_owed,
+      receive_window: @w,
       reply_timeout: @t1,
       ack_delay: t2,
       idle_time: @t3,
@@ -94,7 +93,7 @@ fn Room.is_dead(self, now: MonotonicTime) -> Bool {
 
 fn Room.is_ack_due(self, now: MonotonicTime) -> Bool {
   oldest = @sent_at.get(@answered) else return false
-  @transfer is :stopping or @sent_at.size - @answered >= most_owed or now >= oldest + t2
+  @transfer is :stopping or @sent_at.size - @answered >= @timers.w or now >= oldest + t2
 }
 
 fn Room.is_test_due(self, now: MonotonicTime) -> Bool {

@@ -75,6 +75,15 @@ fn take_frame(edit connection: Connection) -> Frame? {
 }
 
 fn write(edit connection: Connection, frames: [Frame], deadline: MonotonicTime) {
+  // Every frame is written, once and in order.
+  claim if succeeds and not frames.is_empty() {
+    Connection.send returned _ and Connection.flush returned _
+  }
+
+  claim before Connection.send(_, bytes) {
+    Connection.send never called and bytes == frames.flat_map(outgoing => outgoing.encode())
+  }
+
   if frames.is_empty() { return }
   tasks.limit_waits(deadline - Clock.monotonic(), () => {
     connection.send(frames.flat_map(outgoing => outgoing.encode()))
