@@ -38,11 +38,7 @@ pub type Station { battery: Battery, events: EventLog }
 
   // An event is kept, under the same number, until `acknowledge` marks it.
   claim every method except [acknowledge] { @events.acknowledged == old @events.acknowledged }
-  claim every method {
-    every number in @events.acknowledged..old @events.count {
-      @event(number) is not none and @event(number) == (old self).event(number)
-    }
-  }
+  claim every method { has_kept(old @events, @events) }
 
 // The most events that there can be until the next execute that isn't a stop.
 spec fn Station.most_events(self) -> Int {
@@ -109,6 +105,12 @@ spec fn has_recorded(was: EventLog, log: EventLog, before: Battery, after: Batte
   }
 }
 
+spec fn has_kept(was: EventLog, log: EventLog) -> Bool {
+  every number in log.acknowledged..was.count {
+    log.get(number) is not none and log.get(number) == was.get(number)
+  }
+}
+
 spec fn reads_the_same(before: Battery, after: Battery) -> Bool {
   every point in Point.all { point.read(before) == point.read(after) }
 }
@@ -116,7 +118,7 @@ spec fn reads_the_same(before: Battery, after: Battery) -> Bool {
 fn record_changes(edit log: EventLog, before: Battery, after: Battery) {
   proved require reads_the_same(before, after) or log.count + Point.all.size <= events.max_count
   claim log.count <= old log.count + if reads_the_same(before, after) { 0 } else { Point.all.size }
-  claim has_recorded(old log, log, before, after)
+  claim has_recorded(old log, log, before, after) and has_kept(old log, log)
 
   time = Clock.now()
   for point in Point.all {
@@ -129,7 +131,12 @@ fn record_changes(edit log: EventLog, before: Battery, after: Battery) {
 }
 
 // Returns none if the event has been acknowledged, and so many have followed that it's gone.
-pub fn Station.event(self, number: Size) -> Event? { @events.get(number) }
+pub fn Station.event(self, number: Size) -> Event? {
+  claim result == @events.get(number)
+  claim if @events.acknowledged <= number < @events.count { result is not none }
+
+  @events.get(number)
+}
 
 pub fn Station.event_count(self) -> Size { @events.count }
 
