@@ -101,6 +101,13 @@ pub fn Session.step(edit self, received: Frame?, now: MonotonicTime) -> List<Fra
       and every i in waiting.size..@link.in_flight.size { @link.in_flight[i].at == now }
   }
 
+  // A stop is confirmed just when nothing is left in flight.
+  claim if succeeds {
+    is_stopping = received == :control(:stop)
+      or (old @link.transfer is :stopping and received != :control(:start))
+    result.has(:control(:stop_confirmed)) == (is_stopping and @link.in_flight.is_empty())
+  }
+
   // t2 runs from the first frame that's owed an acknowledgment, until one is sent.
   claim if succeeds {
     (old @link).is_owed_after(received, now, @link.owed)
