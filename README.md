@@ -39,24 +39,54 @@ The commands are a general interrogation, C_IC_NA_1 (100), and a setpoint in kW 
 C_SE_NC_1 (50). NOTES.md has the finer rules.
 
 ## What's proved
-- The setpoint changes only for an execute that matches its connection's unexpired selection, and
-  an execute uses the selection up. Reading a command from its bytes is only tested.
-- The setpoint is always within the rating and the charge within its limits, and no power is drawn
-  from an empty battery or pushed into a full one.
-- A link never has more than k frames unacknowledged, and sends numbered frames only while started.
-- However full the window is, a link that's given the time acknowledges at w frames or t2, tests
-  at t3 and gives up at t1, and never asks to sleep past one of those. Recording when frames
-  arrived and left, and the loop that wakes the link and closes the socket, are only tested.
-- Each reading that a change alters gets an event, and an event is kept until it's marked as
-  acknowledged. A connection takes events in order, skipping none, and each of an interrogation's
-  reports goes exactly where it was read among them. That every change is recorded, that the right
-  events are marked, and where a new connection begins are only tested.
-- No bytes can make the frame or message parsers panic.
+The numbers are those of the rules in NOTES.md. A *step* is all that the station does for one
+connection when a frame arrives or the connection is woken. Taking the limits, the windows and the
+timeouts from the flags is only tested.
 
-The rest is tested: the bytes on the wire, sequence numbers, start and stop, and how the charge
-moves. The tests run the real program on a simulated network and clock, try generated steps by two
-control rooms, and drive the built program at its largest sizes (test/run.py). It hasn't been tried
-against another vendor's implementation.
+1. **Select before execute.** The setpoint changes only for the bytes of a real execute: this
+   station, address 3001, an activation, with no test bit and no select bit. They have to repeat
+   the bytes of a real select on the same connection, before its timeout. An execute, a
+   deactivation or STOPDT ends the selection. An execute that matches is carried out if the rating,
+   the charge and the room for events allow it, unless the connection is being closed. Turning the
+   float into watts, accepting a select, and the replies are only tested.
+2. **The battery's limits.** The setpoint is always within the rating and the charge within its
+   limits, and no power is drawn from an empty battery or pushed into a full one. Time alone changes
+   the power only by stopping it at a limit. How fast the charge moves is only tested.
+3. **The window.** Numbered frames are sent only while started, are numbered in order, and hold
+   their place in a window of k until they're acknowledged. STOPDT is confirmed just when none is
+   left. The frames that a step returns are handed to the socket in order, each in the standard's
+   framing, before the next step.
+4. **The timers.** t1 runs from the step that sent a frame or a test, t2 from the step that took in
+   the first frame still unacknowledged, and t3 from the last that took in any. Nothing else puts
+   them back. However full the window is, each step acknowledges at w frames or t2, tests at t3 and
+   gives up at t1, and no wait for input asks to go past the next of those. That a wait ends on
+   time, that a blocked write ends at t1, and that the socket is then closed are only tested.
+5. **No event is lost.** Each reading that changes gets an event, which is kept until it's marked
+   as acknowledged. A connection begins at the first unmarked event and sends them in order,
+   skipping none. It marks only as far as the events in frames that have been acknowledged. No step
+   leaves an event waiting while transfer is started and the window has room, and the events that
+   wait when one of an interrogation's reports is sent go before the next. The unmarked events
+   never exceed the log's capacity by more than 10,000. Waking a connection for a new event is only
+   tested.
+6. **No older reading.** An event has its point's newest reading when it's made, and each of an
+   interrogation's reports goes exactly where it was read among the events. The bytes inside an
+   event or a report, and what each point reads from the battery, are only tested.
+
+Nothing in the state that the connections share can panic, and no bytes can make the frame or
+message parsers panic. Running out of memory isn't covered.
+
+The claims are about one step, or one call of the shared state, and each starts from what the last
+left. No single claim spans a whole run, so the tests check that the pieces fit.
+
+**Checked at run time.** A connection checks that it's never ahead of the station's events, and that
+it acknowledges none that hasn't happened. Those checks, and the other guards that
+`stet review --guards` lists, could end only that connection.
+
+**Tested.** The tests run the real program on a simulated network and clock, and drive the built
+program at its largest sizes (test/run.py). Two control rooms also take generated steps, which
+include stops, starts, deactivations and silences past t1 and t3. They predict every reply, and
+when each acknowledgment, test and closing is due. The station hasn't been tried against another
+vendor's implementation.
 
 ## The code, in src/
 | Files | Job |
@@ -64,4 +94,5 @@ against another vendor's implementation.
 | main, options, talk | the command line, the listener and each connection's socket |
 | frame, asdu, points | the bytes on the wire, and the points |
 | session, link, selection, outbox | one connection's rules |
+| session_terms | the terms that a session's claims use |
 | station, battery, events | what the connections share |
