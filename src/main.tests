@@ -157,10 +157,11 @@ test "a confirmation of a start or a stop closes the connection" {
 }
 
 // Asks for more replies than the socket holds, and reads none of them.
-fn stop_reading(name: Str, first_number: frame.Sequence) {
+fn stop_reading(name: Str, first_number: frame.Sequence, followed_by: [frame.Frame] = []) {
   unknown: frame.Payload = List.filled(249, u8(200))
-  flood = List.filled_by(400, i => frame.Frame.numbered(first_number + i, 0, unknown).encode())
-  _ = scenarios.write_bytes_until(name, flood.join([]), 0s, _ => true)
+  flood = List.filled_by(400, i => frame.Frame.numbered(first_number + i, 0, unknown))
+  bytes = (flood + followed_by).flat_map(outgoing => outgoing.encode())
+  _ = scenarios.write_bytes_until(name, bytes, 0s, _ => true)
 }
 
 test "a peer that stops reading is closed at t1" {
@@ -187,6 +188,28 @@ test "a peer that stops reading is closed at t1 from its oldest unacknowledged f
     expect not since.was_logged("closing")
     wait(1s)
     expect since.was_logged("stopped reading")
+  })
+}
+
+test "events that are acknowledged while the socket is full don't come again" {
+  with_server("--k 32767 --t1 5s --t2 1s", () => {
+    var room = ControlRoom.start("a")
+    expect room.ask([select(1.0), execute(1.0)]).size == 6
+    stop_reading("a", first_number: 2, followed_by: [:acknowledgment(6)])
+    wait(6s)
+    expect ControlRoom.start("b").backlog == []
+  })
+}
+
+test "a frame that's acknowledged while the socket is full doesn't run into t1" {
+  with_server("--k 32767 --t1 5s --t2 1s", () => {
+    var room = ControlRoom.start("a")
+    expect room.ask([interrogation]).size == 4
+    wait(3s)
+    stop_reading("a", first_number: 1, followed_by: [:acknowledgment(4)])
+    wait(3s)
+    expect room.listen(1s).map(describe) == List.filled(400, "type 200 unknown")
+    expect not room.is_closed
   })
 }
 

@@ -117,28 +117,50 @@ def numbers_wrap_around():
         assert client.sent > 32768 and client.values(2003) == [1, 2] * 8500
 
 
+def leave_the_largest_backlog():
+    """Returns the setpoints that were asked for."""
+    # These clients acknowledge nothing. Each execute reverses the power and so makes four events,
+    # and only 100,000 may wait, so the last executes are refused.
+    asked = []
+    for _ in range(9):
+        client = Client()
+        for _ in range(3000):
+            kilowatts = (len(asked) % 400 + 1) * (-1) ** len(asked)
+            client.ask(setpoint(kilowatts, 0x80))
+            client.ask(setpoint(kilowatts, 0))
+            asked.append(kilowatts)
+        client.send_frame(TEST, 0)
+        while client.read_frame()[0] != TEST_CONFIRMED:
+            pass
+    return asked
+
+
 def the_largest_backlog_arrives_through_the_largest_window():
     with station("--k 32767 --capacity-kwh 100000000 --t1 60s"):
-        # These clients acknowledge nothing. Each execute reverses the power and so makes four
-        # events, and only 100,000 may wait, so the last executes are refused.
-        asked = []
-        for _ in range(9):
-            client = Client()
-            for _ in range(3000):
-                kilowatts = (len(asked) % 400 + 1) * (-1) ** len(asked)
-                client.ask(setpoint(kilowatts, 0x80))
-                client.ask(setpoint(kilowatts, 0))
-                asked.append(kilowatts)
-            client.send_frame(TEST, 0)
-            while client.read_frame()[0] != TEST_CONFIRMED:
-                pass
-
+        asked = leave_the_largest_backlog()
         client = Client()
         client.interrogate()
         setpoints = client.values(2003)
         assert 100_000 <= len(client.events) < 100_004
         assert setpoints == asked[: len(setpoints)]
         client.operate(1)
+
+
+def a_slow_reader_gets_further_with_each_connection():
+    with station("--k 32767 --capacity-kwh 100000000 --t1 60s"):
+        asked = leave_the_largest_backlog()
+
+        # Each reads and acknowledges 800 events of a window that the socket can't hold, and leaves.
+        setpoints = []
+        for _ in range(3):
+            client = Client()
+            while len(client.events) < 800:
+                client.read_message()
+            setpoints += client.values(2003)
+            time.sleep(1)
+            client.input.close()
+            client.socket.close()
+        assert setpoints == asked[: len(setpoints)]
 
 
 def a_dead_link_is_closed():
@@ -155,6 +177,7 @@ for check in [
     many_clients_see_a_discharge,
     numbers_wrap_around,
     the_largest_backlog_arrives_through_the_largest_window,
+    a_slow_reader_gets_further_with_each_connection,
     a_dead_link_is_closed,
 ]:
     began = time.monotonic()
