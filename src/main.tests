@@ -191,6 +191,16 @@ test "a peer that stops reading is closed at t1 from its oldest unacknowledged f
   })
 }
 
+test "a peer that stops reading has the whole of t1, however long that is" {
+  t1 = each(20s, 100s, 255s)
+  with_server("--k 32767 --t1 {t1.seconds()}s --t3 1h", () => {
+    var room = ControlRoom.start("a")
+    stop_reading("a", first_number: 0)
+    wait(t1 - 2s)
+    expect room.listen(1s).size == 400 and not room.is_closed
+  })
+}
+
 test "events that are acknowledged while the socket is full don't come again" {
   with_server("--k 32767 --t1 5s --t2 1s", () => {
     var room = ControlRoom.start("a")
