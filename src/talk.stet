@@ -38,6 +38,10 @@ pub fn handle_connection(edit connection: Connection, settings: Settings) fails 
       and timeout == deadline - time
   }
 
+  // The socket is only waited on for input. So the peer is always heard, and no write has a time
+  // limit of its own.
+  claim never uses network except [Connection.wait_for_more_input_or, Net.write_some]
+
   var session = Session.new(settings, Clock.monotonic())
   loop {
     connection.mark_idle()
