@@ -51,6 +51,8 @@
   before then withdraws the stop, which is never confirmed.
 - A connection is closed, with a line in the log, for a malformed frame or message, a wrong
   sequence number, a numbered frame while stopped, or a confirmation of a start or a stop.
-- So is one that stalls for t1 partway through a frame or while the station writes to it, that
-  leaves 10,000 replies waiting, or that is owed an event that another has acknowledged and 100,000
-  more have followed.
+- So is one that stalls for t1 partway through a frame, that leaves 10,000 replies waiting, or that
+  is owed an event that another has acknowledged and 100,000 more have followed.
+- A control room that's slow to read is still heard, and its timers run as usual. A frame's t1
+  includes any wait for room in the socket, so k shouldn't be more than it can read in t1. It's
+  closed if more than 256 KB, plus 255 bytes for each of k frames, is waiting for that room.

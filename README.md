@@ -54,13 +54,14 @@ timeouts from the flags is only tested.
    the power only by stopping it at a limit. How fast the charge moves is only tested.
 3. **The window.** Numbered frames are sent only while started, are numbered in order, and hold
    their place in a window of k until they're acknowledged. STOPDT is confirmed just when none is
-   left. The frames that a step returns are handed to the socket in order, each in the standard's
-   framing, before the next step.
+   left. The frames that a step returns are handed to the socket once and in order, each in the
+   standard's framing. What doesn't fit is kept, and offered again after each step.
 4. **The timers.** t1 runs from the step that sent a frame or a test, t2 from the step that took in
    the first frame still unacknowledged, and t3 from the last that took in any. Nothing else puts
    them back. However full the window is, each step acknowledges at w frames or t2, tests at t3 and
-   gives up at t1, and no wait for input asks to go past the next of those. That a wait ends on
-   time, that a blocked write ends at t1, and that the socket is then closed are only tested.
+   gives up at t1, and no wait for input asks to go past the next of those. A write never waits, so
+   a full socket holds up neither the timers nor the input. That a wait ends on time, that a full
+   socket is soon tried again, and that a dead link's socket is closed are only tested.
 5. **No event is lost.** Each reading that changes gets an event, which is kept until it's marked
    as acknowledged. A connection begins at the first unmarked event and sends them in order,
    skipping none. It marks only as far as the events in frames that have been acknowledged. No step
@@ -91,7 +92,7 @@ vendor's implementation.
 ## The code, in src/
 | Files | Job |
 |-|-|
-| main, options, talk | the command line, the listener and each connection's socket |
+| main, options, talk, sender | the command line, the listener and each connection's socket |
 | frame, asdu, points | the bytes on the wire, and the points |
 | session, link, selection, outbox | one connection's rules |
 | session_terms | the terms that a session's claims use |

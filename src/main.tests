@@ -172,7 +172,7 @@ test "a peer that stops reading is closed at t1" {
     wait(4.5s)
     expect not since.was_logged("closing")
     wait(1s)
-    expect since.was_logged("stopped reading")
+    expect since.was_logged("didn't acknowledge")
     expect write_bytes("a", [], 10ms).is_closed()
   })
 }
@@ -187,7 +187,7 @@ test "a peer that stops reading is closed at t1 from its oldest unacknowledged f
     wait(1.5s)
     expect not since.was_logged("closing")
     wait(1s)
-    expect since.was_logged("stopped reading")
+    expect since.was_logged("didn't acknowledge")
   })
 }
 
@@ -198,6 +198,27 @@ test "a peer that stops reading has the whole of t1, however long that is" {
     stop_reading("a", first_number: 0)
     wait(t1 - 2s)
     expect room.listen(1s).size == 400 and not room.is_closed
+  })
+}
+
+test "a peer that keeps testing the link and reads nothing is closed before it can fill memory" {
+  with_server("", () => {
+    tests = List.filled(60_000, frame.Frame.control(:test).encode()).join([])
+    since = checkpoint()
+    _ = scenarios.write_bytes_until("a", tests, 0s, _ => true)
+    wait(1s)
+    expect since.was_logged("stopped reading")
+  })
+}
+
+test "a stop is carried out at once, even while the socket is full" {
+  with_server("--k 32767", () => {
+    var room = ControlRoom.start("a"), watcher = ControlRoom.start("b")
+    expect room.ask([select(1.0), execute(1.0)]).size == 6
+    expect watcher.listen(10ms).map(describe).last() == "event 2003=1"
+    stop: List<frame.Frame> = [:numbered(402, 0, select(0.0)), :numbered(403, 0, execute(0.0))]
+    stop_reading("a", first_number: 2, followed_by: stop)
+    expect watcher.listen(1s).map(describe).last() == "event 2003=0"
   })
 }
 
@@ -218,7 +239,7 @@ test "a frame that's acknowledged while the socket is full doesn't run into t1" 
     wait(3s)
     stop_reading("a", first_number: 1, followed_by: [:acknowledgment(4)])
     wait(3s)
-    expect room.listen(1s).map(describe) == List.filled(400, "type 200 unknown")
+    expect room.listen(1s).map(describe) == List.filled(400, "type 200 with another cause")
     expect not room.is_closed
   })
 }

@@ -1,10 +1,17 @@
 // Runs one connection: it moves frames between the socket and the session, and keeps time for it.
-import tasks
 import server/listener { Connection, EndReason }
 import ./frame { Frame }
 import ./link
+import ./sender { Sender }
 import ./session { Session, Settings }
 import ./station
+
+// How soon a full socket is tried again, if no input comes first.
+const write_retry = 10ms
+
+// The most that can wait for a peer that keeps to the protocol: a window of the longest frames, an
+// acknowledgment for each frame of its own largest window, and a few link-control frames.
+fn max_unsent(settings: Settings) -> Int { 255 * settings.link.send_window + (256 << 10) }
 
 pub fn listener_options(settings: Settings) -> listener.Options {
   listener.Options {
@@ -12,7 +19,7 @@ pub fn listener_options(settings: Settings) -> listener.Options {
     read_timeout: settings.link.reply_timeout,
     shutdown_timeout: 4s,
     files_per_connection: 0,
-    memory_per_connection: 4 << 20,  // a full outbox and a full window
+    memory_per_connection: (4 << 20) + max_unsent(settings),  // with a full outbox and window
   }
 }
 
@@ -24,31 +31,33 @@ pub fn handle_connection(edit connection: Connection, settings: Settings) fails 
       and time == now
   }
 
-  // What a step returns is written before the next, and no wait goes past the link's next timer.
+  // What a step returns goes to the sender before the next step, and no wait goes past the link's
+  // next timer.
   claim before Session.step {
     Session.step never called
       or (last Session.step returned frames
-        and last write(_, written, _) returned _
+        and last Sender.write(_, _, written) returned _
         and written == frames)
   }
 
   claim before Connection.wait_for_more_input_or(_, _, timeout, _) {
     last link.Link.next_deadline returned deadline
       and last Clock.monotonic returned time
-      and timeout == deadline - time
+      and timeout <= deadline - time
   }
 
   // The socket is only waited on for input. So the peer is always heard, and no write has a time
   // limit of its own.
   claim never uses network except [Connection.wait_for_more_input_or, Net.write_some]
 
-  var session = Session.new(settings, Clock.monotonic())
+  var session = Session.new(settings, Clock.monotonic()), sender = Sender.new()
   loop {
     connection.mark_idle()
     if listener.is_draining() { fail :draining }
+    until_timer = session.link.next_deadline() - Clock.monotonic()
     woken_by = connection.wait_for_more_input_or(
       station.event_added,
-      session.link.next_deadline() - Clock.monotonic(),
+      if sender.unsent.is_empty() { until_timer } else { min(until_timer, write_retry) },
       () => session.can_send_event(),
     )
 
@@ -60,9 +69,10 @@ pub fn handle_connection(edit connection: Connection, settings: Settings) fails 
       return Log.line("closing a connection: {e}")
     }
 
-    // A peer that has stopped reading mustn't hold its connection past t1.
-    deadline = session.link.reply_deadline() else (Clock.monotonic() + settings.link.reply_timeout)
-    write(edit connection, frames, deadline)
+    sender.write(connection.socket, frames)
+    if sender.unsent.size > max_unsent(settings) {
+      return Log.line("closing a connection: it keeps sending, and has stopped reading")
+    }
   }
 }
 
@@ -78,28 +88,11 @@ fn take_frame(edit connection: Connection) -> Frame? {
   received
 }
 
-fn write(edit connection: Connection, frames: [Frame], deadline: MonotonicTime) {
-  // Every frame is written, once and in order.
-  claim if succeeds and not frames.is_empty() {
-    Connection.send returned _ and Connection.flush returned _
-  }
-
-  claim before Connection.send(_, bytes) {
-    Connection.send never called and bytes == frames.flat_map(outgoing => outgoing.encode())
-  }
-
-  if frames.is_empty() { return }
-  tasks.limit_waits(deadline - Clock.monotonic(), () => {
-    connection.send(frames.flat_map(outgoing => outgoing.encode()))
-    connection.flush()
-  })
-}
-
 // The protocol has no message for the end of a connection, so only the log says why it ended.
 pub fn log_end(reason: EndReason) {
   match reason {
     :idle => Log.line("closing a connection: it stalled partway through a frame")
-    :aborted => Log.line("closing a connection: it was reset, or it stopped reading")
+    :aborted => Log.line("closing a connection: it was reset")
     :closed | :draining | :full | :too_long | :stopped(_) => {}
   }
 }
