@@ -86,6 +86,13 @@ pub fn Session.step(edit self, received: Frame?, now: MonotonicTime) -> List<Fra
   claim if Site.execute called { @selector.selection is none }
   claim if succeeds and received == :control(:stop) { @selector.selection is none }
 
+  // An execute that doesn't match uses the selection up too.
+  claim if succeeds and received is some(:numbered(_, _, payload)) {
+    every setpoint: Setpoint {
+      if asdu.is_execute(payload, @settings.address, setpoint) { @selector.selection is none }
+    }
+  }
+
   // However full the window is, no timer is left overdue.
   claim if succeeds { @link.is_on_time(now) }
 
@@ -123,7 +130,8 @@ pub fn Session.step(edit self, received: Frame?, now: MonotonicTime) -> List<Fra
       or (unanswered is none and @link.test_sent == now and result.has(:control(:test)))
   }
 
-  // Events are marked only as far as a frame that has been acknowledged vouches for them.
+  // Events are marked just as far as a frame that has been acknowledged vouches for them.
+  claim if succeeds and received is not none { Site.acknowledge called }
   claim before Site.acknowledge(count) { count == (old @link).delivered_after(received) }
   claim if succeeds {
     @link.events_delivered == (old @link).delivered_after(received)
