@@ -5,11 +5,24 @@
   execute, but a full battery can't go on charging. Here the *setpoint* changes only on an execute.
   At a limit of charge the measured power drops to 0 and an alarm is raised, and power doesn't flow
   again until the next execute.
-- **Does "none lost" reach across connections?** Here it does: an event is kept until some
-  connection has acknowledged it. So an event that was sent but not acknowledged comes again on the
-  next connection, with its first time tag, and "no older reading after a newer one" holds within
-  each connection. The station can't tell clients apart, so one that reconnects isn't sent what
-  another acknowledged meanwhile. Nothing outlasts a restart.
+- **Which comes first after a reconnection, "none lost" or "no older reading"?** Here it's "none
+  lost". An event whose acknowledgment the station hasn't read comes again on the next connection,
+  with its first time tag. So a control room that saw 100 kW and then 200 kW can see 100 kW again,
+  and then 200 kW. Sending each event only once would lose those in flight when a link dies.
+- **Will more than one client connect?** The station can't tell clients apart, so an event counts as
+  delivered once any has acknowledged it. If a laptop acknowledges the "empty" alarm while the
+  control room is reconnecting, the control room never gets that event, though an interrogation
+  shows the state. And a stopped connection that starts again is sent all that it missed, even what
+  the same control room has had on another. The alternative is to serve one connection at a time.
+- **Should anything outlast a restart?** Nothing does. Unacknowledged events are lost, the setpoint
+  goes back to 0 and the charge to `--initial-percent`, and no message says so. A control room has
+  to interrogate when it connects. The station could save its state, or announce the restart.
+- **May replies hold events back?** They go ahead of waiting events. With `--k 1`, a control room
+  that sends commands back to back, and acknowledges the last reply only in its next command, gets
+  no event until it pauses. The alternative is for replies and events to take turns.
+- **Should an execute wait until it can be confirmed?** It's carried out as it arrives, even if the
+  window is full. If the link then dies, the power has changed with no confirmation, and only the
+  events on the next connection say so. Waiting would delay a stop too.
 
 ## Rules that must always hold
 1. The power setpoint changes only when I execute the value that I selected, on the same
@@ -19,7 +32,7 @@
 4. A full window stops no timer: my frames are still acknowledged, an idle link is still tested,
    and a dead link is closed.
 5. No event is lost, and an interrogation doesn't hold events back until it ends.
-6. I never get an older reading of a point after a newer one.
+6. On one connection, I never get an older reading of a point after a newer one.
 
 ## Other rules
 **Commands**
@@ -27,7 +40,9 @@
   rounded to a watt, and one past the rating is refused, not clamped.
 - The rating and the charge are checked at the select, and again at the execute.
 - A selection also ends at any execute, another select (even a refused one), a deactivation or
-  STOPDT. It doesn't lock out other connections, and the latest execute wins.
+  STOPDT. A command with the test bit, or with the wrong address or cause, leaves it alone.
+- A selection doesn't lock out other connections, and the latest execute wins. On its own
+  connection, any originator address may execute it.
 - An accepted execute gets a confirmation and a termination. Replies go ahead of waiting events.
 - The setpoint starts at 0, and stays in force when the connection that set it closes.
 - A command with the test bit, a group interrogation, and a second interrogation while one is
@@ -50,7 +65,8 @@
 - STOPDT is confirmed once all of the station's frames have been acknowledged. A STARTDT
   before then withdraws the stop, which is never confirmed.
 - A connection is closed, with a line in the log, for a malformed frame or message, a wrong
-  sequence number, a numbered frame while stopped, or a confirmation of a start or a stop.
+  sequence number, a numbered frame before STARTDT or after STOPDT, or a confirmation of a start or
+  a stop.
 - So is one that stalls for t1 partway through a frame, that leaves 10,000 replies waiting, or that
   is owed an event that another has acknowledged and 100,000 more have followed.
 - A control room that's slow to read is still heard, and its timers run as usual. A frame's t1

@@ -45,10 +45,10 @@ timeouts from the flags is only tested.
 
 1. **Select before execute.** The setpoint changes only for the bytes of a real execute: this
    station, address 3001, an activation, with no test bit and no select bit. They have to repeat
-   the bytes of a real select on the same connection, before its timeout. An execute, a
-   deactivation or STOPDT ends the selection. An execute that matches is carried out if the rating,
-   the charge and the room for events allow it, unless the connection is being closed. Turning the
-   float into watts, accepting a select, and the replies are only tested.
+   the bytes of a real select on the same connection, before its timeout. An execute or STOPDT ends
+   the selection. An execute that matches is carried out if the rating, the charge and the room for
+   events allow it, unless the connection is being closed. Turning the float into watts, accepting
+   a select, recognizing a deactivation, and the replies are only tested.
 2. **The battery's limits.** The setpoint is always within the rating and the charge within its
    limits, and no power is drawn from an empty battery or pushed into a full one. Time alone changes
    the power only by stopping it at a limit. How fast the charge moves is only tested.
@@ -63,15 +63,16 @@ timeouts from the flags is only tested.
    a full socket holds up neither the timers nor the input. That a wait ends on time, that a full
    socket is soon tried again, and that a dead link's socket is closed are only tested.
 5. **No event is lost.** Each reading that changes gets an event, which is kept until it's marked
-   as acknowledged. A connection begins at the first unmarked event and sends them in order,
-   skipping none. It marks only as far as the events in frames that have been acknowledged. No step
-   leaves an event waiting while transfer is started and the window has room, and the events that
-   wait when one of an interrogation's reports is sent go before the next. The unmarked events
-   never exceed the log's capacity by more than 10,000. Waking a connection for a new event is only
-   tested.
-6. **No older reading.** An event has its point's newest reading when it's made, and each of an
-   interrogation's reports goes exactly where it was read among the events. The bytes inside an
-   event or a report, and what each point reads from the battery, are only tested.
+   as acknowledged, by any one connection. A connection begins at the first unmarked event and
+   sends them in order, skipping none. It marks just as far as the events in frames that have been
+   acknowledged. No step leaves an event waiting while transfer is started and the window has room,
+   though replies may take that room. The events that wait when one of an interrogation's reports
+   is sent go before the next. The unmarked events never exceed the log's capacity by more than
+   10,000. Waking a connection for a new event is only tested.
+6. **No older reading on one connection.** An event has its point's newest reading when it's made,
+   and each of an interrogation's reports goes exactly where it was read among the events. That an
+   interrogation is answered, the bytes inside an event or a report, and what each point reads from
+   the battery are only tested.
 
 Nothing in the state that the connections share can panic, and no bytes can make the frame or
 message parsers panic. Running out of memory isn't covered.

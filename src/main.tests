@@ -281,6 +281,16 @@ test "an execute is refused once its selection is gone" {
   })
 }
 
+test "a command that's marked as a test, or is for another object, leaves the selection alone" {
+  with_server("", () => {
+    var room = ControlRoom.start("a")
+    var other = each(select(7.0), execute(100.0), setpoint_command(8, 100.0, 0x80))
+    if each(true, false) { other[2] |= 0x80 } else { other[6] += 1 }
+    expect room.command([select(100.0), other]).size == 2
+    expect room.command([execute(100.0)]) == ["confirmed", "finished"]
+  })
+}
+
 test "no message that's one bit away from the selected execute sets the power" {
   with_server("", () => {
     for bit in 0..8 * execute(100.0).size {
