@@ -1,14 +1,6 @@
 # Notes
 
 ## Open questions
-- **What happens when the battery fills or empties?** SPEC.md says that power changes only on an
-  execute, but a full battery can't go on charging. Here the *setpoint* changes only on an execute.
-  At a limit of charge the measured power drops to 0 and an alarm is raised, and power doesn't flow
-  again until the next execute.
-- **Which comes first after a reconnection, "none lost" or "no older reading"?** Here it's "none
-  lost". An event whose acknowledgment the station hasn't read comes again on the next connection,
-  with its first time tag. So a control room that saw 100 kW and then 200 kW can see 100 kW again,
-  and then 200 kW. Sending each event only once would lose those in flight when a link dies.
 - **Will more than one client connect?** The station can't tell clients apart, so an event counts as
   delivered once any has acknowledged it. If a laptop acknowledges the "empty" alarm while the
   control room is reconnecting, the control room never gets that event, though an interrogation
@@ -20,19 +12,19 @@
 - **May replies hold events back?** They go ahead of waiting events. With `--k 1`, a control room
   that sends commands back to back, and acknowledges the last reply only in its next command, gets
   no event until it pauses. The alternative is for replies and events to take turns.
-- **Should an execute wait until it can be confirmed?** It's carried out as it arrives, even if the
-  window is full. If the link then dies, the power has changed with no confirmation, and only the
-  events on the next connection say so. Waiting would delay a stop too.
 
 ## Rules that must always hold
 1. The power setpoint changes only when I execute the value that I selected, on the same
    connection, before the selection expires. One selection is good for one execute.
-2. The battery never runs above its rating, or charges or discharges past its limits.
+2. The battery never runs above its rating, or charges or discharges past its limits. At a limit of
+   charge the flow stops by itself, and the setpoint stays, since only an execute changes it.
 3. I'm never sent more unacknowledged frames than the window allows, and they're numbered in order.
 4. A full window stops no timer: my frames are still acknowledged, an idle link is still tested,
    and a dead link is closed.
 5. No event is lost, and an interrogation doesn't hold events back until it ends.
-6. On one connection, I never get an older reading of a point after a newer one.
+6. On one connection, I never get an older reading of a point after a newer one. After a
+   reconnection, "none lost" comes first: an event whose acknowledgment the station hasn't read
+   comes again, with its first time tag, even if I've seen a newer reading.
 
 ## Other rules
 **Commands**
@@ -43,6 +35,9 @@
   STOPDT. A command with the test bit, or with the wrong address or cause, leaves it alone.
 - A selection doesn't lock out other connections, and the latest execute wins. On its own
   connection, any originator address may execute it.
+- An execute is carried out as it arrives, even if it can't yet be confirmed. If the link then dies,
+  the events on the next connection say what changed.
+- Once the flow has stopped at a limit of charge, it doesn't start again until the next execute.
 - An accepted execute gets a confirmation and a termination. Replies go ahead of waiting events.
 - The setpoint starts at 0, and stays in force when the connection that set it closes.
 - A command with the test bit, a group interrogation, and a second interrogation while one is
@@ -62,8 +57,8 @@
   The same goes for good once nearly 2^56 events have happened, so their numbers never run out.
 
 **Closing**
-- STOPDT is confirmed once all of the station's frames have been acknowledged. A STARTDT
-  before then withdraws the stop, which is never confirmed.
+- STOPDT is confirmed once all of the station's frames have been acknowledged.
+- A STARTDT withdraws a pending STOPDT, which is then never confirmed.
 - A connection is closed, with a line in the log, for a malformed frame or message, a wrong
   sequence number, a numbered frame before STARTDT or after STOPDT, or a confirmation of a start or
   a stop.
