@@ -108,6 +108,7 @@ pub fn describe(received: Frame) -> Text {
     :numbered(_, _, message) => match (message[0], message[2]) {
       (1 | 13, 20) => "report {readings_text(message)}"
       (30 | 36, 3) => "event {readings_text(message)}"
+      (70, 4) => "initialized"
       (50, cause) => "setpoint {cause_name(cause)}"
       (100, cause) => "interrogation {cause_name(cause)}"
       (type_id, cause) => "type {type_id} {cause_name(cause)}"

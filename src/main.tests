@@ -449,3 +449,39 @@ test "events wait through a stop, even if another connection acknowledges them" 
     expect room.send([:control(:start)])[1..].map(describe) == discharge_events
   })
 }
+
+test "each start of the station is announced, until the announcement is acknowledged" {
+  with_server("--common-address 7", () => {
+    announced: List<frame.Frame> = [
+      :control(:start_confirmed),
+      :numbered(0, 0, [0x46, 1, 4, 0, 7, 0, 0, 0, 0, 0]),
+    ]
+    for _ in 0..2 {
+      var first = ControlRoom { name: "a" }, second = ControlRoom { name: "b" }
+      expect first.send([:control(:start)]) == announced
+      scenarios.close("a")
+      expect second.send([:control(:start)]) == announced
+      expect second.acknowledge().is_empty()
+      expect second.send([:control(:stop), :control(:start)])
+        == [:control(:stop_confirmed), :control(:start_confirmed)]
+      expect ControlRoom.start("c").backlog.is_empty()
+
+      for name in ["b", "c"] { scenarios.close(name) }
+      send_sigterm()
+      scenarios.start([])
+    }
+  })
+}
+
+test "a crash that zeroes the setpoint is announced before any reading" {
+  with_server("", () => {
+    var before = ControlRoom.start("a")
+    expect before.command([select(100.0), execute(100.0)]).last() == "finished"
+    scenarios.kill()
+    scenarios.start([])
+
+    var after = ControlRoom.start("b")
+    expect after.backlog == ["initialized"]
+    expect after.measurements() == "2001=50 2002=0 2003=0"
+  })
+}
