@@ -160,6 +160,11 @@ table event_type(kind: Kind) -> u8 {
   :measurement => 36  // M_ME_TF_1
 }
 
+// The bytes of an end of initialization, which are also written from the standard.
+pub spec fn is_end_of_initialization(bytes: [u8], station: Int) -> Bool {
+  bytes is [70, 1, 4, 0, low, high, 0, 0, 0, 0] and low + 256 * high == station
+}
+
 pub fn event_message(event: Event, station: StationAddress) -> Payload {
   var bytes: List<u8> = [event_type(event.reading.point.kind), 1, spontaneous, 0]
   bytes.put_le16(u16(station))

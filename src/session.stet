@@ -149,6 +149,12 @@ pub fn Session.step(edit self, received: Frame?, now: MonotonicTime) -> List<Fra
     @has_carried(numbered_in(result), old @outbox.next_event)
   }
 
+  // Until an event has been marked, a connection is told of the restart before anything else.
+  claim if succeeds and is_first_start and Site.first_unacknowledged returned 0 {
+    numbered_in(result).first() is some(:numbered(_, _, payload))
+      and asdu.is_end_of_initialization(payload, @settings.address)
+  }
+
   // No event is left waiting while the window has room.
   claim if succeeds
       and @link.transfer is :started

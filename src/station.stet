@@ -49,6 +49,8 @@ spec fn Station.most_events(self) -> Int {
 pub data Snapshot { readings: List<Reading>, event_count: Size }
 
 pub fn Station.new(battery: Battery, event_capacity: Size = 100_000) -> Station {
+  claim result.events.acknowledged == 0
+
   Station { battery, events: EventLog.new(event_capacity) }
 }
 
