@@ -6,9 +6,6 @@
   control room is reconnecting, the control room never gets that event, though an interrogation
   shows the state. And a stopped connection that starts again is sent all that it missed, even what
   the same control room has had on another. The alternative is to serve one connection at a time.
-- **Should anything outlast a restart?** Nothing does. Unacknowledged events are lost, the setpoint
-  goes back to 0 and the charge to `--initial-percent`, and no message says so. A control room has
-  to interrogate when it connects. The station could save its state, or announce the restart.
 - **May replies hold events back?** They go ahead of waiting events. With `--k 1`, a control room
   that sends commands back to back, and acknowledges the last reply only in its next command, gets
   no event until it pauses. The alternative is for replies and events to take turns.
@@ -25,6 +22,7 @@
 6. On one connection, I never get an older reading of a point after a newer one. After a
    reconnection, "none lost" comes first: an event whose acknowledgment the station hasn't read
    comes again, with its first time tag, even if I've seen a newer reading.
+7. After a restart, my control room is told of it before it gets any reading.
 
 ## Other rules
 **Commands**
@@ -46,6 +44,10 @@
   includes clock synchronization.
 
 **Events**
+- Nothing is saved across a restart. Unacknowledged events are gone, the setpoint is 0 and the
+  charge is `--initial-percent`.
+- The end of initialization has originator 0, object address 0, qualifier 0 and no time tag. It's
+  kept, counted and sent like any other event.
 - The battery has no losses and no ramp. It's read every 100 ms, and as each frame arrives.
 - An event's time tag is this machine's clock, in UTC. If the clock is set back, so are the tags,
   but the events stay in order.

@@ -35,6 +35,9 @@ default.
 | 2002 | power that's flowing, in kW | 13 | 36 |
 | 2003 | setpoint in force, in kW | 13 | 36 |
 
+Each time the station is run, its first event is an end of initialization, M_EI_NA_1 (70), with
+cause 4. Nothing is saved across a restart, so that's the control room's cue to interrogate.
+
 The commands are a general interrogation, C_IC_NA_1 (100), and a setpoint in kW at address 3001,
 C_SE_NC_1 (50). NOTES.md has the finer rules.
 
@@ -73,6 +76,9 @@ timeouts from the flags is only tested.
    and each of an interrogation's reports goes exactly where it was read among the events. That an
    interrogation is answered, the bytes inside an event or a report, and what each point reads from
    the battery are only tested.
+7. **A restart is announced.** A new station's first event is the end of initialization, unmarked,
+   and no later event is one. Until it's marked, each connection's first numbered frame holds its
+   bytes.
 
 Nothing in the state that the connections share can panic, and no bytes can make the frame or
 message parsers panic. Running out of memory isn't covered.

@@ -10,9 +10,11 @@ const header_size = 6
 const object_address_size = 3
 
 const setpoint_type: u8 = 50        // C_SE_NC_1
+const initialized_type: u8 = 70     // M_EI_NA_1
 const interrogation_type: u8 = 100  // C_IC_NA_1
 
 const spontaneous: u8 = 3
+const initialized: u8 = 4
 const activation: u8 = 6
 const deactivation: u8 = 8
 const interrogated: u8 = 20
@@ -166,10 +168,23 @@ pub spec fn is_end_of_initialization(bytes: [u8], station: Int) -> Bool {
 }
 
 pub fn event_message(event: Event, station: StationAddress) -> Payload {
-  var bytes: List<u8> = [event_type(event.reading.point.kind), 1, spontaneous, 0]
+  claim (event is :initialized) == is_end_of_initialization(result, station)
+
+  match event {
+    // The object's address is 0, and so is the qualifier, which means "local power switch on".
+    :initialized => event_header(initialized_type, initialized, station) + [0, 0, 0, 0]
+    :changed(reading, moment) => {
+      var bytes = event_header(event_type(reading.point.kind), spontaneous, station)
+      put_reading(edit bytes, reading)
+      put_time(edit bytes, moment)
+      bytes
+    }
+  }
+}
+
+fn event_header(type_id: u8, cause: u8, station: StationAddress) -> List<u8> {
+  var bytes: List<u8> = [type_id, 1, cause, 0]
   bytes.put_le16(u16(station))
-  put_reading(edit bytes, event.reading)
-  put_time(edit bytes, event.time)
   bytes
 }
 

@@ -56,8 +56,8 @@ test "a broadcast interrogation is answered to its originator, under the station
 
 test "an event has its reading and its time" {
   sunday = time.parse("2027-01-31T23:59:58.999Z") else panic("not a time")
-  alarm = Event { reading: Reading { point: :empty, value: 1 }, time: sunday }
-  charge = Event { reading: Reading { point: :charge, value: 12_500 }, time: sunday }
+  alarm = Event.changed(Reading { point: :empty, value: 1 }, sunday)
+  charge = Event.changed(Reading { point: :charge, value: 12_500 }, sunday)
   expect event_message(alarm, 0x0102) == hex("1e 01 03 00 0201 ed0300 01 77e6 3b 17 ff 01 1b")
   expect event_message(charge, 1) == hex("24 01 03 00 0100 d10700 00004841 00 77e6 3b 17 ff 01 1b")
 }

@@ -7,7 +7,7 @@ import ./points { Reading }
 // How many events can ever be numbered, which is the largest Size.
 pub const max_count = 1 << 56
 
-pub data Event { reading: Reading, time: Moment }
+pub type Event = initialized | changed(reading: Reading, time: Moment)
 
 // It keeps the latest `capacity` events, and any older ones that nobody has acknowledged.
 pub type EventLog {

@@ -1,6 +1,4 @@
-fn numbered(value: Int) -> Event {
-  Event { reading: Reading { point: :power, value }, time: Moment.epoch() }
-}
+fn numbered(value: Int) -> Event { :changed(Reading { point: :power, value }, Moment.epoch()) }
 
 // A log whose `count` events have all been acknowledged, and are gone.
 pub fn log_after(count: Size) -> EventLog { EventLog { capacity: 100, count, acknowledged: count } }

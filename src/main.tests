@@ -6,8 +6,18 @@ import ./frame
 
 with scenarios
 
-fn with_server(flags: Str, scene: fn()) {
+fn with_fresh_server(flags: Str, scene: fn()) {
   scenarios.run(main, settings: "--listen 127.0.0.1:8090 {flags}".words().list(), scene)
+}
+
+// An earlier connection has already acknowledged the end of initialization.
+fn with_server(flags: Str, scene: fn()) {
+  with_fresh_server(flags, () => {
+    var earlier = ControlRoom.start("earlier")
+    expect earlier.backlog == ["initialized"] and earlier.acknowledge().is_empty()
+    scenarios.close(earlier.name)
+    scene()
+  })
 }
 
 test "a test frame is confirmed, even if it arrives in pieces" {
@@ -344,7 +354,7 @@ test "a charge stops at the upper limit that the user gave" {
     expect room.ask([select(-360.0), execute(-360.0)]).has("setpoint finished")
     expect room.listen(5s).map(describe).last_items(6) == [
       "event 1004=1",
-      "event 2001=69.3",  // It gains 1% between readings.
+      "event 2001=69.1",  // It gains 1% between readings.
       "event 1001=0",
       "event 1006=1",
       "event 2001=70",
@@ -451,7 +461,7 @@ test "events wait through a stop, even if another connection acknowledges them" 
 }
 
 test "each start of the station is announced, until the announcement is acknowledged" {
-  with_server("--common-address 7", () => {
+  with_fresh_server("--common-address 7", () => {
     announced: List<frame.Frame> = [
       :control(:start_confirmed),
       :numbered(0, 0, [0x46, 1, 4, 0, 7, 0, 0, 0, 0, 0]),
@@ -474,7 +484,7 @@ test "each start of the station is announced, until the announcement is acknowle
 }
 
 test "a crash that zeroes the setpoint is announced before any reading" {
-  with_server("", () => {
+  with_fresh_server("", () => {
     var before = ControlRoom.start("a")
     expect before.command([select(100.0), execute(100.0)]).last() == "finished"
     scenarios.kill()

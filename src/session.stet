@@ -150,9 +150,8 @@ pub fn Session.step(edit self, received: Frame?, now: MonotonicTime) -> List<Fra
   }
 
   // Until an event has been marked, a connection is told of the restart before anything else.
-  claim if succeeds and is_first_start and Site.first_unacknowledged returned 0 {
-    numbered_in(result).first() is some(:numbered(_, _, payload))
-      and asdu.is_end_of_initialization(payload, @settings.address)
+  claim if succeeds and is_first_start and last Site.first_unacknowledged returned 0 {
+    if site_announces_first() { @begins_with_announcement(numbered_in(result)) }
   }
 
   // No event is left waiting while the window has room.
@@ -182,11 +181,19 @@ fn Session.fill_window(edit self, now: MonotonicTime) -> List<Frame> {
     has_sent(old @link, result, now, @link) and @has_carried(result, old @outbox.next_event)
   }
 
+  spec is_at_beginning = (old @link).can_send() and old @outbox == Outbox.new(first_event: 0)
+  claim if succeeds and is_at_beginning and site_announces_first() {
+    @begins_with_announcement(result)
+  }
+
   var frames = List<Frame>()
   latest = Site.snapshot()
   while @link.can_send() {
     invariant has_sent(old @link, frames, now, @link)
     invariant @has_carried(frames, old @outbox.next_event)
+    invariant if is_at_beginning and site_announces_first() {
+      if frames.is_empty() { @outbox == old @outbox } else { @begins_with_announcement(frames) }
+    }
 
     item = @outbox.next(latest) else break
     frames.push(@link.send(@message(item), @outbox.next_event, now))

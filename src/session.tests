@@ -146,6 +146,7 @@ fn Room.read(edit self, line: Str, message: Payload) {
     @replies.remove(0)
   } else if line.starts_with("report") {
     expect @reports.first() is some(report) and line.starts_with(report)
+    expect @next_event != 0  // No reading comes before the end of initialization.
     @reports.remove(0)
     if @reports.is_empty() { @replies.push("interrogation finished") }
 
@@ -156,9 +157,12 @@ fn Room.read(edit self, line: Str, message: Payload) {
   } else {
     number = @next_event else panic("it hasn't started")
     expect message == asdu.event_message(Site.event(number) else panic("no such event"), 1)
-    for (address, value) in readings(message) {
-      expect @picture.get(address) != value
-      @picture[address] = value
+    expect (line == "initialized") == (number == 0)
+    if number > 0 {
+      for (address, value) in readings(message) {
+        expect @picture.get(address) != value
+        @picture[address] = value
+      }
     }
 
     @event_frames[@received_at.size] = number
@@ -371,6 +375,7 @@ test "a connection that falls too far behind is closed, and never skips an event
 
 test "a peer that asks without taking the answers is closed" with Site = small_station(8) {
   var world = World.new(:never_reached)
+  world.drain(0)
   for _ in 0..window + outbox.max_replies { world.act(0, :execute(:discharge)) }
   expect world.act(0, :execute(:discharge)) fails TooManyReplies {}
 }

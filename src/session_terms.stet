@@ -53,3 +53,17 @@ spec fn carries(sent: Frame, number: Int, address: StationAddress) -> Bool {
       and payload == asdu.event_message(event, address)
   }
 }
+
+// What Station claims of its answers. A port doesn't pass those claims on to its callers.
+spec fn site_announces_first() -> Bool {
+  has_events = every Site.snapshot returned latest { latest.event_count > 0 }
+  has_events
+    and every Site.event(number) returned found {
+      if number == 0 and found is some(event) { event is :initialized }
+    }
+}
+
+spec fn Session.begins_with_announcement(self, frames: [Frame]) -> Bool {
+  frames.first() is some(:numbered(_, _, payload))
+    and asdu.is_end_of_initialization(payload, @settings.address)
+}

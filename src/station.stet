@@ -30,6 +30,12 @@ pub type Station { battery: Battery, events: EventLog }
   claim @most_events() <= @events.acknowledged + @events.capacity + reserve
   claim @most_events() <= events.max_count
 
+  // The first event announces that the station has started, and no other does.
+  claim @events.count > 0
+  claim every number in 0..@events.count {
+    if @events.get(number) is some(event) { (event is :initialized) == (number == 0) }
+  }
+
   claim every method except [execute] { @battery.setpoint == old @battery.setpoint }
   claim every method { @battery.limits == old @battery.limits }
 
@@ -51,11 +57,14 @@ pub data Snapshot { readings: List<Reading>, event_count: Size }
 pub fn Station.new(battery: Battery, event_capacity: Size = 100_000) -> Station {
   claim result.events.acknowledged == 0
 
-  Station { battery, events: EventLog.new(event_capacity) }
+  var log = EventLog.new(event_capacity)
+  log.add(:initialized)
+  Station { battery, events: log }
 }
 
 pub fn Station.snapshot(self) -> Snapshot {
   claim result.event_count == @events.count
+  claim result.event_count > 0
   claim result.readings == Point.all.map(point => point.read(@battery))
 
   Snapshot { readings: points.read_all(@battery), event_count: @event_count() }
@@ -98,12 +107,14 @@ pub fn Station.execute(edit self, permit: Permit) -> Bool {
 spec fn has_recorded(was: EventLog, log: EventLog, before: Battery, after: Battery) -> Bool {
   has_each_change = every point in Point.all {
     if point.read(after) != point.read(before) {
-      any number in was.count..log.count { log.get(number)?.reading == point.read(after) }
+      any number in was.count..log.count {
+        log.get(number) is some(:changed(reading, _)) and reading == point.read(after)
+      }
     }
   }
 
   was.count <= log.count and has_each_change and every number in was.count..log.count {
-    log.get(number) is some(event) and event.reading == event.reading.point.read(after)
+    log.get(number) is some(:changed(reading, _)) and reading == reading.point.read(after)
   }
 }
 
@@ -126,7 +137,7 @@ fn record_changes(edit log: EventLog, before: Battery, after: Battery) {
   for point in Point.all {
     reading = point.read(after)
     if reading != point.read(before) {
-      log.add(Event { reading, time })
+      log.add(:changed(reading, time))
       event_added.wake_all()
     }
   }
@@ -136,6 +147,7 @@ fn record_changes(edit log: EventLog, before: Battery, after: Battery) {
 pub fn Station.event(self, number: Size) -> Event? {
   claim result == @events.get(number)
   claim if @events.acknowledged <= number < @events.count { result is not none }
+  claim if result is some(event) { (event is :initialized) == (number == 0) }
 
   @events.get(number)
 }

@@ -26,7 +26,7 @@ fn Station.command(edit self, kilowatts: F32) -> Bool {
 fn Station.changes_from(self, first: Size) -> Text {
   List
     .filled_by(@event_count() - first, i => {
-      reading = (@event(first + i) else panic("it's gone")).reading
+      some(:changed(reading, _)) = @event(first + i) else panic("it's gone, or isn't a change")
       "{reading.point.name}={reading.value}"
     })
     .join(" ")
@@ -35,27 +35,27 @@ fn Station.changes_from(self, first: Size) -> Text {
 test "each reading that changes makes one event" {
   var station = small_station(100)
   expect station.command(36.0) and station.command(36.0)
-  expect station.changes_from(0) == "discharging=1 power=36000 setpoint=36000"
+  expect station.changes_from(1) == "discharging=1 power=36000 setpoint=36000"
   station.advance(start + 10ms)
   station.advance(start + 1s)
-  expect station.changes_from(3) == "charge=49000"
+  expect station.changes_from(4) == "charge=49000"
   station.advance(start + 1h)
   station.advance(start + 2h)
-  expect station.changes_from(4) == "discharging=0 charge_low=1 empty=1 charge=40000 power=0"
+  expect station.changes_from(5) == "discharging=0 charge_low=1 empty=1 charge=40000 power=0"
 }
 
 test "while too many events wait, the battery can only be stopped" {
-  var station = small_station(3)
+  var station = small_station(4)  // The end of initialization counts too.
   expect station.command(36.0)
   expect not station.command(20.0) and station.command(0.0)
-  expect station.acknowledge(4) and station.command(20.0)
+  expect station.acknowledge(5) and station.command(20.0)
 }
 
 test "an event that hasn't happened can't be acknowledged, and the station carries on" {
   var station = small_station(100)
-  expect station.command(36.0) and station.event_count() == 3
-  expect not station.acknowledge(4) and station.first_unacknowledged() == 0
-  expect station.acknowledge(3) and station.first_unacknowledged() == 3
+  expect station.command(36.0) and station.event_count() == 4
+  expect not station.acknowledge(5) and station.first_unacknowledged() == 0
+  expect station.acknowledge(4) and station.first_unacknowledged() == 4
 }
 
 test "as the events run out of numbers, the battery can still run down and be stopped" {

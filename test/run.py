@@ -11,6 +11,7 @@ import time
 START, START_CONFIRMED, TEST, TEST_CONFIRMED = 0x07, 0x0B, 0x43, 0x83
 CONFIRMED, FINISHED = 7, 10
 INTERROGATION = bytes([100, 1, 6, 0, 1, 0, 0, 0, 0, 20])
+INITIALIZED = bytes([70, 1, 4, 0, 1, 0, 0, 0, 0, 0])
 
 
 @contextlib.contextmanager
@@ -139,9 +140,10 @@ def the_largest_backlog_arrives_through_the_largest_window():
     with station("--k 32767 --capacity-kwh 100000000 --t1 60s"):
         asked = leave_the_largest_backlog()
         client = Client()
+        assert client.read_message() == INITIALIZED
         client.interrogate()
         setpoints = client.values(2003)
-        assert 100_000 <= len(client.events) < 100_004
+        assert 100_000 <= 1 + len(client.events) < 100_004
         assert setpoints == asked[: len(setpoints)]
         client.operate(1)
 
@@ -154,7 +156,7 @@ def a_slow_reader_gets_further_with_each_connection():
         setpoints = []
         for _ in range(3):
             client = Client()
-            while len(client.events) < 800:
+            while client.received < 800:
                 client.read_message()
             setpoints += client.values(2003)
             time.sleep(1)
@@ -166,10 +168,12 @@ def a_slow_reader_gets_further_with_each_connection():
 def a_dead_link_is_closed():
     with station("--k 1 --t1 2s --t2 100ms --t3 500ms"):
         client = Client()
+        assert client.read_message() == INITIALIZED
+        client.acknowledge()
         began = time.monotonic()
         client.ask(INTERROGATION)
         frames = list(iter(client.read_frame, None))
-        assert [frame[0] for frame in frames] == [0, TEST]
+        assert [frame[0] for frame in frames] == [1 * 2, TEST]
         assert 2 <= time.monotonic() - began < 10
 
 
