@@ -80,6 +80,12 @@ test "settings that can't work are refused" {
     "--initial-percent 95",
     "--min-percent 50 --max-percent 50",
     "--common-address 65535",
+    "--control-room desk",
+    "--control-room 127.0.0.1:2404",
+    "--control-room 127.0.0.0/8",
+    "--control-room 127.0.0.1,127.0.0.2",
+    "--control-room [::1]",
+    "--control-room=",
   )
   scenarios.run(main, autostart: false, () => {
     expect run_command("--listen 127.0.0.1:8090 {flags}").exit_code == 2

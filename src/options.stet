@@ -1,4 +1,5 @@
 // The command line.
+import addr
 import cli
 import net
 import ./asdu { StationAddress }
@@ -11,6 +12,7 @@ type Timeout = Duration where it > 0s, "must be more than 0s"
 // Serves a simulated grid battery over IEC 60870-5-104.
 pub data Options {
   listen: net.Address,  // where the control room connects, usually at port 2404
+  control_room: List<addr.Addr>,  // an address of the control room; without one, any client is
   common_address: StationAddress = 1,  // the station's address in every message
   capacity_kwh: KilowattHours = 1000,  // the energy that the battery holds at 100%
   max_charge_kw: Kilowatts = 500,  // the rating for charging
@@ -31,7 +33,7 @@ pub data Options {
     "--initial-percent must be from --min-percent to --max-percent",
     t2 < t1, "--t2 must be less than --t1"
 
-pub Options is cli.Cli
+pub Options is cli.Cli { control_room as "--control-room IP" }
 
 pub fn Options.session_settings(self) -> session.Settings {
   session.Settings {
@@ -44,6 +46,7 @@ pub fn Options.session_settings(self) -> session.Settings {
     },
     address: @common_address,
     select_timeout: @select_timeout,
+    control_room: @control_room,
   }
 }
 

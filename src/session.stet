@@ -1,6 +1,7 @@
 // What the station does for one connection, apart from reading and writing its socket.
 part session_terms
 
+import addr { Addr }
 import ./asdu { Request, StationAddress }
 import ./frame { Frame, Payload }
 import ./link { Link }
@@ -8,10 +9,23 @@ import ./outbox { Item, Outbox, TooManyReplies }
 import ./selection { Selector, Setpoint }
 import ./station { Site }
 
-pub data Settings { link: link.Settings, address: StationAddress, select_timeout: Duration }
+pub data Settings {
+  link: link.Settings,
+  address: StationAddress,
+  select_timeout: Duration,
+  control_room: List<Addr>,  // if it's empty, every client counts as the control room
+}
+
+// `peer` is none if the connection has no address, as when it has already closed.
+pub fn Settings.is_control_room(self, peer: Addr?) -> Bool {
+  @control_room.is_empty()
+    or (peer is some(address)
+      and @control_room.any(given => given.unmapped() == address.unmapped()))
+}
 
 pub type Session {
   settings: Settings,
+  pub readonly is_control_room: Bool,
   pub readonly link: Link,
   outbox: Outbox,
   selector: Selector,
@@ -24,7 +38,9 @@ pub type Session {
     @link.transfer is not :started and @link.in_flight.is_empty() and @link.events_delivered == 0
   }
 
-  claim every method { @settings == old @settings }
+  claim every method {
+    @settings == old @settings and @is_control_room == old @is_control_room
+  }
   claim every method {
     if old @has_started { @has_started }
   }
@@ -37,13 +53,15 @@ FellBehind is Shown {
   }
 }
 
-pub fn Session.new(settings: Settings, now: MonotonicTime) -> Session {
+pub fn Session.new(settings: Settings, peer: Addr?, now: MonotonicTime) -> Session {
   claim result.selector.selection is none and not result.has_started
   claim result.settings == settings and result.link.settings == settings.link
   claim result.link.last_heard == now
+  claim result.is_control_room == settings.is_control_room(peer)
 
   Session {
     settings,
+    is_control_room: settings.is_control_room(peer),
     link: Link.new(settings.link, now),
     outbox: Outbox.new(first_event: 0),
     selector: Selector.new(),

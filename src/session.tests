@@ -26,6 +26,7 @@ fn Timers.settings(self) -> Settings {
     },
     address: 1,
     select_timeout: 1s,
+    control_room: [],
   }
 }
 
@@ -80,7 +81,7 @@ data Room {
 }
 
 fn Room.new(timers: Timers, now: MonotonicTime) -> Room {
-  Room { session: Session.new(timers.settings(), now), timers, last_spoke: now }
+  Room { session: Session.new(timers.settings(), none, now), timers, last_spoke: now }
 }
 
 fn Room.in_flight(self) -> Int { @received_at.size - @acknowledged }
@@ -378,4 +379,26 @@ test "a peer that asks without taking the answers is closed" with Site = small_s
   world.drain(0)
   for _ in 0..window + outbox.max_replies { world.act(0, :execute(:discharge)) }
   expect world.act(0, :execute(:discharge)) fails TooManyReplies {}
+}
+
+fn ip(text: Str) -> Addr { addr.parse(text) else panic("not an address") }
+
+test "the control room is known by its address, in either of an IPv4 address's forms" {
+  (given, peer, expected) = each(
+    ("", "10.0.0.2", true),
+    ("", "unknown", true),
+    ("10.0.0.1", "10.0.0.1", true),
+    ("10.0.0.1", "10.0.0.2", false),
+    ("10.0.0.1", "unknown", false),
+    ("10.0.0.1 10.0.0.2", "10.0.0.2", true),
+    ("10.0.0.1", "::ffff:10.0.0.1", true),
+    ("::ffff:10.0.0.1", "10.0.0.1", true),
+    ("10.0.0.1", "::10.0.0.1", false),
+    ("10.0.0.1", "64:ff9b::10.0.0.1", false),
+    ("2001:DB8:0::1", "2001:db8::1", true),
+    ("::1", "127.0.0.1", false),
+    ("0.0.0.0", "10.0.0.1", false),
+  )
+  settings = Settings { ..Timers.never_reached.settings(), control_room: given.words().map(ip) }
+  expect settings.is_control_room(addr.parse(peer)) == expected
 }

@@ -31,6 +31,12 @@ pub fn handle_connection(edit connection: Connection, settings: Settings) fails 
       and time == now
   }
 
+  // Only this connection's own address makes it the control room.
+  claim before Session.step(stepped, _, _) {
+    last Connection.address returned peer
+      and stepped.is_control_room == settings.is_control_room(peer)
+  }
+
   // What a step returns goes to the sender before the next step, and no wait goes past the link's
   // next timer.
   claim before Session.step {
@@ -48,9 +54,14 @@ pub fn handle_connection(edit connection: Connection, settings: Settings) fails 
 
   // The socket is only waited on for input. So the peer is always heard, and no write has a time
   // limit of its own.
-  claim never uses network except [Connection.wait_for_more_input_or, Net.write_some]
+  claim never uses network except [
+    Connection.address,
+    Connection.wait_for_more_input_or,
+    Net.write_some,
+  ]
 
-  var session = Session.new(settings, Clock.monotonic()), sender = Sender.new()
+  var session = Session.new(settings, connection.address(), Clock.monotonic())
+  var sender = Sender.new()
   loop {
     connection.mark_idle()
     if listener.is_draining() { fail :draining }
