@@ -9,7 +9,7 @@ import subprocess
 import time
 
 START, START_CONFIRMED, TEST, TEST_CONFIRMED = 0x07, 0x0B, 0x43, 0x83
-CONFIRMED, FINISHED = 7, 10
+CONFIRMED, FINISHED, REFUSED = 7, 10, 0x47
 INTERROGATION = bytes([100, 1, 6, 0, 1, 0, 0, 0, 0, 20])
 INITIALIZED = bytes([70, 1, 4, 0, 1, 0, 0, 0, 0, 0])
 
@@ -33,8 +33,9 @@ def setpoint(kilowatts, qualifier):
 
 
 class Client:
-    def __init__(self):
-        self.socket = socket.create_connection(("127.0.0.1", int(os.environ["PORT"])), 30)
+    def __init__(self, source="127.0.0.1"):
+        port = int(os.environ["PORT"])
+        self.socket = socket.create_connection(("127.0.0.1", port), 30, (source, 0))
         self.socket.setsockopt(socket.IPPROTO_TCP, socket.TCP_NODELAY, 1)
         self.input = self.socket.makefile("rb")
         self.sent = self.received = self.acknowledged = 0
@@ -148,6 +149,22 @@ def the_largest_backlog_arrives_through_the_largest_window():
         client.operate(1)
 
 
+def only_the_control_room_clears_the_largest_backlog():
+    with station("--control-room 127.0.0.2 --k 32767 --capacity-kwh 100000000 --t1 60s"):
+        leave_the_largest_backlog()
+        laptop = Client()
+        laptop.interrogate()
+        laptop.acknowledge()
+        laptop.ask(setpoint(1, 0x80))
+        assert laptop.read_reply(50) == REFUSED
+
+        room = Client("127.0.0.2")
+        assert room.read_message() == INITIALIZED
+        room.interrogate()
+        assert room.events == laptop.events and 1 + len(room.events) >= 100_000
+        room.operate(1)
+
+
 def a_slow_reader_gets_further_with_each_connection():
     with station("--k 32767 --capacity-kwh 100000000 --t1 60s"):
         asked = leave_the_largest_backlog()
@@ -181,6 +198,7 @@ for check in [
     many_clients_see_a_discharge,
     numbers_wrap_around,
     the_largest_backlog_arrives_through_the_largest_window,
+    only_the_control_room_clears_the_largest_backlog,
     a_slow_reader_gets_further_with_each_connection,
     a_dead_link_is_closed,
 ]:
