@@ -148,8 +148,10 @@ pub fn Session.step(edit self, received: Frame?, now: MonotonicTime) -> List<Fra
       or (unanswered is none and @link.test_sent == now and result.has(:control(:test)))
   }
 
-  // Events are marked just as far as a frame that has been acknowledged vouches for them.
-  claim if succeeds and received is not none { Site.acknowledge called }
+  // Only the control room marks events, and just as far as a frame that it has acknowledged vouches
+  // for them.
+  claim before Site.acknowledge { old @is_control_room }
+  claim if succeeds and @is_control_room and received is not none { Site.acknowledge called }
   claim before Site.acknowledge(count) { count == (old @link).delivered_after(received) }
   claim if succeeds {
     @link.events_delivered == (old @link).delivered_after(received)

@@ -1,5 +1,6 @@
-// Two control rooms take generated steps against one station. Each checks what it's sent by the
-// rules in NOTES.md, and keeps its own account of the timers.
+// Two clients take generated steps against one station. The first is the control room, and the
+// second may be too. Each checks what it's sent by the rules in NOTES.md, and keeps its own account
+// of the timers.
 import ./control_room { describe, execute, interrogation, readings, select, setpoint_command }
 import ./points { Point }
 import ./station { small_station }
@@ -15,6 +16,13 @@ table Timers    | t1: Duration | t3: Duration | w: link.Window {
   give_up_first | 1.5s         | 2s           | 2
 }
 
+fn ip(text: Str) -> Addr { addr.parse(text) else panic("not an address") }
+
+table Client   | address: Str {
+  control_room | "10.0.0.1"
+  laptop       | "10.0.0.2"
+}
+
 fn Timers.settings(self) -> Settings {
   Settings {
     link: link.Settings {
@@ -26,7 +34,7 @@ fn Timers.settings(self) -> Settings {
     },
     address: 1,
     select_timeout: 1s,
-    control_room: [],
+    control_room: [ip("10.0.0.1")],
   }
 }
 
@@ -57,6 +65,7 @@ type Tenths = Int where 0 <= it <= 35
 
 data Room {
   session: Session,
+  client: Client,
   timers: Timers,
   transfer: link.Transfer = :stopped,
 
@@ -80,8 +89,9 @@ data Room {
   picture: Map<Int, F32> = Map(),         // the latest value of each point
 }
 
-fn Room.new(timers: Timers, now: MonotonicTime) -> Room {
-  Room { session: Session.new(timers.settings(), none, now), timers, last_spoke: now }
+fn Room.new(client: Client, timers: Timers, now: MonotonicTime) -> Room {
+  session = Session.new(timers.settings(), ip(client.address), now)
+  Room { session, client, timers, last_spoke: now }
 }
 
 fn Room.in_flight(self) -> Int { @received_at.size - @acknowledged }
@@ -181,14 +191,14 @@ data World {
   timers: Timers,
   rooms: List<Room> = [],
   now: MonotonicTime = MonotonicTime.distant_past(),
-  delivered: Set<Size> = Set(),  // the events that some control room has acknowledged
+  delivered: Set<Size> = Set(),  // the events that the control room has acknowledged
   dead_links: Size = 0,
 }
 
-fn World.new(timers: Timers) -> World {
+fn World.new(timers: Timers, second: Client = :control_room) -> World {
   var world = World { timers }
-  for at in 0..2 {
-    world.rooms.push(Room.new(timers, world.now))
+  for at, client in [Client.control_room, second] {
+    world.rooms.push(Room.new(client, timers, world.now))
     world.act(at, :start)
   }
 
@@ -261,7 +271,7 @@ fn World.act(edit self, at: Size, action: Action) {
     :acknowledge(all_but) => {
       room.acknowledged = max(room.received_at.size - all_but, room.acknowledged)
       for number, event in room.event_frames {
-        if number < room.acknowledged { @delivered.add(event) }
+        if room.client is :control_room and number < room.acknowledged { @delivered.add(event) }
       }
 
       room.exchange(:acknowledgment(room.acknowledged), @now)
@@ -291,7 +301,7 @@ fn World.act(edit self, at: Size, action: Action) {
       @settle()
     }
     :reconnect(starts) => {
-      @rooms[at] = Room.new(@timers, @now)
+      room = Room.new(room.client, @timers, @now)
       if starts { @act(at, :start) }
     }
   }
@@ -308,7 +318,7 @@ fn World.settle(edit self) {
     if room.is_dead(@now) {
       expect is_woken
       expect room.session.step(none, @now) fails link.Fault.no_reply
-      room = Room.new(@timers, @now)
+      room = Room.new(room.client, @timers, @now)
       @dead_links += 1
     } else if is_woken {
       room.exchange(none, @now)
@@ -324,8 +334,8 @@ fn World.drain(edit self, at: Size) {
   while @rooms[at].in_flight() > 0 { @act(at, :acknowledge(0)) }
 }
 
-fn play(timers: Timers, steps: [(Bool, Action)]) -> World {
-  var world = World.new(timers)
+fn play(timers: Timers, steps: [(Bool, Action)], second: Client = :control_room) -> World {
+  var world = World.new(timers, second)
   for (is_second, action) in steps {
     world.act(if is_second { 1 } else { 0 }, action)
   }
@@ -343,16 +353,17 @@ fn play(timers: Timers, steps: [(Bool, Action)]) -> World {
   world
 }
 
-test "whatever two control rooms do, the rules hold" (steps: [(Bool, Action)])
+test "whatever two clients do, the rules hold" (second: Client, steps: [(Bool, Action)])
     with Site = small_station(100_000) {
-  _ = play(:never_reached, steps)
+  _ = play(:never_reached, steps, second)
 }
 
-test "whatever two control rooms do, the rules hold as links are tested and given up" (
+test "whatever two clients do, the rules hold as links are tested and given up" (
   tests_first: Bool,
+  second: Client,
   steps: [(Bool, Action)],
 ) with Site = small_station(100_000) {
-  _ = play(if tests_first { :test_first } else { :give_up_first }, steps)
+  _ = play(if tests_first { :test_first } else { :give_up_first }, steps, second)
 }
 
 test "a link dies at t1 whether it's started, stopping or stopped, and its events aren't lost"
@@ -380,8 +391,6 @@ test "a peer that asks without taking the answers is closed" with Site = small_s
   for _ in 0..window + outbox.max_replies { world.act(0, :execute(:discharge)) }
   expect world.act(0, :execute(:discharge)) fails TooManyReplies {}
 }
-
-fn ip(text: Str) -> Addr { addr.parse(text) else panic("not an address") }
 
 test "the control room is known by its address, in either of an IPv4 address's forms" {
   (given, peer, expected) = each(
