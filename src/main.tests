@@ -1,5 +1,4 @@
 // These tests run the real main on a simulated network and clock.
-import fake_net
 import tasks
 import server/scenarios { checkpoint, run_command, send_sigterm, wait, write_bytes }
 import ./control_room { ControlRoom, describe, execute, interrogation, select, setpoint_command }
@@ -503,67 +502,15 @@ test "a crash that zeroes the setpoint is announced before any reading" {
   })
 }
 
-// Opens a connection from this address, and doesn't start data transfer.
-fn connect_from(address: Str, name: Str) -> ControlRoom {
-  fake_net.at(address)
-  var room = ControlRoom { name }
-  expect room.send([:control(:test)]) == [:control(:test_confirmed)]
-  room
-}
+// A scene's clients are all at 127.0.0.1, so test/run.py has the cases with two addresses.
+test "a client that isn't the control room is served in full, and its events are kept" {
+  with_fresh_server("--control-room 10.0.0.1 --control-room ::1 --k 1", () => {
+    var laptop = ControlRoom.start("a")
+    expect laptop.backlog == ["initialized"] and laptop.acknowledge().is_empty()
+    expect laptop.command([select(360.0), execute(360.0)]) == ["confirmed", "confirmed", "finished"]
+    expect laptop.acknowledged == 7
 
-fn messages_in(frames: [frame.Frame]) -> List<frame.Payload> {
-  frames.filter_map(received => if received is :numbered(_, _, message) { message } else { none })
-}
-
-test "an event is kept until the control room acknowledges it" {
-  (flags, is_kept) = each(
-    ("--control-room 127.0.0.1", true),
-    ("--control-room ::ffff:127.0.0.1 --control-room ::1", true),
-    ("--control-room 127.0.0.1 --control-room 127.0.0.2", false),
-    ("", false),
-  )
-  with_fresh_server("{flags} --capacity-kwh 100000000", () => {
-    var laptop = connect_from("127.0.0.2", "laptop")
-    seen = laptop.send([
-      :control(:start),
-      :numbered(0, 0, select(100.0)),
-      :numbered(1, 0, execute(100.0)),
-    ])
-    expect seen[1..].map(describe) == [
-      "initialized",
-      "setpoint confirmed",
-      "setpoint confirmed",
-      "setpoint finished",
-      "event 1002=1",
-      "event 2002=100",
-      "event 2003=100",
-    ]
-    expect laptop.acknowledge().is_empty()
-
-    var room = connect_from("127.0.0.1", "a")
-    events = messages_in(seen[..2]) + messages_in(seen[5..])
-    expect messages_in(room.send([:control(:start)])) == if is_kept { events } else { [] }
-    expect room.acknowledge().is_empty()
-    for address in ["127.0.0.1", "127.0.0.2"] {
-      var later = connect_from(address, "later-{address}")
-      expect later.send([:control(:start)]) == [:control(:start_confirmed)]
-    }
-  })
-}
-
-test "the alarms that a laptop acknowledged still reach the control room when it's back" {
-  with_server("--control-room 127.0.0.1 --capacity-kwh 1 --initial-percent 20", () => {
-    var room = ControlRoom.start("a")
-    expect room.ask([select(500.0), execute(500.0)]).has("setpoint finished")
-    scenarios.close("a")
-    wait(2s)
-
-    var laptop = connect_from("127.0.0.2", "laptop")
-    seen = laptop.send([:control(:start)]).map(describe) + laptop.drain()
-    expect seen.has("event 1003=1") and seen.has("event 1005=1")
-    expect laptop.received > 12  // Its acknowledgments did free its own window.
-
-    room = connect_from("127.0.0.1", "b")
-    expect room.send([:control(:start)]).map(describe) + room.drain() == seen
+    var next = ControlRoom.start("b")
+    expect next.backlog == ["initialized"] and next.drain() == discharge_events
   })
 }

@@ -64,10 +64,14 @@ class Client:
     def read_message(self):
         while (frame := self.read_frame())[0] & 1:
             pass
-        assert struct.unpack_from("<H", frame)[0] == self.received % 32768 * 2
-        self.received += 1
+        message = self.take_in(frame)
         if self.received - self.acknowledged >= 8:
             self.acknowledge()
+        return message
+
+    def take_in(self, frame):
+        assert struct.unpack_from("<H", frame)[0] == self.received % 32768 * 2
+        self.received += 1
         message = frame[4:]
         if message[0] in (30, 36):
             value = message[9] if message[0] == 30 else struct.unpack_from("<f", message, 9)[0]
@@ -89,6 +93,22 @@ class Client:
         self.ask(INTERROGATION)
         assert [self.read_reply(100), self.read_reply(100)] == [CONFIRMED, FINISHED]
 
+    def drain(self):
+        """Acknowledges until nothing more comes, and returns the messages that did."""
+        messages = []
+        while True:
+            # What an acknowledgment releases comes before the confirmation of a test after it.
+            self.acknowledge()
+            self.send_frame(TEST, 0)
+            frames = list(iter(self.read_frame, bytes([TEST_CONFIRMED, 0, 0, 0])))
+            if not frames:
+                return messages
+            messages += [self.take_in(frame) for frame in frames]
+
+    def close(self):
+        self.input.close()
+        self.socket.close()
+
     def values(self, address):
         return [value for at, value, _ in self.events if at == address]
 
@@ -108,6 +128,40 @@ def many_clients_see_a_discharge():
         utc = datetime.timezone.utc
         tag = datetime.datetime(2000 + year, month, day & 31, hour, minute, ms // 1000, tzinfo=utc)
         assert abs(tag.timestamp() - time.time()) < 60 and day >> 5 == tag.isoweekday()
+
+
+def events_are_kept_until_the_control_room_acknowledges_them():
+    for flags, is_kept in [
+        ("--control-room 127.0.0.1", True),
+        ("--control-room ::ffff:127.0.0.1 --control-room ::1", True),
+        ("--control-room 127.0.0.1 --control-room 127.0.0.2", False),
+        ("", False),
+    ]:
+        with station(flags + " --capacity-kwh 100000000"):
+            laptop = Client("127.0.0.2")
+            assert laptop.read_message() == INITIALIZED
+            laptop.operate(100)
+            events = laptop.drain()
+            assert [event[:2] for event in laptop.events] == [(1002, 1), (2002, 100), (2003, 100)]
+            assert Client().drain() == ([INITIALIZED] + events if is_kept else [])
+            assert Client().drain() == Client("127.0.0.2").drain() == []
+
+
+def a_laptop_does_not_take_the_alarms():
+    with station("--control-room 127.0.0.1 --capacity-kwh 1 --initial-percent 20"):
+        room = Client()
+        room.drain()
+        room.operate(500)
+        room.close()
+
+        laptop = Client("127.0.0.2")
+        while laptop.values(2002) != [500, 0]:
+            laptop.read_message()
+        laptop.drain()
+
+        room = Client()
+        room.drain()
+        assert room.events == laptop.events and room.values(1003) == room.values(1005) == [1]
 
 
 def numbers_wrap_around():
@@ -177,8 +231,7 @@ def a_slow_reader_gets_further_with_each_connection():
                 client.read_message()
             setpoints += client.values(2003)
             time.sleep(1)
-            client.input.close()
-            client.socket.close()
+            client.close()
         assert setpoints == asked[: len(setpoints)]
 
 
@@ -196,6 +249,8 @@ def a_dead_link_is_closed():
 
 for check in [
     many_clients_see_a_discharge,
+    events_are_kept_until_the_control_room_acknowledges_them,
+    a_laptop_does_not_take_the_alarms,
     numbers_wrap_around,
     the_largest_backlog_arrives_through_the_largest_window,
     only_the_control_room_clears_the_largest_backlog,
