@@ -1,11 +1,6 @@
 # Notes
 
 ## Open questions
-- **Will more than one client connect?** The station can't tell clients apart, so an event counts as
-  delivered once any has acknowledged it. If a laptop acknowledges the "empty" alarm while the
-  control room is reconnecting, the control room never gets that event, though an interrogation
-  shows the state. And a stopped connection that starts again is sent all that it missed, even what
-  the same control room has had on another. The alternative is to serve one connection at a time.
 - **May replies hold events back?** They go ahead of waiting events. With `--k 1`, a control room
   that sends commands back to back, and acknowledges the last reply only in its next command, gets
   no event until it pauses. The alternative is for replies and events to take turns.
@@ -18,7 +13,8 @@
 3. I'm never sent more unacknowledged frames than the window allows, and they're numbered in order.
 4. A full window stops no timer: my frames are still acknowledged, an idle link is still tested,
    and a dead link is closed.
-5. No event is lost, and an interrogation doesn't hold events back until it ends.
+5. Every event is kept for my control room until it has acknowledged it, whatever other clients do.
+   An interrogation doesn't hold events back until it ends.
 6. On one connection, I never get an older reading of a point after a newer one. After a
    reconnection, "none lost" comes first: an event whose acknowledgment the station hasn't read
    comes again, with its first time tag, even if I've seen a newer reading.
@@ -51,8 +47,9 @@
 - The battery has no losses and no ramp. It's read every 100 ms, and as each frame arrives.
 - An event's time tag is this machine's clock, in UTC. If the clock is set back, so are the tags,
   but the events stay in order.
-- At its first STARTDT, a connection gets the events that nobody has acknowledged, and then every
-  new one. After STOPDT and STARTDT it carries on from where it was.
+- At its first STARTDT, any connection gets the events that the control room hasn't acknowledged,
+  and then every new one. After STOPDT and STARTDT it carries on from where it was, even with events
+  that the control room has since had on another connection.
 - An interrogation reads the statuses when it's accepted, and the measurements when the statuses
   are sent.
 - While 100,000 events are unacknowledged, any setpoint but 0 is refused, so none has to be dropped.
@@ -65,7 +62,7 @@
   sequence number, a numbered frame before STARTDT or after STOPDT, or a confirmation of a start or
   a stop.
 - So is one that stalls for t1 partway through a frame, that leaves 10,000 replies waiting, or that
-  is owed an event that another has acknowledged and 100,000 more have followed.
+  is owed an event that the control room has acknowledged elsewhere and 100,000 more have followed.
 - A control room that's slow to read is still heard, and its timers run as usual. A frame's t1
   includes any wait for room in the socket, so k shouldn't be more than it can read in t1. It's
   closed if more than 256 KB, plus 255 bytes for each of k frames, is waiting for that room.

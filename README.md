@@ -9,6 +9,16 @@ time-tagged events as the charge and the alarms change, and sets the power by se
 `--help` lists the battery's limits, the windows (k, w) and the timeouts (t1, t2, t3, and a
 selection's). There's no authentication, so anyone who can reach the port can command the battery.
 
+Name the control room with `--control-room IP`, once for each of its IPv4 or IPv6 addresses. An IPv4
+address and its IPv6-mapped form match each other. An event is kept until a connection from one of
+those addresses acknowledges it. Any other client is served in full, commands included, but its
+acknowledgments only free its own window. There are limits:
+- **Without the option, every client counts as the control room,** so a laptop can acknowledge an
+  alarm that the real one then never gets.
+- Clients behind one address, as on one machine or behind a NAT or a proxy, can't be told apart.
+- While 100,000 events are waiting for the control room's acknowledgment, any setpoint but 0 is
+  refused, whoever asks.
+
 This starts data transfer, selects and executes a discharge of 100 kW, and prints the bytes of the
 confirmations and the events:
 
@@ -66,9 +76,11 @@ timeouts from the flags is only tested.
    a full socket holds up neither the timers nor the input. That a wait ends on time, that a full
    socket is soon tried again, and that a dead link's socket is closed are only tested.
 5. **No event is lost.** Each reading that changes gets an event, which is kept until it's marked
-   as acknowledged, by any one connection. A connection begins at the first unmarked event and
-   sends them in order, skipping none. It marks just as far as the events in frames that have been
-   acknowledged. No step leaves an event waiting while transfer is started and the window has room,
+   as acknowledged, and only the control room's connections mark any. A connection begins at the
+   first unmarked event and sends them in order, skipping none. The control room's marks just as far
+   as the events in frames that have been acknowledged. Which connections are the control room's
+   goes by their own addresses, but comparing those with `--control-room` is only tested.
+   No step leaves an event waiting while transfer is started and the window has room,
    though replies may take that room. The events that wait when one of an interrogation's reports
    is sent go before the next. The unmarked events never exceed the log's capacity by more than
    10,000. Waking a connection for a new event is only tested.
@@ -91,8 +103,8 @@ it acknowledges none that hasn't happened. Those checks, and the other guards th
 `stet review --guards` lists, could end only that connection.
 
 **Tested.** The tests run the real program on a simulated network and clock, and drive the built
-program at its largest sizes (test/run.py). Two control rooms also take generated steps, which
-include stops, starts, deactivations and silences past t1 and t3. They predict every reply, and
+program at its largest sizes (test/run.py). Two clients, of which one may not be the control room,
+also take generated steps, which include stops, starts, deactivations and silences past t1 and t3. They predict every reply, and
 when each acknowledgment, test and closing is due. The station hasn't been tried against another
 vendor's implementation.
 

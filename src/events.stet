@@ -9,12 +9,13 @@ pub const max_count = 1 << 56
 
 pub type Event = initialized | changed(reading: Reading, time: Moment)
 
-// It keeps the latest `capacity` events, and any older ones that nobody has acknowledged.
+// It keeps the latest `capacity` events, and any older ones that the control room hasn't
+// acknowledged.
 pub type EventLog {
   pub readonly capacity: Size,
   kept: Deque<Event> = Deque(),
   pub readonly count: Size = 0,         // how many events there have ever been
-  pub readonly acknowledged: Size = 0,  // the number of the first that nobody has acknowledged
+  pub readonly acknowledged: Size = 0,  // the number of the first that it hasn't
 }
   claim 0 <= @count - @kept.size <= @acknowledged <= @count
 

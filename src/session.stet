@@ -237,7 +237,7 @@ fn Session.message(self, item: Item) -> Payload {
 
 fn Session.receive(edit self, incoming: Frame, now: MonotonicTime) -> Frame? {
   confirmation = @link.receive(incoming, now)
-  if not Site.acknowledge(@link.events_delivered) {
+  if @is_control_room and not Site.acknowledge(@link.events_delivered) {
     panic("only an event that has happened can have been sent")
   }
 
