@@ -514,3 +514,101 @@ test "a client that isn't the control room is served in full, and its events are
     expect next.backlog == ["initialized"] and next.drain() == discharge_events
   })
 }
+
+test "an alarm gets through while commands are always outstanding" {
+  k = each(1, 12)
+  with_server("--k {k} --capacity-kwh 1 --initial-percent 20", () => {
+    var room = ControlRoom.start("a")
+    var lines = room.ask([select(500.0), execute(500.0)] + List.filled(2 * k, select(0.0)))
+    for _ in 0..60 {
+      room.acknowledged = room.received
+      lines += room.ask(List.filled(k, select(0.0)))
+    }
+
+    expect lines.has("event 1003=1") and lines.has("event 1005=1")
+  })
+}
+
+// Sends all the commands at once, and then acknowledges each frame in turn.
+fn expect_answers(commands: [frame.Payload], expected: [Text]) {
+  with_fresh_server("--k 1 --capacity-kwh 100000000", () => {
+    var room = ControlRoom.start("a")
+    expect room.backlog == ["initialized"] and room.acknowledge().is_empty()
+    expect room.ask(commands) + room.drain() == expected
+  })
+}
+
+test "a waiting event goes after every two replies" {
+  expect_answers([select(100.0), execute(100.0)] + List.filled(3, select(0.0)), [
+    "setpoint confirmed",
+    "setpoint confirmed",
+    "setpoint finished",
+    "event 1002=1",
+    "setpoint confirmed",
+    "setpoint confirmed",
+    "event 2002=100",
+    "setpoint confirmed",
+    "event 2003=100",
+  ])
+}
+
+test "a waiting report goes after every two replies" {
+  expect_answers([interrogation] + List.filled(5, select(0.0)), [
+    "interrogation confirmed",
+    "setpoint confirmed",
+    "setpoint confirmed",
+    "report 1001=0 1002=0 1003=0 1004=0 1005=0 1006=0",
+    "setpoint confirmed",
+    "setpoint confirmed",
+    "report 2001=50 2002=0 2003=0",
+    "setpoint confirmed",
+    "interrogation finished",
+  ])
+}
+
+test "no report goes ahead of its interrogation's confirmation" {
+  expect_answers(
+    List.filled(5, select(0.0)) + [interrogation],
+    List.filled(5, "setpoint confirmed") + [
+      "interrogation confirmed",
+      "report 1001=0 1002=0 1003=0 1004=0 1005=0 1006=0",
+      "report 2001=50 2002=0 2003=0",
+      "interrogation finished",
+    ],
+  )
+}
+
+test "the statuses are read when the confirmation is sent" {
+  expect_answers(
+    [select(100.0), interrogation, execute(100.0)],
+    [
+      "setpoint confirmed",
+      "interrogation confirmed",
+      "setpoint confirmed",
+      "event 1002=1",
+      "setpoint finished",
+      "event 2002=100",
+      "event 2003=100",
+      "report 1001=0 1002=1 1003=0 1004=0 1005=0 1006=0",
+      "report 2001=50 2002=100 2003=100",
+      "interrogation finished",
+    ],
+  )
+}
+
+test "a canceled interrogation's confirmation doesn't release the next one's reports" {
+  cancel: frame.Payload = [100, 1, 8, 0, 1, 0, 0, 0, 0, 20]
+  expect_answers(
+    [select(0.0), interrogation, cancel, cancel, interrogation],
+    [
+      "setpoint confirmed",
+      "interrogation confirmed",
+      "interrogation canceled",
+      "interrogation not canceled",
+      "interrogation confirmed",
+      "report 1001=0 1002=0 1003=0 1004=0 1005=0 1006=0",
+      "report 2001=50 2002=0 2003=0",
+      "interrogation finished",
+    ],
+  )
+}
