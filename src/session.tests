@@ -52,6 +52,7 @@ type Action =
   | execute(Value)
   | operate(Value)
   | cancel_selection
+  | burst  // more commands than the window has room to answer
   | acknowledge(all_but: Few)
   | start
   | stop
@@ -79,9 +80,11 @@ data Room {
   confirmations: List<frame.Control> = [],
   replies: List<Text> = [],
   reports: List<Text> = [],
+  report_place: Size = 0,  // how many events there had been when the next report was read
 
   // What it has received.
   received_at: List<MonotonicTime> = [],  // by frame number
+  went_ahead: List<Bool> = [],            // whether each was a reply ahead of an event or a report
   acknowledged: Size = 0,
   tested_at: MonotonicTime? = none,       // until it confirms the test
   next_event: Size? = none,               // once it has started
@@ -152,13 +155,19 @@ fn Room.expect_up_to_date(self, now: MonotonicTime) {
 }
 
 fn Room.read(edit self, line: Str, message: Payload) {
-  if @replies.first() is some(reply) {
-    expect line == reply
-    @replies.remove(0)
-  } else if line.starts_with("report") {
-    expect @reports.first() is some(report) and line.starts_with(report)
+  is_report_waiting = not @reports.is_empty() and not @replies.has("interrogation confirmed")
+  is_any_waiting = is_report_waiting or @next_event != Site.event_count()
+  must_yield = is_any_waiting and @went_ahead.last_items(2) == [true, true]
+  is_reply = not @replies.is_empty() and not must_yield
+  @went_ahead.push(is_reply and is_any_waiting)
+
+  if is_reply {
+    expect line == @replies.remove(0)
+    if line == "interrogation confirmed" { @report_place = Site.event_count() }
+  } else if is_report_waiting and @next_event == @report_place {
+    expect line.starts_with(@reports.remove(0))
     expect @next_event != 0  // No reading comes before the end of initialization.
-    @reports.remove(0)
+    @report_place = Site.event_count()
     if @reports.is_empty() { @replies.push("interrogation finished") }
 
     // Events keep the picture up to date, so a report that differs from it is out of turn.
@@ -263,6 +272,7 @@ fn World.act(edit self, at: Size, action: Action) {
       @act(at, :select(value))
       return @act(at, :execute(value))
     }
+    :burst => for _ in 0..window + 3 { @act(at, :select(:stop)) }
     :cancel_selection => {
       reply = if held is none { "not canceled" } else { "canceled" }
       room.selected = none
