@@ -1,9 +1,7 @@
 # Notes
 
 ## Open questions
-- **May replies hold events back?** They go ahead of waiting events. With `--k 1`, a control room
-  that sends commands back to back, and acknowledges the last reply only in its next command, gets
-  no event until it pauses. The alternative is for replies and events to take turns.
+None.
 
 ## Rules that must always hold
 1. The power setpoint changes only when I execute the value that I selected, on the same
@@ -19,6 +17,7 @@
    reconnection, "none lost" comes first: an event whose acknowledgment the station hasn't read
    comes again, with its first time tag, even if I've seen a newer reading.
 7. After a restart, my control room is told of it before it gets any reading.
+8. No more than two replies in a row go ahead of a waiting event or report.
 
 ## Other rules
 **Commands**
@@ -32,7 +31,9 @@
 - An execute is carried out as it arrives, even if it can't yet be confirmed. If the link then dies,
   the events on the next connection say what changed.
 - Once the flow has stopped at a limit of charge, it doesn't start again until the next execute.
-- An accepted execute gets a confirmation and a termination. Replies go ahead of waiting events.
+- An accepted execute gets a confirmation and a termination.
+- Replies go first, in their order. Once two in a row have been sent while an event or a report was
+  waiting, the next numbered frame is the event or report that's next in line.
 - The setpoint starts at 0, and stays in force when the connection that set it closes.
 - A command with the test bit, a group interrogation, and a second interrogation while one is
   under way are refused. An interrogation may be broadcast or deactivated.
@@ -50,8 +51,8 @@
 - At its first STARTDT, any connection gets the events that the control room hasn't acknowledged,
   and then every new one. After STOPDT and STARTDT it carries on from where it was, even with events
   that the control room has since had on another connection.
-- An interrogation reads the statuses when it's accepted, and the measurements when the statuses
-  are sent.
+- An interrogation reads the statuses when its confirmation is sent, and the measurements when the
+  statuses are sent. A report waits from when it's read, and the termination comes after both.
 - While 100,000 events are unacknowledged, any setpoint but 0 is refused, so none has to be dropped.
   The same goes for good once nearly 2^56 events have happened, so their numbers never run out.
 

@@ -81,7 +81,7 @@ timeouts from the flags is only tested.
    as the events in frames that have been acknowledged. Which connections are the control room's
    goes by their own addresses, but comparing those with `--control-room` is only tested.
    No step leaves an event waiting while transfer is started and the window has room,
-   though replies may take that room. The events that wait when one of an interrogation's reports
+   though replies share that room. The events that wait when one of an interrogation's reports
    is sent go before the next. The unmarked events never exceed the log's capacity by more than
    10,000. Waking a connection for a new event is only tested.
 6. **No older reading on one connection.** An event has its point's newest reading when it's made,
@@ -91,6 +91,10 @@ timeouts from the flags is only tested.
 7. **A restart is announced.** A new station's first event is the end of initialization, unmarked,
    and no later event is one. Until it's marked, each connection's first numbered frame holds its
    bytes.
+8. **Replies take turns.** A connection's outbox chooses each numbered frame. It chooses the oldest
+   reply, unless two in a row have gone while an event or a report waited and one is still waiting,
+   and then it chooses the event or report. An interrogation's statuses are read as its confirmation
+   is chosen, and no report goes before that. That its termination comes last is only tested.
 
 Nothing in the state that the connections share can panic, and no bytes can make the frame or
 message parsers panic. Running out of memory isn't covered.

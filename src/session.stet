@@ -174,6 +174,18 @@ pub fn Session.step(edit self, received: Frame?, now: MonotonicTime) -> List<Fra
     if site_announces_first() { @begins_with_announcement(numbered_in(result)) }
   }
 
+  // The outbox chooses each numbered frame, going by the station as it is now, and its count of the
+  // replies that have gone ahead lasts from step to step.
+  claim before Outbox.next(_, given) { last Site.snapshot returned latest and given == latest }
+  claim before Link.send(_, payload, _, _) {
+    last Outbox.next returned some(item)
+      and last Session.message(_, chosen) returned message
+      and chosen == item
+      and message == payload
+  }
+
+  claim if Outbox.new called { is_first_start }
+
   // No event is left waiting while the window has room.
   claim if succeeds
       and @link.transfer is :started
@@ -275,7 +287,7 @@ fn Session.answer(edit self, request: Request, now: MonotonicTime) {
 
   if @outbox.is_full() { fail TooManyReplies {} }
   match request.command {
-    :interrogate => @outbox.interrogate(request, Site.snapshot())
+    :interrogate => @outbox.interrogate(request)
     :cancel_interrogation => @outbox.cancel_interrogation(request)
     :select(setpoint) => @select(request, setpoint, now)
     :execute(setpoint) => @execute(request, setpoint, now)

@@ -376,6 +376,13 @@ test "whatever two clients do, the rules hold as links are tested and given up" 
   _ = play(if tests_first { :test_first } else { :give_up_first }, steps, second)
 }
 
+test "an execute and an interrogation share a full window, in either order"
+    with Site = small_station(100_000) {
+  actions: List<Action> =
+    each([:operate(:discharge), :interrogate], [:interrogate, :operate(:charge)])
+  _ = play(:never_reached, actions.map(action => (false, action)), :laptop)
+}
+
 test "a link dies at t1 whether it's started, stopping or stopped, and its events aren't lost"
     with Site = small_station(100_000) {
   last: List<Action> = each([], [:stop], [:stop, :acknowledge(0)])
