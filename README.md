@@ -72,9 +72,11 @@ timeouts from the flags is only tested.
 4. **The timers.** t1 runs from the step that sent a frame or a test, t2 from the step that took in
    the first frame still unacknowledged, and t3 from the last that took in any. Nothing else puts
    them back. However full the window is, each step acknowledges at w frames or t2, tests at t3 and
-   gives up at t1, and no wait for input asks to go past the next of those. A write never waits, so
-   a full socket holds up neither the timers nor the input. That a wait ends on time, that a full
-   socket is soon tried again, and that a dead link's socket is closed are only tested.
+   gives up at t1, and no wait for input asks to go past the next of those. Unless bytes are waiting
+   for room in the socket, it asks for exactly that long. A write never waits, so a full socket
+   holds up neither the timers nor the input. That a wait ends on time, that nothing wakes a quiet
+   connection, that a full socket is soon tried again, and that a dead link's socket is closed are
+   only tested.
 5. **No event is lost.** Each reading that changes gets an event, which is kept until it's marked
    as acknowledged, and only the control room's connections mark any. A connection begins at the
    first unmarked event and sends them in order, skipping none. The control room's marks just as far

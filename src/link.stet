@@ -298,6 +298,14 @@ pub fn Link.next_deadline(self) -> MonotonicTime {
     none => result <= @last_heard + @settings.idle_time
   }
 
+  // And one of them does run out then.
+  claim (@in_flight.first() is some(sent) and result == sent.at + @settings.reply_timeout)
+    or (@owed is some(owed) and result == owed.since + @settings.ack_delay)
+    or match @test_sent {
+      some(tested) => result == tested + @settings.reply_timeout
+      none => result == @last_heard + @settings.idle_time
+    }
+
   ack_deadline = @owed.map(owed => owed.since + @settings.ack_delay)
   earlier(earlier(@reply_deadline(), @test_deadline()), ack_deadline)
     else panic("a link is always waiting either to send a test or for its confirmation")

@@ -37,8 +37,7 @@ pub fn handle_connection(edit connection: Connection, settings: Settings) fails 
       and stepped.is_control_room == settings.is_control_room(peer)
   }
 
-  // What a step returns goes to the sender before the next step, and no wait goes past the link's
-  // next timer.
+  // What a step returns goes to the sender before the next step.
   claim before Session.step {
     Session.step never called
       or (last Session.step returned frames
@@ -46,10 +45,12 @@ pub fn handle_connection(edit connection: Connection, settings: Settings) fails 
         and written == frames)
   }
 
+  // A wait lasts just until the link's next timer. It's only shorter if the socket didn't take all
+  // that it was last offered.
   claim before Connection.wait_for_more_input_or(_, _, timeout, _) {
     last link.Link.next_deadline returned deadline
       and last Clock.monotonic returned time
-      and timeout <= deadline - time
+      and (timeout == deadline - time or (timeout < deadline - time and is_socket_full()))
   }
 
   // The socket is only waited on for input. So the peer is always heard, and no write has a time
@@ -63,6 +64,8 @@ pub fn handle_connection(edit connection: Connection, settings: Settings) fails 
   var session = Session.new(settings, connection.address(), Clock.monotonic())
   var sender = Sender.new()
   loop {
+    invariant sender.unsent.is_empty() == not is_socket_full()
+
     connection.mark_idle()
     if listener.is_draining() { fail :draining }
     until_timer = session.link.next_deadline() - Clock.monotonic()
@@ -85,6 +88,10 @@ pub fn handle_connection(edit connection: Connection, settings: Settings) fails 
       return Log.line("closing a connection: it keeps sending, and has stopped reading")
     }
   }
+}
+
+spec fn is_socket_full() -> Bool {
+  last Net.write_some(_, offered) returned :sent(size) and size < offered.size
 }
 
 fn take_frame(edit connection: Connection) -> Frame? {
