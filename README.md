@@ -79,13 +79,12 @@ timeouts from the flags is only tested.
    only tested.
 5. **No event is lost.** Each reading that changes gets an event, which is kept until it's marked
    as acknowledged, and only the control room's connections mark any. A connection begins at the
-   first unmarked event and sends them in order, skipping none. The control room's marks just as far
-   as the events in frames that have been acknowledged. Which connections are the control room's
-   goes by their own addresses, but comparing those with `--control-room` is only tested.
-   No step leaves an event waiting while transfer is started and the window has room,
-   though replies share that room. The events that wait when one of an interrogation's reports
-   is sent go before the next. The unmarked events never exceed the log's capacity by more than
-   10,000. Waking a connection for a new event is only tested.
+   first unmarked event and sends them in order, skipping none. If it's the control room's, it marks
+   just as far as the events in frames that have been acknowledged. No step leaves an event waiting
+   while transfer is started and the window has room, though replies share that room. The events
+   that wait when one of an interrogation's reports is sent go before the next. The unmarked events
+   never exceed the log's capacity by more than 10,000. Matching a connection's address against
+   `--control-room`, and waking a connection for a new event, are only tested.
 6. **No older reading on one connection.** An event has its point's newest reading when it's made,
    and each of an interrogation's reports goes exactly where it was read among the events. That an
    interrogation is answered, the bytes inside an event or a report, and what each point reads from
@@ -110,9 +109,9 @@ it acknowledges none that hasn't happened. Those checks, and the other guards th
 
 **Tested.** The tests run the real program on a simulated network and clock, and drive the built
 program at its largest sizes (test/run.py). Two clients, of which one may not be the control room,
-also take generated steps, which include stops, starts, deactivations and silences past t1 and t3. They predict every reply, and
-when each acknowledgment, test and closing is due. The station hasn't been tried against another
-vendor's implementation.
+also take generated steps, which include stops, starts, deactivations and silences past t1 and t3.
+They predict every reply, whose turn each numbered frame is, and when each acknowledgment, test and
+closing is due. The station hasn't been tried against another vendor's implementation.
 
 ## The code, in src/
 | Files | Job |

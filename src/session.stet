@@ -213,6 +213,7 @@ fn Session.fill_window(edit self, now: MonotonicTime) -> List<Frame> {
     has_sent(old @link, result, now, @link) and @has_carried(result, old @outbox.next_event)
   }
 
+  // An outbox that's new, and at the station's first event, sends that first.
   spec is_at_beginning = (old @link).can_send() and old @outbox == Outbox.new(first_event: 0)
   claim if succeeds and is_at_beginning and site_announces_first() {
     @begins_with_announcement(result)
