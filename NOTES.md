@@ -1,7 +1,10 @@
 # Notes
 
 ## Open questions
-None.
+1. Should a step of the machine's own clock, before the first synchronization, give the adjusted
+   bit? For now it doesn't, since it isn't a setting. For the boundaries, it counts as a jump.
+2. Should a jump back that lands exactly on a boundary freeze it? For now it doesn't, and the next
+   boundary is the first to come again.
 
 ## Rules that must always hold
 1. The power setpoint changes only when I execute the value that I selected, on the same
@@ -18,6 +21,11 @@ None.
    comes again, with its first time tag, even if I've seen a newer reading.
 7. After a restart, my control room is told of it before it gets any reading.
 8. No more than two replies in a row go ahead of a waiting event or report.
+9. Before rounding and wrapping, energy charged less energy discharged is exactly the change in what
+   the battery holds, and neither total ever falls.
+10. Setting the clock never changes the energy that flows, a link's timers, when a selection
+    expires, or an existing event.
+11. Only my control room can set the clock or command a freeze.
 
 ## Other rules
 **Commands**
@@ -37,22 +45,46 @@ None.
 - The setpoint starts at 0, and stays in force when the connection that set it closes.
 - A command with the test bit, a group interrogation, and a second interrogation while one is
   under way are refused. An interrogation may be broadcast or deactivated.
-- An unknown type, cause, common address or object is sent back with cause 44, 45, 46 or 47. That
-  includes clock synchronization.
+- An unknown type, cause, common address or object is sent back with cause 44, 45, 46 or 47.
+- A counter interrogation or a clock synchronization may be broadcast, but its deactivation is an
+  unknown cause. It's carried out as it arrives, and doesn't touch a selection.
+- A synchronization gets just a confirmation. Its time is UTC, in 2000 to 2099, and its weekday and
+  reserved bits are ignored. An impossible time, or the invalid or summer-time bit, is refused.
+- A freeze gets a confirmation and a termination. A read gets a report between the two, and a second
+  read on that connection is refused until the report has been sent. Any other qualifier is refused.
+
+**The meter**
+- A total is sent in whole watt-hours, rounded down, modulo 2^31. The fraction carries on.
+- A freeze makes two events, 4001 first, even if nothing changed. They share its time tag and its
+  sequence number, which starts at 1 and goes modulo 32.
+- A total that has wrapped since the last freeze has the carry bit. Both totals have the adjusted
+  bit in the first freeze after a setting that moves the clock by more than 1 s.
+- A read gives the latest freeze, with its number and flags. Before any freeze it gives the running
+  totals, with number 0 and no flags.
+- A period's freeze is tagged exactly with its boundary and has the totals of that instant, though
+  it may be made up to 100 ms later. If the station is held up, it then makes each that it missed.
+- A jump forward that reaches or passes boundaries makes one freeze at once. It's tagged with the
+  last of them, and has the totals of the jump's instant.
+- After a jump back the boundaries come again. The one that was last frozen isn't frozen twice
+  running, even after a commanded freeze or by a jump forward.
+- While events are short of room, as for a setpoint, no freeze is made or made up later, and the
+  totals keep counting. The number and the flags wait for the next freeze that's made.
 
 **Events**
-- Nothing is saved across a restart. Unacknowledged events are gone, the setpoint is 0 and the
-  charge is `--initial-percent`.
+- Nothing is saved across a restart. Unacknowledged events are gone, the setpoint and the totals
+  are 0, the charge is `--initial-percent` and the clock is the machine's.
 - The end of initialization has originator 0, object address 0, qualifier 0 and no time tag. It's
   kept, counted and sent like any other event.
 - The battery has no losses and no ramp. It's read every 100 ms, and as each frame arrives.
-- An event's time tag is this machine's clock, in UTC. If the clock is set back, so are the tags,
-  but the events stay in order.
+- An event's time tag is the station's clock, in UTC. That's this machine's until it's first set,
+  and then runs on by elapsed time. If it's set back, so are the tags, but the events stay in order.
 - At its first STARTDT, any connection gets the events that the control room hasn't acknowledged,
   and then every new one. After STOPDT and STARTDT it carries on from where it was, even with events
   that the control room has since had on another connection.
 - An interrogation reads the statuses when its confirmation is sent, and the measurements when the
   statuses are sent. A report waits from when it's read, and the termination comes after both.
+- The totals are read when their confirmation is sent. If a general interrogation is under way too,
+  the report that was read first goes first.
 - While 100,000 events are unacknowledged, any setpoint but 0 is refused, so none has to be dropped.
   The same goes for good once nearly 2^56 events have happened, so their numbers never run out.
 
