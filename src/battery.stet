@@ -27,19 +27,39 @@ fn Limits.energy_at(self, percent: Int) -> Int {
   @capacity * (millijoules_per_kwh / 100) * percent
 }
 
+// The energy that has flowed each way, in millijoules. The largest battery could fill 64 bits in
+// three weeks.
+pub data Totals { charged: i128 = 0, discharged: i128 = 0 }
+
 pub type Battery {
   pub readonly limits: Limits,
   pub readonly energy: Int,        // in millijoules
   pub readonly setpoint: Int = 0,  // in watts
+  pub readonly totals: Totals = Totals {},
   as_of: MonotonicTime,
 }
   claim @limits.energy_at(@limits.min_charge) <= @energy <= @limits.energy_at(@limits.max_charge)
   claim -1000 * @limits.charge_rating <= @setpoint <= 1000 * @limits.discharge_rating
   claim every method except [execute] { @setpoint == old @setpoint }
   claim every method { @limits == old @limits }
+  claim every method { has_metered(old self, self) }
+
+  // No more has flowed than the largest rating allows in the time, so the totals can't overflow.
+  claim @totals.charged >= 0 and @totals.discharged >= 0
+  claim @totals.charged + @totals.discharged
+    <= 10_000_000 * (@as_of - MonotonicTime.distant_past()).micros()
+
+// The totals account for exactly the change in what the battery holds. Neither has fallen, and only
+// one has risen.
+pub spec fn has_metered(before: Battery, after: Battery) -> Bool {
+  charged = after.totals.charged - before.totals.charged
+  discharged = after.totals.discharged - before.totals.discharged
+  charged - discharged == after.energy - before.energy and min(charged, discharged) == 0
+}
 
 pub fn Battery.new(limits: Limits, charge: Percent, now: MonotonicTime) -> Battery {
   require limits.min_charge <= charge <= limits.max_charge
+  claim result.totals.charged == 0 and result.totals.discharged == 0
 
   Battery { limits, energy: limits.energy_at(charge), as_of: now }
 }
@@ -135,5 +155,12 @@ pub fn Battery.advance(edit self, now: MonotonicTime) {
   unlimited = i128(@energy) - i128(@setpoint) * i128(elapsed_ms)
   lowest = i128(@limits.energy_at(@limits.min_charge))
   highest = i128(@limits.energy_at(@limits.max_charge))
-  @energy = Int(max(lowest, min(unlimited, highest)))
+  reached = Int(max(lowest, min(unlimited, highest)))
+  if reached > @energy {
+    @totals.charged += i128(reached - @energy)
+  } else {
+    @totals.discharged += i128(@energy - reached)
+  }
+
+  @energy = reached
 }

@@ -58,7 +58,7 @@ test "the charge doesn't depend on how often it's advanced" (steps: [u32]) {
   }
 
   once.advance(at(elapsed))
-  expect often.energy == once.energy
+  expect often.energy == once.energy and often.totals == once.totals
 }
 
 test "the largest battery can run for a thousand years" {
@@ -67,4 +67,32 @@ test "the largest battery can run for a thousand years" {
   expect battery.command(-1e7)
   battery.advance(at(24h * 365_000))
   expect battery.charge_permille() == 900
+}
+
+test "each total counts what has flowed its way, and stops with the flow at a limit" {
+  var battery = Battery.new(limits, 50, at(0s))
+  expect battery.command(0.001)
+  battery.advance(at(7ms))
+  expect battery.totals == Totals { charged: 0, discharged: 7 }
+  expect battery.command(-400.0)
+  battery.advance(at(5h))
+  expect battery.totals == Totals { charged: 400 * millijoules_per_kwh + 7, discharged: 7 }
+}
+
+test "the totals keep counting past 64 bits" {
+  largest = Limits {
+    ..limits,
+    capacity: 100_000_000,
+    charge_rating: 10_000_000,
+    discharge_rating: 10_000_000,
+  }
+
+  var battery = Battery.new(largest, 10, at(0s))
+  for day in 1..=200 {
+    expect battery.command(if day % 2 == 1 { -1e7 } else { 1e7 })
+    battery.advance(at(day * 24h))
+  }
+
+  cycled = 100 * i128(80_000_000 * millijoules_per_kwh)
+  expect battery.totals == Totals { charged: cycled, discharged: cycled }
 }
