@@ -9,9 +9,15 @@ import ./selection { Setpoint }
 const header_size = 6
 const object_address_size = 3
 
-const setpoint_type: u8 = 50        // C_SE_NC_1
-const initialized_type: u8 = 70     // M_EI_NA_1
-const interrogation_type: u8 = 100  // C_IC_NA_1
+const initialized_type: u8 = 70  // M_EI_NA_1
+
+table CommandType | id: u8 | value_size: Size | may_broadcast: Bool | may_cancel: Bool {
+  setpoint        | 50     | 5                | false               | true   // C_SE_NC_1
+  interrogation   | 100    | 1                | true                | true   // C_IC_NA_1
+  synchronization | 103    | 7                | true                | false  // C_CS_NA_1
+}
+
+fn CommandType.of(id: u8) -> CommandType? { CommandType.all.first_where(known => known.id == id) }
 
 const spontaneous: u8 = 3
 const initialized: u8 = 4
@@ -21,6 +27,8 @@ const interrogated: u8 = 20
 const test_bit: u8 = 0x80
 
 const select_bit: u8 = 0x80
+const invalid_bit: u8 = 0x80
+const summer_time_bit: u8 = 0x80
 const whole_station: u8 = 20
 const broadcast_address = 0xffff
 
@@ -45,6 +53,7 @@ pub type Command =
   | select(Setpoint)
   | execute(Setpoint)
   | cancel_selection
+  | synchronize(Moment)
   | unsupported(Reply)
 
 pub type Request { pub readonly command: Command, bytes: Payload } where bytes.size >= header_size
@@ -75,6 +84,25 @@ spec fn activates(bytes: [u8], station: Int, setpoint: Setpoint) -> Bool {
     and little_endian(bytes[9..13]) == setpoint.kilowatt_bits
 }
 
+// The bytes of a real clock synchronization, for a time that's valid and isn't summer time.
+pub spec fn is_synchronization(bytes: [u8], station: Int, moment: Moment) -> Bool {
+  is_station_command(bytes, 103, station)
+    and bytes[9..] is [ms_low, ms_high, minute, hour, day, month, year]
+    and minute < 128
+    and hour < 128
+    and year % 128 < 100
+    and time.Date.of(2000 + year % 128, month % 16, day % 32) is some(date)
+    and moment.ms() - date.start_of_day().ms()
+      == 3_600_000 * (hour % 32) + 60_000 * (minute % 64) + 256 * ms_high + ms_low
+}
+
+// An activation of object 0, for this station or for all.
+spec fn is_station_command(bytes: [u8], type_id: Int, station: Int) -> Bool {
+  bytes is [given_type, 1, 6, _, low, high, 0, 0, 0, _, ..]
+    and given_type == type_id
+    and (low + 256 * high == station or low + 256 * high == 65_535)
+}
+
 pub fn parse(payload: Payload, station: StationAddress) -> Request fails BadMessage {
   claim never panics
 
@@ -87,11 +115,15 @@ pub fn parse(payload: Payload, station: StationAddress) -> Request fails BadMess
     (succeeds and result.command == :select(setpoint)) == is_select(payload, station, setpoint)
   }
 
+  claim if succeeds and result.command is :synchronize(moment) {
+    is_synchronization(payload, station, moment)
+  }
+
   if payload.size < header_size { fail BadMessage {} }
 
-  // An interrogation may be broadcast, and is answered under the station's own address.
+  // A broadcast is answered under the station's own address.
   var bytes = copy payload
-  if bytes[0] == interrogation_type and bytes.le16(4) == broadcast_address {
+  if CommandType.of(bytes[0])?.may_broadcast == true and bytes.le16(4) == broadcast_address {
     bytes[4] = u8(station % 256)
     bytes[5] = u8(station / 256)
   }
@@ -102,16 +134,12 @@ pub fn parse(payload: Payload, station: StationAddress) -> Request fails BadMess
 
 fn parse_command(bytes: [u8], station: StationAddress) -> Command? {
   [type_id, count, cause, _, _, _, ..] = bytes else return none
-  if type_id != interrogation_type and type_id != setpoint_type {
-    return :unsupported(:unknown_type)
-  }
-
-  is_setpoint = type_id == setpoint_type
-  (object, value_size) = if is_setpoint { (points.command_address, 5) } else { (0, 1) }
+  command_type = CommandType.of(type_id) else return :unsupported(:unknown_type)
+  object = if command_type is :setpoint { points.command_address } else { 0 }
   value_at = header_size + object_address_size
-  if count != 1 or bytes.size != value_at + value_size { return none }
+  if count != 1 or bytes.size != value_at + command_type.value_size { return none }
 
-  is_cancel = (cause & ~test_bit) == deactivation
+  is_cancel = command_type.may_cancel and (cause & ~test_bit) == deactivation
   if Int(try bytes.le16(4)) != station { return :unsupported(:unknown_station) }
   if not is_cancel and (cause & ~test_bit) != activation { return :unsupported(:unknown_cause) }
   if Int(try bytes.le16(header_size)) != object or bytes[header_size + 2] != 0 {
@@ -119,22 +147,38 @@ fn parse_command(bytes: [u8], station: StationAddress) -> Command? {
   }
 
   // A message that's marked as a test must not operate anything.
-  qualifier = bytes[bytes.size - 1]
-  if (cause & test_bit) != 0 or (not is_setpoint and qualifier != whole_station) {
-    return :unsupported(if is_cancel { :not_canceled } else { :refused })
-  }
+  refusal = Command.unsupported(if is_cancel { :not_canceled } else { :refused })
+  if (cause & test_bit) != 0 { return refusal }
+  parse_value(command_type, bytes[value_at..], is_cancel) else refusal
+}
 
-  if not is_setpoint {
-    return if is_cancel { :cancel_interrogation } else { :interrogate }
+// Returns none for a value that the station refuses.
+fn parse_value(command_type: CommandType, value: [u8], is_cancel: Bool) -> Command? {
+  qualifier = try value.last()
+  match command_type {
+    :setpoint => {
+      if is_cancel { return :cancel_selection }
+      setpoint = Setpoint { kilowatt_bits: try value.le32(0), qualifier: qualifier & ~select_bit }
+      if (qualifier & select_bit) != 0 { :select(setpoint) } else { :execute(setpoint) }
+    }
+    :interrogation => {
+      if qualifier != whole_station { return none }
+      if is_cancel { :cancel_interrogation } else { :interrogate }
+    }
+    :synchronization => :synchronize(try parse_time(value))
   }
+}
 
-  if is_cancel { return :cancel_selection }
-  setpoint = Setpoint {
-    kilowatt_bits: try bytes.le32(value_at),
-    qualifier: qualifier & ~select_bit,
-  }
+// CP56Time2a, in UTC. The masks leave out the weekday and the reserved bits.
+fn parse_time(bytes: [u8]) -> Moment? {
+  [_, _, minute, hour, day, month, year] = bytes else return none
+  if (minute & invalid_bit) != 0 or (hour & summer_time_bit) != 0 { return none }
 
-  if (qualifier & select_bit) != 0 { :select(setpoint) } else { :execute(setpoint) }
+  ms = Int(try bytes.le16(0))
+  date = try time.Date.of(2000 + Int(year & 0x7f), month & 0x0f, day & 0x1f)
+  clock = try time.TimeOfDay.of(hour & 0x1f, minute & 0x3f, ms / 1000)
+  if date.year > 2099 { return none }
+  date.at(time.TimeOfDay { ..clock, ms: ms % 1000 })
 }
 
 pub fn Request.reply(self, reply: Reply) -> Payload {

@@ -1,6 +1,6 @@
 import codec
 
-fn hex(text: Str) -> Payload { codec.from_hex(text.replace(" ", "")) else panic("not hex") }
+pub fn hex(text: Str) -> Payload { codec.from_hex(text.replace(" ", "")) else panic("not hex") }
 
 fn request(text: Str) -> Request { parse(hex(text), 0x0102) }
 
@@ -27,6 +27,11 @@ test "what the station doesn't do is sent back with the reason" {
     ("32 01 86 00 0201 b90b00 0000c842 00", 0xc7),  // a test
     ("32 01 88 00 0201 b90b00 0000c842 80", 0xc9),  // a test of a deactivation
     ("64 01 06 00 0201 000000 15", 0x47),           // of a group
+    ("67 01 08 00 0201 000000 0000 1e 0c 0f 06 1e", 0x6d),
+    ("67 01 88 00 0201 000000 0000 1e 0c 0f 06 1e", 0xed),
+    ("67 01 06 00 0301 000000 0000 1e 0c 0f 06 1e", 0x6e),
+    ("67 01 06 00 0201 010000 0000 1e 0c 0f 06 1e", 0x6f),
+    ("67 01 86 00 0201 000000 0000 1e 0c 0f 06 1e", 0xc7),
   )
   :unsupported(reply) = command(text) else panic("it was accepted")
   expect request(text).reply(reply) == concat([hex(text)[..2], [u8(cause)], hex(text)[3..]])
@@ -38,6 +43,7 @@ test "a message of the wrong size or count is malformed" {
     "64 01 06 00 0201 000000",
     "64 01 06 00 0201 000000 14 00",
     "32 02 06 00 0201 b90b00 0000c842 00",
+    "67 01 06 00 0201 000000 0000 1e 0c 0f 06",
   )
   expect request(text) fails BadMessage {}
 }
@@ -60,4 +66,40 @@ test "an event has its reading and its time" {
   charge = Event.changed(Reading { point: :charge, value: 12_500 }, sunday)
   expect event_message(alarm, 0x0102) == hex("1e 01 03 00 0201 ed0300 01 77e6 3b 17 ff 01 1b")
   expect event_message(charge, 1) == hex("24 01 03 00 0100 d10700 00004841 00 77e6 3b 17 ff 01 1b")
+}
+
+test "a synchronization gives its time, whatever its weekday and reserved bits are" {
+  (tag, expected) = each(
+    ("0000 00 00 01 01 00", "2000-01-01T00:00:00Z"),
+    ("5fea 3b 17 1f 0c 63", "2099-12-31T23:59:59.999Z"),
+    ("0000 00 00 1d 02 00", "2000-02-29T00:00:00Z"),
+    ("0000 1e 0c 2f 06 1e", "2030-06-15T12:30:00Z"),
+    ("0000 5e 6c ef f6 9e", "2030-06-15T12:30:00Z"),
+  )
+  asked = request("67 01 06 07 {each("0201", "ffff")} 000000 {tag}")
+  expect asked.command == :synchronize(time.parse(expected) else panic("not a time"))
+  expect asked.reply(:confirmed) == hex("67 01 07 07 0201 000000 {tag}")
+}
+
+test "a time that's impossible, invalid or in summer time is refused" {
+  tag = each(
+    "60ea 1e 0c 0f 06 1e",  // second 60
+    "0000 3c 0c 0f 06 1e",  // minute 60
+    "0000 1e 18 0f 06 1e",  // hour 24
+    "0000 1e 0c 00 06 1e",  // day 0
+    "0000 1e 0c 1d 02 1e",  // 29 February 2030
+    "0000 1e 0c 0f 00 1e",  // month 0
+    "0000 1e 0c 0f 0d 1e",  // month 13
+    "0000 1e 0c 0f 06 64",  // 2100
+    "0000 9e 0c 0f 06 1e",  // invalid
+    "0000 1e 8c 0f 06 1e",  // summer time
+  )
+  expect command("67 01 06 00 0201 000000 {tag}") == :unsupported(:refused)
+}
+
+test "every time tag of the century reads back as its time" (day: u16, ms: u32) {
+  moment = Moment.from_seconds(946_684_800) + Int(day % 36_525) * 24h + Int(ms % 86_400_000) * 1ms
+  var tag = List<u8>()
+  put_time(edit tag, moment)
+  expect parse_time(tag) == moment
 }

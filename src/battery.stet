@@ -36,7 +36,7 @@ pub type Battery {
   pub readonly energy: Int,        // in millijoules
   pub readonly setpoint: Int = 0,  // in watts
   pub readonly totals: Totals = Totals {},
-  as_of: MonotonicTime,
+  pub readonly as_of: MonotonicTime,
 }
   claim @limits.energy_at(@limits.min_charge) <= @energy <= @limits.energy_at(@limits.max_charge)
   claim -1000 * @limits.charge_rating <= @setpoint <= 1000 * @limits.discharge_rating

@@ -1,4 +1,5 @@
 // The control room's end of a connection, for tests that run the real main.
+import time
 import server/scenarios { write_bytes, write_bytes_until }
 import ./frame { Frame, Payload }
 
@@ -10,6 +11,21 @@ pub fn execute(kilowatts: F32) -> Payload { setpoint_command(6, kilowatts, 0) }
 
 pub fn setpoint_command(cause: u8, kilowatts: F32, qualifier: u8) -> Payload {
   concat([[50, 1, cause, 0, 1, 0, 0xb9, 0x0b, 0], kilowatts.bits().le_bytes(), [qualifier]])
+}
+
+// The ticket's times are on 15 June 2030.
+pub fn in_june(time_of_day: Str) -> Moment {
+  time.parse("2030-06-15T{time_of_day}Z") else panic("not a time")
+}
+
+pub fn synchronize(moment: Moment) -> Payload {
+  date = time.date(moment)
+  clock = time.time_of_day(moment)
+  concat([
+    [103, 1, 6, 0, 1, 0, 0, 0, 0],
+    u16(1000 * clock.second + clock.ms).le_bytes(),
+    [clock.minute, clock.hour, date.day, date.month, date.year - 2000].map(field => u8(field)),
+  ])
 }
 
 // `sent` and `received` count numbered frames.
@@ -38,13 +54,18 @@ pub fn ControlRoom.send(edit self, frames: [Frame]) -> List<Frame> {
 
 // Sends messages without acknowledging anything more, and describes what comes straight back.
 pub fn ControlRoom.ask(edit self, messages: [Payload]) -> List<Text> {
+  @submit(messages).map(describe)
+}
+
+// Like `ask`, but it returns the frames themselves.
+pub fn ControlRoom.submit(edit self, messages: [Payload]) -> List<Frame> {
   var frames = List<Frame>()
   for message in messages {
     frames.push(:numbered(@sent % 32_768, @acknowledged % 32_768, message))
     @sent += 1
   }
 
-  @send(frames).map(describe)
+  @send(frames)
 }
 
 // Like `ask`, but it keeps the window open, and leaves out all but the replies to setpoints.
@@ -111,6 +132,7 @@ pub fn describe(received: Frame) -> Text {
       (70, 4) => "initialized"
       (50, cause) => "setpoint {cause_name(cause)}"
       (100, cause) => "interrogation {cause_name(cause)}"
+      (103, cause) => "clock {cause_name(cause)}"
       (type_id, cause) => "type {type_id} {cause_name(cause)}"
     }
   }
@@ -149,4 +171,17 @@ pub fn readings(message: [u8]) -> List<(Int, F32)> {
 
   expect found.size == Int(message[1])
   found
+}
+
+pub fn messages(frames: [Frame]) -> List<Payload> {
+  frames.filter_map(received => if received is :numbered(_, _, message) { message } else { none })
+}
+
+// The time tag of each event that has one.
+pub fn time_tags(frames: [Frame]) -> List<Moment> {
+  messages(frames).filter(message => message[2] == 3).map(message => {
+    [low, high, minute, hour, day, month, year] = message.last_items(7) else panic("short")
+    date = time.Date.of(2000 + Int(year), month, day % 32) else panic("not a date")
+    date.start_of_day() + Int(hour) * 1h + Int(minute) * 1m + (Int(low) + 256 * Int(high)) * 1ms
+  })
 }

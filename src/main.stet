@@ -11,9 +11,11 @@ import ./talk
 // Session.answer, whose claims say when it may, is the only way to the setpoint.
 claim never uses Site.execute except [session.Session.answer]
 
-// Only a step, whose claims say when it may, moves the setpoint or marks an event as acknowledged.
+// Only a step, whose claims say when it may, moves the setpoint, marks an event as acknowledged or
+// sets the clock.
 claim never uses Site.execute except [session.Session.step]
 claim never uses Site.acknowledge except [session.Session.step]
+claim never uses Site.set_clock except [session.Session.step]
 
 const tick = 100ms
 

@@ -6,12 +6,12 @@ import ./frame
 
 with scenarios
 
-fn with_fresh_server(flags: Str, scene: fn()) {
+pub fn with_fresh_server(flags: Str, scene: fn()) {
   scenarios.run(main, settings: "--listen 127.0.0.1:8090 {flags}".words().list(), scene)
 }
 
 // An earlier connection has already acknowledged the end of initialization.
-fn with_server(flags: Str, scene: fn()) {
+pub fn with_server(flags: Str, scene: fn()) {
   with_fresh_server(flags, () => {
     var earlier = ControlRoom.start("earlier")
     expect earlier.backlog == ["initialized"] and earlier.acknowledge().is_empty()

@@ -111,6 +111,16 @@ pub fn Session.step(edit self, received: Frame?, now: MonotonicTime) -> List<Fra
     }
   }
 
+  // Only the control room sets the clock, to the time that this frame's bytes give, as of now.
+  claim before Site.set_clock(time) {
+    old @is_control_room
+      and received is some(:numbered(_, _, payload))
+      and asdu.is_synchronization(payload, old @settings.address, time)
+      and Site.advance(now) called
+  }
+
+  claim if Site.set_clock called { @selector.selection == old @selector.selection }
+
   // However full the window is, no timer is left overdue.
   claim if succeeds { @link.is_on_time(now) }
 
@@ -296,6 +306,7 @@ fn Session.answer(edit self, request: Request, now: MonotonicTime) {
       @outbox.reply(request, if @selector.is_selected(now) { :canceled } else { :not_canceled })
       @selector.clear()
     }
+    :synchronize(time) => @synchronize(request, time)
     :unsupported(reply) => @outbox.reply(request, reply)
   }
 }
@@ -313,4 +324,10 @@ fn Session.execute(edit self, request: Request, setpoint: Setpoint, now: Monoton
   Log.line("the setpoint is now {setpoint.kilowatts()} kW")
   @outbox.reply(request, :confirmed)
   @outbox.reply(request, :finished)
+}
+
+fn Session.synchronize(edit self, request: Request, time: Moment) {
+  if not @is_control_room { return @outbox.reply(request, :refused) }
+  Site.set_clock(time)
+  @outbox.reply(request, :confirmed)
 }

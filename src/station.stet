@@ -1,5 +1,5 @@
-// What all the connections share: the battery, and the events that its changes make. A panic here
-// would end the process, so it's proved that there's none.
+// What all the connections share: the battery, the clock, and the events that they make. A panic
+// here would end the process, so it's proved that there's none.
 must not panic
 
 import tasks
@@ -7,6 +7,7 @@ import ./battery { Battery }
 import ./events { Event, EventLog }
 import ./points { Point, Reading }
 import ./selection { Permit, Setpoint }
+import ./station_clock { StationClock }
 
 pub const event_added = tasks.Notify.new()
 
@@ -15,6 +16,7 @@ pub shared port Site = Station {
   allows,
   execute,
   advance,
+  set_clock,
   event,
   event_count,
   first_unacknowledged,
@@ -24,7 +26,7 @@ pub shared port Site = Station {
 // More events than an execute, all that the battery then does by itself, and a stop can make.
 const reserve = 10_000
 
-pub type Station { battery: Battery, events: EventLog }
+pub type Station { battery: Battery, clock: StationClock, events: EventLog }
   // There's always room for all that the battery may still do, so the backlog has a limit and the
   // events never run out of numbers.
   claim @most_events() <= @events.acknowledged + @events.capacity + reserve
@@ -38,6 +40,12 @@ pub type Station { battery: Battery, events: EventLog }
 
   claim every method except [execute] { @battery.setpoint == old @battery.setpoint }
   claim every method { @battery.limits == old @battery.limits }
+  claim every method { battery.has_metered(old @battery, @battery) }
+  claim every method except [advance, execute] { @battery == old @battery }
+
+  // Only `set_clock` sets the clock.
+  claim every method except [set_clock] { @clock.is_set == old @clock.is_set }
+  claim every method except [advance, set_clock] { @clock == old @clock }
 
   // No reading changes without an event, and no event has a reading that's out of date.
   claim every method { has_recorded(old @events, @events, old @battery, @battery) }
@@ -59,7 +67,7 @@ pub fn Station.new(battery: Battery, event_capacity: Size = 100_000) -> Station 
 
   var log = EventLog.new(event_capacity)
   log.add(:initialized)
-  Station { battery, events: log }
+  Station { battery, clock: StationClock.new(Clock.now(), battery.as_of), events: log }
 }
 
 pub fn Station.snapshot(self) -> Snapshot {
@@ -71,9 +79,19 @@ pub fn Station.snapshot(self) -> Snapshot {
 }
 
 pub fn Station.advance(edit self, now: MonotonicTime) {
+  @clock.advance(now)
+  @clock.follow(Clock.now())
+
   before = @battery
   @battery.advance(now)
-  record_changes(edit @events, before, @battery)
+  record_changes(edit @events, before, @battery, @clock.time)
+}
+
+// Call `advance` first, since the clock then reads `time` as of that instant.
+pub fn Station.set_clock(edit self, time: Moment) {
+  claim @clock.is_set and @clock.time == time and @clock.as_of == old @clock.as_of
+
+  @clock.set(time)
 }
 
 // Events can't be dropped, so while too many wait, only a stop is allowed. That bounds them, since
@@ -99,7 +117,7 @@ pub fn Station.execute(edit self, permit: Permit) -> Bool {
 
   before = @battery
   if not @allows(permit.setpoint) or not @battery.execute(permit) { return false }
-  record_changes(edit @events, before, @battery)
+  record_changes(edit @events, before, @battery, @clock.time)
   true
 }
 
@@ -128,12 +146,11 @@ spec fn reads_the_same(before: Battery, after: Battery) -> Bool {
   every point in Point.all { point.read(before) == point.read(after) }
 }
 
-fn record_changes(edit log: EventLog, before: Battery, after: Battery) {
+fn record_changes(edit log: EventLog, before: Battery, after: Battery, time: Moment) {
   proved require reads_the_same(before, after) or log.count + Point.all.size <= events.max_count
   claim log.count <= old log.count + if reads_the_same(before, after) { 0 } else { Point.all.size }
   claim has_recorded(old log, log, before, after) and has_kept(old log, log)
 
-  time = Clock.now()
   for point in Point.all {
     reading = point.read(after)
     if reading != point.read(before) {

@@ -1,0 +1,82 @@
+// These tests run the real main on a simulated network and clock.
+import server/scenarios { move_clock, wait }
+import ./asdu { hex }
+import ./control_room { ControlRoom, execute, in_june, messages, select, synchronize, time_tags }
+import ./main { with_fresh_server, with_server }
+
+with scenarios
+
+// Changes the power, and returns the time tag of the events that that makes.
+fn tag_of_change(edit room: ControlRoom, kilowatts: F32) -> Moment {
+  _ = room.drain()
+  tags = time_tags(room.submit([select(kilowatts), execute(kilowatts)]))
+  expect tags.size >= 2 and tags.all(tag => tag == tags[0])
+  tags[0]
+}
+
+fn is_just_after(tag: Moment, expected: Moment) -> Bool { expected <= tag < expected + 10ms }
+
+test "a synchronization is just confirmed, and gives the later time tags" {
+  with_server("--capacity-kwh 100000000", () => {
+    var room = ControlRoom.start("a")
+    asked = Clock.monotonic()
+    expect messages(room.submit([hex("67 01 06 00 01 00 00 00 00 00 00 1e 0c 0f 06 1e")]))
+      == [hex("67 01 07 00 01 00 00 00 00 00 00 1e 0c 0f 06 1e")]
+    expect room.listen(asked + 2s - Clock.monotonic()).is_empty()
+    tags = time_tags(room.submit([select(100.0), execute(100.0)]))
+    expect tags.size == 3 and tags.all(tag => is_just_after(tag, in_june("12:30:02")))
+  })
+}
+
+test "setting the clock doesn't move when a selection expires" {
+  with_server("--capacity-kwh 100000000 --select-timeout 2s", () => {
+    var room = ControlRoom.start("a")
+    noon = in_june("12:00:00")
+    expect room.ask([synchronize(noon)]) == ["clock confirmed"]
+    expect room.command([select(200.0), synchronize(noon + 365 * 24h), execute(200.0)])
+      == ["confirmed", "confirmed", "finished"]
+    expect room.ask([select(300.0), synchronize(noon)]) == ["setpoint confirmed", "clock confirmed"]
+    wait(2s)
+    expect room.command([execute(300.0)]) == ["refused"]
+  })
+}
+
+test "setting the clock changes neither the charge, a link's timers nor an existing event" {
+  with_server("--t1 3s --t2 1s --t3 90s", () => {
+    var room = ControlRoom.start("a")
+    events = messages(room.submit([select(100.0), execute(100.0)]))[3..]
+    expect room.ask([synchronize(in_june("12:00:00") - each(0, 10_000) * 24h)]).size == 1
+    expect room.listen(2.5s).is_empty() and not room.is_closed
+    expect room.listen(500ms).is_empty() and room.is_closed
+
+    var next = ControlRoom { name: "b" }
+    expect messages(next.send([:control(:start)])) == events
+    expect next.measurements() == "2001=50 2002=100 2003=100"
+  })
+}
+
+test "the clock is the machine's until it's set, and again after a restart" {
+  with_server("", () => {
+    var room = ControlRoom.start("a")
+    move_clock(each(1h, -1h))
+    expect (tag_of_change(edit room, 1.0) - Clock.now()).abs() < 1s
+
+    expect room.ask([synchronize(in_june("12:00:00"))]) == ["clock confirmed"]
+    expect Clock.now() < in_june("00:00:00")
+    move_clock(1h)
+    expect (tag_of_change(edit room, 2.0) - in_june("12:00:00")).abs() < 1s
+
+    scenarios.kill()
+    scenarios.start([])
+    room = ControlRoom.start("b")
+    expect (tag_of_change(edit room, 3.0) - Clock.now()).abs() < 1s
+  })
+}
+
+test "only the control room sets the clock" {
+  with_fresh_server("--control-room 10.0.0.1", () => {
+    var laptop = ControlRoom.start("a")
+    expect laptop.ask([synchronize(in_june("12:00:00"))]) == ["clock refused"]
+    expect (tag_of_change(edit laptop, 1.0) - Clock.now()).abs() < 1s
+  })
+}
