@@ -3,17 +3,20 @@
 import time
 import ./events { Event }
 import ./frame { Payload }
+import ./meter { Count }
 import ./points { Kind, Reading }
 import ./selection { Setpoint }
 
 const header_size = 6
 const object_address_size = 3
 
+const frozen_type: u8 = 37       // M_IT_TB_1
 const initialized_type: u8 = 70  // M_EI_NA_1
 
 table CommandType | id: u8 | value_size: Size | may_broadcast: Bool | may_cancel: Bool {
   setpoint        | 50     | 5                | false               | true   // C_SE_NC_1
   interrogation   | 100    | 1                | true                | true   // C_IC_NA_1
+  counter         | 101    | 1                | true                | false  // C_CI_NA_1
   synchronization | 103    | 7                | true                | false  // C_CS_NA_1
 }
 
@@ -29,7 +32,10 @@ const test_bit: u8 = 0x80
 const select_bit: u8 = 0x80
 const invalid_bit: u8 = 0x80
 const summer_time_bit: u8 = 0x80
+const carry_bit: u8 = 0x20
+const adjusted_bit: u8 = 0x40
 const whole_station: u8 = 20
+const freeze_all_counters: u8 = 69
 const broadcast_address = 0xffff
 
 pub type StationAddress = Int where 1 <= it < broadcast_address
@@ -54,6 +60,7 @@ pub type Command =
   | execute(Setpoint)
   | cancel_selection
   | synchronize(Moment)
+  | freeze
   | unsupported(Reply)
 
 pub type Request { pub readonly command: Command, bytes: Payload } where bytes.size >= header_size
@@ -96,6 +103,10 @@ pub spec fn is_synchronization(bytes: [u8], station: Int, moment: Moment) -> Boo
       == 3_600_000 * (hour % 32) + 60_000 * (minute % 64) + 256 * ms_high + ms_low
 }
 
+pub spec fn is_freeze(bytes: [u8], station: Int) -> Bool {
+  is_station_command(bytes, 101, station) and bytes[9..] is [69]
+}
+
 // An activation of object 0, for this station or for all.
 spec fn is_station_command(bytes: [u8], type_id: Int, station: Int) -> Bool {
   bytes is [given_type, 1, 6, _, low, high, 0, 0, 0, _, ..]
@@ -118,6 +129,8 @@ pub fn parse(payload: Payload, station: StationAddress) -> Request fails BadMess
   claim if succeeds and result.command is :synchronize(moment) {
     is_synchronization(payload, station, moment)
   }
+
+  claim (succeeds and result.command is :freeze) == is_freeze(payload, station)
 
   if payload.size < header_size { fail BadMessage {} }
 
@@ -165,6 +178,7 @@ fn parse_value(command_type: CommandType, value: [u8], is_cancel: Bool) -> Comma
       if qualifier != whole_station { return none }
       if is_cancel { :cancel_interrogation } else { :interrogate }
     }
+    :counter => if qualifier == freeze_all_counters { :freeze } else { none }
     :synchronization => :synchronize(try parse_time(value))
   }
 }
@@ -223,6 +237,12 @@ pub fn event_message(event: Event, station: StationAddress) -> Payload {
       put_time(edit bytes, moment)
       bytes
     }
+    :frozen(count, moment) => {
+      var bytes = event_header(frozen_type, spontaneous, station)
+      put_count(edit bytes, count)
+      put_time(edit bytes, moment)
+      bytes
+    }
   }
 }
 
@@ -259,4 +279,13 @@ fn put_reading(edit bytes: List<u8>, reading: Reading) {
       bytes.push(0)
     }
   }
+}
+
+fn put_count(edit bytes: List<u8>, count: Count) {
+  bytes.put_le16(count.counter.address)
+  bytes.push(0)
+  bytes.put_le32(u32(count.watt_hours))
+  carry = if count.has_carry { carry_bit } else { 0 }
+  adjusted = if count.is_adjusted { adjusted_bit } else { 0 }
+  bytes.push(u8(count.number) | carry | adjusted)
 }

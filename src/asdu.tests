@@ -13,6 +13,8 @@ expect command("64 01 08 00 0201 000000 14") == :cancel_interrogation
 expect command("32 01 06 00 0201 b90b00 0000c842 80") == :select(hundred_kw)
 expect command("32 01 06 00 0201 b90b00 0000c842 00") == :execute(hundred_kw)
 expect command("32 01 08 00 0201 b90b00 0000c842 80") == :cancel_selection
+expect command("65 01 06 00 0201 000000 45") == :freeze
+expect command("65 01 06 00 ffff 000000 45") == :freeze
 
 test "what the station doesn't do is sent back with the reason" {
   (text, cause) = each(
@@ -27,6 +29,13 @@ test "what the station doesn't do is sent back with the reason" {
     ("32 01 86 00 0201 b90b00 0000c842 00", 0xc7),  // a test
     ("32 01 88 00 0201 b90b00 0000c842 80", 0xc9),  // a test of a deactivation
     ("64 01 06 00 0201 000000 15", 0x47),           // of a group
+    ("65 01 06 00 0201 000000 01", 0x47),           // a read of a group
+    ("65 01 06 00 0201 000000 85", 0x47),           // a freeze and a reset
+    ("65 01 06 00 0201 000000 c5", 0x47),           // a reset
+    ("65 01 08 00 0201 000000 45", 0x6d),
+    ("65 01 06 00 0301 000000 45", 0x6e),
+    ("65 01 06 00 0201 010000 45", 0x6f),
+    ("65 01 86 00 0201 000000 45", 0xc7),
     ("67 01 08 00 0201 000000 0000 1e 0c 0f 06 1e", 0x6d),
     ("67 01 88 00 0201 000000 0000 1e 0c 0f 06 1e", 0xed),
     ("67 01 06 00 0301 000000 0000 1e 0c 0f 06 1e", 0x6e),
@@ -43,6 +52,7 @@ test "a message of the wrong size or count is malformed" {
     "64 01 06 00 0201 000000",
     "64 01 06 00 0201 000000 14 00",
     "32 02 06 00 0201 b90b00 0000c842 00",
+    "65 01 06 00 0201 000000 45 00",
     "67 01 06 00 0201 000000 0000 1e 0c 0f 06",
   )
   expect request(text) fails BadMessage {}
@@ -66,6 +76,17 @@ test "an event has its reading and its time" {
   charge = Event.changed(Reading { point: :charge, value: 12_500 }, sunday)
   expect event_message(alarm, 0x0102) == hex("1e 01 03 00 0201 ed0300 01 77e6 3b 17 ff 01 1b")
   expect event_message(charge, 1) == hex("24 01 03 00 0100 d10700 00004841 00 77e6 3b 17 ff 01 1b")
+
+  count = Count {
+    counter: :discharged,
+    watt_hours: 0x7f01_0203,
+    number: 31,
+    has_carry: true,
+    is_adjusted: true,
+  }
+
+  expect event_message(:frozen(count, sunday), 1)
+    == hex("25 01 03 00 0100 a20f00 0302017f 7f 77e6 3b 17 ff 01 1b")
 }
 
 test "a synchronization gives its time, whatever its weekday and reserved bits are" {

@@ -27,9 +27,11 @@ fn Limits.energy_at(self, percent: Int) -> Int {
   @capacity * (millijoules_per_kwh / 100) * percent
 }
 
-// The energy that has flowed each way, in millijoules. The largest battery could fill 64 bits in
-// three weeks.
-pub data Totals { charged: i128 = 0, discharged: i128 = 0 }
+// The largest battery's totals could fill 64 bits in three weeks.
+pub type Millijoules = i128 where it >= 0
+
+// The energy that has flowed each way.
+pub data Totals { charged: Millijoules = 0, discharged: Millijoules = 0 }
 
 pub type Battery {
   pub readonly limits: Limits,
@@ -45,7 +47,6 @@ pub type Battery {
   claim every method { has_metered(old self, self) }
 
   // No more has flowed than the largest rating allows in the time, so the totals can't overflow.
-  claim @totals.charged >= 0 and @totals.discharged >= 0
   claim @totals.charged + @totals.discharged
     <= 10_000_000 * (@as_of - MonotonicTime.distant_past()).micros()
 

@@ -4,6 +4,7 @@ import server/scenarios { write_bytes, write_bytes_until }
 import ./frame { Frame, Payload }
 
 pub const interrogation: Payload = [100, 1, 6, 0, 1, 0, 0, 0, 0, 20]
+pub const freeze: Payload = [101, 1, 6, 0, 1, 0, 0, 0, 0, 69]
 
 pub fn select(kilowatts: F32) -> Payload { setpoint_command(6, kilowatts, 0x80) }
 
@@ -129,9 +130,11 @@ pub fn describe(received: Frame) -> Text {
     :numbered(_, _, message) => match (message[0], message[2]) {
       (1 | 13, 20) => "report {readings_text(message)}"
       (30 | 36, 3) => "event {readings_text(message)}"
+      (37, 3) => "frozen {counts_text(message)}"
       (70, 4) => "initialized"
       (50, cause) => "setpoint {cause_name(cause)}"
       (100, cause) => "interrogation {cause_name(cause)}"
+      (101, cause) => "counters {cause_name(cause)}"
       (103, cause) => "clock {cause_name(cause)}"
       (type_id, cause) => "type {type_id} {cause_name(cause)}"
     }
@@ -151,6 +154,19 @@ table cause_name(cause: u8) -> Str {
 
 fn readings_text(message: [u8]) -> Text {
   readings(message).map(((address, value)) => "{address}={value}").join(" ")
+}
+
+// Each total's address, its value and then its last byte, as in "4001=800/01".
+fn counts_text(message: [u8]) -> Text {
+  objects = message[6..].chunks(if message[0] == 37 { 15 } else { 8 })
+  var texts = List<Text>()
+  for object in objects {
+    value = object.le32(3) else panic("short")
+    texts.push("{object.le16(0) else panic("short")}={value}/{object[7].hex(2)}")
+  }
+
+  expect texts.size == Int(message[1])
+  texts.join(" ")
 }
 
 // Returns the address and the value of each object in a message.

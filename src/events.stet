@@ -2,12 +2,16 @@
 // own place among them.
 must not panic
 
+import ./meter { Count }
 import ./points { Reading }
 
 // How many events can ever be numbered, which is the largest Size.
 pub const max_count = 1 << 56
 
-pub type Event = initialized | changed(reading: Reading, time: Moment)
+pub type Event =
+  | initialized
+  | changed(reading: Reading, time: Moment)
+  | frozen(count: Count, time: Moment)
 
 // It keeps the latest `capacity` events, and any older ones that the control room hasn't
 // acknowledged.

@@ -11,11 +11,12 @@ import ./talk
 // Session.answer, whose claims say when it may, is the only way to the setpoint.
 claim never uses Site.execute except [session.Session.answer]
 
-// Only a step, whose claims say when it may, moves the setpoint, marks an event as acknowledged or
-// sets the clock.
+// Only a step, whose claims say when it may, moves the setpoint, marks an event as acknowledged,
+// sets the clock or commands a freeze.
 claim never uses Site.execute except [session.Session.step]
 claim never uses Site.acknowledge except [session.Session.step]
 claim never uses Site.set_clock except [session.Session.step]
+claim never uses Site.freeze except [session.Session.step]
 
 const tick = 100ms
 

@@ -119,7 +119,17 @@ pub fn Session.step(edit self, received: Frame?, now: MonotonicTime) -> List<Fra
       and Site.advance(now) called
   }
 
-  claim if Site.set_clock called { @selector.selection == old @selector.selection }
+  // Nor does anyone else command a freeze, and only the bytes of one do.
+  claim before Site.freeze {
+    old @is_control_room
+      and received is some(:numbered(_, _, payload))
+      and asdu.is_freeze(payload, old @settings.address)
+      and Site.advance(now) called
+  }
+
+  claim if Site.set_clock called or Site.freeze called {
+    @selector.selection == old @selector.selection
+  }
 
   // However full the window is, no timer is left overdue.
   claim if succeeds { @link.is_on_time(now) }
@@ -307,6 +317,7 @@ fn Session.answer(edit self, request: Request, now: MonotonicTime) {
       @selector.clear()
     }
     :synchronize(time) => @synchronize(request, time)
+    :freeze => @freeze(request)
     :unsupported(reply) => @outbox.reply(request, reply)
   }
 }
@@ -330,4 +341,10 @@ fn Session.synchronize(edit self, request: Request, time: Moment) {
   if not @is_control_room { return @outbox.reply(request, :refused) }
   Site.set_clock(time)
   @outbox.reply(request, :confirmed)
+}
+
+fn Session.freeze(edit self, request: Request) {
+  if not @is_control_room or not Site.freeze() { return @outbox.reply(request, :refused) }
+  @outbox.reply(request, :confirmed)
+  @outbox.reply(request, :finished)
 }

@@ -1,10 +1,11 @@
-// What all the connections share: the battery, the clock, and the events that they make. A panic
-// here would end the process, so it's proved that there's none.
+// What all the connections share: the battery, the clock, the meter, and the events that they make.
+// A panic here would end the process, so it's proved that there's none.
 must not panic
 
 import tasks
-import ./battery { Battery }
+import ./battery { Battery, Totals }
 import ./events { Event, EventLog }
+import ./meter { Counter, Meter }
 import ./points { Point, Reading }
 import ./selection { Permit, Setpoint }
 import ./station_clock { StationClock }
@@ -17,6 +18,7 @@ pub shared port Site = Station {
   execute,
   advance,
   set_clock,
+  freeze,
   event,
   event_count,
   first_unacknowledged,
@@ -26,7 +28,7 @@ pub shared port Site = Station {
 // More events than an execute, all that the battery then does by itself, and a stop can make.
 const reserve = 10_000
 
-pub type Station { battery: Battery, clock: StationClock, events: EventLog }
+pub type Station { battery: Battery, clock: StationClock, meter: Meter, events: EventLog }
   // There's always room for all that the battery may still do, so the backlog has a limit and the
   // events never run out of numbers.
   claim @most_events() <= @events.acknowledged + @events.capacity + reserve
@@ -67,7 +69,8 @@ pub fn Station.new(battery: Battery, event_capacity: Size = 100_000) -> Station 
 
   var log = EventLog.new(event_capacity)
   log.add(:initialized)
-  Station { battery, clock: StationClock.new(Clock.now(), battery.as_of), events: log }
+  clock = StationClock.new(Clock.now(), battery.as_of)
+  Station { battery, clock, meter: Meter.new(), events: log }
 }
 
 pub fn Station.snapshot(self) -> Snapshot {
@@ -91,7 +94,42 @@ pub fn Station.advance(edit self, now: MonotonicTime) {
 pub fn Station.set_clock(edit self, time: Moment) {
   claim @clock.is_set and @clock.time == time and @clock.as_of == old @clock.as_of
 
+  @meter.note_setting(moved_by: time - @clock.time)
   @clock.set(time)
+}
+
+// Returns whether a freeze could be made. Call `advance` first, so that it has the totals of now.
+pub fn Station.freeze(edit self) -> Bool {
+  claim result
+    == (old @events.count < old @events.acknowledged + @events.capacity
+      and old @events.count <= (1 << 56) - 10_000)
+  claim if result { @has_frozen(old self, @battery.totals, @clock.time) } else { self == old self }
+
+  if not @has_room() { return false }
+  @record_freeze(@battery.totals, @clock.time)
+  true
+}
+
+fn Station.record_freeze(edit self, totals: Totals, time: Moment) {
+  proved require @has_room()
+  claim @has_frozen(old self, totals, time)
+
+  made = @meter.freeze(totals)
+  for counter in Counter.all { @events.add(:frozen(made.count(counter), time)) }
+  event_added.wake_all()
+}
+
+// Since `before`, just one freeze has been made, of these totals, and it has made just two events.
+spec fn Station.has_frozen(self, before: Station, totals: Totals, time: Moment) -> Bool {
+  @meter.latest is some(made)
+    and made.totals == totals
+    and @events.count == before.events.count + 2
+    and @events.get(before.events.count) == :frozen(made.count(:charged), time)
+    and @events.get(before.events.count + 1) == :frozen(made.count(:discharged), time)
+}
+
+fn Station.has_room(self) -> Bool {
+  not @events.is_backed_up() and @events.count <= events.max_count - reserve
 }
 
 // Events can't be dropped, so while too many wait, only a stop is allowed. That bounds them, since
@@ -103,8 +141,7 @@ pub fn Station.allows(self, setpoint: Setpoint) -> Bool {
   }
 
   watts = setpoint.watts() else return false
-  has_room = not @events.is_backed_up() and @events.count <= events.max_count - reserve
-  @battery.allows(watts) and (watts == 0 or has_room)
+  @battery.allows(watts) and (watts == 0 or @has_room())
 }
 
 // Returns whether the permit's value became the setpoint. Call `advance` first, so that the time
@@ -121,7 +158,7 @@ pub fn Station.execute(edit self, permit: Permit) -> Bool {
   true
 }
 
-// Each reading that changed has a new event, and each new event has the new reading.
+// Each reading that changed has a new event, and each new event but a freeze's has the new reading.
 spec fn has_recorded(was: EventLog, log: EventLog, before: Battery, after: Battery) -> Bool {
   has_each_change = every point in Point.all {
     if point.read(after) != point.read(before) {
@@ -132,7 +169,8 @@ spec fn has_recorded(was: EventLog, log: EventLog, before: Battery, after: Batte
   }
 
   was.count <= log.count and has_each_change and every number in was.count..log.count {
-    log.get(number) is some(:changed(reading, _)) and reading == reading.point.read(after)
+    log.get(number) is some(:frozen(_, _))
+      or (log.get(number) is some(:changed(reading, _)) and reading == reading.point.read(after))
   }
 }
 
@@ -150,6 +188,9 @@ fn record_changes(edit log: EventLog, before: Battery, after: Battery, time: Mom
   proved require reads_the_same(before, after) or log.count + Point.all.size <= events.max_count
   claim log.count <= old log.count + if reads_the_same(before, after) { 0 } else { Point.all.size }
   claim has_recorded(old log, log, before, after) and has_kept(old log, log)
+  claim every number in old log.count..log.count {
+    log.get(number) is some(:changed(_, tag)) and tag == time
+  }
 
   for point in Point.all {
     reading = point.read(after)

@@ -51,6 +51,15 @@ test "while too many events wait, the battery can only be stopped" {
   expect station.acknowledge(5) and station.command(20.0)
 }
 
+test "while too many events wait, no freeze is made, and its number and flag wait for the next" {
+  var station = small_station(4)
+  expect station.command(36.0)
+  station.set_clock(Moment.epoch())
+  expect not station.freeze() and station.event_count() == 4
+  expect station.acknowledge(1) and station.freeze() and station.event_count() == 6
+  expect station.event(4) is some(:frozen(count, _)) and count.number == 1 and count.is_adjusted
+}
+
 test "an event that hasn't happened can't be acknowledged, and the station carries on" {
   var station = small_station(100)
   expect station.command(36.0) and station.event_count() == 4
@@ -61,7 +70,7 @@ test "an event that hasn't happened can't be acknowledged, and the station carri
 test "as the events run out of numbers, the battery can still run down and be stopped" {
   last_count = events.max_count - reserve
   var station = Station { ..small_station(100), events: events.log_after(last_count) }
-  expect station.command(36.0) and not station.command(20.0)
+  expect station.command(36.0) and not station.command(20.0) and not station.freeze()
   for tenths in 0..=100 { station.advance(start + tenths * 100ms) }
   expect station.command(0.0)
   expect station.changes_from(station.event_count() - 3) == "charge=40000 power=0 setpoint=0"

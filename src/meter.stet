@@ -1,0 +1,88 @@
+// The energy meter: what a freeze makes of the battery's totals.
+must not panic
+
+import ./battery { Millijoules, Totals }
+
+const millijoules_per_wh = 3_600_000
+const count_modulus = 1 << 31
+const number_modulus = 32
+
+pub table Counter | address: u16 {
+  charged         | 4001
+  discharged      | 4002
+}
+
+pub type WattHours = Int where 0 <= it < count_modulus
+pub type FreezeNumber = Int where 0 <= it < number_modulus
+
+// One total as it's sent.
+pub data Count {
+  counter: Counter,
+  watt_hours: WattHours,
+  number: FreezeNumber,
+  has_carry: Bool,
+  is_adjusted: Bool,
+}
+
+// `previous` is the totals of the freeze before, and `is_adjusted` is whether the clock has been
+// moved since then.
+pub data Freeze { totals: Totals, previous: Totals, number: FreezeNumber, is_adjusted: Bool }
+
+pub fn Freeze.count(self, counter: Counter) -> Count {
+  // These are written from the ticket, and share no constant with the code.
+  spec total = if counter.address == 4001 { @totals.charged } else { @totals.discharged }
+  spec earlier = if counter.address == 4001 { @previous.charged } else { @previous.discharged }
+  claim result.watt_hours == total / 3_600_000 % 2_147_483_648
+  claim result.has_carry
+    == (total / 3_600_000 / 2_147_483_648 > earlier / 3_600_000 / 2_147_483_648)
+  claim result.counter == counter and result.number == @number
+  claim result.is_adjusted == @is_adjusted
+
+  whole = counter.read(@totals) / millijoules_per_wh
+  whole_before = counter.read(@previous) / millijoules_per_wh
+  Count {
+    counter,
+    watt_hours: Int(whole % count_modulus),
+    number: @number,
+    has_carry: whole / count_modulus > whole_before / count_modulus,
+    is_adjusted: @is_adjusted,
+  }
+}
+
+fn Counter.read(self, totals: Totals) -> Millijoules {
+  match self {
+    :charged => totals.charged
+    :discharged => totals.discharged
+  }
+}
+
+pub type Meter {
+  pub readonly latest: Freeze? = none,
+  pub readonly is_adjusted: Bool = false,  // for the next freeze
+}
+
+pub fn Meter.new() -> Meter { Meter {} }
+
+pub fn Meter.freeze(edit self, totals: Totals) -> Freeze {
+  claim @latest == result and result.totals == totals
+  claim result.is_adjusted == old @is_adjusted and not @is_adjusted
+  claim match old @latest {
+    some(last) => result.number == (last.number + 1) % 32 and result.previous == last.totals
+    none => result.number == 1 and result.previous.charged == result.previous.discharged == 0
+  }
+
+  made = Freeze {
+    totals,
+    previous: @latest?.totals else Totals {},
+    number: ((@latest?.number else 0) + 1) % number_modulus,
+    is_adjusted: @is_adjusted,
+  }
+
+  @latest = made
+  @is_adjusted = false
+  made
+}
+
+pub fn Meter.note_setting(edit self, moved_by: Duration) {
+  if moved_by.abs() > 1s { @is_adjusted = true }
+}

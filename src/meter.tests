@@ -1,0 +1,86 @@
+import server/scenarios { wait }
+import ./control_room { ControlRoom, describe, execute, freeze, in_june, select, synchronize }
+import ./main { with_fresh_server, with_server }
+
+with scenarios
+
+fn charged(millijoules: Millijoules) -> Totals { Totals { charged: millijoules } }
+
+test "a total is rounded down, and its fraction carries on" {
+  var meter = Meter.new()
+  for (millijoules, watt_hours) in [(3_599_999, 0), (3_600_000, 1), (7_199_999, 1)] {
+    expect meter.freeze(charged(millijoules)).count(:charged).watt_hours == watt_hours
+  }
+}
+
+test "a total has the carry bit just when it has wrapped, even if it's no lower" {
+  var meter = Meter.new()
+  for (whole, sent, has_carry) in [
+    ((1 << 31) - 1, (1 << 31) - 1, false),
+    (1 << 31, 0, true),
+    (1 << 31, 0, false),
+    ((3 << 31) + 5, 5, true),
+  ] {
+    made = meter.freeze(charged(i128(whole) * 3_600_000))
+    expect made.count(:charged).watt_hours == sent and made.count(:charged).has_carry == has_carry
+    expect not made.count(:discharged).has_carry
+  }
+}
+
+test "freezes are numbered from 1, modulo 32" {
+  var meter = Meter.new()
+  for count in 1..=65 { expect meter.freeze(Totals {}).number == count % 32 }
+}
+
+test "only the first freeze after a setting of more than 1 s is adjusted" {
+  (moved_by, is_adjusted) = each((1s, false), (-1s, false), (1.001s, true), (-1.001s, true))
+  var meter = Meter.new()
+  meter.note_setting(moved_by)
+  meter.note_setting(0s)
+  expect meter.freeze(Totals {}).is_adjusted == is_adjusted
+  expect not meter.freeze(Totals {}).is_adjusted
+}
+
+// The rest run the real main on a simulated network and clock.
+
+// Commands a freeze, and describes its two events.
+fn frozen(edit room: ControlRoom) -> List<Text> {
+  _ = room.drain()
+  lines = room.ask([freeze])
+  expect lines[..2] == ["counters confirmed", "counters finished"]
+  lines[2..].map(line => "{line.trim_prefix("frozen ")}")
+}
+
+test "a freeze is tagged by the clock, wakes every connection, and leaves a selection alone" {
+  with_server("", () => {
+    var room = ControlRoom.start("a"), watcher = ControlRoom.start("b")
+    noon = in_june("12:00:00")
+    expect room.ask([select(1.0), synchronize(noon), freeze]).size == 6
+    frames = watcher.listen(10ms)
+    expect frames.map(describe) == ["frozen 4001=0/41", "frozen 4002=0/41"]
+    expect control_room.time_tags(frames) == [noon, noon]
+    expect room.command([execute(1.0)]) == ["confirmed", "finished"]
+  })
+}
+
+test "only the control room commands a freeze" {
+  with_fresh_server("--control-room 10.0.0.1", () => {
+    var laptop = ControlRoom.start("a")
+    expect laptop.ask([freeze]) == ["counters refused"]
+  })
+}
+
+test "a total wraps at 2^31 watt-hours" {
+  with_server("--capacity-kwh 100000000 --max-discharge-kw 10000000 --min-percent 47", () => {
+    var room = ControlRoom.start("a")
+    expect room.command([select(1e7), execute(1e7)]).last() == "finished"
+    scenarios.close("a")
+    wait(17m + 50s)
+
+    room = ControlRoom.start("b")
+    expect not room.backlog.has("event 1005=1") and not room.drain().has("event 1005=1")
+    expect room.listen(12s).map(describe).has("event 1005=1")
+    expect frozen(edit room) == ["4001=0/01", "4002=852516352/21"]
+    expect frozen(edit room) == ["4001=0/02", "4002=852516352/02"]
+  })
+}
