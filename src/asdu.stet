@@ -3,13 +3,14 @@
 import time
 import ./events { Event }
 import ./frame { Payload }
-import ./meter { Count }
+import ./meter { Count, Counter, Freeze }
 import ./points { Kind, Reading }
 import ./selection { Setpoint }
 
 const header_size = 6
 const object_address_size = 3
 
+const totals_type: u8 = 15       // M_IT_NA_1
 const frozen_type: u8 = 37       // M_IT_TB_1
 const initialized_type: u8 = 70  // M_EI_NA_1
 
@@ -27,6 +28,7 @@ const initialized: u8 = 4
 const activation: u8 = 6
 const deactivation: u8 = 8
 const interrogated: u8 = 20
+const counters_requested: u8 = 37
 const test_bit: u8 = 0x80
 
 const select_bit: u8 = 0x80
@@ -35,6 +37,7 @@ const summer_time_bit: u8 = 0x80
 const carry_bit: u8 = 0x20
 const adjusted_bit: u8 = 0x40
 const whole_station: u8 = 20
+const read_all_counters: u8 = 5
 const freeze_all_counters: u8 = 69
 const broadcast_address = 0xffff
 
@@ -61,6 +64,7 @@ pub type Command =
   | cancel_selection
   | synchronize(Moment)
   | freeze
+  | read_totals
   | unsupported(Reply)
 
 pub type Request { pub readonly command: Command, bytes: Payload } where bytes.size >= header_size
@@ -178,7 +182,10 @@ fn parse_value(command_type: CommandType, value: [u8], is_cancel: Bool) -> Comma
       if qualifier != whole_station { return none }
       if is_cancel { :cancel_interrogation } else { :interrogate }
     }
-    :counter => if qualifier == freeze_all_counters { :freeze } else { none }
+    :counter => {
+      if qualifier == read_all_counters { return :read_totals }
+      if qualifier == freeze_all_counters { :freeze } else { none }
+    }
     :synchronization => :synchronize(try parse_time(value))
   }
 }
@@ -209,9 +216,21 @@ table reading_type(kind: Kind) -> u8 {
 // Answers an interrogation with those of the readings that are of one kind.
 pub fn Request.report(self, kind: Kind, readings: [Reading]) -> Payload {
   chosen = readings.filter(reading => reading.point.kind == kind)
-  var bytes: List<u8> = [reading_type(kind), u8(chosen.size), interrogated]
-  bytes.extend(@bytes[3..header_size])  // the originator and the station's address
+  var bytes = @report_header(reading_type(kind), u8(chosen.size), interrogated)
   for reading in chosen { put_reading(edit bytes, reading) }
+  bytes
+}
+
+// Answers a read of the totals.
+pub fn Request.report_totals(self, metered: Freeze) -> Payload {
+  var bytes = @report_header(totals_type, u8(Counter.all.size), counters_requested)
+  for counter in Counter.all { put_count(edit bytes, metered.count(counter)) }
+  bytes
+}
+
+fn Request.report_header(self, type_id: u8, count: u8, cause: u8) -> List<u8> {
+  var bytes: List<u8> = [type_id, count, cause]
+  bytes.extend(@bytes[3..header_size])  // the originator and the station's address
   bytes
 }
 

@@ -1,4 +1,5 @@
 import codec
+import ./battery
 
 pub fn hex(text: Str) -> Payload { codec.from_hex(text.replace(" ", "")) else panic("not hex") }
 
@@ -15,6 +16,7 @@ expect command("32 01 06 00 0201 b90b00 0000c842 00") == :execute(hundred_kw)
 expect command("32 01 08 00 0201 b90b00 0000c842 80") == :cancel_selection
 expect command("65 01 06 00 0201 000000 45") == :freeze
 expect command("65 01 06 00 ffff 000000 45") == :freeze
+expect command("65 01 06 00 0201 000000 05") == :read_totals
 
 test "what the station doesn't do is sent back with the reason" {
   (text, cause) = each(
@@ -68,6 +70,14 @@ test "a broadcast interrogation is answered to its originator, under the station
   expect asked.reply(:confirmed) == hex("64 01 07 07 0201 000000 14")
   expect asked.report(:status, readings) == hex("01 02 14 07 0201 e90300 01 ee0300 00")
   expect asked.report(:measurement, readings) == hex("0d 01 14 07 0201 d20700 0000c8c2 00")
+}
+
+test "a broadcast read is answered to its originator, under the station's address" {
+  asked = request("65 01 06 07 ffff 000000 05")
+  running = battery.Totals { charged: 3_600_000, discharged: 7_200_000 }
+  expect asked.reply(:finished) == hex("65 01 0a 07 0201 000000 05")
+  expect asked.report_totals(meter.Meter.new().read(running))
+    == hex("0f 02 25 07 0201 a10f00 01000000 00 a20f00 02000000 00")
 }
 
 test "an event has its reading and its time" {

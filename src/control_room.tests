@@ -5,6 +5,7 @@ import ./frame { Frame, Payload }
 
 pub const interrogation: Payload = [100, 1, 6, 0, 1, 0, 0, 0, 0, 20]
 pub const freeze: Payload = [101, 1, 6, 0, 1, 0, 0, 0, 0, 69]
+pub const read_totals: Payload = [101, 1, 6, 0, 1, 0, 0, 0, 0, 5]
 
 pub fn select(kilowatts: F32) -> Payload { setpoint_command(6, kilowatts, 0x80) }
 
@@ -130,6 +131,7 @@ pub fn describe(received: Frame) -> Text {
     :numbered(_, _, message) => match (message[0], message[2]) {
       (1 | 13, 20) => "report {readings_text(message)}"
       (30 | 36, 3) => "event {readings_text(message)}"
+      (15, 37) => "totals {counts_text(message)}"
       (37, 3) => "frozen {counts_text(message)}"
       (70, 4) => "initialized"
       (50, cause) => "setpoint {cause_name(cause)}"

@@ -1,7 +1,9 @@
 // These tests run the real main on a simulated network and clock.
 import tasks
 import server/scenarios { checkpoint, run_command, send_sigterm, wait, write_bytes }
-import ./control_room { ControlRoom, describe, execute, interrogation, select, setpoint_command }
+import ./control_room {
+  ControlRoom, describe, execute, freeze, interrogation, read_totals, select, setpoint_command,
+}
 import ./frame
 
 with scenarios
@@ -609,6 +611,67 @@ test "a canceled interrogation's confirmation doesn't release the next one's rep
       "report 1001=0 1002=0 1003=0 1004=0 1005=0 1006=0",
       "report 2001=50 2002=0 2003=0",
       "interrogation finished",
+    ],
+  )
+}
+
+test "a read and a general interrogation take turns, and a second read is refused" {
+  expect_answers(
+    [interrogation, read_totals, read_totals],
+    [
+      "interrogation confirmed",
+      "counters confirmed",
+      "counters refused",
+      "report 1001=0 1002=0 1003=0 1004=0 1005=0 1006=0",
+      "totals 4001=0/00 4002=0/00",
+      "counters finished",
+      "report 2001=50 2002=0 2003=0",
+      "interrogation finished",
+    ],
+  )
+}
+
+test "the totals go first if they were read first, and a deactivation leaves them alone" {
+  cancel: frame.Payload = [100, 1, 8, 0, 1, 0, 0, 0, 0, 20]
+  expect_answers(
+    [read_totals, cancel, interrogation],
+    [
+      "counters confirmed",
+      "interrogation not canceled",
+      "interrogation confirmed",
+      "totals 4001=0/00 4002=0/00",
+      "counters finished",
+      "report 1001=0 1002=0 1003=0 1004=0 1005=0 1006=0",
+      "report 2001=50 2002=0 2003=0",
+      "interrogation finished",
+    ],
+  )
+}
+
+test "the totals are read when the confirmation is sent, and go between the freezes" {
+  expect_answers(
+    [read_totals, freeze],
+    [
+      "counters confirmed",
+      "counters confirmed",
+      "counters finished",
+      "totals 4001=0/00 4002=0/00",
+      "counters finished",
+      "frozen 4001=0/01",
+      "frozen 4002=0/01",
+    ],
+  )
+  expect_answers(
+    [select(0.0), read_totals, freeze],
+    [
+      "setpoint confirmed",
+      "counters confirmed",
+      "counters confirmed",
+      "frozen 4001=0/01",
+      "counters finished",
+      "frozen 4002=0/01",
+      "totals 4001=0/01 4002=0/01",
+      "counters finished",
     ],
   )
 }

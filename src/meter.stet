@@ -83,6 +83,11 @@ pub fn Meter.freeze(edit self, totals: Totals) -> Freeze {
   made
 }
 
+// What a read gives: the latest freeze, or before any, the running totals with no number or flag.
+pub fn Meter.read(self, running: Totals) -> Freeze {
+  @latest else Freeze { totals: running, previous: running, number: 0, is_adjusted: false }
+}
+
 pub fn Meter.note_setting(edit self, moved_by: Duration) {
   if moved_by.abs() > 1s { @is_adjusted = true }
 }

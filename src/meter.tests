@@ -1,5 +1,8 @@
 import server/scenarios { wait }
-import ./control_room { ControlRoom, describe, execute, freeze, in_june, select, synchronize }
+import ./asdu { hex }
+import ./control_room {
+  ControlRoom, describe, execute, freeze, in_june, read_totals, select, synchronize,
+}
 import ./main { with_fresh_server, with_server }
 
 with scenarios
@@ -51,6 +54,12 @@ fn frozen(edit room: ControlRoom) -> List<Text> {
   lines[2..].map(line => "{line.trim_prefix("frozen ")}")
 }
 
+fn run_until(edit room: ControlRoom, kilowatts: F32, alarm: Str) {
+  lines = room.ask([select(kilowatts), execute(kilowatts)])
+  wait(1s)
+  expect (lines + room.drain()).has(alarm)
+}
+
 test "a freeze is tagged by the clock, wakes every connection, and leaves a selection alone" {
   with_server("", () => {
     var room = ControlRoom.start("a"), watcher = ControlRoom.start("b")
@@ -63,10 +72,30 @@ test "a freeze is tagged by the clock, wakes every connection, and leaves a sele
   })
 }
 
-test "only the control room commands a freeze" {
+test "a read gives the running totals until there's a freeze, and then the latest freeze" {
+  with_server("--capacity-kwh 1 --max-charge-kw 5000 --max-discharge-kw 5000", () => {
+    var room = ControlRoom.start("a")
+    run_until(edit room, 5000.0, "event 1005=1")
+    run_until(edit room, -5000.0, "event 1006=1")
+    expect control_room.messages(room.submit([hex("65 01 06 00 01 00 00 00 00 05")])) == [
+      hex("65 01 07 00 01 00 00 00 00 05"),
+      hex("0f 02 25 00 01 00 a1 0f 00 20 03 00 00 00 a2 0f 00 90 01 00 00 00"),
+      hex("65 01 0a 00 01 00 00 00 00 05"),
+    ]
+    expect frozen(edit room) == ["4001=800/01", "4002=400/01"]
+
+    run_until(edit room, 5000.0, "event 1005=1")
+    expect room.ask([read_totals])[1] == "totals 4001=800/01 4002=400/01"
+    expect frozen(edit room) == ["4001=800/02", "4002=1200/02"]
+  })
+}
+
+test "only the control room commands a freeze, but any client may read" {
   with_fresh_server("--control-room 10.0.0.1", () => {
     var laptop = ControlRoom.start("a")
     expect laptop.ask([freeze]) == ["counters refused"]
+    expect laptop.ask([read_totals])
+      == ["counters confirmed", "totals 4001=0/00 4002=0/00", "counters finished"]
   })
 }
 
@@ -81,6 +110,7 @@ test "a total wraps at 2^31 watt-hours" {
     expect not room.backlog.has("event 1005=1") and not room.drain().has("event 1005=1")
     expect room.listen(12s).map(describe).has("event 1005=1")
     expect frozen(edit room) == ["4001=0/01", "4002=852516352/21"]
+    expect room.ask([read_totals])[1] == "totals 4001=0/01 4002=852516352/21"
     expect frozen(edit room) == ["4001=0/02", "4002=852516352/02"]
   })
 }

@@ -3,10 +3,10 @@
 // Replies go first, since they hold no readings, but only two in a row while an event or a report
 // is waiting. Events go in the order that they happened. An interrogation's first report is read
 // when its confirmation is sent, and its second when the first is sent. Each takes its place among
-// the events there. So nothing can hold the rest back, and readings never go back in time.
+// the events there, and behind any report that was read earlier. So nothing can hold the rest back,
+// and readings never go back in time.
 import ./asdu { Reply, Request }
 import ./frame { Payload }
-import ./points { Kind }
 import ./station { Snapshot }
 
 // A peer that keeps asking and doesn't take the answers is closed when this many are waiting.
@@ -14,8 +14,11 @@ pub const max_replies = 10_000
 
 const max_replies_ahead = 2
 
-// An interrogation reports the statuses and then the measurements.
-pub data Report { request: Request, kind: Kind, snapshot: Snapshot }
+// A general interrogation reports the statuses and then the measurements. A read of the counters
+// reports the totals.
+pub type Topic = statuses | measurements | totals
+
+pub data Report { request: Request, topic: Topic, snapshot: Snapshot }
 
 type Interrogation =
   | idle
@@ -27,17 +30,36 @@ pub type Item = reply(Payload) | report(Report) | event(number: Size)
 pub type Outbox {
   replies: Deque<Payload> = Deque(),
   replies_ahead: Size = 0,  // how many in a row have been sent while an event or a report waited
-  interrogation: Interrogation = :idle,
+  general: Interrogation = :idle,
+  counters: Interrogation = :idle,
+  are_totals_first: Bool = false,  // which was read first, while both have a report waiting
   pub readonly next_event: Size,
 }
-  claim if @interrogation is :reporting(report) { @next_event <= report.snapshot.event_count }
-  claim if @interrogation is :accepted(request, at) {
-    @replies.get(at) == request.reply(:confirmed)
+  claim every report in @waiting_reports() { @next_event <= report.snapshot.event_count }
+  claim if @waiting_reports() is [first, second] {
+    first.snapshot.event_count <= second.snapshot.event_count
   }
+  claim if @general is :reporting(report) { report.topic is not :totals }
+  claim if @counters is :reporting(report) { report.topic is :totals }
+  claim if @general is :accepted(request, at) { @replies.get(at) == request.reply(:confirmed) }
+  claim if @counters is :accepted(request, at) { @replies.get(at) == request.reply(:confirmed) }
   claim @replies_ahead <= 2
   claim every method except [next] {
     @next_event == old @next_event and @replies_ahead == old @replies_ahead
   }
+
+// The reports that have been read and not yet sent, in the order that they'll go.
+spec fn Outbox.waiting_reports(self) -> [Report] {
+  match (@general, @counters) {
+    (:reporting(readings), :reporting(totals)) => if @are_totals_first {
+      [totals, readings]
+    } else {
+      [readings, totals]
+    }
+    (:reporting(report), _) | (_, :reporting(report)) => [report]
+    else => []
+  }
+}
 
 pub data TooManyReplies {}
 
@@ -54,21 +76,29 @@ pub fn Outbox.reply(edit self, request: Request, reply: Reply) {
 }
 
 pub fn Outbox.interrogate(edit self, request: Request) {
-  claim if old @interrogation is :idle { @interrogation == :accepted(request, old @replies.size) }
+  claim if old @general is :idle { @general == :accepted(request, old @replies.size) }
 
-  if @interrogation is not :idle { return @reply(request, :refused) }
+  if @general is not :idle { return @reply(request, :refused) }
   @reply(request, :confirmed)
-  @interrogation = :accepted(request, @replies.size - 1)
+  @general = :accepted(request, @replies.size - 1)
+}
+
+pub fn Outbox.read_totals(edit self, request: Request) {
+  claim if old @counters is :idle { @counters == :accepted(request, old @replies.size) }
+
+  if @counters is not :idle { return @reply(request, :refused) }
+  @reply(request, :confirmed)
+  @counters = :accepted(request, @replies.size - 1)
 }
 
 pub fn Outbox.cancel_interrogation(edit self, request: Request) {
-  @reply(request, if @interrogation is :idle { :not_canceled } else { :canceled })
-  @interrogation = :idle
+  @reply(request, if @general is :idle { :not_canceled } else { :canceled })
+  @general = :idle
 }
 
 // Takes the next thing to send. `latest` is the station as it is now.
 pub fn Outbox.next(edit self, latest: Snapshot) -> Item? {
-  require @next_event <= latest.event_count
+  require not @is_ahead_of(latest)
 
   // No event is skipped, repeated or left waiting.
   claim match result {
@@ -81,33 +111,34 @@ pub fn Outbox.next(edit self, latest: Snapshot) -> Item? {
   claim if result is some(:report(report)) { report.snapshot.event_count == @next_event }
 
   // The events that are waiting when one report is sent go out before the next.
-  claim if result is some(:report(_)) and @interrogation is :reporting(report) {
-    report.snapshot.event_count == latest.event_count
+  claim if result is some(:report(sent)) and sent.topic is :statuses {
+    @general == :reporting(Report { request: sent.request, topic: :measurements, snapshot: latest })
+  }
+
+  // Reports go in the order that they were read.
+  spec waiting = (old self).waiting_reports()
+  claim match result {
+    some(:report(report)) =>
+      waiting.first() == report and waiting[1..].is_prefix_of(@waiting_reports())
+    else => waiting.is_prefix_of(@waiting_reports())
   }
 
   // Replies go first, in their order, unless two in a row have gone ahead of what's waiting.
   spec is_reply = result is some(:reply(_))
-  spec was_waiting = old @next_event < latest.event_count or old @interrogation is :reporting(_)
+  spec was_waiting = old @next_event < latest.event_count or not waiting.is_empty()
   claim @replies_ahead == if is_reply and was_waiting { old @replies_ahead + 1 } else { 0 }
   claim is_reply == (old @replies.size > 0 and not (was_waiting and old @replies_ahead == 2))
   claim if result is some(:reply(reply)) { (old @replies).items() == [reply] + @replies.items() }
 
-  // No report is left waiting either, given that the station's count of events never goes back.
-  claim if old @interrogation is :reporting(report) {
-    if report.snapshot.event_count <= latest.event_count { result is not none }
-  }
+  // No report is left waiting either.
+  claim if not waiting.is_empty() { result is not none }
 
-  // The statuses are read just as the confirmation is sent, so no report goes before it.
-  claim if result is some(:report(report)) { old @interrogation == :reporting(report) }
-  claim if old @interrogation is :accepted(request, at) {
-    if is_reply and at == 0 {
-      @interrogation == :reporting(Report { request, kind: :status, snapshot: latest })
-    } else {
-      @interrogation is :accepted(_, left) and left == if is_reply { at - 1 } else { at }
-    }
-  }
+  // The statuses and the totals are read just as their confirmations are sent, so no report goes
+  // before its own.
+  claim is_read_when_confirmed(old @general, @general, is_reply, :statuses, latest)
+  claim is_read_when_confirmed(old @counters, @counters, is_reply, :totals, latest)
 
-  is_waiting = @next_event < latest.event_count or @interrogation is :reporting(_)
+  is_waiting = @next_event < latest.event_count or @first_report() is not none
   must_yield = is_waiting and @replies_ahead == max_replies_ahead
   if not must_yield and @next_reply(latest) is some(reply) {
     @replies_ahead = if is_waiting { @replies_ahead + 1 } else { 0 }
@@ -121,37 +152,81 @@ pub fn Outbox.next(edit self, latest: Snapshot) -> Item? {
   :event(@next_event - 1)
 }
 
-// Takes the oldest reply, and reads the statuses if it confirms the interrogation that's under way.
-fn Outbox.next_reply(edit self, latest: Snapshot) -> Payload? {
-  require @next_event <= latest.event_count
-
-  if @interrogation is :accepted(request, at) {
-    @interrogation = if at == 0 {
-      :reporting(Report { request, kind: :status, snapshot: latest })
+spec fn is_read_when_confirmed(
+  before: Interrogation,
+  after: Interrogation,
+  is_reply: Bool,
+  topic: Topic,
+  latest: Snapshot,
+) -> Bool {
+  match before {
+    :idle => after is :idle
+    :accepted(request, at) => if is_reply and at == 0 {
+      after == :reporting(Report { request, topic, snapshot: latest })
     } else {
-      :accepted(request, at - 1)
+      after is :accepted(_, left) and left == if is_reply { at - 1 } else { at }
     }
+    :reporting(_) => after is not :accepted(_, _)
   }
+}
 
+// This is never so, since the station's count of events doesn't go back.
+fn Outbox.is_ahead_of(self, latest: Snapshot) -> Bool {
+  @next_event > latest.event_count or @general.is_ahead_of(latest) or @counters.is_ahead_of(latest)
+}
+
+fn Interrogation.is_ahead_of(self, latest: Snapshot) -> Bool {
+  self is :reporting(report) and report.snapshot.event_count > latest.event_count
+}
+
+// Takes the oldest reply, and reads a report if it confirms an interrogation that's under way.
+fn Outbox.next_reply(edit self, latest: Snapshot) -> Payload? {
+  proved require not @is_ahead_of(latest)
+
+  if @general.count_reply(:statuses, latest) { @are_totals_first = true }
+  if @counters.count_reply(:totals, latest) { @are_totals_first = false }
   @replies.pop_front()
 }
 
-// Takes the waiting report, once the events from before it was read have been sent.
-fn Outbox.next_report(edit self, latest: Snapshot) -> Report? {
-  require @next_event <= latest.event_count
+// Notes that a reply is being sent. If that's the confirmation, it reads `topic` and returns true.
+fn Interrogation.count_reply(edit self, topic: Topic, latest: Snapshot) -> Bool {
+  :accepted(request, at) = self else return false
+  is_confirmation = at == 0
+  self = if is_confirmation {
+    :reporting(Report { request, topic, snapshot: latest })
+  } else {
+    :accepted(request, at - 1)
+  }
 
-  :reporting(waiting) = @interrogation else return none
+  is_confirmation
+}
+
+fn Outbox.first_report(self) -> read Report? {
+  if @counters is :reporting(totals) and (@are_totals_first or @general is not :reporting(_)) {
+    return totals
+  }
+
+  if @general is :reporting(readings) { readings } else { none }
+}
+
+// Takes the report that was read first, once the events from before then have been sent.
+fn Outbox.next_report(edit self, latest: Snapshot) -> Report? {
+  proved require not @is_ahead_of(latest)
+
+  waiting = try @first_report()
   if waiting.snapshot.event_count != @next_event { return none }
 
   report = copy waiting
-  match report.kind {
-    :status =>
-      @interrogation = :reporting(Report { ..report, kind: :measurement, snapshot: latest })
-    :measurement => {
-      @interrogation = :idle
-      @reply(report.request, :finished)
+  match report.topic {
+    :statuses => {
+      @general = :reporting(Report { ..report, topic: :measurements, snapshot: latest })
+      @are_totals_first = true
+      return report
     }
+    :measurements => @general = :idle
+    :totals => @counters = :idle
   }
 
+  @reply(report.request, :finished)
   report
 }

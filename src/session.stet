@@ -262,7 +262,11 @@ pub fn Session.can_send_event(self) -> Bool {
 fn Session.message(self, item: Item) -> Payload {
   match item {
     :reply(payload) => payload
-    :report(report) => report.request.report(report.kind, report.snapshot.readings)
+    :report(report) => match report.topic {
+      :statuses => report.request.report(:status, report.snapshot.readings)
+      :measurements => report.request.report(:measurement, report.snapshot.readings)
+      :totals => report.request.report_totals(report.snapshot.metered)
+    }
     :event(number) =>
       asdu.event_message(Site.event(number) else fail FellBehind {}, @settings.address)
   }
@@ -318,6 +322,7 @@ fn Session.answer(edit self, request: Request, now: MonotonicTime) {
     }
     :synchronize(time) => @synchronize(request, time)
     :freeze => @freeze(request)
+    :read_totals => @outbox.read_totals(request)
     :unsupported(reply) => @outbox.reply(request, reply)
   }
 }

@@ -5,7 +5,7 @@ must not panic
 import tasks
 import ./battery { Battery, Totals }
 import ./events { Event, EventLog }
-import ./meter { Counter, Meter }
+import ./meter { Counter, Freeze, Meter }
 import ./points { Point, Reading }
 import ./selection { Permit, Setpoint }
 import ./station_clock { StationClock }
@@ -62,7 +62,7 @@ spec fn Station.most_events(self) -> Int {
 }
 
 // The readings as they stand after the first `event_count` events.
-pub data Snapshot { readings: List<Reading>, event_count: Size }
+pub data Snapshot { readings: List<Reading>, metered: Freeze, event_count: Size }
 
 pub fn Station.new(battery: Battery, event_capacity: Size = 100_000) -> Station {
   claim result.events.acknowledged == 0
@@ -77,8 +77,16 @@ pub fn Station.snapshot(self) -> Snapshot {
   claim result.event_count == @events.count
   claim result.event_count > 0
   claim result.readings == Point.all.map(point => point.read(@battery))
+  claim match @meter.latest {
+    some(latest) => result.metered == latest
+    none => result.metered.totals == @battery.totals and result.metered.number == 0
+  }
 
-  Snapshot { readings: points.read_all(@battery), event_count: @event_count() }
+  Snapshot {
+    readings: points.read_all(@battery),
+    metered: @meter.read(@battery.totals),
+    event_count: @event_count(),
+  }
 }
 
 pub fn Station.advance(edit self, now: MonotonicTime) {
