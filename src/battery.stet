@@ -165,3 +165,10 @@ pub fn Battery.advance(edit self, now: MonotonicTime) {
 
   @energy = reached
 }
+
+// The battery as it will be at `instant`, if it's left alone.
+pub fn Battery.at(self, instant: MonotonicTime) -> Battery {
+  var later = copy self
+  later.advance(instant)
+  later
+}

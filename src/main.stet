@@ -28,7 +28,7 @@ fn run_battery() {
 fn main() {
   given = cli.read<Options>("station")
   settings = given.session_settings()
-  with Site = Station.new(given.battery(Clock.monotonic())) {
+  with Site = Station.new(given.battery(Clock.monotonic()), given.meter_period) {
     has_listened = listener.serve(
       given.listen.host,
       given.listen.port,

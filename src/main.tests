@@ -88,6 +88,11 @@ test "settings that can't work are refused" {
     "--control-room 127.0.0.1,127.0.0.2",
     "--control-room [::1]",
     "--control-room=",
+    "--meter-period 0s",
+    "--meter-period 1500ms",
+    "--meter-period 7s",
+    "--meter-period 48h",
+    "--meter-period=-1s",
   )
   scenarios.run(main, autostart: false, () => {
     expect run_command("--listen 127.0.0.1:8090 {flags}").exit_code == 2

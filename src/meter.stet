@@ -1,4 +1,4 @@
-// The energy meter: what a freeze makes of the battery's totals.
+// The energy meter: what a freeze makes of the battery's totals, and which boundaries get one.
 must not panic
 
 import ./battery { Millijoules, Totals }
@@ -11,6 +11,11 @@ pub table Counter | address: u16 {
   charged         | 4001
   discharged      | 4002
 }
+
+// It divides a day, so boundaries that are counted from 1970 are counted from every midnight.
+pub type Period = Duration
+  where it >= 1s and it.micros() % 1_000_000 == 0 and 86_400 % it.seconds() == 0,
+    "must be whole seconds that divide 24h"
 
 pub type WattHours = Int where 0 <= it < count_modulus
 pub type FreezeNumber = Int where 0 <= it < number_modulus
@@ -57,11 +62,13 @@ fn Counter.read(self, totals: Totals) -> Millijoules {
 }
 
 pub type Meter {
+  pub readonly period: Period?,
+  pub readonly last_boundary: Moment? = none,  // the one that was last frozen
   pub readonly latest: Freeze? = none,
   pub readonly is_adjusted: Bool = false,  // for the next freeze
 }
 
-pub fn Meter.new() -> Meter { Meter {} }
+pub fn Meter.new(period: Period? = none) -> Meter { Meter { period } }
 
 pub fn Meter.freeze(edit self, totals: Totals) -> Freeze {
   claim @latest == result and result.totals == totals
@@ -81,6 +88,22 @@ pub fn Meter.freeze(edit self, totals: Totals) -> Freeze {
   @latest = made
   @is_adjusted = false
   made
+}
+
+pub fn Meter.note_boundary(edit self, boundary: Moment) { @last_boundary = boundary }
+
+// The first boundary to freeze as the clock runs on from `from` to `to`.
+pub fn Meter.first_due(self, from: Moment, to: Moment) -> Moment? {
+  period = try @period
+  next = from.round_down(period) + period
+  boundary = if next == @last_boundary { next + period } else { next }
+  if boundary <= to { boundary } else { none }
+}
+
+// The one boundary to freeze as the clock jumps from `from` to `to`.
+pub fn Meter.due_at_jump(self, from: Moment, to: Moment) -> Moment? {
+  boundary = to.round_down(try @period)
+  if boundary > from and boundary != @last_boundary { boundary } else { none }
 }
 
 // What a read gives: the latest freeze, or before any, the running totals with no number or flag.

@@ -1,8 +1,10 @@
-import server/scenarios { wait }
+import time
+import server/scenarios { move_clock, wait }
 import ./asdu { hex }
 import ./control_room {
   ControlRoom, describe, execute, freeze, in_june, read_totals, select, synchronize,
 }
+import ./frame { Frame }
 import ./main { with_fresh_server, with_server }
 
 with scenarios
@@ -112,5 +114,62 @@ test "a total wraps at 2^31 watt-hours" {
     expect frozen(edit room) == ["4001=0/01", "4002=852516352/21"]
     expect room.ask([read_totals])[1] == "totals 4001=0/01 4002=852516352/21"
     expect frozen(edit room) == ["4001=0/02", "4002=852516352/02"]
+  })
+}
+
+// Describes each frozen total, after the time of day in its tag.
+fn tagged(frames: [Frame]) -> List<Text> {
+  found = frames.filter(received => describe(received).starts_with("frozen"))
+  tags = control_room.time_tags(found)
+  List.filled_by(found.size, i => {
+    "{time.format_ms(tags[i])[11..23]} {describe(found[i]).trim_prefix("frozen ")}"
+  })
+}
+
+test "each second is frozen with its own energy, whether or not anyone is connected" {
+  with_server("--capacity-kwh 100000000 --meter-period 1s --k 100", () => {
+    var room = ControlRoom.start("a")
+    _ = room.ask([synchronize(in_june("12:30:00.237")), select(360.0), execute(360.0)])
+    lines = tagged(room.listen(3s))
+    expect room.acknowledge().is_empty()
+    scenarios.close("a")
+    wait(3s)
+
+    var next = ControlRoom { name: "b" }
+    var expected = List<Text>()
+    for second in 1..=6 {
+      expected.push("12:30:0{second}.000 4001=0/0{second + 1}")
+      expected.push("12:30:0{second}.000 4002={100 * second - 24}/0{second + 1}")
+    }
+
+    expect lines + tagged(next.send([:control(:start)])) == expected
+  })
+}
+
+test "a jump forward freezes its last boundary, and none is frozen twice running" {
+  with_server("--capacity-kwh 100000000 --meter-period 15m", () => {
+    var room = ControlRoom.start("a")
+    expect tagged(room.submit([synchronize(in_june("12:14:59"))]))
+      == ["12:00:00.000 4001=0/41", "12:00:00.000 4002=0/41"]
+    expect room.listen(800ms).is_empty()
+    expect tagged(room.listen(200ms)) == ["12:15:00.000 4001=0/02", "12:15:00.000 4002=0/02"]
+    expect room.ask([synchronize(in_june("12:14:59"))]) == ["clock confirmed"]
+    expect room.listen(2s).is_empty()
+    expect tagged(room.submit([synchronize(in_june("13:05:00"))]) + room.listen(2s))
+      == ["13:00:00.000 4001=0/43", "13:00:00.000 4002=0/43"]
+  })
+}
+
+test "until it's set, the boundaries follow the machine's clock, and its steps are jumps" {
+  with_server("--meter-period 24h", () => {
+    var room = ControlRoom.start("a")
+    midnight = Clock.now().round_down(24h) + 72h
+    move_clock(midnight - 1s - Clock.now())
+    frames = room.listen(2s)
+    expect control_room.time_tags(frames) == [midnight - 24h, midnight - 24h, midnight, midnight]
+    expect frames.map(describe).last_items(3)
+      == ["frozen 4002=0/01", "frozen 4001=0/02", "frozen 4002=0/02"]
+    move_clock(-2s)
+    expect room.listen(3s).is_empty()
   })
 }

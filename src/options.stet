@@ -5,6 +5,7 @@ import net
 import ./asdu { StationAddress }
 import ./battery { Battery, KilowattHours, Kilowatts, Limits, Percent }
 import ./link { Window }
+import ./meter { Period }
 import ./session
 
 type Timeout = Duration where it > 0s, "must be more than 0s"
@@ -21,6 +22,7 @@ pub data Options {
   max_percent: Percent = 90,  // the charge at which charging stops
   initial_percent: Percent = 50,  // the charge to start with
   alarm_margin: Percent = 5,  // how many percent before either limit its alarm is raised
+  meter_period: Period? = none,  // how often to freeze the energy totals, from midnight UTC
   select_timeout: Timeout = 10s,  // how long a selection can be executed for
   k: Window = 12,  // the most frames to send without an acknowledgment
   w: Window = 8,  // the most frames to receive before acknowledging them

@@ -5,7 +5,7 @@ must not panic
 import tasks
 import ./battery { Battery, Totals }
 import ./events { Event, EventLog }
-import ./meter { Counter, Freeze, Meter }
+import ./meter { Counter, Freeze, Meter, Period }
 import ./points { Point, Reading }
 import ./selection { Permit, Setpoint }
 import ./station_clock { StationClock }
@@ -64,13 +64,13 @@ spec fn Station.most_events(self) -> Int {
 // The readings as they stand after the first `event_count` events.
 pub data Snapshot { readings: List<Reading>, metered: Freeze, event_count: Size }
 
-pub fn Station.new(battery: Battery, event_capacity: Size = 100_000) -> Station {
+pub fn Station.new(battery: Battery, period: Period?, event_capacity: Size = 100_000) -> Station {
   claim result.events.acknowledged == 0
 
   var log = EventLog.new(event_capacity)
   log.add(:initialized)
   clock = StationClock.new(Clock.now(), battery.as_of)
-  Station { battery, clock, meter: Meter.new(), events: log }
+  Station { battery, clock, meter: Meter.new(period), events: log }
 }
 
 pub fn Station.snapshot(self) -> Snapshot {
@@ -90,11 +90,15 @@ pub fn Station.snapshot(self) -> Snapshot {
 }
 
 pub fn Station.advance(edit self, now: MonotonicTime) {
-  @clock.advance(now)
-  @clock.follow(Clock.now())
-
   before = @battery
+  clock_before = @clock
   @battery.advance(now)
+  @clock.advance(now)
+  record_boundaries(edit @events, edit @meter, before, clock_before, @clock.time)
+
+  from = @clock.time
+  @clock.follow(Clock.now())
+  record_jump(edit @events, edit @meter, @battery.totals, from, @clock.time)
   record_changes(edit @events, before, @battery, @clock.time)
 }
 
@@ -103,6 +107,7 @@ pub fn Station.set_clock(edit self, time: Moment) {
   claim @clock.is_set and @clock.time == time and @clock.as_of == old @clock.as_of
 
   @meter.note_setting(moved_by: time - @clock.time)
+  record_jump(edit @events, edit @meter, @battery.totals, @clock.time, time)
   @clock.set(time)
 }
 
@@ -111,33 +116,19 @@ pub fn Station.freeze(edit self) -> Bool {
   claim result
     == (old @events.count < old @events.acknowledged + @events.capacity
       and old @events.count <= (1 << 56) - 10_000)
-  claim if result { @has_frozen(old self, @battery.totals, @clock.time) } else { self == old self }
+  claim if result {
+    has_frozen(old @events, @events, @meter, @battery.totals, @clock.time)
+  } else {
+    self == old self
+  }
 
-  if not @has_room() { return false }
-  @record_freeze(@battery.totals, @clock.time)
+  if not has_room(@events) { return false }
+  record_freeze(edit @events, edit @meter, @battery.totals, @clock.time)
   true
 }
 
-fn Station.record_freeze(edit self, totals: Totals, time: Moment) {
-  proved require @has_room()
-  claim @has_frozen(old self, totals, time)
-
-  made = @meter.freeze(totals)
-  for counter in Counter.all { @events.add(:frozen(made.count(counter), time)) }
-  event_added.wake_all()
-}
-
-// Since `before`, just one freeze has been made, of these totals, and it has made just two events.
-spec fn Station.has_frozen(self, before: Station, totals: Totals, time: Moment) -> Bool {
-  @meter.latest is some(made)
-    and made.totals == totals
-    and @events.count == before.events.count + 2
-    and @events.get(before.events.count) == :frozen(made.count(:charged), time)
-    and @events.get(before.events.count + 1) == :frozen(made.count(:discharged), time)
-}
-
-fn Station.has_room(self) -> Bool {
-  not @events.is_backed_up() and @events.count <= events.max_count - reserve
+fn has_room(log: EventLog) -> Bool {
+  not log.is_backed_up() and log.count <= events.max_count - reserve
 }
 
 // Events can't be dropped, so while too many wait, only a stop is allowed. That bounds them, since
@@ -149,7 +140,7 @@ pub fn Station.allows(self, setpoint: Setpoint) -> Bool {
   }
 
   watts = setpoint.watts() else return false
-  @battery.allows(watts) and (watts == 0 or @has_room())
+  @battery.allows(watts) and (watts == 0 or has_room(@events))
 }
 
 // Returns whether the permit's value became the setpoint. Call `advance` first, so that the time
@@ -207,6 +198,54 @@ fn record_changes(edit log: EventLog, before: Battery, after: Battery, time: Mom
       event_added.wake_all()
     }
   }
+}
+
+// Freezes each boundary that `clock` reaches as it runs on to `to`, with the totals that `battery`
+// has by then.
+fn record_boundaries(
+  edit log: EventLog,
+  edit meter: Meter,
+  battery: Battery,
+  clock: StationClock,
+  to: Moment,
+) {
+  var from = clock.time
+  while has_room(log) and meter.first_due(from, to) is some(boundary) {
+    record_freeze(edit log, edit meter, battery.at(clock.instant_of(boundary)).totals, boundary)
+    meter.note_boundary(boundary)
+    from = boundary
+  }
+}
+
+fn record_jump(edit log: EventLog, edit meter: Meter, totals: Totals, from: Moment, to: Moment) {
+  if has_room(log) and meter.due_at_jump(from, to) is some(boundary) {
+    record_freeze(edit log, edit meter, totals, boundary)
+    meter.note_boundary(boundary)
+  }
+}
+
+fn record_freeze(edit log: EventLog, edit meter: Meter, totals: Totals, time: Moment) {
+  proved require has_room(log)
+  claim has_frozen(old log, log, meter, totals, time)
+
+  made = meter.freeze(totals)
+  for counter in Counter.all { log.add(:frozen(made.count(counter), time)) }
+  event_added.wake_all()
+}
+
+// The meter's latest freeze is of these totals, and its two events are all that's new.
+spec fn has_frozen(
+  was: EventLog,
+  log: EventLog,
+  meter: Meter,
+  totals: Totals,
+  time: Moment,
+) -> Bool {
+  meter.latest is some(made)
+    and made.totals == totals
+    and log.count == was.count + 2
+    and log.get(was.count) == :frozen(made.count(:charged), time)
+    and log.get(was.count + 1) == :frozen(made.count(:discharged), time)
 }
 
 // Returns none if the event has been acknowledged, and so many have followed that it's gone.

@@ -3,7 +3,7 @@ import ./selection { Selector }
 
 const start = MonotonicTime.distant_past()
 
-pub fn small_station(event_capacity: Size) -> Station {
+pub fn small_station(event_capacity: Size, period: Period? = none) -> Station {
   limits = Limits {
     capacity: 1,
     charge_rating: 100,
@@ -13,7 +13,7 @@ pub fn small_station(event_capacity: Size) -> Station {
     alarm_margin: 5,
   }
 
-  Station.new(Battery.new(limits, 50, start), event_capacity)
+  Station.new(Battery.new(limits, 50, start), period, event_capacity)
 }
 
 fn Station.command(edit self, kilowatts: F32) -> Bool {
@@ -58,6 +58,49 @@ test "while too many events wait, no freeze is made, and its number and flag wai
   expect not station.freeze() and station.event_count() == 4
   expect station.acknowledge(1) and station.freeze() and station.event_count() == 6
   expect station.event(4) is some(:frozen(count, _)) and count.number == 1 and count.is_adjusted
+}
+
+// Each new freeze's time tag in seconds from 1970, its discharged total, and its number.
+fn Station.freezes_from(self, first: Size) -> List<(Int, Int, Int)> {
+  List.filled_by(@event_count() - first, i => @event(first + i)).filter_map(found => {
+    some(:frozen(count, tag)) = found else return none
+    if count.counter is :charged { none } else { (tag.seconds(), count.watt_hours, count.number) }
+  })
+}
+
+test "a station that was held up freezes each boundary with that instant's totals" {
+  var station = small_station(100, 3s)
+  station.set_clock(Moment.epoch() + 500ms)
+  expect station.command(36.0)
+  station.advance(start + 14.5s)
+  expect station.freezes_from(1) == [(3, 25, 1), (6, 55, 2), (9, 85, 3), (12, 100, 4), (15, 100, 5)]
+}
+
+test "a boundary that passes while too many events wait is never made up" {
+  var station = small_station(7, 1s)
+  station.set_clock(Moment.epoch())
+  expect station.command(3.6)
+  station.advance(start + 5s)
+  station.set_clock(Moment.epoch() + 60s)
+  expect station.freezes_from(1) == [(1, 1, 1), (2, 2, 2)]
+
+  waiting = station.event_count()
+  expect station.acknowledge(waiting)
+  station.advance(start + 6s)
+  expect station.freezes_from(waiting) == [(61, 6, 3)]
+}
+
+test "the boundary that was last frozen comes again only after another" {
+  var station = small_station(100, 10s)
+  for seconds in [0, 20, 5, 25] { station.set_clock(Moment.from_seconds(seconds)) }
+  expect station.freeze()
+  station.set_clock(Moment.from_seconds(19))
+  station.advance(start + 2s)
+  expect station.freezes_from(1) == [(20, 0, 1), (25, 0, 2)]
+
+  station.set_clock(Moment.from_seconds(9))
+  station.advance(start + 13s)
+  expect station.freezes_from(5) == [(10, 0, 3), (20, 0, 4)]
 }
 
 test "an event that hasn't happened can't be acknowledged, and the station carries on" {

@@ -13,6 +13,9 @@ pub fn StationClock.new(machine_time: Moment, now: MonotonicTime) -> StationCloc
   StationClock { time: machine_time, as_of: now }
 }
 
+// When it will read `time`, if it's left alone.
+pub fn StationClock.instant_of(self, time: Moment) -> MonotonicTime { @as_of + (time - @time) }
+
 pub fn StationClock.advance(edit self, now: MonotonicTime) {
   if now <= @as_of { return }
   @time += now - @as_of
