@@ -1,7 +1,10 @@
 // Two clients take generated steps against one station. The first is the control room, and the
 // second may be too. Each checks what it's sent by the rules in NOTES.md, and keeps its own account
 // of the timers.
-import ./control_room { describe, execute, interrogation, readings, select, setpoint_command }
+import ./control_room {
+  describe, execute, freeze, in_june, interrogation, read_totals, readings, select,
+  setpoint_command, synchronize,
+}
 import ./points { Point }
 import ./station { small_station }
 
@@ -52,6 +55,9 @@ type Action =
   | execute(Value)
   | operate(Value)
   | cancel_selection
+  | read_totals
+  | freeze
+  | synchronize(past_noon: Tenths)
   | burst  // more commands than the window has room to answer
   | acknowledge(all_but: Few)
   | start
@@ -79,8 +85,9 @@ data Room {
   // What it's waiting for, in order.
   confirmations: List<frame.Control> = [],
   replies: List<Text> = [],
-  reports: List<Text> = [],
-  report_place: Size = 0,  // how many events there had been when the next report was read
+  reports: List<Text> = [],        // a general interrogation's
+  is_reading: Bool = false,        // the totals
+  ready: List<(Text, Size)> = [],  // the reports that have been read, and after how many events
 
   // What it has received.
   received_at: List<MonotonicTime> = [],  // by frame number
@@ -90,6 +97,7 @@ data Room {
   next_event: Size? = none,               // once it has started
   event_frames: Map<Size, Size> = Map(),  // each event's number, by the frame that it came in
   picture: Map<Int, F32> = Map(),         // the latest value of each point
+  frozen: List<Text> = [],                // each frozen total
 }
 
 fn Room.new(client: Client, timers: Timers, now: MonotonicTime) -> Room {
@@ -150,35 +158,34 @@ fn Room.expect_up_to_date(self, now: MonotonicTime) {
   expect not @is_ack_due(now) and not @is_test_due(now) and not @is_stop_due()
   expect @confirmations.is_empty()
   if @transfer is :started and @in_flight() < window {
-    expect @replies.is_empty() and @reports.is_empty() and @next_event == Site.event_count()
+    expect @replies.is_empty() and @reports.is_empty() and not @is_reading
+    expect @next_event == Site.event_count()
   }
 }
 
 fn Room.read(edit self, line: Str, message: Payload) {
-  is_report_waiting = not @reports.is_empty() and not @replies.has("interrogation confirmed")
-  is_any_waiting = is_report_waiting or @next_event != Site.event_count()
+  is_any_waiting = not @ready.is_empty() or @next_event != Site.event_count()
   must_yield = is_any_waiting and @went_ahead.last_items(2) == [true, true]
   is_reply = not @replies.is_empty() and not must_yield
   @went_ahead.push(is_reply and is_any_waiting)
 
   if is_reply {
     expect line == @replies.remove(0)
-    if line == "interrogation confirmed" { @report_place = Site.event_count() }
-  } else if is_report_waiting and @next_event == @report_place {
-    expect line.starts_with(@reports.remove(0))
-    expect @next_event != 0  // No reading comes before the end of initialization.
-    @report_place = Site.event_count()
-    if @reports.is_empty() { @replies.push("interrogation finished") }
-
-    // Events keep the picture up to date, so a report that differs from it is out of turn.
-    for (address, value) in readings(message) {
-      expect @picture.get_or_insert(address, value) == value
+    if line == "interrogation confirmed" and not @replies.has(line) { @expect_next_report() }
+    if line == "counters confirmed" and message[9] == 5 {
+      @ready.push(("totals", Site.event_count()))
     }
+  } else if @ready.first() is some((_, place)) and @next_event == place {
+    expect line.starts_with(@ready.remove(0).0)
+    expect @next_event != 0  // No reading comes before the end of initialization.
+    @read_report(line, message)
   } else {
     number = @next_event else panic("it hasn't started")
     expect message == asdu.event_message(Site.event(number) else panic("no such event"), 1)
     expect (line == "initialized") == (number == 0)
-    if number > 0 {
+    if line.strip_prefix("frozen ") is some(total) {
+      @frozen.push(total)
+    } else if number > 0 {
       for (address, value) in readings(message) {
         expect @picture.get(address) != value
         @picture[address] = value
@@ -187,6 +194,26 @@ fn Room.read(edit self, line: Str, message: Payload) {
 
     @event_frames[@received_at.size] = number
     @next_event = number + 1
+  }
+}
+
+fn Room.expect_next_report(edit self) {
+  if @reports.first() is some(next) { @ready.push((next, Site.event_count())) }
+}
+
+// Events keep the picture up to date, so a report that differs from it is out of turn.
+fn Room.read_report(edit self, line: Str, message: Payload) {
+  if line.starts_with("totals") {
+    expect line.ends_with(@frozen.last_items(2).join(" "))
+    @is_reading = false
+    return @replies.push("counters finished")
+  }
+
+  _ = @reports.remove(0)
+  @expect_next_report()
+  if @reports.is_empty() { @replies.push("interrogation finished") }
+  for (address, value) in readings(message) {
+    expect @picture.get_or_insert(address, value) == value
   }
 }
 
@@ -234,6 +261,7 @@ fn is_possible(value: Value) -> Bool {
 // A control room starts data transfer before it asks for anything.
 fn Action.needs_transfer(self) -> Bool {
   self is :interrogate | :cancel_interrogation | :select(_) | :execute(_) | :cancel_selection
+    or self is :read_totals | :freeze | :synchronize(_)
 }
 
 fn World.act(edit self, at: Size, action: Action) {
@@ -252,6 +280,7 @@ fn World.act(edit self, at: Size, action: Action) {
     :cancel_interrogation => {
       reply = if room.reports.is_empty() { "not canceled" } else { "canceled" }
       room.reports.clear()
+      room.ready.retain(((report, _)) => report == "totals")
       room.ask([100, 1, 8, 0, 1, 0, 0, 0, 0, 20], ["interrogation {reply}"], @now)
     }
     :select(value) => {
@@ -277,6 +306,25 @@ fn World.act(edit self, at: Size, action: Action) {
       reply = if held is none { "not canceled" } else { "canceled" }
       room.selected = none
       room.ask(setpoint_command(8, 0.0, 0x80), ["setpoint {reply}"], @now)
+    }
+    :read_totals => {
+      reply = if room.is_reading { "refused" } else { "confirmed" }
+      room.is_reading = true
+      room.ask(read_totals, ["counters {reply}"], @now)
+    }
+    :freeze => {
+      before = Site.event_count()
+      if room.client is :control_room {
+        room.ask(freeze, ["counters confirmed", "counters finished"], @now)
+        expect Site.event_count() == before + 2
+      } else {
+        room.ask(freeze, ["counters refused"], @now)
+        expect Site.event_count() == before
+      }
+    }
+    :synchronize(tenths) => {
+      reply = if room.client is :control_room { "confirmed" } else { "refused" }
+      room.ask(synchronize(in_june("12:00:00") + tenths * tick), ["clock {reply}"], @now)
     }
     :acknowledge(all_but) => {
       room.acknowledged = max(room.received_at.size - all_but, room.acknowledged)
@@ -364,7 +412,7 @@ fn play(timers: Timers, steps: [(Bool, Action)], second: Client = :control_room)
 }
 
 test "whatever two clients do, the rules hold" (second: Client, steps: [(Bool, Action)])
-    with Site = small_station(100_000) {
+    with Site = small_station(100_000, period: 2s) {
   _ = play(:never_reached, steps, second)
 }
 
@@ -381,6 +429,13 @@ test "an execute and an interrogation share a full window, in either order"
   actions: List<Action> =
     each([:operate(:discharge), :interrogate], [:interrogate, :operate(:charge)])
   _ = play(:never_reached, actions.map(action => (false, action)), :laptop)
+}
+
+test "a read, a freeze and an interrogation share a full window, in any order"
+    with Site = small_station(100_000, period: 1s) {
+  var actions: List<Action> = [:synchronize(0), :operate(:discharge), :pause(15)]
+  for _ in 0..3 { actions.push(each(:read_totals, :freeze, :interrogate)) }
+  _ = play(:never_reached, actions.map(action => (false, action)))
 }
 
 test "a link dies at t1 whether it's started, stopping or stopped, and its events aren't lost"
