@@ -119,3 +119,109 @@ test "as the events run out of numbers, the battery can still run down and be st
   expect station.changes_from(station.event_count() - 3) == "charge=40000 power=0 setpoint=0"
   expect station.event_count() == last_count + 108
 }
+
+// A plain meter, written from the ticket, that goes one millisecond at a time.
+data Model {
+  period_ms: Int,
+  clock_ms: Int = 0,
+  watts: Int = 0,
+  held: Int = 0,  // the change in what the battery holds, in millijoules
+  charged: Int = 0,
+  discharged: Int = 0,
+  last_boundary: Int? = none,
+  is_adjusted: Bool = false,
+  freezes: Size = 0,
+  waiting: Size = 0,  // the events that are unacknowledged
+  expected: List<Event> = [],
+}
+
+const model_capacity = 30
+
+fn Model.freeze(edit self, tag_ms: Int) -> Bool {
+  if @waiting >= model_capacity { return false }
+  @freezes += 1
+  for (counter, total) in [(Counter.charged, @charged), (Counter.discharged, @discharged)] {
+    count = meter.Count {
+      counter,
+      watt_hours: total / 3_600_000,
+      number: @freezes % 32,
+      has_carry: false,
+      is_adjusted: @is_adjusted,
+    }
+
+    @expected.push(:frozen(count, Moment.from_ms(tag_ms)))
+  }
+
+  @waiting += 2
+  @is_adjusted = false
+  true
+}
+
+fn Model.freeze_boundary(edit self, boundary: Int) {
+  if boundary != @last_boundary and @freeze(boundary) { @last_boundary = boundary }
+}
+
+fn Model.tick(edit self) {
+  flow = (@held - @watts).clamp(-360_000_000, 360_000_000) - @held
+  @held += flow
+  if flow > 0 { @charged += flow } else { @discharged -= flow }
+  @clock_ms += 1
+  if @clock_ms % @period_ms == 0 { @freeze_boundary(@clock_ms) }
+}
+
+fn Model.set(edit self, clock_ms: Int) {
+  if (clock_ms - @clock_ms).abs() > 1000 { @is_adjusted = true }
+  var reached: Int? = none
+  for passed in @clock_ms + 1..=clock_ms {
+    if passed % @period_ms == 0 { reached = passed }
+  }
+
+  if reached is some(boundary) { @freeze_boundary(boundary) }
+  @clock_ms = clock_ms
+}
+
+// Steps are in quarters of a second, give or take a millisecond, so they often end at a boundary.
+type Quarters = Int where 0 <= it <= 24
+type Nudge = Int where -1 <= it <= 1
+
+type Step =
+  | command(kilowatts: i8)
+  | pause(Quarters, Nudge)
+  | set(Quarters, Nudge)
+  | freeze
+  | acknowledge
+
+test "the freezes are those of a plain meter" (is_slow: Bool, steps: [Step]) {
+  period = if is_slow { 2s } else { 1s }
+  var station = small_station(model_capacity, period), now = start
+  var model = Model { period_ms: period.ms(), is_adjusted: true }
+  station.set_clock(Moment.epoch())
+  for step in steps {
+    first = station.event_count()
+    model.waiting = first - station.first_unacknowledged()
+    model.expected.clear()
+    match step {
+      :command(kilowatts) => if station.command(F32(kilowatts)) {
+        model.watts = 1000 * Int(kilowatts)
+      }
+      :pause(quarters, nudge) => {
+        ms = (250 * quarters + nudge).abs()
+        now += ms * 1ms
+        station.advance(now)
+        for _ in 0..ms { model.tick() }
+      }
+      :set(quarters, nudge) => {
+        station.set_clock(Moment.from_ms(250 * quarters + nudge))
+        model.set(250 * quarters + nudge)
+      }
+      :freeze => expect station.freeze() == model.freeze(model.clock_ms)
+      :acknowledge => expect station.acknowledge(first)
+    }
+
+    added = List.filled_by(
+      station.event_count() - first,
+      i => station.event(first + i) else panic("gone"),
+    )
+    expect added.filter(event => event is :frozen(_, _)) == model.expected
+  }
+}

@@ -3,6 +3,7 @@
 import contextlib
 import datetime
 import os
+import signal
 import socket
 import struct
 import subprocess
@@ -12,6 +13,9 @@ START, START_CONFIRMED, TEST, TEST_CONFIRMED = 0x07, 0x0B, 0x43, 0x83
 CONFIRMED, FINISHED, REFUSED = 7, 10, 0x47
 INTERROGATION = bytes([100, 1, 6, 0, 1, 0, 0, 0, 0, 20])
 INITIALIZED = bytes([70, 1, 4, 0, 1, 0, 0, 0, 0, 0])
+READ = bytes.fromhex("65 01 06 00 01 00 00 00 00 05")
+FREEZE = bytes.fromhex("65 01 06 00 01 00 00 00 00 45")
+SYNCHRONIZE = bytes.fromhex("67 01 06 00 01 00 00 00 00 00 00 1e 0c 0f 06 1e")  # 12:30 in June 2030
 
 
 @contextlib.contextmanager
@@ -21,7 +25,7 @@ def station(flags):
         process = subprocess.Popen(command, stdout=subprocess.PIPE, stderr=log)
     try:
         assert process.stdout.readline().startswith(b"listening")
-        yield
+        yield process
         process.terminate()
         assert process.wait(10) == 0
     finally:
@@ -32,6 +36,18 @@ def setpoint(kilowatts, qualifier):
     return bytes([50, 1, 6, 0, 1, 0, 0xB9, 0x0B, 0]) + struct.pack("<fB", kilowatts, qualifier)
 
 
+def with_byte(message, at, value):
+    return message[:at] + bytes([value]) + message[at + 1 :]
+
+
+def tag_time(tag):
+    ms, minute, hour, day, month, year = struct.unpack("<H5B", tag)
+    utc = datetime.timezone.utc
+    start = datetime.datetime(2000 + year, month, day & 31, hour, minute, tzinfo=utc)
+    assert day >> 5 == start.isoweekday()
+    return start.timestamp() + ms / 1000
+
+
 class Client:
     def __init__(self, source="127.0.0.1"):
         port = int(os.environ["PORT"])
@@ -40,6 +56,7 @@ class Client:
         self.input = self.socket.makefile("rb")
         self.sent = self.received = self.acknowledged = 0
         self.events = []  # (address, value, time tag)
+        self.frozen = []  # (address, watt-hours, last byte, time)
         self.send_frame(START, 0)
         assert self.read_frame() == bytes([START_CONFIRMED, 0, 0, 0])
 
@@ -76,6 +93,8 @@ class Client:
         if message[0] in (30, 36):
             value = message[9] if message[0] == 30 else struct.unpack_from("<f", message, 9)[0]
             self.events.append((struct.unpack_from("<H", message, 6)[0], value, message[-7:]))
+        if message[0] == 37:
+            self.frozen.append((*struct.unpack_from("<HxiB", message, 6), tag_time(message[-7:])))
         return message
 
     def read_reply(self, type_id):
@@ -124,10 +143,7 @@ def many_clients_see_a_discharge():
         charges = clients[0].values(2001)
         assert charges == sorted(set(charges), reverse=True) and charges[-1] == 10
 
-        ms, minute, hour, day, month, year = struct.unpack("<H5B", clients[0].events[-1][2])
-        utc = datetime.timezone.utc
-        tag = datetime.datetime(2000 + year, month, day & 31, hour, minute, ms // 1000, tzinfo=utc)
-        assert abs(tag.timestamp() - time.time()) < 60 and day >> 5 == tag.isoweekday()
+        assert abs(tag_time(clients[0].events[-1][2]) - time.time()) < 60
 
 
 def events_are_kept_until_the_control_room_acknowledges_them():
@@ -173,13 +189,13 @@ def numbers_wrap_around():
         assert client.sent > 32768 and client.values(2003) == [1, 2] * 8500
 
 
-def leave_the_largest_backlog():
+def leave_the_largest_backlog(source="127.0.0.1"):
     """Returns the setpoints that were asked for."""
     # These clients acknowledge nothing. Each execute reverses the power and so makes four events,
     # and only 100,000 may wait, so the last executes are refused.
     asked = []
     for _ in range(9):
-        client = Client()
+        client = Client(source)
         for _ in range(3000):
             kilowatts = (len(asked) % 400 + 1) * (-1) ** len(asked)
             client.ask(setpoint(kilowatts, 0x80))
@@ -235,6 +251,71 @@ def a_slow_reader_gets_further_with_each_connection():
         assert setpoints == asked[: len(setpoints)]
 
 
+def refused_commands_change_nothing():
+    with station("--control-room 127.0.0.1 --capacity-kwh 100000000"):
+        room, laptop = Client(), Client("127.0.0.2")
+        assert laptop.drain() == room.drain() == [INITIALIZED]
+        for client, message, cause in [
+            (room, with_byte(with_byte(SYNCHRONIZE, 13, 30), 14, 2), REFUSED),  # 30 February
+            (room, with_byte(SYNCHRONIZE, 11, 60), REFUSED),  # minute 60
+            (room, with_byte(SYNCHRONIZE, 11, 0x80 + 30), REFUSED),  # invalid
+            *[(room, with_byte(READ, 9, qualifier), REFUSED) for qualifier in (1, 133, 197)],
+            *[(room, with_byte(good, 2, 8), 0x40 + 45) for good in (SYNCHRONIZE, READ, FREEZE)],
+            *[(room, with_byte(good, 6, 1), 0x40 + 47) for good in (SYNCHRONIZE, READ, FREEZE)],
+            (laptop, SYNCHRONIZE, REFUSED),
+            (laptop, FREEZE, REFUSED),
+        ]:
+            client.ask(message)
+            assert client.drain() == [with_byte(message, 2, cause)]
+
+        zeros = bytes.fromhex("0f 02 25 00 01 00 a1 0f 00 00 00 00 00 00 a2 0f 00 00 00 00 00 00")
+        for client, message in [(room, READ[:4] + b"\xff\xff" + READ[6:]), (laptop, READ)]:
+            client.ask(message)
+            answers = [with_byte(READ, 2, CONFIRMED), zeros, with_byte(READ, 2, FINISHED)]
+            assert client.drain() == answers
+
+        room.operate(1)
+        assert len(room.drain()) == 3 and abs(tag_time(room.events[0][2]) - time.time()) < 60
+
+
+def no_freeze_is_made_behind_the_largest_backlog():
+    with station("--control-room 127.0.0.1 --k 32767 --capacity-kwh 100000000 --t1 60s"):
+        leave_the_largest_backlog("127.0.0.2")
+        room = Client()
+        room.ask(FREEZE)
+        assert room.read_reply(101) == REFUSED
+        room.drain()
+        room.ask(FREEZE)
+        assert [room.read_reply(101), room.read_reply(101)] == [CONFIRMED, FINISHED]
+        room.drain()
+        assert [(total[0], total[2]) for total in room.frozen] == [(4001, 1), (4002, 1)]
+
+
+def each_second_is_metered_exactly_through_a_stall():
+    for is_set in (False, True):
+        with station("--meter-period 1s --capacity-kwh 100000000") as process:
+            room = Client()
+            if is_set:
+                room.ask(SYNCHRONIZE)
+            room.operate(360)
+            room.drain()
+            room.frozen.clear()
+
+            process.send_signal(signal.SIGSTOP)
+            time.sleep(2.2)
+            process.send_signal(signal.SIGCONT)
+            while len(room.frozen) < 6:
+                room.read_message()
+
+            _, first, last_byte, began = room.frozen[1]
+            assert began % 1 == 0
+            assert [(at, value, byte % 32, tag) for at, value, byte, tag in room.frozen] == [
+                (at, value, (last_byte + second) % 32, began + second)
+                for second in range(3)
+                for at, value in [(4001, 0), (4002, first + 100 * second)]
+            ]
+
+
 def a_dead_link_is_closed():
     with station("--k 1 --t1 2s --t2 100ms --t3 500ms"):
         client = Client()
@@ -255,6 +336,9 @@ for check in [
     the_largest_backlog_arrives_through_the_largest_window,
     only_the_control_room_clears_the_largest_backlog,
     a_slow_reader_gets_further_with_each_connection,
+    refused_commands_change_nothing,
+    no_freeze_is_made_behind_the_largest_backlog,
+    each_second_is_metered_exactly_through_a_stall,
     a_dead_link_is_closed,
 ]:
     began = time.monotonic()
