@@ -33,6 +33,10 @@ pub type Millijoules = i128 where it >= 0
 // The energy that has flowed each way.
 pub data Totals { charged: Millijoules = 0, discharged: Millijoules = 0 }
 
+pub spec fn Totals.is_at_most(self, later: Totals) -> Bool {
+  @charged <= later.charged and @discharged <= later.discharged
+}
+
 pub type Battery {
   pub readonly limits: Limits,
   pub readonly energy: Int,        // in millijoules
@@ -171,4 +175,9 @@ pub fn Battery.at(self, instant: MonotonicTime) -> Battery {
   var later = copy self
   later.advance(instant)
   later
+}
+
+pub proof fn totals_rise(battery: Battery, earlier: MonotonicTime, later: MonotonicTime) {
+  require earlier <= later
+  claim battery.at(earlier).totals.is_at_most(battery.at(later).totals)
 }

@@ -70,7 +70,12 @@ pub type Meter {
 
 pub fn Meter.new(period: Period? = none) -> Meter { Meter { period } }
 
+pub spec fn Meter.is_behind(self, totals: Totals) -> Bool {
+  if @latest is some(last) { last.totals.is_at_most(totals) } else { true }
+}
+
 pub fn Meter.freeze(edit self, totals: Totals) -> Freeze {
+  proved require @is_behind(totals)  // So no freeze has a lower total than an earlier one.
   claim @latest == result and result.totals == totals
   claim result.is_adjusted == old @is_adjusted and not @is_adjusted
   claim match old @latest {
@@ -92,16 +97,45 @@ pub fn Meter.freeze(edit self, totals: Totals) -> Freeze {
 
 pub fn Meter.note_boundary(edit self, boundary: Moment) { @last_boundary = boundary }
 
+// It's a boundary that the clock reaches between `from` and `to`, and not the one last frozen.
+pub spec fn Meter.is_due(self, moment: Moment, from: Moment, to: Moment) -> Bool {
+  @is_boundary(moment) and from < moment <= to and moment != @last_boundary
+}
+
+pub spec fn Meter.is_boundary(self, moment: Moment) -> Bool {
+  @period is some(period) and moment.micros() % period.micros() == 0
+}
+
+// From 1970 to 9999, far from where a Moment's arithmetic stops being exact.
+pub spec fn is_dated(moment: Moment) -> Bool { 0 <= moment.seconds() <= 253_402_300_799 }
+
 // The first boundary to freeze as the clock runs on from `from` to `to`.
 pub fn Meter.first_due(self, from: Moment, to: Moment) -> Moment? {
+  claim if result is some(boundary) { @period is not none and from < boundary <= to }
+  claim if is_dated(from) and is_dated(to) {
+    match result {
+      some(first) => @is_due(first, from, to) and every other: Moment {
+        if @is_due(other, from, to) { first <= other }
+      }
+      none => every other: Moment { not @is_due(other, from, to) }
+    }
+  }
+
   period = try @period
   next = from.round_down(period) + period
   boundary = if next == @last_boundary { next + period } else { next }
-  if boundary <= to { boundary } else { none }
+  if from < boundary <= to { boundary } else { none }
 }
 
 // The one boundary to freeze as the clock jumps from `from` to `to`.
 pub fn Meter.due_at_jump(self, from: Moment, to: Moment) -> Moment? {
+  claim if is_dated(from) and is_dated(to) {
+    every boundary: Moment {
+      (result == boundary)
+        == (@is_due(boundary, from, to) and @period is some(period) and to - boundary < period)
+    }
+  }
+
   boundary = to.round_down(try @period)
   if boundary > from and boundary != @last_boundary { boundary } else { none }
 }

@@ -127,6 +127,10 @@ pub fn Session.step(edit self, received: Frame?, now: MonotonicTime) -> List<Fra
       and Site.advance(now) called
   }
 
+  claim if succeeds and @is_control_room and received is some(:numbered(_, _, payload)) {
+    if asdu.is_freeze(payload, @settings.address) { Site.freeze called }
+  }
+
   claim if Site.set_clock called or Site.freeze called {
     @selector.selection == old @selector.selection
   }

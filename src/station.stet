@@ -5,7 +5,7 @@ must not panic
 import tasks
 import ./battery { Battery, Totals }
 import ./events { Event, EventLog }
-import ./meter { Counter, Freeze, Meter, Period }
+import ./meter { Counter, Freeze, Meter, Period, is_dated }
 import ./points { Point, Reading }
 import ./selection { Permit, Setpoint }
 import ./station_clock { StationClock }
@@ -33,6 +33,15 @@ pub type Station { battery: Battery, clock: StationClock, meter: Meter, events: 
   // events never run out of numbers.
   claim @most_events() <= @events.acknowledged + @events.capacity + reserve
   claim @most_events() <= events.max_count
+
+  // No freeze has more than has flowed.
+  claim @meter.is_behind(@battery.totals)
+
+  // Without a period, only `freeze` makes a freeze.
+  claim every method { @meter.period == old @meter.period }
+  claim every method except [freeze] {
+    if @meter.period is none { @meter.latest == old @meter.latest }
+  }
 
   // The first event announces that the station has started, and no other does.
   claim @events.count > 0
@@ -90,11 +99,24 @@ pub fn Station.snapshot(self) -> Snapshot {
 }
 
 pub fn Station.advance(edit self, now: MonotonicTime) {
+  // The energy that flows depends on elapsed time alone, and so does a clock that has been set.
+  claim @battery == (old @battery).at(now)
+  claim @clock.as_of == max(old @clock.as_of, now)
+  claim if @clock.is_set {
+    @clock.time == old @clock.time + (@clock.as_of - old @clock.as_of)
+  }
+
+  // Once it's set, just the boundaries that it reaches are frozen.
+  claim if @clock.is_set {
+    has_frozen_boundaries(old @events, @events, old @meter, old @battery, old @clock, @clock.time)
+  }
+
   before = @battery
   clock_before = @clock
   @battery.advance(now)
   @clock.advance(now)
   record_boundaries(edit @events, edit @meter, before, clock_before, @clock.time)
+  proof battery.totals_rise(before, min(clock_before.instant_of(@clock.time), now), now)
 
   from = @clock.time
   @clock.follow(Clock.now())
@@ -105,6 +127,17 @@ pub fn Station.advance(edit self, now: MonotonicTime) {
 // Call `advance` first, since the clock then reads `time` as of that instant.
 pub fn Station.set_clock(edit self, time: Moment) {
   claim @clock.is_set and @clock.time == time and @clock.as_of == old @clock.as_of
+
+  // Only a jump to or past a boundary makes a freeze. Whichever freeze is next is marked if the
+  // clock has been moved by more than 1 s.
+  spec is_adjusted = old @meter.is_adjusted or (time - old @clock.time).abs() > 1s
+  claim if has_room(old @events)
+      and (old @meter).due_at_jump(old @clock.time, time) is some(boundary) {
+    has_frozen(old @events, @events, @meter, @battery.totals, boundary)
+      and @meter.latest?.is_adjusted == is_adjusted
+  } else {
+    @events.count == old @events.count and @meter.is_adjusted == is_adjusted
+  }
 
   @meter.note_setting(moved_by: time - @clock.time)
   record_jump(edit @events, edit @meter, @battery.totals, @clock.time, time)
@@ -174,8 +207,12 @@ spec fn has_recorded(was: EventLog, log: EventLog, before: Battery, after: Batte
 }
 
 spec fn has_kept(was: EventLog, log: EventLog) -> Bool {
-  every number in log.acknowledged..was.count {
-    log.get(number) is not none and log.get(number) == was.get(number)
+  every number in 0..was.count {
+    if log.get(number) is none {
+      number < log.acknowledged
+    } else {
+      log.get(number) == was.get(number)
+    }
   }
 }
 
@@ -209,15 +246,93 @@ fn record_boundaries(
   clock: StationClock,
   to: Moment,
 ) {
+  proved require meter.is_behind(battery.totals)
+  claim has_only_frozen(old log, log)
+  claim meter.period == old meter.period and if meter.period is none { meter == old meter }
+  claim has_frozen_boundaries(old log, log, old meter, battery, clock, to)
+  claim meter == old meter
+    or (clock.time < to and meter.is_behind(battery.at(clock.instant_of(to)).totals))
+
   var from = clock.time
   while has_room(log) and meter.first_due(from, to) is some(boundary) {
+    invariant has_only_frozen(old log, log)
+    invariant meter.period == old meter.period and if meter.period is none { meter == old meter }
+    invariant (from == clock.time and meter == old meter)
+      or (clock.time < from <= to and meter.last_boundary == from)
+    invariant has_frozen_boundaries(old log, log, old meter, battery, clock, from)
+    invariant meter == old meter or meter.is_behind(battery.at(clock.instant_of(from)).totals)
+
     record_freeze(edit log, edit meter, battery.at(clock.instant_of(boundary)).totals, boundary)
     meter.note_boundary(boundary)
     from = boundary
   }
 }
 
+// All that's new is freezes, and they were made while there was room.
+spec fn has_only_frozen(was: EventLog, log: EventLog) -> Bool {
+  has_kept(was, log)
+    and log.acknowledged == was.acknowledged
+    and log.capacity == was.capacity
+    and was.count <= log.count
+    and (log.count == was.count
+      or log.count <= min(log.acknowledged + log.capacity + 1, events.max_count - reserve + 2))
+    and every number in was.count..log.count { log.get(number) is some(:frozen(_, _)) }
+}
+
+// As `clock` ran on to `to`, each new freeze was of a boundary that it reached, with the totals of
+// that instant. Unless events ran short of room, no boundary that was due was left out.
+spec fn has_frozen_boundaries(
+  was: EventLog,
+  log: EventLog,
+  meter: Meter,
+  battery: Battery,
+  clock: StationClock,
+  to: Moment,
+) -> Bool {
+  is_each_right = every number in was.count..log.count {
+    log.get(number) is some(:changed(_, _))
+      or is_of_boundary(log.get(number), meter, battery, clock, to)
+  }
+
+  is_none_missed = every boundary: Moment {
+    if meter.is_due(boundary, clock.time, to) { is_tagged(was, log, boundary) }
+  }
+
+  if is_dated(clock.time) and is_dated(to) {
+    is_each_right and (is_none_missed or not has_room(log))
+  } else {
+    true
+  }
+}
+
+spec fn is_of_boundary(
+  event: Event?,
+  meter: Meter,
+  battery: Battery,
+  clock: StationClock,
+  to: Moment,
+) -> Bool {
+  some(:frozen(count, tag)) = event else return false
+  totals = battery.at(clock.as_of + (tag - clock.time)).totals
+  total = if count.counter is :charged { totals.charged } else { totals.discharged }
+  meter.is_boundary(tag)
+    and clock.time < tag <= to
+    and count.watt_hours == total / 3_600_000 % (1 << 31)
+}
+
+spec fn is_tagged(was: EventLog, log: EventLog, time: Moment) -> Bool {
+  any number in was.count..log.count { log.get(number) is some(:frozen(_, tag)) and tag == time }
+}
+
 fn record_jump(edit log: EventLog, edit meter: Meter, totals: Totals, from: Moment, to: Moment) {
+  proved require meter.is_behind(totals)
+  claim has_only_frozen(old log, log)
+  claim if has_room(old log) and (old meter).due_at_jump(from, to) is some(boundary) {
+    has_frozen(old log, log, meter, totals, boundary) and meter.last_boundary == boundary
+  } else {
+    log.count == old log.count and meter == old meter
+  }
+
   if has_room(log) and meter.due_at_jump(from, to) is some(boundary) {
     record_freeze(edit log, edit meter, totals, boundary)
     meter.note_boundary(boundary)
@@ -225,7 +340,7 @@ fn record_jump(edit log: EventLog, edit meter: Meter, totals: Totals, from: Mome
 }
 
 fn record_freeze(edit log: EventLog, edit meter: Meter, totals: Totals, time: Moment) {
-  proved require has_room(log)
+  proved require has_room(log) and meter.is_behind(totals)
   claim has_frozen(old log, log, meter, totals, time)
 
   made = meter.freeze(totals)

@@ -90,6 +90,14 @@ test "a boundary that passes while too many events wait is never made up" {
   expect station.freezes_from(waiting) == [(61, 6, 3)]
 }
 
+test "a station that's held up for a year stops freezing at the largest backlog" {
+  var station = small_station(100_000, 1s)
+  station.set_clock(Moment.epoch())
+  station.advance(start + 365 * 24h)
+  expect station.event_count() == 100_001
+  expect station.freezes_from(99_999) == [(50_000, 0, 50_000 % 32)]
+}
+
 test "the boundary that was last frozen comes again only after another" {
   var station = small_station(100, 10s)
   for seconds in [0, 20, 5, 25] { station.set_clock(Moment.from_seconds(seconds)) }
