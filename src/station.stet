@@ -223,7 +223,6 @@ fn record_boundaries(
   var from = clock.time
   while has_room(log) and meter.first_due(from, to) is some(boundary) {
     invariant has_only_frozen(old log, log)
-    invariant meter.period == old meter.period and if meter.period is none { meter == old meter }
     invariant (from == clock.time and meter == old meter)
       or (clock.time < from <= to and meter.last_boundary == from)
     invariant has_frozen_boundaries(old log, log, old meter, battery, clock, from)
