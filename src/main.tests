@@ -510,7 +510,7 @@ test "a crash that zeroes the setpoint is announced before any reading" {
 }
 
 // A scene's clients are all at 127.0.0.1, so test/run.py has the cases with two addresses.
-test "a client that isn't the control room is served in full, and its events are kept" {
+test "a client that isn't the control room may set the power, and its events are kept" {
   with_fresh_server("--control-room 10.0.0.1 --control-room ::1 --k 1", () => {
     var laptop = ControlRoom.start("a")
     expect laptop.backlog == ["initialized"] and laptop.acknowledge().is_empty()

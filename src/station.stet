@@ -252,6 +252,9 @@ fn record_jump(edit log: EventLog, edit meter: Meter, totals: Totals, from: Mome
 fn record_freeze(edit log: EventLog, edit meter: Meter, totals: Totals, time: Moment) {
   proved require has_room(log) and meter.is_behind(totals)
   claim has_frozen(old log, log, meter, totals, time)
+  claim meter.latest?.number == ((old meter.latest?.number else 0) + 1) % 32
+  claim meter.latest?.previous == (old meter.latest?.totals else Totals {})
+  claim meter.latest?.is_adjusted == old meter.is_adjusted and not meter.is_adjusted
 
   made = meter.freeze(totals)
   for counter in Counter.all { log.add(:frozen(made.count(counter), time)) }
