@@ -1,10 +1,7 @@
 # Notes
 
 ## Open questions
-1. Should a step of the machine's own clock, before the first synchronization, give the adjusted
-   bit? For now it doesn't, since it isn't a setting. For the boundaries, it counts as a jump.
-2. Should a jump back that lands exactly on a boundary freeze it? For now it doesn't, and the next
-   boundary is the first to come again.
+None.
 
 ## Rules that must always hold
 1. The power setpoint changes only when I execute the value that I selected, on the same
@@ -26,6 +23,9 @@
 10. Setting the clock never changes the energy that flows, a link's timers, when a selection
     expires, or an existing event.
 11. Only my control room can set the clock or command a freeze.
+12. While its connection lasts and transfer goes on, each point read gets exactly one answer, about
+    the point that it asked for.
+13. A point read makes no event, and changes no setpoint or selection.
 
 ## Other rules
 **Commands**
@@ -50,8 +50,19 @@
   unknown cause. It's carried out as it arrives, and doesn't touch a selection.
 - A synchronization gets just a confirmation. Its time is UTC, in 2000 to 2099, and its weekday and
   reserved bits are ignored. An impossible time, or the invalid or summer-time bit, is refused.
-- A freeze gets a confirmation and a termination. A read gets a report between the two, and a second
-  read on that connection is refused until the report has been sent. Any other qualifier is refused.
+- A freeze gets a confirmation and a termination. A read of the totals gets a report between the
+  two, and a second on that connection is refused until the report has been sent. Any other
+  qualifier is refused.
+
+**Point reads**
+- A point read takes its turn among the replies, and its value is read then. The events that are
+  waiting at that moment go first, to keep rules 6 and 7, and the value comes straight after them.
+  Other replies may pass it meanwhile, refusals of reads included, but later values don't.
+- A value counts as a reply for rule 8, and an unanswered read counts among the waiting replies.
+- A bad one is sent back with the first that applies: 46 for another common address or a broadcast,
+  45 for any cause but 5 or for the test bit, and 47 for any object but the nine points.
+- Like any frame, it has the battery read as it arrives. What time has changed by then makes its
+  events as usual.
 
 **The meter**
 - A total is sent in whole watt-hours, rounded down, modulo 2^31. The fraction carries on.
@@ -59,14 +70,17 @@
   sequence number, which starts at 1 and goes modulo 32.
 - A total that has wrapped since the last freeze has the carry bit. Both totals have the adjusted
   bit in the first freeze after a setting that moves the clock by more than 1 s.
-- A read gives the latest freeze, with its number and flags. Before any freeze it gives the running
-  totals, with number 0 and no flags.
+- A read of the totals gives the latest freeze, with its number and flags. Before any freeze it
+  gives the running totals, with number 0 and no flags.
 - A period's freeze is tagged exactly with its boundary and has the totals of that instant, though
   it may be made up to 100 ms later. If the station is held up, it then makes each that it missed.
 - A jump forward that reaches or passes boundaries makes one freeze at once. It's tagged with the
   last of them, and has the totals of the jump's instant.
-- After a jump back the boundaries come again. The one that was last frozen isn't frozen twice
-  running, even after a commanded freeze or by a jump forward.
+- After a jump back the boundaries come again, but one that it lands on exactly isn't frozen. The
+  one that was last frozen isn't frozen twice running, even after a commanded freeze or by a jump
+  forward.
+- A step of the machine's own clock, before the first synchronization, counts as a jump for the
+  boundaries, and gives no adjusted bit.
 - While events are short of room, as for a setpoint, no freeze is made or made up later, and the
   totals keep counting. The number and the flags wait for the next freeze that's made.
 
