@@ -4,7 +4,7 @@ import time
 import ./events { Event }
 import ./frame { Payload }
 import ./meter { Count, Counter, Freeze }
-import ./points { Kind, Reading }
+import ./points { Kind, Point, Reading }
 import ./selection { Setpoint }
 
 const header_size = 6
@@ -18,6 +18,7 @@ table CommandType | id: u8 | value_size: Size | may_broadcast: Bool | may_cancel
   setpoint        | 50     | 5                | false               | true   // C_SE_NC_1
   interrogation   | 100    | 1                | true                | true   // C_IC_NA_1
   counter         | 101    | 1                | true                | false  // C_CI_NA_1
+  point_read      | 102    | 0                | false               | false  // C_RD_NA_1
   synchronization | 103    | 7                | true                | false  // C_CS_NA_1
 }
 
@@ -25,6 +26,7 @@ fn CommandType.of(id: u8) -> CommandType? { CommandType.all.first_where(known =>
 
 const spontaneous: u8 = 3
 const initialized: u8 = 4
+const requested: u8 = 5
 const activation: u8 = 6
 const deactivation: u8 = 8
 const interrogated: u8 = 20
@@ -65,6 +67,7 @@ pub type Command =
   | synchronize(Moment)
   | freeze
   | read_totals
+  | read_point(Point)
   | unsupported(Reply)
 
 pub type Request { pub readonly command: Command, bytes: Payload } where bytes.size >= header_size
@@ -152,21 +155,28 @@ pub fn parse(payload: Payload, station: StationAddress) -> Request fails BadMess
 fn parse_command(bytes: [u8], station: StationAddress) -> Command? {
   [type_id, count, cause, _, _, _, ..] = bytes else return none
   command_type = CommandType.of(type_id) else return :unsupported(:unknown_type)
-  object = if command_type is :setpoint { points.command_address } else { 0 }
   value_at = header_size + object_address_size
   if count != 1 or bytes.size != value_at + command_type.value_size { return none }
 
-  is_cancel = command_type.may_cancel and (cause & ~test_bit) == deactivation
+  object = Int(try bytes.le16(header_size)) + 0x1_0000 * Int(bytes[header_size + 2])
   if Int(try bytes.le16(4)) != station { return :unsupported(:unknown_station) }
+  if command_type is :point_read { return parse_point_read(cause, object) }
+
+  is_cancel = command_type.may_cancel and (cause & ~test_bit) == deactivation
+  known_object = if command_type is :setpoint { points.command_address } else { 0 }
   if not is_cancel and (cause & ~test_bit) != activation { return :unsupported(:unknown_cause) }
-  if Int(try bytes.le16(header_size)) != object or bytes[header_size + 2] != 0 {
-    return :unsupported(:unknown_object)
-  }
+  if object != known_object { return :unsupported(:unknown_object) }
 
   // A message that's marked as a test must not operate anything.
   refusal = Command.unsupported(if is_cancel { :not_canceled } else { :refused })
   if (cause & test_bit) != 0 { return refusal }
   parse_value(command_type, bytes[value_at..], is_cancel) else refusal
+}
+
+// The test bit counts as part of the cause here, since a read has no confirmation to refuse.
+fn parse_point_read(cause: u8, object: Int) -> Command {
+  if cause != requested { return :unsupported(:unknown_cause) }
+  :read_point(Point.at(object) else return :unsupported(:unknown_object))
 }
 
 // Returns none for a value that the station refuses.
@@ -187,6 +197,7 @@ fn parse_value(command_type: CommandType, value: [u8], is_cancel: Bool) -> Comma
       if qualifier == freeze_all_counters { :freeze } else { none }
     }
     :synchronization => :synchronize(try parse_time(value))
+    :point_read => none  // It has no value.
   }
 }
 
@@ -225,6 +236,13 @@ pub fn Request.report(self, kind: Kind, readings: [Reading]) -> Payload {
 pub fn Request.report_totals(self, metered: Freeze) -> Payload {
   var bytes = @report_header(totals_type, u8(Counter.all.size), counters_requested)
   for counter in Counter.all { put_count(edit bytes, metered.count(counter)) }
+  bytes
+}
+
+// Answers a point read.
+pub fn Request.report_value(self, reading: Reading) -> Payload {
+  var bytes = @report_header(reading_type(reading.point.kind), 1, requested)
+  put_reading(edit bytes, reading)
   bytes
 }
 

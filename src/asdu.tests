@@ -17,6 +17,7 @@ expect command("32 01 08 00 0201 b90b00 0000c842 80") == :cancel_selection
 expect command("65 01 06 00 0201 000000 45") == :freeze
 expect command("65 01 06 00 ffff 000000 45") == :freeze
 expect command("65 01 06 00 0201 000000 05") == :read_totals
+expect command("66 01 05 00 0201 d10700") == :read_point(:charge)
 
 test "what the station doesn't do is sent back with the reason" {
   (text, cause) = each(
@@ -55,6 +56,11 @@ test "a message of the wrong size or count is malformed" {
     "64 01 06 00 0201 000000 14 00",
     "32 02 06 00 0201 b90b00 0000c842 00",
     "65 01 06 00 0201 000000 45 00",
+    "66 01 05 00 0201 d107",
+    "66 00 05 00 0201 d10700",
+    "66 81 05 00 0201 d10700",
+    "66 02 05 00 0201 d10700 d20700",
+    "66 01 06 00 0301 000000 00",
     "67 01 06 00 0201 000000 0000 1e 0c 0f 06",
   )
   expect request(text) fails BadMessage {}

@@ -7,6 +7,10 @@ pub const interrogation: Payload = [100, 1, 6, 0, 1, 0, 0, 0, 0, 20]
 pub const freeze: Payload = [101, 1, 6, 0, 1, 0, 0, 0, 0, 69]
 pub const read_totals: Payload = [101, 1, 6, 0, 1, 0, 0, 0, 0, 5]
 
+pub fn read_point(address: u16) -> Payload {
+  concat([[102, 1, 5, 0, 1, 0], address.le_bytes(), [0]])
+}
+
 pub fn select(kilowatts: F32) -> Payload { setpoint_command(6, kilowatts, 0x80) }
 
 pub fn execute(kilowatts: F32) -> Payload { setpoint_command(6, kilowatts, 0) }
@@ -130,6 +134,7 @@ pub fn describe(received: Frame) -> Text {
     :control(control) => "{control.name}"
     :numbered(_, _, message) => match (message[0], message[2]) {
       (1 | 13, 20) => "report {readings_text(message)}"
+      (1 | 13, 5) => "value {readings_text(message)}"
       (30 | 36, 3) => "event {readings_text(message)}"
       (15, 37) => "totals {counts_text(message)}"
       (37, 3) => "frozen {counts_text(message)}"

@@ -537,7 +537,7 @@ test "an alarm gets through while commands are always outstanding" {
 }
 
 // Sends all the commands at once, and then acknowledges each frame in turn.
-fn expect_answers(commands: [frame.Payload], expected: [Text]) {
+pub fn expect_answers(commands: [frame.Payload], expected: [Text]) {
   with_fresh_server("--k 1 --capacity-kwh 100000000", () => {
     var room = ControlRoom.start("a")
     expect room.backlog == ["initialized"] and room.acknowledge().is_empty()

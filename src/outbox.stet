@@ -1,12 +1,16 @@
 // What one connection has yet to send, and in which order.
 //
-// Replies go first, since they hold no readings, but only two in a row while an event or a report
-// is waiting. Events go in the order that they happened. An interrogation's first report is read
-// when its confirmation is sent, and its second when the first is sent. Each takes its place among
-// the events there, and behind any report that was read earlier. So nothing can hold the rest back,
-// and readings never go back in time.
+// Replies go first, but only two in a row while an event or a report is waiting. Events go in the
+// order that they happened. An interrogation's first report is read when its confirmation is sent,
+// and its second when the first is sent. Each takes its place among the events there, and behind
+// any report that was read earlier.
+//
+// A point's value is the only reply that holds a reading. It's read when its turn comes, and then
+// stands aside until the events from before then have gone. So nothing can hold the rest back, and
+// readings never go back in time.
 import ./asdu { Reply, Request }
 import ./frame { Payload }
+import ./points { Point, Reading }
 import ./station { Snapshot }
 
 // A peer that keeps asking and doesn't take the answers is closed when this many are waiting.
@@ -25,10 +29,19 @@ type Interrogation =
   | accepted(request: Request, confirmation_at: Size)
   | reporting(next: Report)
 
-pub type Item = reply(Payload) | report(Report) | event(number: Size)
+// Its turn comes once `turn` of the other replies have been sent.
+data PointRead { request: Request, point: Point, turn: Int }
+
+// A point's value as it stood after the first `event_count` events.
+data Sample { value: Int, event_count: Size }
+
+pub type Item = reply(Payload) | value(Request, Reading) | report(Report) | event(number: Size)
 
 pub type Outbox {
   replies: Deque<Payload> = Deque(),
+  replies_sent: Int = 0,  // how many have left `replies`
+  point_reads: Deque<PointRead> = Deque(),
+  sample: Sample? = none,   // for the oldest point read, once its turn has come
   replies_ahead: Size = 0,  // how many in a row have been sent while an event or a report waited
   general: Interrogation = :idle,
   counters: Interrogation = :idle,
@@ -69,7 +82,7 @@ TooManyReplies is Shown {
 
 pub fn Outbox.new(first_event: Size) -> Outbox { Outbox { next_event: first_event } }
 
-pub fn Outbox.is_full(self) -> Bool { @replies.size >= max_replies }
+pub fn Outbox.is_full(self) -> Bool { @replies.size + @point_reads.size >= max_replies }
 
 pub fn Outbox.reply(edit self, request: Request, reply: Reply) {
   @replies.push_back(request.reply(reply))
@@ -89,6 +102,10 @@ pub fn Outbox.read_totals(edit self, request: Request) {
   if @counters is not :idle { return @reply(request, :refused) }
   @reply(request, :confirmed)
   @counters = :accepted(request, @replies.size - 1)
+}
+
+pub fn Outbox.read_point(edit self, request: Request, point: Point) {
+  @point_reads.push_back(PointRead { request, point, turn: @replies_sent + @replies.size })
 }
 
 pub fn Outbox.cancel_interrogation(edit self, request: Request) {
@@ -140,9 +157,9 @@ pub fn Outbox.next(edit self, latest: Snapshot) -> Item? {
 
   is_waiting = @next_event < latest.event_count or @first_report() is not none
   must_yield = is_waiting and @replies_ahead == max_replies_ahead
-  if not must_yield and @next_reply(latest) is some(reply) {
+  if not must_yield and (@next_value(latest) else @next_reply(latest)) is some(reply) {
     @replies_ahead = if is_waiting { @replies_ahead + 1 } else { 0 }
-    return :reply(reply)
+    return reply
   }
 
   @replies_ahead = 0
@@ -179,13 +196,32 @@ fn Interrogation.is_ahead_of(self, latest: Snapshot) -> Bool {
   self is :reporting(report) and report.snapshot.event_count > latest.event_count
 }
 
+// Answers the oldest point read, once its turn has come and the events from before then have gone.
+fn Outbox.next_value(edit self, latest: Snapshot) -> Item? {
+  oldest = try @point_reads.first()
+  if oldest.turn > @replies_sent { return none }
+
+  sample = @sample
+    else Sample { value: latest.value(oldest.point), event_count: latest.event_count }
+  if sample.event_count != @next_event {
+    @sample = sample
+    return none
+  }
+
+  @sample = none
+  answered = @point_reads.remove(0)
+  :value(answered.request, Reading { point: answered.point, value: sample.value })
+}
+
 // Takes the oldest reply, and reads a report if it confirms an interrogation that's under way.
-fn Outbox.next_reply(edit self, latest: Snapshot) -> Payload? {
+fn Outbox.next_reply(edit self, latest: Snapshot) -> Item? {
   proved require not @is_ahead_of(latest)
 
   if @general.count_reply(:statuses, latest) { @are_totals_first = true }
   if @counters.count_reply(:totals, latest) { @are_totals_first = false }
-  @replies.pop_front()
+  reply = try @replies.pop_front()
+  @replies_sent += 1
+  :reply(reply)
 }
 
 // Notes that a reply is being sent. If that's the confirmation, it reads `topic` and returns true.

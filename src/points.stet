@@ -20,6 +20,8 @@ pub table Point | address: u16 | kind: Kind {
   setpoint      | 2003         | :measurement  // kW
 }
 
+pub fn Point.at(address: Int) -> Point? { Point.all.first_where(point => point.address == address) }
+
 // A status is 0 or 1, and a measurement is in thousandths of its unit.
 pub data Reading { point: Point, value: Int }
 

@@ -266,6 +266,7 @@ pub fn Session.can_send_event(self) -> Bool {
 fn Session.message(self, item: Item) -> Payload {
   match item {
     :reply(payload) => payload
+    :value(request, reading) => request.report_value(reading)
     :report(report) => match report.topic {
       :statuses => report.request.report(:status, report.snapshot.readings)
       :measurements => report.request.report(:measurement, report.snapshot.readings)
@@ -327,6 +328,7 @@ fn Session.answer(edit self, request: Request, now: MonotonicTime) {
     :synchronize(time) => @synchronize(request, time)
     :freeze => @freeze(request)
     :read_totals => @outbox.read_totals(request)
+    :read_point(point) => @outbox.read_point(request, point)
     :unsupported(reply) => @outbox.reply(request, reply)
   }
 }

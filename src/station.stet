@@ -70,6 +70,8 @@ pub type Station { battery: Battery, clock: StationClock, meter: Meter, events: 
 // The readings and the totals as they stand after the first `event_count` events.
 pub data Snapshot { readings: List<Reading>, metered: Freeze, event_count: Size }
 
+pub fn Snapshot.value(self, point: Point) -> Int { @readings[Int(point)].value }
+
 pub fn Station.new(battery: Battery, period: Period?, event_capacity: Size = 100_000) -> Station {
   claim result.events.acknowledged == 0
 
