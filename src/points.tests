@@ -1,8 +1,11 @@
 // These tests read points from the real main, on a simulated network and clock.
+import tasks
 import server/scenarios
 import ./asdu { hex }
-import ./control_room { ControlRoom, execute, messages, read_point, select }
-import ./main { with_server }
+import ./control_room {
+  ControlRoom, describe, execute, interrogation, messages, read_point, select,
+}
+import ./main { expect_answers, with_fresh_server, with_server }
 
 with scenarios
 
@@ -94,5 +97,102 @@ test "unanswered point reads count toward the 10,000 waiting replies" {
     expect messages(room.submit(List.filled(10_000, read_point(2001)) + [last])).size == 1
     expect room.send([:control(:test)]) == [:control(:test_confirmed)]
     expect room.ask([extra]).is_empty() and room.is_closed
+  })
+}
+
+test "a value takes its turn among the other replies" {
+  expect_answers(
+    [select(0.0), read_point(2001), select(0.0), read_point(0), read_point(1001), select(0.0)],
+    [
+      "setpoint confirmed",
+      "value 2001=50",
+      "setpoint confirmed",
+      "type 102 with another cause",
+      "value 1001=0",
+      "setpoint confirmed",
+    ],
+  )
+}
+
+test "a value waits for the older events, and the other replies don't" {
+  expect_answers(
+    [select(1.0), execute(1.0), select(2.0), execute(2.0), read_point(2003), select(501.0)],
+    [
+      "setpoint confirmed",
+      "setpoint confirmed",
+      "setpoint finished",
+      "event 1002=1",
+      "setpoint confirmed",
+      "setpoint confirmed",
+      "event 2002=1",
+      "setpoint finished",
+      "setpoint refused",
+      "event 2003=1",
+      "event 2002=2",
+      "event 2003=2",
+      "value 2003=2",
+    ],
+  )
+}
+
+test "no value goes ahead of the end of initialization" {
+  with_fresh_server("--k 1", () => {
+    var room = ControlRoom { name: "a" }
+    expect room.send([:control(:start), :numbered(0, 0, read_point(2001))])[1..].map(describe)
+      == ["initialized"]
+    expect room.drain() == ["value 2001=50"]
+  })
+}
+
+test "points may be read during an interrogation, whose reports go after every two values" {
+  expect_answers([interrogation] + List.filled(5, read_point(2001)), [
+    "interrogation confirmed",
+    "value 2001=50",
+    "value 2001=50",
+    "report 1001=0 1002=0 1003=0 1004=0 1005=0 1006=0",
+    "value 2001=50",
+    "value 2001=50",
+    "report 2001=50 2002=0 2003=0",
+    "value 2001=50",
+    "interrogation finished",
+  ])
+}
+
+test "waiting reads hold no event back, and later events don't put off a value that's been read" {
+  with_room("--k 1", room => {
+    var operator = ControlRoom.start("b")
+    expect room.ask(List.filled(3, read_point(2003))) == ["value 2003=0"]
+    expect operator.command([select(1.0), execute(1.0)]).last() == "finished"
+    expect room.acknowledge() == ["event 1002=1"]
+    expect operator.command([select(2.0), execute(2.0)]).last() == "finished"
+    expect room.drain() == [
+      "event 2002=1",
+      "event 2003=1",
+      "value 2003=1",
+      "event 2002=2",
+      "event 2003=2",
+      "value 2003=2",
+    ]
+  })
+}
+
+test "an unanswered point read waits through a stop" {
+  with_room("--k 1", room => {
+    expect room.ask([read_point(2001), read_point(1006)]) == ["value 2001=50"]
+    expect room.send([:control(:stop)]) == [:acknowledgment(2)]
+    expect room.acknowledge() == ["stop_confirmed"]
+    expect room.send([:control(:start)])[1..].map(describe) == ["value 1006=0"]
+    expect room.acknowledge().is_empty()
+  })
+}
+
+test "clients that all read at once each get just their own values" {
+  with_server("", () => {
+    var rooms = List.filled_by(3, i => ControlRoom.start("room-{i}"))
+    simulate(only: [], () => tasks.each(edit rooms, (i, room) => {
+      for address in [1001 + i, 1004 + i] {
+        expect room.ask([read_point(u16(address))]) + room.drain() == ["value {address}=0"]
+      }
+    }))
   })
 }

@@ -2,7 +2,7 @@
 // second may be too. Each checks what it's sent by the rules in NOTES.md, and keeps its own account
 // of the timers.
 import ./control_room {
-  describe, execute, freeze, in_june, interrogation, read_totals, readings, select,
+  describe, execute, freeze, in_june, interrogation, read_point, read_totals, readings, select,
   setpoint_command, synchronize,
 }
 import ./points { Point }
@@ -56,6 +56,8 @@ type Action =
   | operate(Value)
   | cancel_selection
   | read_totals
+  | read_point(Point)
+  | read_every_point
   | freeze
   | synchronize(past_noon: Tenths)
   | burst  // more commands than the window has room to answer
@@ -85,8 +87,9 @@ data Room {
   // What it's waiting for, in order.
   confirmations: List<frame.Control> = [],
   replies: List<Text> = [],
-  reports: List<Text> = [],        // a general interrogation's
-  is_reading: Bool = false,        // the totals
+  value_after: Size? = none,  // how many events go before the next value, once it has been read
+  reports: List<Text> = [],  // a general interrogation's
+  is_reading: Bool = false,  // the totals
   ready: List<(Text, Size)> = [],  // the reports that have been read, and after how many events
 
   // What it has received.
@@ -166,11 +169,12 @@ fn Room.expect_up_to_date(self, now: MonotonicTime) {
 fn Room.read(edit self, line: Str, message: Payload) {
   is_any_waiting = not @ready.is_empty() or @next_event != Site.event_count()
   must_yield = is_any_waiting and @went_ahead.last_items(2) == [true, true]
-  is_reply = not @replies.is_empty() and not must_yield
-  @went_ahead.push(is_reply and is_any_waiting)
+  reply = if must_yield { none } else { @take_due_reply() }
+  @went_ahead.push(reply is not none and is_any_waiting)
 
-  if is_reply {
-    expect line == @replies.remove(0)
+  if reply is some(expected) {
+    if expected.starts_with("value") { return @read_value(expected, line, message) }
+    expect line == expected
     if line == "interrogation confirmed" and not @replies.has(line) { @expect_next_report() }
     if line == "counters confirmed" and message[9] == 5 {
       @ready.push(("totals", Site.event_count()))
@@ -197,11 +201,36 @@ fn Room.read(edit self, line: Str, message: Payload) {
   }
 }
 
+// The oldest reply, unless that's a value with events still to go before it. Then it's the oldest
+// that isn't a value.
+fn Room.take_due_reply(edit self) -> Text? {
+  if (try @replies.first()).starts_with("value") {
+    @value_after = @value_after else Site.event_count()
+    if @next_event != @value_after {
+      return @replies.remove(try @replies.find_where(reply => not reply.starts_with("value")))
+    }
+  }
+
+  @replies.remove(0)
+}
+
+fn Room.read_value(edit self, expected: Str, line: Str, message: Payload) {
+  expect line.cut('=').0 == expected and @next_event != 0
+  @value_after = none
+  @expect_in_picture(message)
+}
+
+// Events keep the picture up to date, so a report or a value that differs from it is out of turn.
+fn Room.expect_in_picture(edit self, message: Payload) {
+  for (address, value) in readings(message) {
+    expect @picture.get_or_insert(address, value) == value
+  }
+}
+
 fn Room.expect_next_report(edit self) {
   if @reports.first() is some(next) { @ready.push((next, Site.event_count())) }
 }
 
-// Events keep the picture up to date, so a report that differs from it is out of turn.
 fn Room.read_report(edit self, line: Str, message: Payload) {
   if line.starts_with("totals") {
     expect line.ends_with(@frozen.last_items(2).join(" "))
@@ -212,9 +241,7 @@ fn Room.read_report(edit self, line: Str, message: Payload) {
   _ = @reports.remove(0)
   @expect_next_report()
   if @reports.is_empty() { @replies.push("interrogation finished") }
-  for (address, value) in readings(message) {
-    expect @picture.get_or_insert(address, value) == value
-  }
+  @expect_in_picture(message)
 }
 
 fn Room.ask(edit self, message: Payload, replies: [Text], now: MonotonicTime) {
@@ -261,7 +288,7 @@ fn is_possible(value: Value) -> Bool {
 // A control room starts data transfer before it asks for anything.
 fn Action.needs_transfer(self) -> Bool {
   self is :interrogate | :cancel_interrogation | :select(_) | :execute(_) | :cancel_selection
-    or self is :read_totals | :freeze | :synchronize(_)
+    or self is :read_totals | :read_point(_) | :freeze | :synchronize(_)
 }
 
 fn World.act(edit self, at: Size, action: Action) {
@@ -312,6 +339,12 @@ fn World.act(edit self, at: Size, action: Action) {
       room.is_reading = true
       room.ask(read_totals, ["counters {reply}"], @now)
     }
+    :read_point(point) => {
+      before = Site.event_count()
+      room.ask(read_point(point.address), ["value {point.address}"], @now)
+      expect Site.event_count() == before
+    }
+    :read_every_point => for point in Point.all { @act(at, :read_point(point)) }
     :freeze => {
       before = Site.event_count()
       if room.client is :control_room {
@@ -435,6 +468,17 @@ test "a read, a freeze and an interrogation share a full window, in any order"
     with Site = small_station(100_000, period: 1s) {
   var actions: List<Action> = [:synchronize(0), :operate(:discharge), :pause(15)]
   for _ in 0..3 { actions.push(each(:read_totals, :freeze, :interrogate)) }
+  _ = play(:never_reached, actions.map(action => (false, action)))
+}
+
+test "point reads share a full window with events and reports, in any order"
+    with Site = small_station(100_000) {
+  var actions: List<Action> = [:operate(:discharge), :read_every_point]
+  for _ in 0..3 {
+    actions.push(each(:pause(3), :interrogate, :cancel_interrogation, :read_totals))
+    actions.push(:acknowledge(0))
+  }
+
   _ = play(:never_reached, actions.map(action => (false, action)))
 }
 

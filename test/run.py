@@ -36,6 +36,10 @@ def setpoint(kilowatts, qualifier):
     return bytes([50, 1, 6, 0, 1, 0, 0xB9, 0x0B, 0]) + struct.pack("<fB", kilowatts, qualifier)
 
 
+def read_point(address):
+    return bytes([102, 1, 5, 0, 1, 0]) + address.to_bytes(3, "little")
+
+
 def with_byte(message, at, value):
     return message[:at] + bytes([value]) + message[at + 1 :]
 
@@ -316,6 +320,31 @@ def each_second_is_metered_exactly_through_a_stall():
             ]
 
 
+def any_client_may_read_a_point():
+    with station("--initial-percent 12 --control-room 127.0.0.1 --capacity-kwh 100000000"):
+        room, laptop = Client(), Client("127.0.0.2")
+        assert laptop.drain() == room.drain() == [INITIALIZED]
+        laptop.ask(bytes.fromhex("66 01 05 09 01 00 eb 03 00"))
+        assert laptop.drain() == [bytes.fromhex("01 01 05 09 01 00 eb 03 00 01")]
+        laptop.ask(read_point(1005))
+        assert laptop.drain() == [bytes.fromhex("01 01 05 00 01 00 ed 03 00 00")]
+        assert room.drain() == []
+
+
+def the_most_point_reads_wait_behind_the_largest_backlog():
+    with station("--w 32767 --capacity-kwh 100000000 --t1 120s --t2 60s"):
+        leave_the_largest_backlog()
+        client = Client()
+        addresses = [2003, 1001, 2001, 1006] * 2500
+        for address in addresses:
+            client.ask(read_point(address))
+        messages = client.drain()
+        assert 1 + len(client.events) >= 100_000
+        values = messages[1 + len(client.events) :]
+        assert [struct.unpack_from("<H", value, 6)[0] for value in values] == addresses
+        assert struct.unpack_from("<f", values[0], 9)[0] == client.values(2003)[-1]
+
+
 def a_dead_link_is_closed():
     with station("--k 1 --t1 2s --t2 100ms --t3 500ms"):
         client = Client()
@@ -339,6 +368,8 @@ for check in [
     refused_commands_change_nothing,
     no_freeze_is_made_behind_the_largest_backlog,
     each_second_is_metered_exactly_through_a_stall,
+    any_client_may_read_a_point,
+    the_most_point_reads_wait_behind_the_largest_backlog,
     a_dead_link_is_closed,
 ]:
     began = time.monotonic()
