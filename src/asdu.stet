@@ -70,7 +70,8 @@ pub type Command =
   | read_point(Point)
   | unsupported(Reply)
 
-pub type Request { pub readonly command: Command, bytes: Payload } where bytes.size >= header_size
+pub type Request { pub readonly command: Command, pub readonly bytes: Payload }
+  where bytes.size >= header_size
 
 pub data BadMessage {}
 
@@ -114,6 +115,12 @@ pub spec fn is_freeze(bytes: [u8], station: Int) -> Bool {
   is_station_command(bytes, 101, station) and bytes[9..] is [69]
 }
 
+pub spec fn is_point_read(bytes: [u8], station: Int, point: Point) -> Bool {
+  bytes is [102, 1, 5, _, station_low, station_high, low, high, 0]
+    and station_low + 256 * station_high == station
+    and low + 256 * high == point.address
+}
+
 // An activation of object 0, for this station or for all.
 spec fn is_station_command(bytes: [u8], type_id: Int, station: Int) -> Bool {
   bytes is [given_type, 1, 6, _, low, high, 0, 0, 0, _, ..]
@@ -138,6 +145,15 @@ pub fn parse(payload: Payload, station: StationAddress) -> Request fails BadMess
   }
 
   claim (succeeds and result.command is :freeze) == is_freeze(payload, station)
+
+  claim every point: Point {
+    (succeeds and result.command == :read_point(point)) == is_point_read(payload, station, point)
+  }
+
+  // Whatever else is in a point read, it's never taken for another command.
+  claim if succeeds and payload is [102, ..] {
+    result.bytes == payload and result.command is :read_point(_) | :unsupported(_)
+  }
 
   if payload.size < header_size { fail BadMessage {} }
 
@@ -241,6 +257,17 @@ pub fn Request.report_totals(self, metered: Freeze) -> Payload {
 
 // Answers a point read.
 pub fn Request.report_value(self, reading: Reading) -> Payload {
+  // It repeats the read's count, cause, originator, station and object.
+  claim every station: Int {
+    if is_point_read(@bytes, station, reading.point) { result[1..9] == @bytes[1..] }
+  }
+
+  claim if reading.point.address < 2000 {
+    result[0] == 1 and result.size == 10 and result[9] == reading.value
+  } else {
+    result[0] == 13 and result.size == 14
+  }
+
   var bytes = @report_header(reading_type(reading.point.kind), 1, requested)
   put_reading(edit bytes, reading)
   bytes

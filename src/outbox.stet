@@ -61,6 +61,21 @@ pub type Outbox {
     @next_event == old @next_event and @replies_ahead == old @replies_ahead
   }
 
+  // A point read waits only for replies and events that are still to go, and nothing puts it off.
+  claim every asked in @point_reads { asked.turn <= @replies_sent + @replies.size }
+  claim if @sample is some(sample) { @has_point_read_due() and @next_event <= sample.event_count }
+  claim if @sample?.event_count == @next_event { @replies_ahead == 0 }
+  claim every method except [next, next_value, next_reply] {
+    @replies_sent == old @replies_sent and @sample == old @sample
+  }
+  claim every method except [read_point, next, next_value] { @point_reads == old @point_reads }
+
+pub spec fn Outbox.has_point_read(self) -> Bool { not @point_reads.is_empty() }
+
+spec fn Outbox.has_point_read_due(self) -> Bool {
+  @point_reads.first() is some(oldest) and oldest.turn <= @replies_sent
+}
+
 // The reports that have been read and not yet sent, in the order that they'll go.
 spec fn Outbox.waiting_reports(self) -> [Report] {
   match (@general, @counters) {
@@ -105,6 +120,10 @@ pub fn Outbox.read_totals(edit self, request: Request) {
 }
 
 pub fn Outbox.read_point(edit self, request: Request, point: Point) {
+  claim @point_reads.items()
+    == (old @point_reads).items()
+      + [PointRead { request, point, turn: @replies_sent + @replies.size }]
+
   @point_reads.push_back(PointRead { request, point, turn: @replies_sent + @replies.size })
 }
 
@@ -142,13 +161,36 @@ pub fn Outbox.next(edit self, latest: Snapshot) -> Item? {
 
   // Replies go first, in their order, unless two in a row have gone ahead of what's waiting.
   spec is_reply = result is some(:reply(_))
+  spec is_value = result is some(:value(_, _))
   spec was_waiting = old @next_event < latest.event_count or not waiting.is_empty()
-  claim @replies_ahead == if is_reply and was_waiting { old @replies_ahead + 1 } else { 0 }
-  claim is_reply == (old @replies.size > 0 and not (was_waiting and old @replies_ahead == 2))
+  spec may_reply = not (was_waiting and old @replies_ahead == 2)
+  claim @replies_ahead
+    == if (is_reply or is_value) and was_waiting { old @replies_ahead + 1 } else { 0 }
+  claim is_reply == (old @replies.size > 0 and may_reply and not is_value)
   claim if result is some(:reply(reply)) { (old @replies).items() == [reply] + @replies.items() }
+  claim @replies_sent == old @replies_sent + if is_reply { 1 } else { 0 }
 
-  // No report is left waiting either.
-  claim if not waiting.is_empty() { result is not none }
+  // A point is read once, when its turn among the replies comes. Its value goes exactly there among
+  // the events, so it's no older than any before it, and no newer than any after it.
+  spec is_due = may_reply and (old self).has_point_read_due()
+  claim if is_due and (old @point_reads).first() is some(oldest) {
+    sample = old @sample
+      else Sample { value: latest.value(oldest.point), event_count: latest.event_count }
+    if sample.event_count == old @next_event {
+      result == :value(oldest.request, Reading { point: oldest.point, value: sample.value })
+        and @sample is none
+    } else {
+      not is_value and @sample == sample
+    }
+  } else {
+    not is_value and @sample == old @sample
+  }
+
+  // A point read waits until it's answered, and no longer.
+  claim @point_reads.items() == (old @point_reads).items()[if is_value { 1 } else { 0 }..]
+
+  // No report or point read is left waiting either.
+  claim if not waiting.is_empty() or (old self).has_point_read() { result is not none }
 
   // The statuses and the totals are read just as their confirmations are sent, so no report goes
   // before its own.
@@ -189,7 +231,10 @@ spec fn is_read_when_confirmed(
 
 // This is never so, since the station's count of events doesn't go back.
 fn Outbox.is_ahead_of(self, latest: Snapshot) -> Bool {
-  @next_event > latest.event_count or @general.is_ahead_of(latest) or @counters.is_ahead_of(latest)
+  @next_event > latest.event_count
+    or @general.is_ahead_of(latest)
+    or @counters.is_ahead_of(latest)
+    or (@sample is some(sample) and sample.event_count > latest.event_count)
 }
 
 fn Interrogation.is_ahead_of(self, latest: Snapshot) -> Bool {
@@ -198,6 +243,8 @@ fn Interrogation.is_ahead_of(self, latest: Snapshot) -> Bool {
 
 // Answers the oldest point read, once its turn has come and the events from before then have gone.
 fn Outbox.next_value(edit self, latest: Snapshot) -> Item? {
+  proved require not @is_ahead_of(latest)
+
   oldest = try @point_reads.first()
   if oldest.turn > @replies_sent { return none }
 

@@ -6,6 +6,7 @@ import ./asdu { Request, StationAddress }
 import ./frame { Frame, Payload }
 import ./link { Link }
 import ./outbox { Item, Outbox, TooManyReplies }
+import ./points { Point }
 import ./selection { Selector, Setpoint }
 import ./station { Site }
 
@@ -37,6 +38,7 @@ pub type Session {
   claim if not @has_started {
     @link.transfer is not :started and @link.in_flight.is_empty() and @link.events_delivered == 0
   }
+  claim if @outbox.has_point_read() { @has_started }  // So the first start's new outbox drops none.
 
   claim every method {
     @settings == old @settings and @is_control_room == old @is_control_room
@@ -135,6 +137,28 @@ pub fn Session.step(edit self, received: Frame?, now: MonotonicTime) -> List<Fra
     @selector.selection == old @selector.selection
   }
 
+  // Each point read joins the outbox once, with its own bytes and point, and nothing else does.
+  claim Outbox.read_point.calls.size <= 1
+  claim before Outbox.read_point(_, request, point) {
+    received is some(:numbered(_, _, payload))
+      and request.bytes == payload
+      and asdu.is_point_read(payload, old @settings.address, point)
+  }
+
+  claim if succeeds and received is some(:numbered(_, _, payload)) {
+    every point: Point {
+      if asdu.is_point_read(payload, @settings.address, point) { Outbox.read_point called }
+    }
+  }
+
+  // Good or bad, a point read operates nothing.
+  claim if received is some(:numbered(_, _, payload)) and payload is [102, ..] {
+    @selector.selection == old @selector.selection
+      and Site.execute never called
+      and Site.set_clock never called
+      and Site.freeze never called
+  }
+
   // However full the window is, no timer is left overdue.
   claim if succeeds { @link.is_on_time(now) }
 
@@ -210,11 +234,16 @@ pub fn Session.step(edit self, received: Frame?, now: MonotonicTime) -> List<Fra
 
   claim if Outbox.new called { is_first_start }
 
-  // No event is left waiting while the window has room.
+  // All that it chooses is sent, once.
+  claim if succeeds { numbered_in(result).size == items_chosen() }
+
+  // No event or point read is left waiting while the window has room.
   claim if succeeds
       and @link.transfer is :started
       and @link.in_flight.size < @link.settings.send_window {
-    last Site.snapshot returned latest and @outbox.next_event == latest.event_count
+    last Site.snapshot returned latest
+      and @outbox.next_event == latest.event_count
+      and not @outbox.has_point_read()
   }
 
   Site.advance(now)
@@ -237,6 +266,8 @@ fn Session.fill_window(edit self, now: MonotonicTime) -> List<Frame> {
     has_sent(old @link, result, now, @link) and @has_carried(result, old @outbox.next_event)
   }
 
+  claim if succeeds { result.size == items_chosen() }
+
   // An outbox that's new, and at the station's first event, sends that first.
   spec is_at_beginning = (old @link).can_send() and old @outbox == Outbox.new(first_event: 0)
   claim if succeeds and is_at_beginning and site_announces_first() {
@@ -248,6 +279,7 @@ fn Session.fill_window(edit self, now: MonotonicTime) -> List<Frame> {
   while @link.can_send() {
     invariant has_sent(old @link, frames, now, @link)
     invariant @has_carried(frames, old @outbox.next_event)
+    invariant frames.size == items_chosen()
     invariant if is_at_beginning and site_announces_first() {
       if frames.is_empty() { @outbox == old @outbox } else { @begins_with_announcement(frames) }
     }
@@ -264,6 +296,8 @@ pub fn Session.can_send_event(self) -> Bool {
 }
 
 fn Session.message(self, item: Item) -> Payload {
+  claim if item is :value(request, reading) { succeeds and result == request.report_value(reading) }
+
   match item {
     :reply(payload) => payload
     :value(request, reading) => request.report_value(reading)
@@ -298,6 +332,8 @@ fn Session.receive(edit self, incoming: Frame, now: MonotonicTime) -> Frame? {
 }
 
 fn Session.answer(edit self, request: Request, now: MonotonicTime) {
+  proved require @has_started
+
   // The battery is only told a value that this request executes and this connection has selected.
   claim before Site.execute(permit) {
     request.command == :execute(permit.setpoint)
@@ -314,6 +350,9 @@ fn Session.answer(edit self, request: Request, now: MonotonicTime) {
   claim if succeeds and request.command is :execute(_) | :cancel_selection {
     @selector.selection is none
   }
+
+  // A point read's value is its only answer.
+  claim if request.command is :read_point(_) { Outbox.reply never called }
 
   if @outbox.is_full() { fail TooManyReplies {} }
   match request.command {

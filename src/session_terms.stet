@@ -11,6 +11,10 @@ spec fn is_numbered_from(frames: [Frame], first: Int) -> Bool {
   }
 }
 
+spec fn items_chosen() -> Int {
+  Outbox.next.calls.count(call => call.result is some(some(_)))
+}
+
 spec fn acknowledges(sent: Frame, next: Int) -> Bool {
   sent is :numbered(_, expects, _) | :acknowledgment(expects) and expects == next
 }

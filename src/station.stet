@@ -69,6 +69,7 @@ pub type Station { battery: Battery, clock: StationClock, meter: Meter, events: 
 
 // The readings and the totals as they stand after the first `event_count` events.
 pub data Snapshot { readings: List<Reading>, metered: Freeze, event_count: Size }
+  where readings.size == Point.all.size
 
 pub fn Snapshot.value(self, point: Point) -> Int { @readings[Int(point)].value }
 
@@ -85,6 +86,7 @@ pub fn Station.snapshot(self) -> Snapshot {
   claim result.event_count == @events.count
   claim result.event_count > 0
   claim result.readings == Point.all.map(point => point.read(@battery))
+  claim every point in Point.all { result.value(point) == point.read(@battery).value }
   claim match @meter.latest {
     some(latest) => result.metered == latest
     none => result.metered.totals == @battery.totals and result.metered.number == 0
