@@ -111,6 +111,13 @@ test "the boundary that was last frozen comes again only after another" {
   expect station.freezes_from(5) == [(10, 0, 3), (20, 0, 4)]
 }
 
+test "a jump back that lands exactly on a boundary doesn't freeze it" {
+  var station = small_station(100, 10s)
+  for seconds in [0, 30, 10] { station.set_clock(Moment.from_seconds(seconds)) }
+  station.advance(start + 10s)
+  expect station.freezes_from(1) == [(30, 0, 1), (20, 0, 2)]
+}
+
 test "an event that hasn't happened can't be acknowledged, and the station carries on" {
   var station = small_station(100)
   expect station.command(36.0) and station.event_count() == 4
