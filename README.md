@@ -1,8 +1,8 @@
 # Battery site telecontrol station
 
-An IEC 60870-5-104 server for a simulated grid battery. A control room can interrogate it, gets
-time-tagged events as the charge and the alarms change, and sets the power by select and execute.
-The station also meters the energy, by the control room's clock.
+An IEC 60870-5-104 server for a simulated grid battery. A control room can interrogate it or read
+one point, gets time-tagged events as the charge and the alarms change, and sets the power by select
+and execute. The station also meters the energy, by the control room's clock.
 
     stet build
     tmp/main --listen 127.0.0.1:2404 --capacity-kwh 1000 --max-discharge-kw 500 --k 12 --t1 15s
@@ -39,7 +39,7 @@ confirmations and the events:
 Positive power discharges the battery, and negative power charges it. The common address is 1 by
 default.
 
-| Address | Point | Type when interrogated | Type as an event |
+| Address | Point | Type when interrogated or read | Type as an event |
 |-|-|-|-|
 | 1001, 1002 | charging, discharging | M_SP_NA_1 (1) | M_SP_TB_1 (30) |
 | 1003, 1004 | charge low, charge high: within `--alarm-margin` of a limit | 1 | 30 |
@@ -54,6 +54,8 @@ cause 4. Nothing is saved across a restart, so that's the control room's cue to 
 
 The commands are:
 - a general interrogation, C_IC_NA_1 (100)
+- a point read, C_RD_NA_1 (102), of any of 1001 to 1006 and 2001 to 2003. Its only answer is the
+  value, with cause 5, which follows any events that were waiting for that connection
 - a setpoint in kW at address 3001, C_SE_NC_1 (50)
 - a counter interrogation, C_CI_NA_1 (101), which freezes the totals with qualifier 69, and reads
   them with qualifier 5
@@ -99,15 +101,17 @@ windows and the timeouts from the flags is only tested.
    `--control-room`, and waking a connection for a new event, are only tested.
 6. **No older reading on one connection.** An event has its point's newest reading when it's made,
    except that a period's freeze has its boundary's. No freeze has a lower total than an earlier
-   one, before wrapping. A read gives the latest freeze, or before any, the running totals. Each
-   report goes exactly where it was read among the events. That an interrogation is answered, the
-   bytes inside an event or a report, and what each point reads from the battery are only tested.
+   one, before wrapping. A read of the totals gives the latest freeze, or before any, the running
+   totals. Each report, and each point read's value, goes exactly where it was read among the
+   events. That an interrogation is answered, the bytes inside an event or a report, and what each
+   point reads from the battery are only tested.
 7. **A restart is announced.** A new station's first event is the end of initialization, unmarked,
    and no later event is one. Until it's marked, each connection's first numbered frame holds its
    bytes.
 8. **Replies take turns.** A connection's outbox chooses each numbered frame. It chooses the oldest
    reply, unless two in a row have gone while an event or a report waited and one is still waiting,
-   and then it chooses the event or report. The statuses or the totals are read as their
+   and then it chooses the event or report. A point's value counts as a reply, but stands aside
+   until the events from before its turn have gone. The statuses or the totals are read as their
    confirmation is chosen, and no report goes before that. A report that's waiting is never passed
    by one that's read later. That a termination comes last is only tested.
 9. **The totals are exact.** They start at 0. Whatever the station does, the rise in energy charged
@@ -121,6 +125,15 @@ windows and the timeouts from the flags is only tested.
     command. The clock is set to the time in those bytes. Its freeze is made just when events have
     room. Without a period, nothing else makes one. That a good synchronization is accepted, the
     replies, and matching the address are only tested.
+12. **Each good point read gets one answer.** Its bytes, and no others, put it in line once, and it
+    leaves the line only as its value is sent, in the order asked. The value is that point's, as of
+    the read's turn. Its message has the point's type, and the read's cause, originator and
+    addresses. No step leaves a read waiting while transfer is started and the window has room. A
+    measurement's float and quality, the refusals of bad reads, and the limit of 10,000 are only
+    tested.
+13. **A point read operates nothing.** Good or bad, it leaves the selection as it was, and doesn't
+    execute a setpoint, set the clock or command a freeze. The only other source of events is time
+    passing, which the station catches up with as any frame arrives.
 
 **Freezes.** A freeze makes two events, 4001 first, with one tag and the next number. Each has its
 total in whole watt-hours modulo 2^31, and the carry bit just if that has wrapped. A setting of more
@@ -138,8 +151,8 @@ The claims are about one step, or one call of the shared state, and each starts 
 left. No single claim spans a whole run, so the tests check that the pieces fit.
 
 **Checked at run time.** A connection checks that it's never ahead of the station's events, that no
-waiting report is either, and that it acknowledges none that hasn't happened. Those checks, and the
-other guards that `stet review --guards` lists, could end only that connection.
+waiting report or value is either, and that it acknowledges none that hasn't happened. Those checks,
+and the other guards that `stet review --guards` lists, could end only that connection.
 
 **Tested.** The tests run the real program on a simulated network and clock, and drive the built
 program at its largest sizes (test/run.py). Two clients, of which one may not be the control room,
