@@ -67,88 +67,91 @@ counted from midnight UTC on its clock. NOTES.md has the finer rules.
 
 ## What's proved
 The numbers are those of the rules in NOTES.md. A *step* is all that the station does for one
-connection when a frame arrives or the connection is woken. Taking the limits, the period, the
-windows and the timeouts from the flags is only tested.
+connection when a frame arrives or the connection is woken. Each proof covers one step, or one
+change to what the connections share, so only the tests check a whole run.
 
-1. **Select before execute.** The setpoint changes only for the bytes of a real execute: this
-   station, address 3001, an activation, with no test bit and no select bit. They have to repeat
-   the bytes of a real select on the same connection, before its timeout. An execute or STOPDT ends
-   the selection. An execute that matches is carried out if the rating, the charge and the room for
-   events allow it, unless the connection is being closed. Turning the float into watts, accepting
-   a select, recognizing a deactivation, and the replies are only tested.
+The rules share these gaps, which are only tested:
+- **When a connection is closed.** What a rule promises to do is proved for a connection that stays
+  open. That it's closed only for the reasons in NOTES.md isn't proved.
+- **The numbers that you receive.** The proofs follow readings, totals and time tags inside the
+  station. They don't cover what each point reads from the battery, or the bytes of an event, a
+  report or a measurement. Nor do they cover confirmations and refusals.
+- **How much energy flows** at a given power in a given time.
+- **The flags.** That covers taking the limits, the period, the windows and the timeouts from them,
+  and matching a client's address against `--control-room`.
+
+1. **Select before execute.** The setpoint changes only for a real execute: this station, address
+   3001, an activation, with no test bit and no select bit. It has to repeat the value and qualifier
+   of a select on the same connection, before its timeout. An execute or STOPDT ends the selection.
+   While the selection is held, an execute that matches is carried out if the rating, the charge and
+   the room for events allow it. That a select is accepted, that its selection lasts until the
+   timeout, that a deactivation ends it, and turning the float into watts are only tested.
 2. **The battery's limits.** The setpoint is always within the rating and the charge within its
    limits, and no power is drawn from an empty battery or pushed into a full one. Time alone changes
-   the power only by stopping it at a limit. How fast the charge moves is only tested.
-3. **The window.** Numbered frames are sent only while started, are numbered in order, and hold
-   their place in a window of k until they're acknowledged. STOPDT is confirmed just when none is
-   left. The frames that a step returns are handed to the socket once and in order, each in the
-   standard's framing. What doesn't fit is kept, and offered again after each step.
-4. **The timers.** t1 runs from the step that sent a frame or a test, t2 from the step that took in
-   the first frame still unacknowledged, and t3 from the last that took in any. Nothing else puts
-   them back. However full the window is, each step acknowledges at w frames or t2, tests at t3 and
-   gives up at t1, and no wait for input asks to go past the next of those. Unless bytes are waiting
-   for room in the socket, it asks for exactly that long. A write never waits, so a full socket
-   holds up neither the timers nor the input. That a wait ends on time, that nothing wakes a quiet
-   connection, that a full socket is soon tried again, and that a dead link's socket is closed are
+   the power only by stopping it at a limit.
+3. **The window.** Numbered frames are sent only while transfer is started, are numbered in order,
+   and hold their place in a window of k until they're acknowledged. STOPDT is confirmed just when
+   none is left. Frames are written to the socket once and in order, in the standard's framing, and
+   what doesn't fit is kept for the next try.
+4. **The timers.** t1 runs from when a frame or a test was sent, t2 from the first frame that the
+   station hasn't yet acknowledged, and t3 from the last frame that it took in. Nothing else puts
+   them back. However full the window or the socket is, each step acknowledges at w frames or t2,
+   tests at t3 and gives up at t1. A connection asks to sleep exactly until the next of those, or
+   for less if its socket is full. That it wakes on time and not needlessly, that a full socket is
+   soon tried again, and that a dead link's socket is closed are only tested.
+5. **No event is lost while the station runs.** Each reading that changes gets an event, which is
+   kept until the control room acknowledges the frame that carried it. A connection begins at the
+   first event that the control room hasn't acknowledged, and sends them in order, skipping none. No
+   step leaves an event waiting while transfer is started and the window has room. Events that are
+   waiting when an interrogation's statuses are sent go before its measurements. The unacknowledged
+   events never pass their limit by more than 10,000. Waking a connection for a new event is only
+   tested.
+6. **No older reading on one connection.** The event for a change has its point's newest reading.
+   Each report, and each point read's value, goes exactly where it was read among the events. No
+   freeze has a lower total than an earlier one, before wrapping. A read of the totals gives the
+   latest freeze, or before any, the running totals. That an interrogation is answered at all is
    only tested.
-5. **No event is lost.** Each reading that changes gets an event, which is kept until it's marked
-   as acknowledged, and only the control room's connections mark any. A connection begins at the
-   first unmarked event and sends them in order, skipping none. If it's the control room's, it marks
-   just as far as the events in frames that have been acknowledged. No step leaves an event waiting
-   while transfer is started and the window has room, though replies share that room. The events
-   that wait when one of an interrogation's reports is sent go before the next. The unmarked events
-   never exceed the log's capacity by more than 10,000. Matching a connection's address against
-   `--control-room`, and waking a connection for a new event, are only tested.
-6. **No older reading on one connection.** An event has its point's newest reading when it's made,
-   except that a period's freeze has its boundary's. No freeze has a lower total than an earlier
-   one, before wrapping. A read of the totals gives the latest freeze, or before any, the running
-   totals. Each report, and each point read's value, goes exactly where it was read among the
-   events. That an interrogation is answered, the bytes inside an event or a report, and what each
-   point reads from the battery are only tested.
-7. **A restart is announced.** A new station's first event is the end of initialization, unmarked,
-   and no later event is one. Until it's marked, each connection's first numbered frame holds its
-   bytes.
-8. **Replies take turns.** A connection's outbox chooses each numbered frame. It chooses the oldest
-   reply, unless two in a row have gone while an event or a report waited and one is still waiting,
-   and then it chooses the event or report. A point's value counts as a reply, but stands aside
-   until the events from before its turn have gone. The statuses or the totals are read as their
-   confirmation is chosen, and no report goes before that. A report that's waiting is never passed
-   by one that's read later. That a termination comes last is only tested.
-9. **The totals are exact.** They start at 0. Whatever the station does, the rise in energy charged
-   less the rise in energy discharged is exactly the change in what the battery holds, neither
-   falls, and only one rises. They can't overflow.
-10. **Setting the clock changes nothing else.** It leaves the battery, the selection and every
-    unacknowledged event as they were. The energy that flows, the timers and a selection's expiry
-    go by elapsed time alone, and so does the clock once it's set. That it's the machine's until
-    then, and that a changed reading's time tag comes from it, are only tested.
-11. **Only the control room sets the clock or commands a freeze,** and only by the bytes of a real
-    command. The clock is set to the time in those bytes. Its freeze is made just when events have
-    room. Without a period, nothing else makes one. That a good synchronization is accepted, the
-    replies, and matching the address are only tested.
-12. **Each good point read gets one answer.** Its bytes, and no others, put it in line once, and it
-    leaves the line only as its value is sent, in the order asked. The value is that point's, as of
-    the read's turn. Its message has the point's type, and the read's cause, originator and
-    addresses. No step leaves a read waiting while transfer is started and the window has room. A
-    measurement's float and quality, the refusals of bad reads, and the limit of 10,000 are only
+7. **A restart is announced.** The station's first event is the end of initialization, and no later
+   event is one. Until the control room acknowledges it, it's each connection's first numbered
+   frame, with the right bytes.
+8. **Replies take turns.** The oldest reply goes first, but after two in a row have passed a waiting
+   event or report, the event or report goes next. A point's value counts as a reply, but waits for
+   the events from before its turn. The statuses or the totals are read as their confirmation is
+   sent, and reports go in the order that they were read. That a termination comes last is only
+   tested.
+9. **The totals are exact.** They start at 0, never fall and can't overflow. Energy charged less
+   energy discharged is exactly the change in what the battery holds, and only one rises at a time.
+10. **Setting the clock disturbs nothing.** It may make a freeze, but it leaves the battery, the
+    selection and every unacknowledged event as they were. The energy that flows, the timers and a
+    selection's expiry go by elapsed time alone, and so does the clock once it's set. That it's the
+    machine's until then, and that a changed reading's time tag comes from it, are only tested.
+11. **Only the control room sets the clock or commands a freeze,** and only by a real command. The
+    clock is set to the time in that command. A commanded freeze is made just when events have room,
+    and without a period, nothing else makes one. That a good synchronization is accepted is only
     tested.
+12. **Each good point read gets one answer,** in the order asked. It has that point's value as of
+    the read's turn, the point's type, and the read's cause, originator and addresses. No step
+    leaves a read waiting while transfer is started and the window has room. That the battery is
+    first brought up to date as the read arrives is neither proved nor tested.
 13. **A point read operates nothing.** Good or bad, it leaves the selection as it was, and doesn't
-    execute a setpoint, set the clock or command a freeze. The only other source of events is time
-    passing, which the station catches up with as any frame arrives.
+    execute a setpoint, set the clock or command a freeze. Time that has passed may still make
+    events as it arrives.
 
 **Freezes.** A freeze makes two events, 4001 first, with one tag and the next number. Each has its
-total in whole watt-hours modulo 2^31, and the carry bit just if that has wrapped. A setting of more
-than 1 s leaves a mark, which a freeze takes as its adjusted bit. As a clock that has been set runs
-on, each freeze is tagged with a boundary that it reached and has that instant's totals. While
-events have room, no boundary is left out but the one last frozen, and a setting freezes just the
-last boundary that it reaches, unless that's the one. The claims on boundaries cover the years 1970
-to 9999. That the mark lasts until the next freeze, that running on freezes no boundary twice, and
-the boundaries of the machine's clock are only tested.
+total in whole watt-hours modulo 2^31, and the carry bit just if that has wrapped. Moving the clock
+by more than 1 s marks the meter, and a freeze takes that mark as its adjusted bit. That the mark
+lasts until the next freeze is only tested.
 
-Nothing in the state that the connections share can panic, and no bytes can make the frame or
+**A period's boundaries are proved only once the control room has set the clock.** Until then, a
+busy station that's held up can skip a boundary, repeat one or give it the wrong totals, as
+REVIEWS.md shows. Once it's set, for the years 1970 to 9999 and while events have room:
+- As the clock runs on, each boundary is frozen, with its own tag and that instant's totals. That
+  none is frozen twice on the way is only tested.
+- A jump forward freezes just the last boundary that it reaches.
+- In both cases, the boundary that was last frozen is left out.
+
+**No panics.** Nothing in what the connections share can panic, and no bytes can make the frame or
 message parsers panic. Running out of memory isn't covered.
-
-The claims are about one step, or one call of the shared state, and each starts from what the last
-left. No single claim spans a whole run, so the tests check that the pieces fit.
 
 **Checked at run time.** A connection checks that it's never ahead of the station's events, that no
 waiting report or value is either, and that it acknowledges none that hasn't happened. Those checks,
