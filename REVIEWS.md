@@ -73,3 +73,78 @@ In a scratch copy, every claim was still proved with these four slips, so README
 gaps: closing the connection at a good command, dropping a selection at an acknowledgment, halving
 a total as it's written out, and not bringing the battery up to date for a point read. The last one
 passed every test too.
+
+## 2027-01-06, at af55561
+A second review, of what the first didn't try, again over real sockets. I found two bugs. Both need
+the station to be held up, which I did by SIGSTOP and SIGCONT. The code hasn't changed, so the first
+review's bug is still open.
+
+### Bug: after a short hold-up, an earlier execute can undo a later stop
+**Input.** Run with `--capacity-kwh 100000000 --control-room 127.0.0.1`. A laptop at 127.0.0.2
+selects 500 kW, the control room selects 0, and both are confirmed. Hold the station for 170 ms.
+Meanwhile the laptop sends three point reads and its execute, and 100 ms later the control room
+sends its execute. Then read 2002. It's a race, so do that 200 times. I ran four at once.
+
+**Right answer.** 0 kW. The stop reached the machine 100 ms after the other execute, and NOTES.md
+says that "the latest execute wins".
+
+**What it did.** In 8 of 200 runs, the stop was confirmed and terminated, and the battery was left
+discharging at 500 kW.
+
+| Reads before the laptop's execute | The stop comes later by | Left at 500 kW |
+|-|-|-|
+| 0 | 100 ms | 0 of 200 |
+| 1, 3, 9 | 100 ms | 3, 8 and 7 of 200 |
+| 9 | 2 s, in a longer hold | 0 of 60 |
+| 1,000 | 2 s, in a longer hold | 8 of 20 |
+| 9, 1,000 | 100 ms, with no hold | 0 of 40 each |
+
+### Bug: after a hold-up, a link that acknowledged in time is closed as dead
+This one is milder, since no event is lost.
+
+**Input.** Run with `--capacity-kwh 100000000` and the default timers. Start transfer, and get the
+end of initialization at 0 s. Hold the station from 9 s to 15.5 s. Send the test `68 04 43 00 00 00`
+at 9.5 s, and the acknowledgment `68 04 01 00 02 00` at 10 s, which is the usual t2.
+
+**Right answer.** The test is confirmed and the link stays open. The acknowledgment came 5 s inside
+t1, and SPEC.md has t1 close a dead link. It does stay open without the test, or without the hold.
+
+**What it did.** In 5 of 5 runs it closed the link, and logged that "it didn't acknowledge a frame
+or a test within t1". With a select of 100 kW at 8 s, and its execute in place of the test, it set
+the power and then closed the link with no confirmation, though the window had room (5 of 5).
+
+### For the owner to decide
+These go on from the first review's list. I tried each, and none breaks a written rule.
+
+8. **One wrong synchronization costs a boundary its true total.** With `--meter-period 15m` and
+   360 kW, I set the clock a minute fast at 12:14:51, and put it right a second later. 12:15 was
+   frozen at the mistake, 900 Wh short and with the adjusted bit. The real 12:15 got no freeze.
+9. **A command's age counts from when the station reads it.** A client sent a select and an execute
+   of 500 kW together, as README.md's example does, to a station that was held for 20 s. It gave up
+   and closed after 15 s, and the battery started 5 s after that. An execute sent 3 s after its
+   select passed `--select-timeout 1s` in the same way, and a synchronization that waited 5 s left
+   the clock 5 s slow. Should commands that waited through a hold-up be refused?
+10. **An alarm in a hold-up is tagged with the hold-up's end.** The battery emptied at 12:00:01, as
+    the freezes showed, but "empty" and 0 kW were tagged 12:00:05.270, with no flag.
+11. **Small settings add up with no adjusted bit.** After eight of 0.9 s each, a period of 10 s at
+    360 kW had 330 Wh in place of 1,000, and no flag.
+12. **Any client can flood the log.** An execute of 0 is always accepted and logged, and one client
+    made 202,000 lines in 3 s, with `--k 32767`.
+
+### Also tried, and right
+- 24 random runs of 25 s, with the clock set and k from 1 to 50. A laptop watched while the control
+  room reconnected some 90 times a run, from two addresses, among setpoints, reads, interrogations,
+  stops and hold-ups. No event was lost, every reported reading matched the events before it, and
+  no boundary was skipped.
+- IPv6 on loopback, mapped addresses, and empty or odd values of `--control-room`. Timers from 1 µs
+  to 200,000 days, and ratings of 0.
+- t1, t2 and t3 while half a frame waited, and a stream whose every write ended inside a frame.
+- Gaps that README.md names: a point read is up to date, a selection lasts through other commands
+  until its timeout, and a deactivation ends it.
+- A set clock kept time under a flood, and the control room connected at once while 50 connections
+  flooded. 42,000 of the longest frames reached a reader that had paused, at the largest k.
+- Memory stayed level over 15,000 reset connections, and over 2 million frames on one connection.
+- A restart on the same port after SIGTERM, SIGINT, SIGHUP and SIGKILL, with a full window.
+
+I didn't step the machine's clock or try another vendor's client either. As the issue asked, I
+didn't go through what README.md calls proved.
