@@ -34,6 +34,9 @@ pub fn synchronize(moment: Moment) -> Payload {
   ])
 }
 
+// Stops the station for this long, as SIGSTOP and SIGCONT would, and returns at once.
+pub fn hold_up(duration: Duration) { scenarios.main_host().pause(duration) }
+
 // `sent` and `received` count numbered frames.
 pub data ControlRoom {
   name: Text,

@@ -1,3 +1,7 @@
+import server/scenarios { wait }
+import ./control_room { ControlRoom, describe, execute, hold_up, read_point, select }
+import ./main { with_server }
+
 fn kilowatts(value: F32) -> Setpoint { Setpoint { kilowatt_bits: value.bits(), qualifier: 0 } }
 
 expect kilowatts(-250.0).watts() == -250_000
@@ -16,4 +20,56 @@ test "a selection is good for one execute, until the instant that it expires" {
 
   selector.select(kilowatts(5.0), start + 10s)
   expect selector.execute(kilowatts(5.0), start + 10s) is none
+}
+
+// The rest run the real main on a simulated network and clock.
+
+fn with_two_clients(flags: Str, scene: fn(edit ControlRoom, edit ControlRoom)) {
+  with_server("--capacity-kwh 100000000 {flags}", () => {
+    var room = ControlRoom.start("room"), laptop = ControlRoom.start("laptop")
+    scene(edit room, edit laptop)
+  })
+}
+
+const accepted: List<Text> = ["setpoint confirmed", "setpoint confirmed", "setpoint finished"]
+
+test "a stop silently ends another connection's selection, even if the setpoint was 0"
+    with scenarios {
+  with_two_clients("", (room, laptop) => {
+    zero: F32 = each(0.0, -0.0, 0.0004)
+    expect laptop.command([select(500.0)]) == ["confirmed"]
+    expect room.ask([select(zero), execute(zero)]) == accepted
+    expect laptop.ask([execute(500.0), read_point(2002)]) == ["setpoint refused", "value 2002=0"]
+    expect laptop.ask([select(500.0), execute(500.0)])[..3] == accepted
+  })
+}
+
+test "a stop leaves a selection of 0 alone, and no other execute ends a selection" with scenarios {
+  with_two_clients("", (room, laptop) => {
+    zero: F32 = each(0.0, -0.0, 0.0004)
+    expect room.ask([select(0.0)]) + laptop.ask([select(zero)]) == accepted[..2]
+    expect room.ask([execute(0.0)]) == accepted[1..]
+    expect laptop.ask([execute(zero)]) == accepted[1..]
+
+    expect laptop.command([select(500.0)]) == ["confirmed"]
+    expect room.command([select(100.0), execute(100.0), execute(0.0)])
+      == ["confirmed", "confirmed", "finished", "refused"]
+    expect laptop.command([execute(500.0)]) == ["confirmed", "finished"]
+    expect laptop.ask([read_point(2002)]) == ["value 2002=500"]
+  })
+}
+
+test "an execute that waited through a hold-up doesn't undo a later stop" with scenarios {
+  with_two_clients("", (room, laptop) => {
+    expect laptop.ask([select(500.0)]) + room.ask([select(0.0)]) == accepted[..2]
+    simulate(only: [], () => {
+      hold_up(170ms)
+      _ = laptop.ask(List.filled(9, read_point(2001)) + [execute(500.0)])
+      wait(90ms)
+      lines = room.ask([execute(0.0)]) + room.listen(1s).map(describe)
+      expect lines.filter(line => line.starts_with("setpoint")) == accepted[1..]
+    })
+
+    expect room.ask([read_point(2002)]) == ["value 2002=0"]
+  })
 }

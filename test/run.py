@@ -32,6 +32,16 @@ def station(flags):
         process.kill()
 
 
+@contextlib.contextmanager
+def held_up(process, seconds):
+    process.send_signal(signal.SIGSTOP)
+    os.waitpid(process.pid, os.WUNTRACED)
+    end = time.monotonic() + seconds
+    yield
+    time.sleep(max(end - time.monotonic(), 0))
+    process.send_signal(signal.SIGCONT)
+
+
 def setpoint(kilowatts, qualifier):
     return bytes([50, 1, 6, 0, 1, 0, 0xB9, 0x0B, 0]) + struct.pack("<fB", kilowatts, qualifier)
 
@@ -111,6 +121,10 @@ class Client:
         assert self.read_reply(50) == CONFIRMED
         self.ask(setpoint(kilowatts, 0))
         assert [self.read_reply(50), self.read_reply(50)] == [CONFIRMED, FINISHED]
+
+    def measure(self, address):
+        self.ask(read_point(address))
+        return struct.unpack_from("<f", self.drain()[-1], 9)[0]
 
     def interrogate(self):
         self.ask(INTERROGATION)
@@ -305,9 +319,8 @@ def each_second_is_metered_exactly_through_a_stall():
             room.drain()
             room.frozen.clear()
 
-            process.send_signal(signal.SIGSTOP)
-            time.sleep(2.2)
-            process.send_signal(signal.SIGCONT)
+            with held_up(process, 2.2):
+                pass
             while len(room.frozen) < 6:
                 room.read_message()
 
@@ -357,6 +370,24 @@ def a_dead_link_is_closed():
         assert 2 <= time.monotonic() - began < 10
 
 
+def an_earlier_execute_does_not_undo_a_stop():
+    with station("--w 32767 --capacity-kwh 100000000") as process:
+        room, laptop = Client(), Client("127.0.0.2")
+        for reads in [9, 1000] * 10:
+            for client, kilowatts in [(laptop, 500), (room, 0)]:
+                client.ask(setpoint(kilowatts, 0x80))
+                assert client.read_reply(50) == CONFIRMED
+            with held_up(process, 0.17):
+                for _ in range(reads):
+                    laptop.ask(read_point(2001))
+                laptop.ask(setpoint(500, 0))
+                time.sleep(0.1)
+                room.ask(setpoint(0, 0))
+            assert [room.read_reply(50), room.read_reply(50)] == [CONFIRMED, FINISHED]
+            laptop.drain()
+            assert room.measure(2002) == 0
+
+
 for check in [
     many_clients_see_a_discharge,
     events_are_kept_until_the_control_room_acknowledges_them,
@@ -371,6 +402,7 @@ for check in [
     any_client_may_read_a_point,
     the_most_point_reads_wait_behind_the_largest_backlog,
     a_dead_link_is_closed,
+    an_earlier_execute_does_not_undo_a_stop,
 ]:
     began = time.monotonic()
     check()
