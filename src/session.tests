@@ -83,6 +83,7 @@ data Room {
   sent_at: List<MonotonicTime> = [],  // by frame number
   answered: Size = 0,                 // how many of those the station has acknowledged
   selected: (Value, MonotonicTime)? = none,
+  has_selected_since_stop: Bool = false,  // whoever stopped the battery
 
   // What it's waiting for, in order.
   confirmations: List<frame.Control> = [],
@@ -109,6 +110,11 @@ fn Room.new(client: Client, timers: Timers, now: MonotonicTime) -> Room {
 }
 
 fn Room.in_flight(self) -> Int { @received_at.size - @acknowledged }
+
+fn Room.held(self, now: MonotonicTime) -> Value? {
+  (value, until) = try @selected
+  if now < until and (value is :stop or @has_selected_since_stop) { value } else { none }
+}
 
 fn Room.is_dead(self, now: MonotonicTime) -> Bool {
   [@received_at.get(@acknowledged), @tested_at].any(
@@ -297,7 +303,7 @@ fn World.act(edit self, at: Size, action: Action) {
   var setpoint = reading_of(:setpoint)
   first_undelivered = @first_undelivered()
   edit room = @rooms[at]
-  held = if room.selected is some((value, until)) and @now < until { value } else { none }
+  held = room.held(@now)
   match action {
     :interrogate => {
       reply = if room.reports.is_empty() { "confirmed" } else { "refused" }
@@ -313,6 +319,7 @@ fn World.act(edit self, at: Size, action: Action) {
     :select(value) => {
       reply = if is_possible(value) { "confirmed" } else { "refused" }
       room.selected = if is_possible(value) { (value, @now + 1s) } else { none }
+      room.has_selected_since_stop = true
       room.ask(select(value.kilowatts), ["setpoint {reply}"], @now)
     }
     :execute(value) => {
@@ -320,6 +327,9 @@ fn World.act(edit self, at: Size, action: Action) {
       if held == value and is_possible(value) {
         setpoint = 1000 * (value.kilowatts.to_int() else panic("not a number"))
         room.ask(execute(value.kilowatts), ["setpoint confirmed", "setpoint finished"], @now)
+        if value is :stop {
+          for edit any_room in @rooms { any_room.has_selected_since_stop = false }
+        }
       } else {
         room.ask(execute(value.kilowatts), ["setpoint refused"], @now)
       }
@@ -455,6 +465,21 @@ test "whatever two clients do, the rules hold as links are tested and given up" 
   steps: [(Bool, Action)],
 ) with Site = small_station(100_000) {
   _ = play(if tests_first { :test_first } else { :give_up_first }, steps, second)
+}
+
+// Generated steps seldom put one client's execute between the other's select and execute.
+test "after a stop, only a later select starts the battery, in any order of two clients' commands"
+    with Site = small_station(100_000) {
+  (mine, theirs) = (each(Value.all), each(Value.all))
+  var steps: List<(Bool, Action)> = [
+    (false, :operate(each(:stop, :discharge))),
+    (false, :select(mine)),
+    (false, each(:execute(mine), :cancel_selection)),
+  ]
+  selects_at = each(1..=3)
+  steps.insert(selects_at, (true, :select(theirs)))
+  steps.insert(each(selects_at + 1..=4), (true, :execute(theirs)))
+  _ = play(:never_reached, steps, :laptop)
 }
 
 test "an execute and an interrogation share a full window, in either order"
