@@ -26,6 +26,7 @@ None.
 12. While its connection lasts and transfer goes on, each point read gets exactly one answer, about
     the point that it asked for.
 13. A point read makes no event, and changes no setpoint or selection.
+14. After a stop, only a select that the station reads later can start the battery.
 
 ## Other rules
 **Commands**
@@ -34,8 +35,11 @@ None.
 - The rating and the charge are checked at the select, and again at the execute.
 - A selection also ends at any execute, another select (even a refused one), a deactivation or
   STOPDT. A command with the test bit, or with the wrong address or cause, leaves it alone.
-- A selection doesn't lock out other connections, and the latest execute wins. On its own
-  connection, any originator address may execute it.
+- A stop is an accepted execute that rounds to 0 W, even if the setpoint was already 0. It ends
+  every selection of any other power, on every connection, as if that had expired. Nothing is sent
+  for that.
+- Otherwise the execute that the station reads last wins. A selection doesn't lock out other
+  connections, and on its own connection, any originator address may execute it.
 - An execute is carried out as it arrives, even if it can't yet be confirmed. If the link then dies,
   the events on the next connection say what changed.
 - Once the flow has stopped at a limit of charge, it doesn't start again until the next execute.

@@ -14,8 +14,8 @@ fn at(elapsed: Duration) -> MonotonicTime { MonotonicTime.distant_past() + elaps
 fn Battery.command(edit self, kilowatts: F32) -> Bool {
   setpoint = Setpoint { kilowatt_bits: kilowatts.bits(), qualifier: 0 }
   var selector = Selector.new()
-  selector.select(setpoint, at(1s))
-  @execute(selector.execute(setpoint, at(0s)) else panic("it was selected"))
+  selector.select(setpoint, at(1s), stops: 0)
+  @execute(selector.execute(setpoint, at(0s), stops: 0) else panic("it was selected"))
 }
 
 test "each direction has its own rating" {

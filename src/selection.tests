@@ -14,12 +14,12 @@ expect kilowatts(F32.max_value()).watts() is none
 test "a selection is good for one execute, until the instant that it expires" {
   start = MonotonicTime.distant_past()
   var selector = Selector.new()
-  selector.select(kilowatts(5.0), start + 10s)
-  expect selector.execute(kilowatts(5.0), start + 9.999s) is not none
-  expect selector.execute(kilowatts(5.0), start + 9.999s) is none
+  selector.select(kilowatts(5.0), start + 10s, stops: 0)
+  expect selector.execute(kilowatts(5.0), start + 9.999s, stops: 0) is not none
+  expect selector.execute(kilowatts(5.0), start + 9.999s, stops: 0) is none
 
-  selector.select(kilowatts(5.0), start + 10s)
-  expect selector.execute(kilowatts(5.0), start + 10s) is none
+  selector.select(kilowatts(5.0), start + 10s, stops: 0)
+  expect selector.execute(kilowatts(5.0), start + 10s, stops: 0) is none
 }
 
 // The rest run the real main on a simulated network and clock.

@@ -83,19 +83,27 @@ pub fn Session.step(edit self, received: Frame?, now: MonotonicTime) -> List<Fra
       and now < held.expires
   }
 
+  // After a stop, only a later select starts the battery.
+  claim before Site.execute {
+    old @selector.selection is some(held) and has_outlasted_stops(held)
+  }
+
   // Only the bytes of a select make a selection, and it lasts for the timeout from now.
   claim if @selector.selection is some(held) and old @selector.selection != held {
     received is some(:numbered(_, _, payload))
       and asdu.is_select(payload, @settings.address, held.setpoint)
       and held.expires == now + @settings.select_timeout
+      and last Site.stop_count returned stops
+      and held.stops == stops
   }
 
-  // An execute that matches does reach the battery, which has first been brought up to date.
+  // Unless a stop has ended its selection, an execute that matches does reach the battery, which
+  // has first been brought up to date.
   claim if succeeds
       and received is some(:numbered(_, _, payload))
       and old @selector.selection is some(held) {
     if asdu.is_execute(payload, @settings.address, held.setpoint) and now < held.expires {
-      Site.execute called
+      Site.stop_count called and (Site.execute called or not has_outlasted_stops(held))
     }
   }
 
@@ -361,7 +369,8 @@ fn Session.answer(edit self, request: Request, now: MonotonicTime) {
     :select(setpoint) => @select(request, setpoint, now)
     :execute(setpoint) => @execute(request, setpoint, now)
     :cancel_selection => {
-      @outbox.reply(request, if @selector.is_selected(now) { :canceled } else { :not_canceled })
+      is_selected = @selector.is_selected(now, Site.stop_count())
+      @outbox.reply(request, if is_selected { :canceled } else { :not_canceled })
       @selector.clear()
     }
     :synchronize(time) => @synchronize(request, time)
@@ -375,12 +384,13 @@ fn Session.answer(edit self, request: Request, now: MonotonicTime) {
 fn Session.select(edit self, request: Request, setpoint: Setpoint, now: MonotonicTime) {
   @selector.clear()  // Even if this one is refused, the operator no longer wants the last.
   if not Site.allows(setpoint) { return @outbox.reply(request, :refused) }
-  @selector.select(setpoint, now + @settings.select_timeout)
+  @selector.select(setpoint, now + @settings.select_timeout, Site.stop_count())
   @outbox.reply(request, :confirmed)
 }
 
 fn Session.execute(edit self, request: Request, setpoint: Setpoint, now: MonotonicTime) {
-  permit = @selector.execute(setpoint, now) else return @outbox.reply(request, :refused)
+  permit =
+    @selector.execute(setpoint, now, Site.stop_count()) else return @outbox.reply(request, :refused)
   if not Site.execute(permit) { return @outbox.reply(request, :refused) }
   Log.line("the setpoint is now {setpoint.kilowatts()} kW")
   @outbox.reply(request, :confirmed)

@@ -1,6 +1,11 @@
 // The terms that a session's claims use. None of this is built.
 part of session
 
+// It's of 0 W, or the station has counted no stop since it was made.
+spec fn has_outlasted_stops(held: selection.Selection) -> Bool {
+  held.setpoint.watts() == 0 or (last Site.stop_count returned stops and stops == held.stops)
+}
+
 spec fn numbered_in(frames: [Frame]) -> [Frame] {
   frames.filter(outgoing => outgoing is :numbered(_, _, _))
 }

@@ -9,7 +9,7 @@ import ./battery { Battery, Totals }
 import ./events { Event, EventLog }
 import ./meter { Counter, Freeze, Meter, Period, is_dated }
 import ./points { Point, Reading }
-import ./selection { Permit, Setpoint }
+import ./selection { Permit, Setpoint, StopCount }
 import ./station_clock { StationClock }
 
 pub const event_added = tasks.Notify.new()
@@ -18,6 +18,7 @@ pub shared port Site = Station {
   snapshot,
   allows,
   execute,
+  stop_count,
   advance,
   set_clock,
   freeze,
@@ -30,7 +31,13 @@ pub shared port Site = Station {
 // More events than an execute, all that the battery then does by itself, and a stop can make.
 const reserve = 10_000
 
-pub type Station { battery: Battery, clock: StationClock, meter: Meter, events: EventLog }
+pub type Station {
+  battery: Battery,
+  clock: StationClock,
+  meter: Meter,
+  events: EventLog,
+  stops: StopCount = 0,
+}
   // There's always room for all that the battery may still do, so the backlog has a limit and the
   // events never run out of numbers.
   claim @most_events() <= @events.acknowledged + @events.capacity + reserve
@@ -55,6 +62,7 @@ pub type Station { battery: Battery, clock: StationClock, meter: Meter, events: 
   claim every method { @battery.limits == old @battery.limits }
   claim every method { battery.has_metered(old @battery, @battery) }
   claim every method except [advance, execute] { @battery == old @battery }
+  claim every method except [execute] { @stops == old @stops }
 
   // Only `set_clock` sets the clock.
   claim every method except [set_clock] { @clock.is_set == old @clock.is_set }
@@ -185,10 +193,20 @@ pub fn Station.execute(edit self, permit: Permit) -> Bool {
   claim if not result { @battery.setpoint == old @battery.setpoint }
   claim if permit.setpoint.watts() == 0 { result }  // The battery can always be stopped.
 
+  // Each stop is counted, even if the setpoint was already 0, and nothing else is.
+  claim @stops == (old @stops + if permit.setpoint.watts() == 0 { 1 } else { 0 }) % (1 << 64)
+
   before = @battery
   if not @allows(permit.setpoint) or not @battery.execute(permit) { return false }
+  if permit.setpoint.is_zero() { @stops = @stops +% 1 }
   record_changes(edit @events, before, @battery, @clock.time)
   true
+}
+
+pub fn Station.stop_count(self) -> StopCount {
+  claim result == @stops
+
+  @stops
 }
 
 fn record_changes(edit log: EventLog, before: Battery, after: Battery, time: Moment) {

@@ -19,8 +19,8 @@ pub fn small_station(event_capacity: Size, period: Period? = none) -> Station {
 fn Station.command(edit self, kilowatts: F32) -> Bool {
   setpoint = Setpoint { kilowatt_bits: kilowatts.bits(), qualifier: 0 }
   var selector = Selector.new()
-  selector.select(setpoint, start + 1s)
-  @execute(selector.execute(setpoint, start) else panic("it was selected"))
+  selector.select(setpoint, start + 1s, @stops)
+  @execute(selector.execute(setpoint, start, @stops) else panic("it was selected"))
 }
 
 fn Station.changes_from(self, first: Size) -> Text {
