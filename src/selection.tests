@@ -73,3 +73,40 @@ test "an execute that waited through a hold-up doesn't undo a later stop" with s
     expect room.ask([read_point(2002)]) == ["value 2002=0"]
   })
 }
+
+test "a select that waited through a hold-up past its timeout is refused, but a stop works"
+    with scenarios {
+  with_two_clients("--select-timeout 1s", (room, _) => {
+    hold_up(3.2s)
+    expect room.ask([select(500.0)]).is_empty()
+    wait(3s)
+    expect room.ask([execute(500.0)]).is_empty()
+    expect room.listen(300ms).map(describe) == ["setpoint refused", "setpoint refused"]
+    expect room.ask([read_point(2002)]) == ["value 2002=0"]
+
+    wait(1.3s)
+    expect room.command([select(500.0), execute(500.0)]) == ["confirmed", "confirmed", "finished"]
+
+    hold_up(3.2s)
+    expect room.ask([select(0.0), execute(0.0)]).is_empty()
+    expect room.listen(3.3s).map(describe)[..3] == accepted
+    expect room.ask([read_point(2002)]) == ["value 2002=0"]
+  })
+}
+
+test "a command that was abandoned in a long hold-up doesn't start the battery" with scenarios {
+  with_two_clients("", (room, _) => {
+    hold_up(20s)
+    expect room.ask([select(500.0), execute(500.0)]).is_empty()
+    wait(15s)
+    scenarios.close(room.name)
+    wait(7s)
+    expect ControlRoom.start("next").backlog.is_empty()
+
+    room = ControlRoom.start("room")
+    expect room.measurements() == "2001=50 2002=0 2003=0"
+    hold_up(3s)
+    expect room.ask([select(500.0), execute(500.0)]).is_empty()
+    expect room.listen(3.1s).map(describe)[..3] == accepted
+  })
+}

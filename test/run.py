@@ -388,6 +388,19 @@ def an_earlier_execute_does_not_undo_a_stop():
             assert room.measure(2002) == 0
 
 
+def an_abandoned_command_does_not_start_the_battery():
+    with station("--select-timeout 1s --capacity-kwh 100000000") as process:
+        room = Client()
+        room.drain()
+        with held_up(process, 1.5):
+            room.ask(setpoint(500, 0x80))
+            room.ask(setpoint(500, 0))
+            room.close()
+        time.sleep(0.2)
+        room = Client()
+        assert room.measure(2002) == room.measure(2003) == 0
+
+
 for check in [
     many_clients_see_a_discharge,
     events_are_kept_until_the_control_room_acknowledges_them,
@@ -403,6 +416,7 @@ for check in [
     the_most_point_reads_wait_behind_the_largest_backlog,
     a_dead_link_is_closed,
     an_earlier_execute_does_not_undo_a_stop,
+    an_abandoned_command_does_not_start_the_battery,
 ]:
     began = time.monotonic()
     check()
