@@ -110,3 +110,19 @@ test "a command that was abandoned in a long hold-up doesn't start the battery" 
     expect room.listen(3.1s).map(describe)[..3] == accepted
   })
 }
+
+test "whatever its timeout, a select is refused just in the second after a long hold-up"
+    with scenarios {
+  (timeout, length) = (each(200ms, 1s, 3s), each(800ms, 1.1s, 2.8s, 3.1s))
+  with_two_clients("--select-timeout {timeout.ms()}ms", (room, _) => {
+    hold_up(length)
+    ended = Clock.monotonic() + length
+    for since in [10ms, 900ms, 1.1s] {
+      wait(ended + since - Clock.monotonic())
+      reply = if length > 1s and length > timeout and since < 1s { "refused" } else { "confirmed" }
+      expected: List<Text> = ["setpoint {reply}", "setpoint {reply}", "setpoint confirmed"]
+      expect room.ask([select(-500.0), select(0.001), select(0.0004)]) == expected
+      if since == 10ms { room = ControlRoom.start("newcomer") }
+    }
+  })
+}

@@ -67,6 +67,7 @@ type Action =
   | test_link
   | confirm_test
   | pause(tenths: Tenths)
+  | hold_up(tenths: Tenths)
   | reconnect(starts: Bool)
 
 type Few = Int where 0 <= it <= 2
@@ -262,6 +263,7 @@ data World {
   now: MonotonicTime = MonotonicTime.distant_past(),
   delivered: Set<Size> = Set(),  // the events that the control room has acknowledged
   dead_links: Size = 0,
+  refuses_until: MonotonicTime = MonotonicTime.distant_past(),  // after a long hold-up
 }
 
 fn World.new(timers: Timers, second: Client = :control_room) -> World {
@@ -317,8 +319,9 @@ fn World.act(edit self, at: Size, action: Action) {
       room.ask([100, 1, 8, 0, 1, 0, 0, 0, 0, 20], ["interrogation {reply}"], @now)
     }
     :select(value) => {
-      reply = if is_possible(value) { "confirmed" } else { "refused" }
-      room.selected = if is_possible(value) { (value, @now + 1s) } else { none }
+      is_accepted = is_possible(value) and (value is :stop or @now >= @refuses_until)
+      reply = if is_accepted { "confirmed" } else { "refused" }
+      room.selected = if is_accepted { (value, @now + 1s) } else { none }
       room.has_selected_since_stop = true
       room.ask(select(value.kilowatts), ["setpoint {reply}"], @now)
     }
@@ -401,6 +404,11 @@ fn World.act(edit self, at: Size, action: Action) {
       Site.advance(@now)
       @settle()
     }
+    :hold_up(tenths) => {
+      @now += tenths * tick
+      if tenths > 10 { @refuses_until = @now + 1s }
+      Site.advance(@now)
+    }
     :reconnect(starts) => {
       room = Room.new(room.client, @timers, @now)
       if starts { @act(at, :start) }
@@ -480,6 +488,17 @@ test "after a stop, only a later select starts the battery, in any order of two 
   steps.insert(selects_at, (true, :select(theirs)))
   steps.insert(each(selects_at + 1..=4), (true, :execute(theirs)))
   _ = play(:never_reached, steps, :laptop)
+}
+
+test "selects are refused for exactly 1 s, even if a short hold-up follows the long one"
+    with Site = small_station(100_000) {
+  later: Tenths = each(0, 9, 10)
+  actions: List<Action> = [
+    :hold_up(each(10, 11)),
+    each(:pause(later), :hold_up(later)),
+    :operate(each(Value.all)),
+  ]
+  _ = play(:never_reached, actions.map(action => (false, action)))
 }
 
 test "an execute and an interrogation share a full window, in either order"
