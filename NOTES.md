@@ -40,6 +40,11 @@ None.
   for that.
 - Otherwise the execute that the station reads last wins. A selection doesn't lock out other
   connections, and on its own connection, any originator address may execute it.
+- For 1 s after a hold-up that was longer than both 1 s and the select timeout, any select that
+  doesn't round to 0 W is refused, on every connection. A hold-up is counted from the last reading
+  of the battery before it, so it may seem up to 100 ms longer than it was.
+- A select and an execute of 0 work whenever they're read. But a selection of 0 still expires, even
+  while its execute waits in a hold-up, by rule 1.
 - An execute is carried out as it arrives, even if it can't yet be confirmed. If the link then dies,
   the events on the next connection say what changed.
 - Once the flow has stopped at a limit of charge, it doesn't start again until the next execute.

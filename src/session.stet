@@ -97,6 +97,15 @@ pub fn Session.step(edit self, received: Frame?, now: MonotonicTime) -> List<Fra
       and held.stops == stops
   }
 
+  // Just after a long hold-up, only 0 W can be selected.
+  claim before Site.may_be_stale(timeout) {
+    timeout == old @settings.select_timeout and Site.advance(now) called
+  }
+
+  claim if @selector.selection is some(held) and old @selector.selection != held {
+    held.setpoint.watts() == 0 or last Site.may_be_stale returned false
+  }
+
   // Unless a stop has ended its selection, an execute that matches does reach the battery, which
   // has first been brought up to date.
   claim if succeeds
@@ -383,7 +392,8 @@ fn Session.answer(edit self, request: Request, now: MonotonicTime) {
 
 fn Session.select(edit self, request: Request, setpoint: Setpoint, now: MonotonicTime) {
   @selector.clear()  // Even if this one is refused, the operator no longer wants the last.
-  if not Site.allows(setpoint) { return @outbox.reply(request, :refused) }
+  is_suspect = not setpoint.is_zero() and Site.may_be_stale(@settings.select_timeout)
+  if is_suspect or not Site.allows(setpoint) { return @outbox.reply(request, :refused) }
   @selector.select(setpoint, now + @settings.select_timeout, Site.stop_count())
   @outbox.reply(request, :confirmed)
 }

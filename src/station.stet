@@ -7,6 +7,7 @@ part station_terms
 import tasks
 import ./battery { Battery, Totals }
 import ./events { Event, EventLog }
+import ./hold_ups { HoldUp, HoldUps }
 import ./meter { Counter, Freeze, Meter, Period, is_dated }
 import ./points { Point, Reading }
 import ./selection { Permit, Setpoint, StopCount }
@@ -20,6 +21,7 @@ pub shared port Site = Station {
   execute,
   stop_count,
   advance,
+  may_be_stale,
   set_clock,
   freeze,
   event,
@@ -36,6 +38,7 @@ pub type Station {
   clock: StationClock,
   meter: Meter,
   events: EventLog,
+  hold_ups: HoldUps,
   stops: StopCount = 0,
 }
   // There's always room for all that the battery may still do, so the backlog has a limit and the
@@ -63,6 +66,7 @@ pub type Station {
   claim every method { battery.has_metered(old @battery, @battery) }
   claim every method except [advance, execute] { @battery == old @battery }
   claim every method except [execute] { @stops == old @stops }
+  claim every method except [advance] { @hold_ups == old @hold_ups }
 
   // Only `set_clock` sets the clock.
   claim every method except [set_clock] { @clock.is_set == old @clock.is_set }
@@ -87,7 +91,13 @@ pub fn Station.new(battery: Battery, period: Period?, event_capacity: Size = 100
   var log = EventLog.new(event_capacity)
   log.add(:initialized)
   clock = StationClock.new(Clock.now(), battery.as_of)
-  Station { battery, clock, meter: Meter.new(period), events: log }
+  Station {
+    battery,
+    clock,
+    meter: Meter.new(period),
+    events: log,
+    hold_ups: HoldUps.new(battery.as_of),
+  }
 }
 
 pub fn Station.snapshot(self) -> Snapshot {
@@ -120,6 +130,14 @@ pub fn Station.advance(edit self, now: MonotonicTime) {
     has_frozen_boundaries(old @events, @events, old @meter, old @battery, old @clock, @clock.time)
   }
 
+  // Each gap of more than 1 s is remembered as a hold-up, until the next.
+  spec gap = now - old @hold_ups.last_awake
+  claim @hold_ups.last_awake == max(old @hold_ups.last_awake, now)
+  claim @hold_ups.latest
+    == if gap > 1s { HoldUp { length: gap, ended: now } } else { old @hold_ups.latest }
+
+  @hold_ups.note_awake(now)
+
   before = @battery
   clock_before = @clock
   @battery.advance(now)
@@ -131,6 +149,17 @@ pub fn Station.advance(edit self, now: MonotonicTime) {
   @clock.follow(Clock.now())
   record_jump(edit @events, edit @meter, @battery.totals, from, @clock.time)
   record_changes(edit @events, before, @battery, @clock.time)
+}
+
+// Whether a select that's read now may have waited past `timeout`. Call `advance` first, which is
+// what notices a hold-up.
+pub fn Station.may_be_stale(self, timeout: Duration) -> Bool {
+  claim result
+    == (@hold_ups.latest is some(last)
+      and last.length > timeout
+      and @hold_ups.last_awake < last.ended + 1s)
+
+  @hold_ups.may_be_stale(timeout)
 }
 
 // Call `advance` first, since the clock then reads `time` as of that instant.
