@@ -3,7 +3,11 @@ import ./selection { Selector }
 
 const start = MonotonicTime.distant_past()
 
-pub fn small_station(event_capacity: Size, period: Period? = none) -> Station {
+pub fn small_station(
+  event_capacity: Size,
+  period: Period? = none,
+  now: MonotonicTime = start,
+) -> Station {
   limits = Limits {
     capacity: 1,
     charge_rating: 100,
@@ -13,7 +17,7 @@ pub fn small_station(event_capacity: Size, period: Period? = none) -> Station {
     alarm_margin: 5,
   }
 
-  Station.new(Battery.new(limits, 50, start), period, event_capacity)
+  Station.new(Battery.new(limits, 50, now), period, event_capacity)
 }
 
 fn Station.command(edit self, kilowatts: F32) -> Bool {
@@ -74,6 +78,16 @@ test "a station that was held up freezes each boundary with that instant's total
   expect station.command(36.0)
   station.advance(start + 14.5s)
   expect station.freezes_from(1) == [(3, 25, 1), (6, 55, 2), (9, 85, 3), (12, 100, 4), (15, 100, 5)]
+}
+
+test "a hold-up just after the time is read isn't taken for a step of the machine's clock" {
+  first = Clock.now().seconds() + 1
+  var station = small_station(100, 1s, Clock.monotonic())
+  now = Clock.monotonic()
+  _ = tasks.sleep(3s)
+  station.advance(now)
+  station.advance(Clock.monotonic())
+  expect station.freezes_from(1) == [(first, 0, 1), (first + 1, 0, 2), (first + 2, 0, 3)]
 }
 
 test "a boundary that passes while too many events wait is never made up" {

@@ -7,6 +7,7 @@ import signal
 import socket
 import struct
 import subprocess
+import threading
 import time
 
 START, START_CONFIRMED, TEST, TEST_CONFIRMED = 0x07, 0x0B, 0x43, 0x83
@@ -141,6 +142,16 @@ class Client:
             if not frames:
                 return messages
             messages += [self.take_in(frame) for frame in frames]
+
+    def flood(self):
+        """Acknowledges nothing, as fast as it can, until the station closes the connection."""
+
+        def send():
+            with contextlib.suppress(OSError):
+                while True:
+                    self.socket.sendall(bytes.fromhex("68 04 01 00 00 00") * 10_000)
+
+        threading.Thread(target=send, daemon=True).start()
 
     def close(self):
         self.input.close()
@@ -401,6 +412,25 @@ def an_abandoned_command_does_not_start_the_battery():
         assert room.measure(2002) == room.measure(2003) == 0
 
 
+def a_busy_station_is_metered_exactly_through_hold_ups():
+    with station("--meter-period 1s --capacity-kwh 100000000 --t1 120s") as process:
+        room = Client()
+        room.operate(360)
+        room.drain()
+        room.frozen.clear()
+        Client("127.0.0.2").flood()
+        for seconds in [3.2] + [0.3] * 40:
+            time.sleep(0.01)
+            with held_up(process, seconds):
+                pass
+            room.drain()
+            assert room.frozen[-1][3] <= time.time()
+
+        _, first, number, began = room.frozen[1]
+        for second, frozen in enumerate(room.frozen[1::2]):
+            assert frozen == (4002, first + 100 * second, (number + second) % 32, began + second)
+
+
 for check in [
     many_clients_see_a_discharge,
     events_are_kept_until_the_control_room_acknowledges_them,
@@ -417,6 +447,7 @@ for check in [
     a_dead_link_is_closed,
     an_earlier_execute_does_not_undo_a_stop,
     an_abandoned_command_does_not_start_the_battery,
+    a_busy_station_is_metered_exactly_through_hold_ups,
 ]:
     began = time.monotonic()
     check()
