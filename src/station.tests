@@ -254,3 +254,63 @@ test "the freezes are those of a plain meter" (is_slow: Bool, steps: [Step]) {
     expect added.filter(event => event is :frozen(_, _)) == model.expected
   }
 }
+
+table Delay | length: Duration {
+  usual     | 1us
+  slight    | 300us
+  sub_tag   | 900us
+  preempted | 30ms
+  held_up   | 3.2s
+}
+
+// A machine on which time passes before each reading of either clock.
+shared type StallingMachine {
+  delays: List<Delay> = [],
+  elapsed: Duration = 5ms,
+  booted: Moment = Moment.epoch(),
+}
+
+StallingMachine is Clock {
+  fn monotonic_micros(edit self) -> Int {
+    @elapsed += (@delays.pop() else Delay.usual).length
+    @elapsed.micros()
+  }
+
+  fn monotonic(edit self) -> MonotonicTime { start + @monotonic_micros() * 1us }
+
+  fn now(edit self) -> Moment { @booted + @monotonic_micros() * 1us }
+}
+
+test "wherever the machine stalls, each boundary is frozen once, on time, with its own totals" (
+  delays: List<Delay>,
+) with Clock = StallingMachine {} {
+  limits = Limits { ..small_station(1).battery.limits, capacity: 100_000, discharge_rating: 3600 }
+  Clock.delays = delays
+  began = Clock.monotonic()
+  var station = Station.new(Battery.new(limits, 50, began), 1s)
+  expect station.command(3600.0)  // a watt-hour each millisecond
+  for _ in delays {
+    station.advance(Clock.monotonic())
+    expect station.freezes_from(1).all(((second, _, _)) => second <= Clock.elapsed.seconds())
+  }
+
+  Clock.elapsed = (Clock.elapsed.seconds() + 2) * 1s + 1ms
+  station.advance(Clock.monotonic())
+  freezes = station.freezes_from(1)
+  (first, total, _) = freezes[0]
+  expect first == (began - start).seconds() + 1
+  expect 0 <= total - (start + first * 1s - began).ms() <= 1  // A time tag is no finer than that.
+  expect freezes == List.filled_by(
+    Clock.elapsed.seconds() + 1 - first,
+    i => (first + i, total + 1000 * i, (i + 1) % 32),
+  )
+}
+
+test "wherever the machine stalls, a step of its clock is still a jump" (delays: List<Delay>)
+    with Clock = StallingMachine {} {
+  var station = small_station(100, 24h, Clock.monotonic())
+  Clock.delays = delays
+  Clock.booted += 72h
+  station.advance(Clock.monotonic())
+  expect station.freezes_from(1) == [(72h.seconds(), 0, 1)]
+}
