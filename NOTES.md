@@ -27,6 +27,8 @@ None.
     the point that it asked for.
 13. A point read makes no event, and changes no setpoint or selection.
 14. After a stop, only a select that the station reads later can start the battery.
+15. While events have room and no clock is set or stepped, each boundary is frozen once, with that
+    instant's totals, however busy or held up the station is.
 
 ## Other rules
 **Commands**

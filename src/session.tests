@@ -260,14 +260,14 @@ fn Room.ask(edit self, message: Payload, replies: [Text], now: MonotonicTime) {
 data World {
   timers: Timers,
   rooms: List<Room> = [],
-  now: MonotonicTime = MonotonicTime.distant_past(),
+  now: MonotonicTime,
   delivered: Set<Size> = Set(),  // the events that the control room has acknowledged
   dead_links: Size = 0,
   refuses_until: MonotonicTime = MonotonicTime.distant_past(),  // after a long hold-up
 }
 
 fn World.new(timers: Timers, second: Client = :control_room) -> World {
-  var world = World { timers }
+  var world = World { timers, now: Clock.monotonic() }
   for at, client in [Client.control_room, second] {
     world.rooms.push(Room.new(client, timers, world.now))
     world.act(at, :start)

@@ -11,7 +11,7 @@ import ./hold_ups { HoldUp, HoldUps }
 import ./meter { Counter, Freeze, Meter, Period, is_dated }
 import ./points { Point, Reading }
 import ./selection { Permit, Setpoint, StopCount }
-import ./station_clock { StationClock }
+import ./station_clock { StationClock, machine_time_at }
 
 pub const event_added = tasks.Notify.new()
 
@@ -90,7 +90,7 @@ pub fn Station.new(battery: Battery, period: Period?, event_capacity: Size = 100
 
   var log = EventLog.new(event_capacity)
   log.add(:initialized)
-  clock = StationClock.new(Clock.now(), battery.as_of)
+  clock = StationClock.new(machine_time_at(battery.as_of), battery.as_of)
   Station {
     battery,
     clock,
@@ -118,15 +118,17 @@ pub fn Station.snapshot(self) -> Snapshot {
 }
 
 pub fn Station.advance(edit self, now: MonotonicTime) {
-  // The energy that flows depends on elapsed time alone, and so does a clock that has been set.
+  // The energy that flows depends on elapsed time alone. So does the clock, if it has been set or
+  // the machine's agrees with it about that same instant.
   claim @battery == (old @battery).at(now)
   claim @clock.as_of == max(old @clock.as_of, now)
-  claim if @clock.is_set {
+  claim last machine_time_at(instant) returned _ and instant == @clock.as_of
+  claim if @clock.is_set or agrees_with_machine(old @clock) {
     @clock.time == old @clock.time + (@clock.as_of - old @clock.as_of)
   }
 
-  // Once it's set, just the boundaries that it reaches are frozen.
-  claim if @clock.is_set {
+  // Then just the boundaries that it reaches are frozen.
+  claim if @clock.is_set or agrees_with_machine(old @clock) {
     has_frozen_boundaries(old @events, @events, old @meter, old @battery, old @clock, @clock.time)
   }
 
@@ -146,7 +148,7 @@ pub fn Station.advance(edit self, now: MonotonicTime) {
   proof battery.totals_rise(before, min(clock_before.instant_of(@clock.time), now), now)
 
   from = @clock.time
-  @clock.follow(Clock.now())
+  @clock.follow(machine_time_at(@clock.as_of))
   record_jump(edit @events, edit @meter, @battery.totals, from, @clock.time)
   record_changes(edit @events, before, @battery, @clock.time)
 }

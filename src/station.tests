@@ -1,13 +1,10 @@
 import ./battery { Limits }
 import ./selection { Selector }
 
-const start = MonotonicTime.distant_past()
+// A test's own clock stands still unless it waits.
+fn after(elapsed: Duration) -> MonotonicTime { Clock.monotonic() + elapsed }
 
-pub fn small_station(
-  event_capacity: Size,
-  period: Period? = none,
-  now: MonotonicTime = start,
-) -> Station {
+pub fn small_station(event_capacity: Size, period: Period? = none) -> Station {
   limits = Limits {
     capacity: 1,
     charge_rating: 100,
@@ -17,14 +14,14 @@ pub fn small_station(
     alarm_margin: 5,
   }
 
-  Station.new(Battery.new(limits, 50, now), period, event_capacity)
+  Station.new(Battery.new(limits, 50, Clock.monotonic()), period, event_capacity)
 }
 
 fn Station.command(edit self, kilowatts: F32) -> Bool {
   setpoint = Setpoint { kilowatt_bits: kilowatts.bits(), qualifier: 0 }
   var selector = Selector.new()
-  selector.select(setpoint, start + 1s, @stops)
-  @execute(selector.execute(setpoint, start, @stops) else panic("it was selected"))
+  selector.select(setpoint, @clock.as_of + 1s, @stops)
+  @execute(selector.execute(setpoint, @clock.as_of, @stops) else panic("it was selected"))
 }
 
 fn Station.changes_from(self, first: Size) -> Text {
@@ -40,11 +37,11 @@ test "each reading that changes makes one event" {
   var station = small_station(100)
   expect station.command(36.0) and station.command(36.0)
   expect station.changes_from(1) == "discharging=1 power=36000 setpoint=36000"
-  station.advance(start + 10ms)
-  station.advance(start + 1s)
+  station.advance(after(10ms))
+  station.advance(after(1s))
   expect station.changes_from(4) == "charge=49000"
-  station.advance(start + 1h)
-  station.advance(start + 2h)
+  station.advance(after(1h))
+  station.advance(after(2h))
   expect station.changes_from(5) == "discharging=0 charge_low=1 empty=1 charge=40000 power=0"
 }
 
@@ -76,13 +73,13 @@ test "a station that was held up freezes each boundary with that instant's total
   var station = small_station(100, 3s)
   station.set_clock(Moment.epoch() + 500ms)
   expect station.command(36.0)
-  station.advance(start + 14.5s)
+  station.advance(after(14.5s))
   expect station.freezes_from(1) == [(3, 25, 1), (6, 55, 2), (9, 85, 3), (12, 100, 4), (15, 100, 5)]
 }
 
 test "a hold-up just after the time is read isn't taken for a step of the machine's clock" {
   first = Clock.now().seconds() + 1
-  var station = small_station(100, 1s, Clock.monotonic())
+  var station = small_station(100, 1s)
   now = Clock.monotonic()
   _ = tasks.sleep(3s)
   station.advance(now)
@@ -94,20 +91,20 @@ test "a boundary that passes while too many events wait is never made up" {
   var station = small_station(7, 1s)
   station.set_clock(Moment.epoch())
   expect station.command(3.6)
-  station.advance(start + 5s)
+  station.advance(after(5s))
   station.set_clock(Moment.epoch() + 60s)
   expect station.freezes_from(1) == [(1, 1, 1), (2, 2, 2)]
 
   waiting = station.event_count()
   expect station.acknowledge(waiting)
-  station.advance(start + 6s)
+  station.advance(after(6s))
   expect station.freezes_from(waiting) == [(61, 6, 3)]
 }
 
 test "a station that's held up for a year stops freezing at the largest backlog" {
   var station = small_station(100_000, 1s)
   station.set_clock(Moment.epoch())
-  station.advance(start + 365 * 24h)
+  station.advance(after(365 * 24h))
   expect station.event_count() == 100_001
   expect station.freezes_from(99_999) == [(50_000, 0, 50_000 % 32)]
 }
@@ -117,18 +114,18 @@ test "the boundary that was last frozen comes again only after another" {
   for seconds in [0, 20, 5, 25] { station.set_clock(Moment.from_seconds(seconds)) }
   expect station.freeze()
   station.set_clock(Moment.from_seconds(19))
-  station.advance(start + 2s)
+  station.advance(after(2s))
   expect station.freezes_from(1) == [(20, 0, 1), (25, 0, 2)]
 
   station.set_clock(Moment.from_seconds(9))
-  station.advance(start + 13s)
+  station.advance(after(13s))
   expect station.freezes_from(5) == [(10, 0, 3), (20, 0, 4)]
 }
 
 test "a jump back that lands exactly on a boundary doesn't freeze it" {
   var station = small_station(100, 10s)
   for seconds in [0, 30, 10] { station.set_clock(Moment.from_seconds(seconds)) }
-  station.advance(start + 10s)
+  station.advance(after(10s))
   expect station.freezes_from(1) == [(30, 0, 1), (20, 0, 2)]
 }
 
@@ -143,7 +140,7 @@ test "as the events run out of numbers, the battery can still run down and be st
   last_count = events.max_count - reserve
   var station = Station { ..small_station(100), events: events.log_after(last_count) }
   expect station.command(36.0) and not station.command(20.0) and not station.freeze()
-  for tenths in 0..=100 { station.advance(start + tenths * 100ms) }
+  for tenths in 0..=100 { station.advance(after(tenths * 100ms)) }
   expect station.command(0.0)
   expect station.changes_from(station.event_count() - 3) == "charge=40000 power=0 setpoint=0"
   expect station.event_count() == last_count + 108
@@ -222,7 +219,7 @@ type Step =
 
 test "the freezes are those of a plain meter" (is_slow: Bool, steps: [Step]) {
   period = if is_slow { 2s } else { 1s }
-  var station = small_station(model_capacity, period), now = start
+  var station = small_station(model_capacity, period), now = Clock.monotonic()
   var model = Model { period_ms: period.ms(), is_adjusted: true }
   station.set_clock(Moment.epoch())
   for step in steps {
@@ -263,6 +260,8 @@ table Delay | length: Duration {
   held_up   | 3.2s
 }
 
+const boot = MonotonicTime.distant_past()
+
 // A machine on which time passes before each reading of either clock.
 shared type StallingMachine {
   delays: List<Delay> = [],
@@ -276,7 +275,7 @@ StallingMachine is Clock {
     @elapsed.micros()
   }
 
-  fn monotonic(edit self) -> MonotonicTime { start + @monotonic_micros() * 1us }
+  fn monotonic(edit self) -> MonotonicTime { boot + @monotonic_micros() * 1us }
 
   fn now(edit self) -> Moment { @booted + @monotonic_micros() * 1us }
 }
@@ -298,8 +297,8 @@ test "wherever the machine stalls, each boundary is frozen once, on time, with i
   station.advance(Clock.monotonic())
   freezes = station.freezes_from(1)
   (first, total, _) = freezes[0]
-  expect first == (began - start).seconds() + 1
-  expect 0 <= total - (start + first * 1s - began).ms() <= 1  // A time tag is no finer than that.
+  expect first == (began - boot).seconds() + 1
+  expect 0 <= total - (boot + first * 1s - began).ms() <= 1  // A time tag is no finer than that.
   expect freezes == List.filled_by(
     Clock.elapsed.seconds() + 1 - first,
     i => (first + i, total + 1000 * i, (i + 1) % 32),
@@ -308,7 +307,7 @@ test "wherever the machine stalls, each boundary is frozen once, on time, with i
 
 test "wherever the machine stalls, a step of its clock is still a jump" (delays: List<Delay>)
     with Clock = StallingMachine {} {
-  var station = small_station(100, 24h, Clock.monotonic())
+  var station = small_station(100, 24h)
   Clock.delays = delays
   Clock.booted += 72h
   station.advance(Clock.monotonic())

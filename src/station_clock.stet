@@ -2,6 +2,9 @@
 // runs on by elapsed time alone. No timer and no flow of energy goes by it.
 must not panic
 
+// A difference from the machine's clock that's finer than a time tag is no step.
+const least_step = 1ms
+
 // It reads `time` at the instant `as_of`.
 pub type StationClock {
   pub readonly time: Moment,
@@ -27,8 +30,19 @@ pub fn StationClock.set(edit self, time: Moment) {
   @is_set = true
 }
 
-// Takes up a step of the machine's clock. The machine's two clocks are never read at quite the same
-// instant, so a difference that's finer than a time tag is no step.
+// Takes up a step of the machine's clock, which read `machine_time` at the instant `as_of`.
 pub fn StationClock.follow(edit self, machine_time: Moment) {
-  if not @is_set and (machine_time - @time).abs() >= 1ms { @time = machine_time }
+  if not @is_set and (machine_time - @time).abs() >= least_step { @time = machine_time }
+}
+
+// What the machine's clock, as it's now set, read at `instant`. The answer is never ahead, and is
+// behind by too little to be taken for a step.
+pub fn machine_time_at(instant: MonotonicTime) -> Moment {
+  // The station can be held up between any two readings, and then it takes them again.
+  loop {
+    earliest = Clock.monotonic()
+    time = Clock.now()
+    latest = Clock.monotonic()
+    if latest - earliest < least_step / 2 { return time - (latest - instant) }
+  }
 }

@@ -47,6 +47,12 @@ spec fn has_only_frozen(was: EventLog, log: EventLog) -> Bool {
     and every number in was.count..log.count { log.get(number) is some(:frozen(_, _)) }
 }
 
+// The machine's clock was last found within 1 ms of what `clock` runs on to by that instant.
+spec fn agrees_with_machine(clock: StationClock) -> Bool {
+  last machine_time_at(instant) returned time
+    and (time - (clock.time + (instant - clock.as_of))).abs() < 1ms
+}
+
 // As `clock` ran on to `to`, each new freeze was of a boundary that it reached, with the totals of
 // that instant. Unless events ran short of room, no boundary that was due was left out.
 spec fn has_frozen_boundaries(

@@ -27,7 +27,7 @@ pub fn handle_connection(edit connection: Connection, settings: Settings) fails 
   // The session is given only what has just been read from this connection, and the clock's time.
   claim before Session.step(_, received, now) {
     (received is none or last take_frame returned taken and taken == received)
-      and last Clock.monotonic returned time
+      and last read_clock returned time
       and time == now
   }
 
@@ -49,7 +49,7 @@ pub fn handle_connection(edit connection: Connection, settings: Settings) fails 
   // that it was last offered.
   claim before Connection.wait_for_more_input_or(_, _, timeout, _) {
     last link.Link.next_deadline returned deadline
-      and last Clock.monotonic returned time
+      and last read_clock returned time
       and (timeout == deadline - time or (timeout < deadline - time and is_socket_full()))
   }
 
@@ -61,14 +61,14 @@ pub fn handle_connection(edit connection: Connection, settings: Settings) fails 
     Net.write_some,
   ]
 
-  var session = Session.new(settings, connection.address(), Clock.monotonic())
+  var session = Session.new(settings, connection.address(), read_clock())
   var sender = Sender.new()
   loop {
     invariant sender.unsent.is_empty() == not is_socket_full()
 
     connection.mark_idle()
     if listener.is_draining() { fail :draining }
-    until_timer = session.link.next_deadline() - Clock.monotonic()
+    until_timer = session.link.next_deadline() - read_clock()
     woken_by = connection.wait_for_more_input_or(
       station.event_added,
       if sender.unsent.is_empty() { until_timer } else { min(until_timer, write_retry) },
@@ -78,7 +78,7 @@ pub fn handle_connection(edit connection: Connection, settings: Settings) fails 
     // A busy peer's waits never time out, so every step looks at the timers.
     frames = {
       received = if woken_by is :input { take_frame(edit connection) } else { none }
-      session.step(received, Clock.monotonic())
+      session.step(received, read_clock())
     } catch e {
       return Log.line("closing a connection: {e}")
     }
@@ -88,6 +88,13 @@ pub fn handle_connection(edit connection: Connection, settings: Settings) fails 
       return Log.line("closing a connection: it keeps sending, and has stopped reading")
     }
   }
+}
+
+// The station reads the clock too, so the claims above need a name for the connection's readings.
+fn read_clock() -> MonotonicTime {
+  claim last Clock.monotonic returned time and time == result
+
+  Clock.monotonic()
 }
 
 spec fn is_socket_full() -> Bool {
