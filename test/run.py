@@ -102,6 +102,7 @@ class Client:
         return message
 
     def take_in(self, frame):
+        assert frame is not None, "the station closed the connection"
         assert struct.unpack_from("<H", frame)[0] == self.received % 32768 * 2
         self.received += 1
         message = frame[4:]
@@ -138,10 +139,11 @@ class Client:
             # What an acknowledgment releases comes before the confirmation of a test after it.
             self.acknowledge()
             self.send_frame(TEST, 0)
-            frames = list(iter(self.read_frame, bytes([TEST_CONFIRMED, 0, 0, 0])))
-            if not frames:
+            frames = iter(self.read_frame, bytes([TEST_CONFIRMED, 0, 0, 0]))
+            more = [self.take_in(frame) for frame in frames]
+            if not more:
                 return messages
-            messages += [self.take_in(frame) for frame in frames]
+            messages += more
 
     def flood(self):
         """Acknowledges nothing, as fast as it can, until the station closes the connection."""
@@ -431,6 +433,30 @@ def a_busy_station_is_metered_exactly_through_hold_ups():
             assert frozen == (4002, first + 100 * second, (number + second) % 32, began + second)
 
 
+def an_acknowledgment_counts_behind_other_frames():
+    with station("--t1 2s --t2 1s --w 32767 --capacity-kwh 100000000") as process:
+        clients = {reads: Client() for reads in (1, 1000, 4000)}
+        assert all(client.read_message() == INITIALIZED for client in clients.values())
+        with held_up(process, 2.5):
+            for reads, client in clients.items():
+                for _ in range(reads):
+                    client.ask(read_point(2001))
+                client.acknowledge()
+        for reads, client in clients.items():
+            assert len(client.drain()) == reads
+
+
+def a_flood_that_acknowledges_nothing_is_closed():
+    with station("--t1 2s --t2 1s"):
+        began = time.monotonic()
+        client = Client()
+        assert client.read_message() == INITIALIZED
+        client.flood()
+        with contextlib.suppress(ConnectionResetError):
+            assert client.read_frame() is None
+        assert 2 <= time.monotonic() - began < 10
+
+
 for check in [
     many_clients_see_a_discharge,
     events_are_kept_until_the_control_room_acknowledges_them,
@@ -448,6 +474,8 @@ for check in [
     an_earlier_execute_does_not_undo_a_stop,
     an_abandoned_command_does_not_start_the_battery,
     a_busy_station_is_metered_exactly_through_hold_ups,
+    an_acknowledgment_counts_behind_other_frames,
+    a_flood_that_acknowledges_nothing_is_closed,
 ]:
     began = time.monotonic()
     check()
