@@ -1,4 +1,5 @@
 import cli
+import sim
 import server/scenarios { wait }
 import ./control_room { ControlRoom, describe, execute, hold_up, read_point, select }
 import ./main { with_fresh_server }
@@ -101,5 +102,100 @@ test "a peer that keeps sending without acknowledging is closed at t1" with scen
     }
 
     expect Clock.monotonic() - began >= 2s
+  })
+}
+
+table Crowd | size: Size {
+  nothing   | 0
+  one       | 1
+  few       | 9
+  many      | 1000  // more than one read of the socket takes
+}
+
+type ByteOfFrame = Int where 0 <= it < 6
+
+test "after a hold-up past t1, a link is open just if its whole answer had reached the station" (
+  owes_test: Bool,
+  has_freezes: Bool,  // Then events wake the connection too.
+  ahead: Crowd,
+  are_tests_ahead: Bool,
+  sent_early: ByteOfFrame,
+  is_cut_short: Bool,
+) with scenarios {
+  period = if has_freezes { "--meter-period 1s" } else { "" }
+  with_fresh_server("--t1 2s --t2 1s --t3 500ms {period}", () => {
+    var room = ControlRoom.start("a")
+    if owes_test {
+      expect room.acknowledge() == [] and room.listen(500ms) == [:control(:test)]
+    }
+
+    filler: Frame = if are_tests_ahead {
+      :control(:test)
+    } else {
+      :acknowledgment(room.acknowledged)
+    }
+
+    answer: Frame = if owes_test { :control(:test_confirmed) } else { :acknowledgment(1) }
+    var bytes = (List.filled(ahead.size, filler) + [answer]).flat_map(sent => sent.encode())
+    if is_cut_short { bytes.truncate(bytes.size - 1) }
+
+    _ = scenarios.write_bytes(room.name, bytes[..sent_early], 10ms)
+    hold_up(2.5s)
+    _ = scenarios.write_bytes(room.name, bytes[sent_early..], 10ms)
+    frames = room.listen(2.6s)
+    expect room.is_closed == is_cut_short
+    if are_tests_ahead and not is_cut_short {
+      expect frames.count(received => received == :control(:test_confirmed)) == ahead.size
+    }
+  })
+}
+
+// Holds the station up for longer than t1, just after one of its readings of the clock.
+shared port Stall = Countdown { arm, is_due }
+
+type Countdown { readings_left: Int = -1 }
+
+fn Countdown.arm(edit self, readings: Int) { @readings_left = readings }
+
+fn Countdown.is_due(edit self) -> Bool {
+  @readings_left -= 1
+  @readings_left == 0
+}
+
+data StallingClock {}
+
+StallingClock is Clock {
+  fn now(self) -> Moment { Clock.now() }
+
+  fn monotonic_micros(self) -> Int { Clock.monotonic_micros() }
+
+  fn monotonic(self) -> MonotonicTime {
+    time = Clock.monotonic()
+    if Stall.is_due() { sim.block_core(16s) }
+    time
+  }
+}
+
+fn serve_with_stall() -> u8 {
+  with Clock = StallingClock {} { serve() }
+}
+
+test "wherever a connection is held up, a peer that answers in time isn't taken for dead"
+    with scenarios, Site = small_station(100), Stall = Countdown {} {
+  scenarios.run(serve_with_stall, settings: ["--listen", "127.0.0.1:8090"], () => {
+    var room = ControlRoom.start("a")
+    Stall.arm(each(1..=60))
+
+    // It answers each frame and test a second or so after it comes.
+    var frames = room.submit([read_point(2001)])
+    for _ in 0..60 {
+      later = room.listen(1s)
+      expect not room.is_closed
+      if frames.has(:control(:test)) { _ = room.send([:control(:test_confirmed)]) }
+      if frames.any(received => received is :numbered(_, _, _)) { _ = room.acknowledge() }
+      frames = later
+    }
+
+    expect room.received == 2
   })
 }
