@@ -29,6 +29,7 @@ None.
 14. After a stop, only a select that the station reads later can start the battery.
 15. While events have room and no clock is set or stepped, each boundary is frozen once, with that
     instant's totals, however busy or held up the station is.
+16. A dead link is closed, and one that acknowledges in time is never taken for dead.
 
 ## Other rules
 **Commands**
@@ -121,6 +122,9 @@ None.
   a stop.
 - So is one that stalls for t1 partway through a frame, that leaves 10,000 replies waiting, or that
   is owed an event that the control room has acknowledged elsewhere and 100,000 more have followed.
+- An acknowledgment, or a test's confirmation, counts if it has reached the station when t1 is found
+  to have run out. The frames ahead of it are handled as usual. Without one, the link is closed once
+  no whole frame is waiting, or once the station has read as much as its socket could then hold.
 - A control room that's slow to read is still heard, and its timers run as usual. A frame's t1
   includes any wait for room in the socket, so k shouldn't be more than it can read in t1. It's
   closed if more than 256 KB, plus 255 bytes for each of k frames, is waiting for that room.

@@ -195,8 +195,8 @@ pub fn Link.send(edit self, take payload: Payload, events: Size, now: MonotonicT
   :numbered(number, @next_to_receive, payload)
 }
 
-// No timer has run out with nothing done about it.
-pub spec fn Link.is_on_time(self, now: MonotonicTime) -> Bool {
+// No timer has run out with nothing done about it, except t1 while the answer may be waiting.
+pub spec fn Link.is_on_time(self, now: MonotonicTime, is_catching_up: Bool) -> Bool {
   may_wait = @in_flight.first() is not some(_) or @is_within_t1(@in_flight[0].at, now)
   may_owe = if @owed is some(owed) {
     now < owed.since + @settings.ack_delay and owed.count < @settings.receive_window
@@ -204,8 +204,8 @@ pub spec fn Link.is_on_time(self, now: MonotonicTime) -> Bool {
     true
   }
 
-  may_wait and may_owe and match @test_sent {
-    some(tested) => tested == now or @is_within_t1(tested, now)
+  (may_wait or is_catching_up) and may_owe and match @test_sent {
+    some(tested) => tested == now or @is_within_t1(tested, now) or is_catching_up
     none => now < @last_heard + @settings.idle_time
   }
 }
@@ -215,12 +215,15 @@ spec fn Link.is_within_t1(self, sent: MonotonicTime, now: MonotonicTime) -> Bool
 }
 
 // Returns the acknowledgment and the link-control frames that are due. None of them waits for room
-// in the window.
-pub fn Link.due_frames(edit self, now: MonotonicTime) -> List<Frame> fails Fault {
-  // The link is given up just when its oldest frame or its test has waited for t1.
-  claim fails
-    == ((old @in_flight.first() is some(sent) and now >= sent.at + @settings.reply_timeout)
-      or (old @test_sent is some(tested) and now >= tested + @settings.reply_timeout))
+// in the window. `is_catching_up` is whether frames that have arrived may yet answer in time.
+pub fn Link.due_frames(edit self, now: MonotonicTime, is_catching_up: Bool = false) -> List<Frame>
+    fails Fault {
+  // The link is given up just when its oldest frame or its test has waited for t1, and the answer
+  // can't be waiting to be read.
+  spec t1 = old @settings.reply_timeout
+  spec is_overdue = (old @in_flight.first() is some(sent) and now >= sent.at + t1)
+    or (old @test_sent is some(tested) and now >= tested + t1)
+  claim fails == (is_overdue and not is_catching_up)
 
   // Nothing that has waited for t2 goes unacknowledged, and nor do w frames.
   claim if succeeds and old @owed is some(owed) {
@@ -235,7 +238,7 @@ pub fn Link.due_frames(edit self, now: MonotonicTime) -> List<Frame> fails Fault
   }
 
   claim if succeeds {
-    @is_on_time(now) and result.all(due => due is not :numbered(_, _, _))
+    @is_on_time(now, is_catching_up) and result.all(due => due is not :numbered(_, _, _))
   }
 
   // It stops t2 only by acknowledging, and starts t1 only by testing.
@@ -251,7 +254,9 @@ pub fn Link.due_frames(edit self, now: MonotonicTime) -> List<Frame> fails Fault
       and @transfer == if is_done { :stopped } else { old @transfer }
   }
 
-  if @reply_deadline() is some(deadline) and now >= deadline { fail Fault.no_reply }
+  if @reply_deadline() is some(deadline) and now >= deadline and not is_catching_up {
+    fail Fault.no_reply
+  }
 
   var frames = List<Frame>()
   if @is_ack_due(now) {

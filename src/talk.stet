@@ -1,7 +1,8 @@
 // Runs one connection: it moves frames between the socket and the session, and keeps time for it.
+import sockets { Sockets }
 import server/listener { Connection, EndReason }
-import ./frame { Frame }
 import ./link
+import ./receiver { Receiver }
 import ./sender { Sender }
 import ./session { Session, Settings }
 import ./station
@@ -26,9 +27,16 @@ pub fn listener_options(settings: Settings) -> listener.Options {
 pub fn handle_connection(edit connection: Connection, settings: Settings) fails EndReason {
   // The session is given only what has just been read from this connection, and the clock's time.
   claim before Session.step(_, received, now) {
-    (received is none or last take_frame returned taken and taken == received)
+    (received is none or last Receiver.take_frame returned taken and taken == received)
       and last read_clock returned time
       and time == now
+  }
+
+  // Only the receiver puts off giving up, and it looks at the socket after that time was read.
+  claim before Session.step(_, _, now, is_catching_up) {
+    last Receiver.is_catching_up(_, _, _, time) returned answer
+      and time == now
+      and answer == is_catching_up
   }
 
   // Only this connection's own address makes it the control room.
@@ -58,11 +66,13 @@ pub fn handle_connection(edit connection: Connection, settings: Settings) fails 
   claim never uses network except [
     Connection.address,
     Connection.wait_for_more_input_or,
+    Net.peek,
     Net.write_some,
+    Sockets.get_option,
   ]
 
   var session = Session.new(settings, connection.address(), read_clock())
-  var sender = Sender.new()
+  var receiver = Receiver.new(), sender = Sender.new()
   loop {
     invariant sender.unsent.is_empty() == not is_socket_full()
 
@@ -77,8 +87,10 @@ pub fn handle_connection(edit connection: Connection, settings: Settings) fails 
 
     // A busy peer's waits never time out, so every step looks at the timers.
     frames = {
-      received = if woken_by is :input { take_frame(edit connection) } else { none }
-      session.step(received, read_clock())
+      received = if woken_by is :input { receiver.take_frame(edit connection) } else { none }
+      now = read_clock()
+      is_catching_up = receiver.is_catching_up(connection, session.link.reply_deadline(), now)
+      session.step(received, now, is_catching_up)
     } catch e {
       return Log.line("closing a connection: {e}")
     }
@@ -99,18 +111,6 @@ fn read_clock() -> MonotonicTime {
 
 spec fn is_socket_full() -> Bool {
   last Net.write_some(_, offered) returned :sent(size) and size < offered.size
-}
-
-fn take_frame(edit connection: Connection) -> Frame? {
-  // A frame's bytes are taken from the stream, so none is read twice.
-  claim if succeeds and result is some(received) {
-    (old connection.consumed).is_prefix_of(connection.consumed)
-      and frame.is_encoding(connection.consumed[old connection.consumed.size..], received)
-  }
-
-  (received, size) = try frame.decode(connection.buffered())
-  connection.skip(size)
-  received
 }
 
 // The protocol has no message for the end of a connection, so only the log says why it ended.

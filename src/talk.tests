@@ -2,6 +2,7 @@ import cli
 import sim
 import server/scenarios { wait }
 import ./control_room { ControlRoom, describe, execute, hold_up, read_point, select }
+import ./frame { Frame }
 import ./main { with_fresh_server }
 import ./options { Options }
 import ./station { Site, small_station }
