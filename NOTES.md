@@ -125,6 +125,8 @@ None.
 - An acknowledgment, or a test's confirmation, counts if it has reached the station when t1 is found
   to have run out. The frames ahead of it are handled as usual. Without one, the link is closed once
   no whole frame is waiting, or once the station has read as much as its socket could then hold.
+- t1 starts just after a frame or a test is first offered to the socket, so a hold-up in the midst
+  of sending it doesn't count against the peer.
 - A control room that's slow to read is still heard, and its timers run as usual. A frame's t1
   includes any wait for room in the socket, so k shouldn't be more than it can read in t1. It's
   closed if more than 256 KB, plus 255 bytes for each of k frames, is waiting for that room.

@@ -36,17 +36,18 @@ pub type Link {
   claim @in_flight.size <= @settings.send_window
   claim every method { @settings == old @settings }
 
-  // No timer is put back while it runs. Only an arrival ends the wait for a frame's
-  // acknowledgment, or the silence that t3 measures.
+  // No timer is put back while it runs, which for t1 is from `note_written`. Only an arrival ends
+  // the wait for a frame's acknowledgment, or the silence that t3 measures.
   claim every method {
     if old @owed is some(was) and @owed is some(owed) { owed.since == was.since }
   }
-  claim every method {
+  claim every method except [note_written] {
     if old @test_sent is some(was) and @test_sent is some(tested) { tested == was }
   }
-  claim every method except [receive, release] {
-    (old @in_flight).items().is_prefix_of(@in_flight.items()) and @last_heard == old @last_heard
+  claim every method except [receive, release, note_written] {
+    (old @in_flight).items().is_prefix_of(@in_flight.items())
   }
+  claim every method except [receive, release] { @last_heard == old @last_heard }
   claim every method except [receive, release] { @events_delivered == old @events_delivered }
 
 // Each of these ends the connection.
@@ -193,6 +194,26 @@ pub fn Link.send(edit self, take payload: Payload, events: Size, now: MonotonicT
   @in_flight.push_back(Sent { at: now, events })
   @owed = none
   :numbered(number, @next_to_receive, payload)
+}
+
+// Starts t1 afresh for `frames`, which are the newest and have just been offered to the socket. The
+// station may have been held up since it made them, and the peer couldn't answer meanwhile.
+pub fn Link.note_written(edit self, frames: [Frame], now: MonotonicTime) {
+  require frames.count(written => written is :numbered(_, _, _)) <= @in_flight.size
+
+  // No earlier frame's or test's t1 is touched.
+  spec older = old @in_flight.size - frames.count(written => written is :numbered(_, _, _))
+  claim @in_flight.size == old @in_flight.size
+  claim every i in 0..@in_flight.size {
+    was = (old @in_flight)[i]
+    @in_flight[i] == if i < older { was } else { Sent { at: now, events: was.events } }
+  }
+
+  claim @test_sent == if frames.has(:control(:test)) { now } else { old @test_sent }
+
+  count = frames.count(written => written is :numbered(_, _, _))
+  for i in @in_flight.size - count..@in_flight.size { @in_flight[i].at = now }
+  if frames.has(:control(:test)) { @test_sent = now }
 }
 
 // No timer has run out with nothing done about it, except t1 while the answer may be waiting.

@@ -110,3 +110,19 @@ test "events count as delivered only when their frame is acknowledged" {
   link.hear(:acknowledgment(1))
   expect link.events_delivered == 41
 }
+
+test "t1 runs from when a frame or a test is written, which puts back no earlier one's" {
+  var link = started()
+  _ = link.send([1], 0, at(0s))
+  second = link.send([1], 0, at(1s))
+  link.note_written([:control(:test_confirmed), second], at(9s))
+  expect link.reply_deadline() == at(15s)
+  link.hear(:acknowledgment(1), 10s)
+  expect link.reply_deadline() == at(24s)
+
+  link.hear(:acknowledgment(2), 10s)
+  due = link.due_frames(at(30s))
+  link.note_written(due, at(50s))
+  link.note_written([:control(:test_confirmed)], at(60s))
+  expect link.reply_deadline() == at(65s)
+}

@@ -314,6 +314,10 @@ fn Session.fill_window(edit self, now: MonotonicTime) -> List<Frame> {
   frames
 }
 
+pub fn Session.note_written(edit self, frames: [Frame], now: MonotonicTime) {
+  @link.note_written(frames, now)
+}
+
 pub fn Session.can_send_event(self) -> Bool {
   @link.can_send() and @outbox.next_event < Site.event_count()
 }

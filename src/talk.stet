@@ -53,6 +53,14 @@ pub fn handle_connection(edit connection: Connection, settings: Settings) fails 
         and written == frames)
   }
 
+  // t1 starts afresh only for what the last step returned, and by the clock.
+  claim before Session.note_written(_, written, now) {
+    last Session.step returned frames
+      and frames == written
+      and last read_clock returned time
+      and time == now
+  }
+
   // A wait lasts just until the link's next timer. It's only shorter if the socket didn't take all
   // that it was last offered.
   claim before Connection.wait_for_more_input_or(_, _, timeout, _) {
@@ -96,6 +104,7 @@ pub fn handle_connection(edit connection: Connection, settings: Settings) fails 
     }
 
     sender.write(connection.socket, frames)
+    session.note_written(frames, read_clock())
     if sender.unsent.size > max_unsent(settings) {
       return Log.line("closing a connection: it keeps sending, and has stopped reading")
     }

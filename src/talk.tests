@@ -185,6 +185,7 @@ test "wherever a connection is held up, a peer that answers in time isn't taken 
     with scenarios, Site = small_station(100), Stall = Countdown {} {
   scenarios.run(serve_with_stall, settings: ["--listen", "127.0.0.1:8090"], () => {
     var room = ControlRoom.start("a")
+    expect room.backlog == ["initialized"] and room.acknowledge().is_empty()
     Stall.arm(each(1..=60))
 
     // It answers each frame and test a second or so after it comes.
