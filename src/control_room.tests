@@ -77,6 +77,13 @@ pub fn ControlRoom.submit(edit self, messages: [Payload]) -> List<Frame> {
   @send(frames)
 }
 
+// Sends a message in no time, and leaves what comes back for the next call.
+pub fn ControlRoom.post(edit self, message: Payload) {
+  bytes = Frame.numbered(@sent % 32_768, @acknowledged % 32_768, message).encode()
+  @sent += 1
+  expect write_bytes_until(@name, bytes, 0s, _ => true).bytes().is_empty()
+}
+
 // Like `ask`, but it keeps the window open, and leaves out all but the replies to setpoints.
 pub fn ControlRoom.command(edit self, messages: [Payload]) -> List<Text> {
   (@ask(messages) + @drain()).filter_map(

@@ -1,6 +1,6 @@
 // These tests read points from the real main, on a simulated network and clock.
 import tasks
-import server/scenarios
+import server/scenarios { wait }
 import ./asdu { hex }
 import ./control_room {
   ControlRoom, describe, execute, interrogation, messages, read_point, select,
@@ -22,6 +22,23 @@ test "a point read's only answer is the value" {
     expect messages(room.submit([hex("66 01 05 00 01 00 d1 07 00")]))
       == [hex("0d 01 05 00 01 00 d1 07 00 00 00 48 42 00")]
     expect room.acknowledge().is_empty() and room.listen(1s).is_empty()
+  })
+}
+
+test "a point read brings the battery up to date, between two of the station's readings" {
+  with_fresh_server("--capacity-kwh 1", () => {
+    var room = ControlRoom.start("a")
+    expect room.command([select(360.0)]) == ["confirmed"]
+
+    wait(Clock.now().round_down(1s) + 1.01s - Clock.now())  // A reading falls on each second.
+    room.post(execute(360.0))
+    wait(50ms)
+    expect room.ask([read_point(2001)]).last_items(4) == [
+      "event 2003=360",
+      "event 2001=49.5",
+      "value 2001=49.5",
+      "event 2001=49.1",  // the next reading
+    ]
   })
 }
 

@@ -174,6 +174,9 @@ pub fn Session.step(
     }
   }
 
+  // No value or report is read from a battery that hasn't first been brought up to date.
+  claim before Site.snapshot { Site.advance(now) called }
+
   // Good or bad, a point read operates nothing.
   claim if received is some(:numbered(_, _, payload)) and payload is [102, ..] {
     @selector.selection == old @selector.selection
