@@ -5,6 +5,8 @@ import sockets { Sockets }
 import server/listener { Connection, EndReason }
 import ./frame { Frame }
 
+const largest_packet = 64 << 10
+
 // All that had reached the station at `as_of` is within the connection's first `end` bytes.
 data Backlog { as_of: MonotonicTime, end: Int }
 
@@ -48,9 +50,9 @@ fn has_input(connection: Connection) -> Bool {
 }
 
 // The system doesn't say how much a socket holds, only how much it can. Linux lets it hold up to
-// twice the size that's given here.
+// twice the size that's given here, and one more packet.
 fn most_bytes_waiting(connection: Connection) -> Int fails EndReason {
   :ok(:number(size)) =
     Sockets.get_option(connection.socket, :receive_buffer) else fail EndReason.aborted
-  connection.buffered_size() + 2 * size
+  connection.buffered_size() + 2 * size + largest_packet
 }
