@@ -35,14 +35,15 @@ pub fn StationClock.follow(edit self, machine_time: Moment) {
   if not @is_set and (machine_time - @time).abs() >= least_step { @time = machine_time }
 }
 
-// What the machine's clock, as it's now set, read at `instant`. The answer is never ahead, and is
-// behind by too little to be taken for a step.
+// What the machine's clock, as it's now set, read at the past `instant`. The answer is never ahead,
+// and is behind by too little to be taken for a step.
 pub fn machine_time_at(instant: MonotonicTime) -> Moment {
   // The station can be held up between any two readings, and then it takes them again.
+  var earliest = instant
   loop {
-    earliest = Clock.monotonic()
     time = Clock.now()
     latest = Clock.monotonic()
     if latest - earliest < least_step / 2 { return time - (latest - instant) }
+    earliest = latest
   }
 }

@@ -79,14 +79,16 @@ pub fn handle_connection(edit connection: Connection, settings: Settings) fails 
     Sockets.get_option,
   ]
 
-  var session = Session.new(settings, connection.address(), read_clock())
+  var now = read_clock()
+  var session = Session.new(settings, connection.address(), now)
   var receiver = Receiver.new(), sender = Sender.new()
   loop {
     invariant sender.unsent.is_empty() == not is_socket_full()
+    invariant last read_clock returned time and time == now
 
     connection.mark_idle()
     if listener.is_draining() { fail :draining }
-    until_timer = session.link.next_deadline() - read_clock()
+    until_timer = session.link.next_deadline() - now
     woken_by = connection.wait_for_more_input_or(
       station.event_added,
       if sender.unsent.is_empty() { until_timer } else { min(until_timer, write_retry) },
@@ -104,7 +106,8 @@ pub fn handle_connection(edit connection: Connection, settings: Settings) fails 
     }
 
     sender.write(connection.socket, frames)
-    session.note_written(frames, read_clock())
+    now = read_clock()
+    session.note_written(frames, now)
     if sender.unsent.size > max_unsent(settings) {
       return Log.line("closing a connection: it keeps sending, and has stopped reading")
     }
