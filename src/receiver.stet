@@ -35,6 +35,11 @@ pub fn Receiver.is_catching_up(
   deadline: MonotonicTime?,
   now: MonotonicTime,
 ) -> Bool fails EndReason {
+  // A link isn't kept open for a socket that has nothing in it.
+  claim if succeeds and result and connection.buffered().is_empty() {
+    last Net.peek returned :has_input
+  }
+
   due = deadline else return false
   if now < due or not has_input(connection) { return false }
   if @backlog is some(backlog) and due <= backlog.as_of { return @bytes_taken < backlog.end }

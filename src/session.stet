@@ -90,6 +90,10 @@ pub fn Session.step(
   }
 
   // After a stop, only a later select starts the battery.
+  claim if @selector.selection is some(held) and old @selector.selection != held {
+    last Site.stop_count returned stops and held.stops == stops
+  }
+
   claim before Site.execute {
     old @selector.selection is some(held) and has_outlasted_stops(held)
   }
@@ -99,8 +103,6 @@ pub fn Session.step(
     received is some(:numbered(_, _, payload))
       and asdu.is_select(payload, @settings.address, held.setpoint)
       and held.expires == now + @settings.select_timeout
-      and last Site.stop_count returned stops
-      and held.stops == stops
   }
 
   // Just after a long hold-up, only 0 W can be selected.
@@ -293,6 +295,11 @@ fn Session.fill_window(edit self, now: MonotonicTime) -> List<Frame> {
   }
 
   claim if succeeds { result.size == items_chosen() }
+  claim if succeeds and @link.can_send() {
+    last Site.snapshot returned latest
+      and @outbox.next_event == latest.event_count
+      and not @outbox.has_point_read()
+  }
 
   // An outbox that's new, and at the station's first event, sends that first.
   spec is_at_beginning = (old @link).can_send() and old @outbox == Outbox.new(first_event: 0)

@@ -46,12 +46,7 @@ pub fn handle_connection(edit connection: Connection, settings: Settings) fails 
   }
 
   // What a step returns goes to the sender before the next step.
-  claim before Session.step {
-    Session.step never called
-      or (last Session.step returned frames
-        and last Sender.write(_, _, written) returned _
-        and written == frames)
-  }
+  claim before Session.step { is_last_step_written() }
 
   // t1 starts afresh only for what the last step returned, and by the clock.
   claim before Session.note_written(_, written, now) {
@@ -84,6 +79,7 @@ pub fn handle_connection(edit connection: Connection, settings: Settings) fails 
   var receiver = Receiver.new(), sender = Sender.new()
   loop {
     invariant sender.unsent.is_empty() == not is_socket_full()
+    invariant is_last_step_written()
     invariant last read_clock returned time and time == now
 
     connection.mark_idle()
@@ -119,6 +115,13 @@ fn read_clock() -> MonotonicTime {
   claim last Clock.monotonic returned time and time == result
 
   Clock.monotonic()
+}
+
+spec fn is_last_step_written() -> Bool {
+  Session.step never called
+    or (last Session.step returned frames
+      and last Sender.write(_, _, written) returned _
+      and written == frames)
 }
 
 spec fn is_socket_full() -> Bool {
