@@ -106,6 +106,19 @@ test "a peer that keeps sending without acknowledging is closed at t1" with scen
   })
 }
 
+test "a link catches up after each of many hold-ups, with more in all than its socket holds"
+    with scenarios {
+  with_fresh_server("--t1 2s --t2 1s", () => {
+    var room = ControlRoom.start("a")
+    for count in 1..=30 {
+      hold_up(2.5s)
+      _ = room.send(List.filled(3000, Frame.acknowledgment(count - 1)))
+      expect room.acknowledge().is_empty() and room.listen(2.6s).is_empty()
+      expect room.ask([read_point(2001)]) == ["value 2001=50"]
+    }
+  })
+}
+
 table Crowd | size: Size {
   nothing   | 0
   one       | 1
