@@ -1,7 +1,9 @@
 # Notes
 
 ## Open questions
-None.
+- Should a selection of 0 outlast a hold-up? "A stop always works", but if 0 is selected before a
+  hold-up and its execute isn't read until the selection has expired, rule 1 refuses it. The station
+  keeps rule 1, and a new select and execute of 0 work at once.
 
 ## Rules that must always hold
 1. The power setpoint changes only when I execute the value that I selected, on the same
@@ -46,8 +48,6 @@ None.
 - For 1 s after a hold-up that was longer than both 1 s and the select timeout, any select that
   doesn't round to 0 W is refused, on every connection. A hold-up is counted from the last reading
   of the battery before it, so it may seem up to 100 ms longer than it was.
-- A select and an execute of 0 work whenever they're read. But a selection of 0 still expires, even
-  while its execute waits in a hold-up, by rule 1.
 - An execute is carried out as it arrives, even if it can't yet be confirmed. If the link then dies,
   the events on the next connection say what changed.
 - Once the flow has stopped at a limit of charge, it doesn't start again until the next execute.

@@ -65,6 +65,21 @@ A freeze takes both totals at one instant, and makes an event of each. With `--m
 any whole seconds that divide 24 hours, the station also freezes at each boundary of that period,
 counted from midnight UTC on its clock. NOTES.md has the finer rules.
 
+## Stops and hold-ups
+A *stop* is an accepted execute that rounds to 0 W. It ends every connection's selection of any other
+power, so only a select that the station reads later can start the battery.
+
+If the machine stalls, the station afterward makes each freeze that it missed, and reads what has
+reached it before it gives a link up for dead. For 1 s after a hold-up that was longer than both 1 s
+and the select timeout, it refuses to select any power but 0. It can't tell when a frame arrived, so
+there are limits:
+- **Frames that wait on different connections may be read in any order.** The execute that's read
+  last wins. So a select and its execute that were both sent before a stop can still start the
+  battery, if both are read after it.
+- **Any other command, a synchronization included, counts from when the station reads it.** A
+  synchronization that waited 5 s leaves the clock 5 s slow. A select and an execute that waited
+  through a shorter hold-up are carried out, even if their client has gone.
+
 ## What's proved
 The numbers are those of the rules in NOTES.md. A *step* is all that the station does for one
 connection when a frame arrives or the connection is woken. Each proof covers one step, or one
@@ -83,9 +98,10 @@ The rules share these gaps, which are only tested:
 1. **Select before execute.** The setpoint changes only for a real execute: this station, address
    3001, an activation, with no test bit and no select bit. It has to repeat the value and qualifier
    of a select on the same connection, before its timeout. An execute or STOPDT ends the selection.
-   While the selection is held, an execute that matches is carried out if the rating, the charge and
-   the room for events allow it. That a select is accepted, that its selection lasts until the
-   timeout, that a deactivation ends it, and turning the float into watts are only tested.
+   While the selection is held, and no stop has ended it, an execute that matches is carried out if
+   the rating, the charge and the room for events allow it. That a select is accepted, that its
+   selection lasts until the timeout, that a deactivation ends it, and turning the float into watts
+   are only tested.
 2. **The battery's limits.** The setpoint is always within the rating and the charge within its
    limits, and no power is drawn from an empty battery or pushed into a full one. Time alone changes
    the power only by stopping it at a limit.
@@ -93,12 +109,13 @@ The rules share these gaps, which are only tested:
    and hold their place in a window of k until they're acknowledged. STOPDT is confirmed just when
    none is left. Frames are written to the socket once and in order, in the standard's framing, and
    what doesn't fit is kept for the next try.
-4. **The timers.** t1 runs from when a frame or a test was sent, t2 from the first frame that the
-   station hasn't yet acknowledged, and t3 from the last frame that it took in. Nothing else puts
-   them back. However full the window or the socket is, each step acknowledges at w frames or t2,
-   tests at t3 and gives up at t1. A connection asks to sleep exactly until the next of those, or
-   for less if its socket is full. That it wakes on time and not needlessly, that a full socket is
-   soon tried again, and that a dead link's socket is closed are only tested.
+4. **The timers.** t1 runs from when a frame or a test was first offered to the socket, t2 from the
+   first frame that the station hasn't yet acknowledged, and t3 from the last frame that it took in.
+   Nothing else puts them back. However full the window or the socket is, each step acknowledges at
+   w frames or t2 and tests at t3, and it gives up at t1 as rule 16 says. A connection asks to sleep
+   exactly until the next of those, or for less if its socket is full. That it wakes on time and not
+   needlessly, that a full socket is soon tried again, that t1 leaves out a hold-up just before the
+   write, and that a dead link's socket is closed are only tested.
 5. **No event is lost while the station runs.** Each reading that changes gets an event, which is
    kept until the control room acknowledges the frame that carried it. A connection begins at the
    first event that the control room hasn't acknowledged, and sends them in order, skipping none. No
@@ -131,24 +148,36 @@ The rules share these gaps, which are only tested:
     tested.
 12. **Each good point read gets one answer,** in the order asked. It has that point's value as of
     the read's turn, the point's type, and the read's cause, originator and addresses. No step
-    leaves a read waiting while transfer is started and the window has room. That the battery is
-    first brought up to date as the read arrives is neither proved nor tested.
+    leaves a read waiting while transfer is started and the window has room. The battery is brought
+    up to date before any value or report is read.
 13. **A point read operates nothing.** Good or bad, it leaves the selection as it was, and doesn't
     execute a setpoint, set the clock or command a freeze. Time that has passed may still make
     events as it arrives.
+14. **Only a later select undoes a stop.** The station counts each stop, modulo 2^64, and nothing
+    else. A power other than 0 is executed only if that count is what it was at the select.
+15. **Each boundary is frozen, however the station is held up.** See "A period's boundaries" below.
+16. **Only a dead link is closed at t1.** A link is given up just when t1 has run out and its
+    connection isn't catching up with its input. One that has no input isn't catching up. That
+    catching up reaches every frame that had arrived, and that it ends under a flood, are only
+    tested.
+
+**After a hold-up.** The station remembers the latest gap of more than 1 s between its readings of
+the battery. For 1 s after that, if it was longer than the select timeout, only 0 W can be selected.
 
 **Freezes.** A freeze makes two events, 4001 first, with one tag and the next number. Each has its
 total in whole watt-hours modulo 2^31, and the carry bit just if that has wrapped. Moving the clock
 by more than 1 s marks the meter, and a freeze takes that mark as its adjusted bit. That the mark
 lasts until the next freeze is only tested.
 
-**A period's boundaries are proved only once the control room has set the clock.** Until then, a
-busy station that's held up can skip a boundary, repeat one or give it the wrong totals, as
-REVIEWS.md shows. Once it's set, for the years 1970 to 9999 and while events have room:
+**A period's boundaries.** These hold for the years 1970 to 9999 and while events have room, if the
+clock has been set or the machine's is found within 1 ms of it:
 - As the clock runs on, each boundary is frozen, with its own tag and that instant's totals. That
   none is frozen twice on the way is only tested.
-- A jump forward freezes just the last boundary that it reaches.
+- Setting the clock forward freezes just the last boundary that it reaches.
 - In both cases, the boundary that was last frozen is left out.
+
+That no hold-up is taken for a step of the machine's clock, and that a real step is a jump, are only
+tested.
 
 **No panics.** Nothing in what the connections share can panic, and no bytes can make the frame or
 message parsers panic. Running out of memory isn't covered.
@@ -162,14 +191,15 @@ program at its largest sizes (test/run.py). Two clients, of which one may not be
 also take generated steps, which include stops, starts, deactivations and silences past t1 and t3.
 They predict every reply, whose turn each numbered frame is, and when each acknowledgment, test and
 closing is due. Generated commands, pauses and settings also compare the freezes with those of a
-plain meter that goes a millisecond at a time. The station hasn't been tried against another
-vendor's implementation.
+plain meter that goes a millisecond at a time. Hold-ups are among the generated steps. They're also
+put between any two readings of a clock, and made in the built program by SIGSTOP. The station
+hasn't been tried against another vendor's implementation.
 
 ## The code, in src/
 | Files | Job |
 |-|-|
-| main, options, talk, sender | the command line, the listener and each connection's socket |
+| main, options, talk, receiver, sender | the command line, the listener and each connection's socket |
 | frame, asdu, points | the bytes on the wire, and the points |
 | session, link, selection, outbox | one connection's rules |
-| station, battery, meter, station_clock, events | what the connections share |
+| station, battery, meter, station_clock, hold_ups, events | what the connections share |
 | session_terms, station_terms | the terms that a session's claims and the station's use |

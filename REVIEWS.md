@@ -1,4 +1,6 @@
 # Reviews
+The three bugs below have been fixed, and so has the abandoned command in question 9. The owner has
+settled the other questions as the program stands.
 
 ## 2027-01-06, at 84cd455
 I drove the built station over real sockets, with a client of my own, and found one bug.
