@@ -66,8 +66,8 @@ any whole seconds that divide 24 hours, the station also freezes at each boundar
 counted from midnight UTC on its clock. NOTES.md has the finer rules.
 
 ## Stops and hold-ups
-A *stop* is an accepted execute that rounds to 0 W. It ends every connection's selection of any other
-power, so only a select that the station reads later can start the battery.
+A *stop* is an accepted execute that rounds to 0 W. It ends every connection's selection of any
+other power, so only a select that the station reads later can start the battery.
 
 If the machine stalls, the station afterward makes each freeze that it missed, and reads what has
 reached it before it gives a link up for dead. For 1 s after a hold-up that was longer than both 1 s
@@ -109,13 +109,13 @@ The rules share these gaps, which are only tested:
    and hold their place in a window of k until they're acknowledged. STOPDT is confirmed just when
    none is left. Frames are written to the socket once and in order, in the standard's framing, and
    what doesn't fit is kept for the next try.
-4. **The timers.** t1 runs from when a frame or a test was first offered to the socket, t2 from the
-   first frame that the station hasn't yet acknowledged, and t3 from the last frame that it took in.
-   Nothing else puts them back. However full the window or the socket is, each step acknowledges at
-   w frames or t2 and tests at t3, and it gives up at t1 as rule 16 says. A connection asks to sleep
-   exactly until the next of those, or for less if its socket is full. That it wakes on time and not
-   needlessly, that a full socket is soon tried again, that t1 leaves out a hold-up just before the
-   write, and that a dead link's socket is closed are only tested.
+4. **The timers.** t1 runs from when a frame or a test was sent, t2 from the first frame that the
+   station hasn't yet acknowledged, and t3 from the last frame that it took in. No later step puts
+   them back. However full the window or the socket is, each step acknowledges at w frames or t2 and
+   tests at t3, and it gives up at t1 as rule 16 says. A connection asks to sleep exactly until the
+   next of those, or for less if its socket is full. That it wakes on time and not needlessly, that
+   a full socket is soon tried again, that t1 leaves out a hold-up just before the write, and that a
+   dead link's socket is closed are only tested.
 5. **No event is lost while the station runs.** Each reading that changes gets an event, which is
    kept until the control room acknowledges the frame that carried it. A connection begins at the
    first event that the control room hasn't acknowledged, and sends them in order, skipping none. No
