@@ -213,7 +213,6 @@ pub fn Link.note_written(edit self, frames: [Frame], now: MonotonicTime) {
 
   count = frames.count(written => written is :numbered(_, _, _))
   for i in @in_flight.size - count..@in_flight.size {
-    invariant @in_flight.size == old @in_flight.size
     invariant every j in 0..@in_flight.size {
       was = (old @in_flight)[j]
       @in_flight[j] == if older <= j < i { Sent { at: now, events: was.events } } else { was }

@@ -326,6 +326,9 @@ fn Session.fill_window(edit self, now: MonotonicTime) -> List<Frame> {
 
 pub fn Session.note_written(edit self, frames: [Frame], now: MonotonicTime) {
   @link.note_written(frames, now)
+
+  // Each frame still vouches for the same events.
+  prove every i, sent in @link.in_flight { sent.events == (old @link).in_flight[i].events }
 }
 
 pub fn Session.can_send_event(self) -> Bool {

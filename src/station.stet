@@ -145,6 +145,8 @@ pub fn Station.advance(edit self, now: MonotonicTime) {
   @battery.advance(now)
   @clock.advance(now)
   record_boundaries(edit @events, edit @meter, before, clock_before, @clock.time)
+
+  // No boundary's totals are above those of now.
   proof battery.totals_rise(before, min(clock_before.instant_of(@clock.time), now), now)
 
   from = @clock.time
