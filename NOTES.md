@@ -1,10 +1,5 @@
 # Notes
 
-## Open questions
-- Should a selection of 0 outlast a hold-up? "A stop always works", but if 0 is selected before a
-  hold-up and its execute isn't read until the selection has expired, rule 1 refuses it. The station
-  keeps rule 1, and a new select and execute of 0 work at once.
-
 ## Rules that must always hold
 1. The power setpoint changes only when I execute the value that I selected, on the same
    connection, before the selection expires. One selection is good for one execute.
@@ -40,6 +35,8 @@
 - The rating and the charge are checked at the select, and again at the execute.
 - A selection also ends at any execute, another select (even a refused one), a deactivation or
   STOPDT. A command with the test bit, or with the wrong address or cause, leaves it alone.
+- A selection of 0 expires like any other, even while its execute waits through a hold-up. A new
+  select and execute of 0 work at once.
 - A stop is an accepted execute that rounds to 0 W, even if the setpoint was already 0. It ends
   every selection of any other power, on every connection, as if that had expired. Nothing is sent
   for that.
