@@ -1,7 +1,5 @@
-import codec
 import ./battery
-
-pub fn hex(text: Str) -> Payload { codec.from_hex(text.replace(" ", "")) else panic("not hex") }
+import ./testing/wire { hex, readings }
 
 fn request(text: Str) -> Request { parse(hex(text), 0x0102) }
 

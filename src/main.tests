@@ -1,26 +1,14 @@
 // These tests run the real main on a simulated network and clock.
 import tasks
 import server/scenarios { checkpoint, run_command, send_sigterm, wait, write_bytes }
-import ./control_room {
-  ControlRoom, describe, execute, freeze, interrogation, read_totals, select, setpoint_command,
-}
 import ./frame
+import ./testing/clients { ControlRoom }
+import ./testing/scenes { expect_answers, with_fresh_server, with_server }
+import ./testing/wire {
+  describe, execute, freeze, interrogation, read_totals, select, setpoint_command,
+}
 
 with scenarios
-
-pub fn with_fresh_server(flags: Str, scene: fn()) {
-  scenarios.run(main, settings: "--listen 127.0.0.1:8090 {flags}".words().list(), scene)
-}
-
-// An earlier connection has already acknowledged the end of initialization.
-pub fn with_server(flags: Str, scene: fn()) {
-  with_fresh_server(flags, () => {
-    var earlier = ControlRoom.start("earlier")
-    expect earlier.backlog == ["initialized"] and earlier.acknowledge().is_empty()
-    scenarios.close(earlier.name)
-    scene()
-  })
-}
 
 test "a test frame is confirmed, even if it arrives in pieces" {
   with_server("", () => {
@@ -533,15 +521,6 @@ test "an alarm gets through while commands are always outstanding" {
     }
 
     expect lines.has("event 1003=1") and lines.has("event 1005=1")
-  })
-}
-
-// Sends all the commands at once, and then acknowledges each frame in turn.
-pub fn expect_answers(commands: [frame.Payload], expected: [Text]) {
-  with_fresh_server("--k 1 --capacity-kwh 100000000", () => {
-    var room = ControlRoom.start("a")
-    expect room.backlog == ["initialized"] and room.acknowledge().is_empty()
-    expect room.ask(commands) + room.drain() == expected
   })
 }
 

@@ -1,11 +1,11 @@
 import time
 import server/scenarios { move_clock, wait }
-import ./asdu { hex }
-import ./control_room {
-  ControlRoom, describe, execute, freeze, in_june, read_totals, select, synchronize,
-}
 import ./frame { Frame }
-import ./main { with_fresh_server, with_server }
+import ./testing/clients { ControlRoom }
+import ./testing/scenes { with_fresh_server, with_server }
+import ./testing/wire {
+  describe, execute, freeze, hex, in_june, messages, read_totals, select, synchronize, time_tags,
+}
 
 with scenarios
 
@@ -69,7 +69,7 @@ test "a freeze is tagged by the clock, wakes every connection, and leaves a sele
     expect room.ask([select(1.0), synchronize(noon), freeze]).size == 6
     frames = watcher.listen(10ms)
     expect frames.map(describe) == ["frozen 4001=0/41", "frozen 4002=0/41"]
-    expect control_room.time_tags(frames) == [noon, noon]
+    expect time_tags(frames) == [noon, noon]
     expect room.command([execute(1.0)]) == ["confirmed", "finished"]
   })
 }
@@ -79,7 +79,7 @@ test "a read gives the running totals until there's a freeze, and then the lates
     var room = ControlRoom.start("a")
     run_until(edit room, 5000.0, "event 1005=1")
     run_until(edit room, -5000.0, "event 1006=1")
-    expect control_room.messages(room.submit([hex("65 01 06 00 01 00 00 00 00 05")])) == [
+    expect messages(room.submit([hex("65 01 06 00 01 00 00 00 00 05")])) == [
       hex("65 01 07 00 01 00 00 00 00 05"),
       hex("0f 02 25 00 01 00 a1 0f 00 20 03 00 00 00 a2 0f 00 90 01 00 00 00"),
       hex("65 01 0a 00 01 00 00 00 00 05"),
@@ -120,7 +120,7 @@ test "a total wraps at 2^31 watt-hours" {
 // Describes each frozen total, after the time of day in its tag.
 fn tagged(frames: [Frame]) -> List<Text> {
   found = frames.filter(received => describe(received).starts_with("frozen"))
-  tags = control_room.time_tags(found)
+  tags = time_tags(found)
   List.filled_by(found.size, i => {
     "{time.format_ms(tags[i])[11..23]} {describe(found[i]).trim_prefix("frozen ")}"
   })
@@ -166,7 +166,7 @@ test "until it's set, the boundaries follow the machine's clock, and its steps a
     midnight = Clock.now().round_down(24h) + 72h
     move_clock(midnight - 1s - Clock.now())
     frames = room.listen(2s)
-    expect control_room.time_tags(frames) == [midnight - 24h, midnight - 24h, midnight, midnight]
+    expect time_tags(frames) == [midnight - 24h, midnight - 24h, midnight, midnight]
     expect frames.map(describe).last_items(3)
       == ["frozen 4002=0/01", "frozen 4001=0/02", "frozen 4002=0/02"]
     move_clock(-2s)

@@ -1,11 +1,9 @@
 // These tests read points from the real main, on a simulated network and clock.
 import tasks
 import server/scenarios { wait }
-import ./asdu { hex }
-import ./control_room {
-  ControlRoom, describe, execute, interrogation, messages, read_point, select,
-}
-import ./main { expect_answers, with_fresh_server, with_server }
+import ./testing/clients { ControlRoom }
+import ./testing/scenes { expect_answers, with_fresh_server, with_server }
+import ./testing/wire { describe, execute, hex, interrogation, messages, read_point, select }
 
 with scenarios
 

@@ -1,6 +1,7 @@
 import server/scenarios { wait }
-import ./control_room { ControlRoom, describe, execute, hold_up, read_point, select }
-import ./main { with_server }
+import ./testing/clients { ControlRoom }
+import ./testing/scenes { hold_up, with_server }
+import ./testing/wire { describe, execute, read_point, select }
 
 fn kilowatts(value: F32) -> Setpoint { Setpoint { kilowatt_bits: value.bits(), qualifier: 0 } }
 

@@ -1,12 +1,12 @@
 // Two clients take generated steps against one station. The first is the control room, and the
 // second may be too. Each checks what it's sent by the rules in NOTES.md, and keeps its own account
 // of the timers.
-import ./control_room {
+import ./points { Point }
+import ./testing/samples { small_station }
+import ./testing/wire {
   describe, execute, freeze, in_june, interrogation, read_point, read_totals, readings, select,
   setpoint_command, synchronize,
 }
-import ./points { Point }
-import ./station { small_station }
 
 const window = 3
 const t2 = 1s

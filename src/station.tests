@@ -1,21 +1,9 @@
 import ./battery { Limits }
 import ./selection { Selector }
+import ./testing/samples { small_station }
 
 // A test's own clock stands still unless it waits.
 fn after(elapsed: Duration) -> MonotonicTime { Clock.monotonic() + elapsed }
-
-pub fn small_station(event_capacity: Size, period: Period? = none) -> Station {
-  limits = Limits {
-    capacity: 1,
-    charge_rating: 100,
-    discharge_rating: 100,
-    min_charge: 40,
-    max_charge: 60,
-    alarm_margin: 5,
-  }
-
-  Station.new(Battery.new(limits, 50, Clock.monotonic()), period, event_capacity)
-}
 
 fn Station.command(edit self, kilowatts: F32) -> Bool {
   setpoint = Setpoint { kilowatt_bits: kilowatts.bits(), qualifier: 0 }

@@ -1,8 +1,8 @@
 // These tests run the real main on a simulated network and clock.
 import server/scenarios { move_clock, wait }
-import ./asdu { hex }
-import ./control_room { ControlRoom, execute, in_june, messages, select, synchronize, time_tags }
-import ./main { with_fresh_server, with_server }
+import ./testing/clients { ControlRoom }
+import ./testing/scenes { with_fresh_server, with_server }
+import ./testing/wire { execute, hex, in_june, messages, select, synchronize, time_tags }
 
 with scenarios
 

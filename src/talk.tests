@@ -1,11 +1,13 @@
 import cli
 import sim
 import server/scenarios { wait }
-import ./control_room { ControlRoom, describe, execute, hold_up, read_point, select }
 import ./frame { Frame }
-import ./main { with_fresh_server }
 import ./options { Options }
-import ./station { Site, small_station }
+import ./station { Site }
+import ./testing/clients { ControlRoom }
+import ./testing/samples { small_station }
+import ./testing/scenes { hold_up, with_fresh_server }
+import ./testing/wire { describe, execute, read_point, readings, select }
 
 // Serves with the default options, but leaves the Site to the test, which can count its calls.
 fn serve() -> u8 {

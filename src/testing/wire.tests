@@ -1,7 +1,9 @@
-// The control room's end of a connection, for tests that run the real main.
+// Writes a client's messages and reads the station's, going by the standard and not by asdu.stet.
+import codec
 import time
-import server/scenarios { write_bytes, write_bytes_until }
-import ./frame { Frame, Payload }
+import ../frame { Frame, Payload }
+
+pub fn hex(text: Str) -> Payload { codec.from_hex(text.replace(" ", "")) else panic("not hex") }
 
 pub const interrogation: Payload = [100, 1, 6, 0, 1, 0, 0, 0, 0, 20]
 pub const freeze: Payload = [101, 1, 6, 0, 1, 0, 0, 0, 0, 69]
@@ -34,110 +36,7 @@ pub fn synchronize(moment: Moment) -> Payload {
   ])
 }
 
-// Stops the station for this long, as SIGSTOP and SIGCONT would, and returns at once.
-pub fn hold_up(duration: Duration) { scenarios.main_host().pause(duration) }
-
-// `sent` and `received` count numbered frames.
-pub data ControlRoom {
-  name: Text,
-  sent: Size = 0,
-  received: Size = 0,
-  acknowledged: Size = 0,
-  is_closed: Bool = false,
-  backlog: List<Text> = [],  // what came straight after the start
-}
-
-// Connects and starts data transfer.
-pub fn ControlRoom.start(name: Str) -> ControlRoom {
-  var room = ControlRoom { name }
-  frames = room.send([:control(:start)])
-  expect frames.first() == :control(:start_confirmed)
-  room.backlog = frames[1..].map(describe)
-  room
-}
-
-// Sends frames, and returns those that come straight back.
-pub fn ControlRoom.send(edit self, frames: [Frame]) -> List<Frame> {
-  @take_in(write_bytes(@name, frames.flat_map(outgoing => outgoing.encode()), 10ms))
-}
-
-// Sends messages without acknowledging anything more, and describes what comes straight back.
-pub fn ControlRoom.ask(edit self, messages: [Payload]) -> List<Text> {
-  @submit(messages).map(describe)
-}
-
-// Like `ask`, but it returns the frames themselves.
-pub fn ControlRoom.submit(edit self, messages: [Payload]) -> List<Frame> {
-  var frames = List<Frame>()
-  for message in messages {
-    frames.push(:numbered(@sent % 32_768, @acknowledged % 32_768, message))
-    @sent += 1
-  }
-
-  @send(frames)
-}
-
-// Sends a message in no time, and leaves what comes back for the next call.
-pub fn ControlRoom.post(edit self, message: Payload) {
-  bytes = Frame.numbered(@sent % 32_768, @acknowledged % 32_768, message).encode()
-  @sent += 1
-  expect write_bytes_until(@name, bytes, 0s, _ => true).bytes().is_empty()
-}
-
-// Like `ask`, but it keeps the window open, and leaves out all but the replies to setpoints.
-pub fn ControlRoom.command(edit self, messages: [Payload]) -> List<Text> {
-  (@ask(messages) + @drain()).filter_map(
-    line => line.strip_prefix("setpoint ").map(rest => "{rest}")
-  )
-}
-
-// Interrogates the station, and describes the measurements that it reports.
-pub fn ControlRoom.measurements(edit self) -> Text {
-  lines = @ask([interrogation]) + @drain()
-  report = lines.first_where(line => line.starts_with("report 2001")) else panic("no report")
-  report.trim_prefix("report ")
-}
-
-// Acknowledges until nothing more arrives, and describes all that did.
-pub fn ControlRoom.drain(edit self) -> List<Text> {
-  var lines = List<Text>()
-  loop {
-    more = @acknowledge()
-    if more.is_empty() { return lines }
-    lines.append(more)
-  }
-}
-
-// Acknowledges all that has arrived, and describes what comes straight back.
-pub fn ControlRoom.acknowledge(edit self) -> List<Text> {
-  @acknowledged = @received
-  @send([:acknowledgment(@acknowledged % 32_768)]).map(describe)
-}
-
-// Returns the frames that arrive in the given time.
-pub fn ControlRoom.listen(edit self, duration: Duration) -> List<Frame> {
-  @take_in(write_bytes_until(@name, [], duration, _ => false))
-}
-
-fn ControlRoom.take_in(edit self, reply: scenarios.Reply) -> List<Frame> {
-  @is_closed = reply.is_closed()
-  bytes = reply.bytes()
-  var frames = List<Frame>(), at = 0
-  while at < bytes.size {
-    (received, size) = frame.decode(bytes[at..]) else panic("the station sent part of a frame")
-    if received is :numbered(number, _, _) {
-      expect number == @received % 32_768
-      @received += 1
-    }
-
-    frames.push(received)
-    at += size
-  }
-
-  frames
-}
-
-// Puts a frame in words, going by the standard and not by the station's own code.
+// Puts a frame in words.
 pub fn describe(received: Frame) -> Text {
   match received {
     :acknowledgment(expects) => "acknowledged {expects}"
