@@ -1,4 +1,4 @@
-import ./selection { Selector, Setpoint }
+import ./testing/samples { at, permit_for }
 
 const limits = Limits {
   capacity: 1000,
@@ -9,25 +9,16 @@ const limits = Limits {
   alarm_margin: 5,
 }
 
-fn at(elapsed: Duration) -> MonotonicTime { MonotonicTime.distant_past() + elapsed }
-
-fn Battery.command(edit self, kilowatts: F32) -> Bool {
-  setpoint = Setpoint { kilowatt_bits: kilowatts.bits(), qualifier: 0 }
-  var selector = Selector.new()
-  selector.select(setpoint, at(1s), stops: 0)
-  @execute(selector.execute(setpoint, at(0s), stops: 0) else panic("it was selected"))
-}
-
 test "each direction has its own rating" {
   var battery = Battery.new(limits, 50, at(0s))
-  expect battery.command(500.0) and battery.command(-400.0)
-  expect not battery.command(each(500.001, -400.001, F32.nan()))
+  expect battery.execute(permit_for(500.0)) and battery.execute(permit_for(-400.0))
+  expect not battery.execute(permit_for(each(500.001, -400.001, F32.nan())))
   expect battery.power() == -400_000
 }
 
 test "a discharge raises the alarm, and stops at the lower limit" {
   var battery = Battery.new(limits, 50, at(0s))
-  expect battery.command(100.0)
+  expect battery.execute(permit_for(100.0))
   battery.advance(at(209m))
   expect battery.charge_permille() == 152 and not battery.is_low()
   battery.advance(at(210m))
@@ -35,22 +26,22 @@ test "a discharge raises the alarm, and stops at the lower limit" {
   battery.advance(at(5h))
   expect battery.charge_permille() == 100 and battery.is_empty()
   expect battery.power() == 0 and battery.setpoint == 100_000
-  expect not battery.command(1.0) and battery.command(-1.0)
+  expect not battery.execute(permit_for(1.0)) and battery.execute(permit_for(-1.0))
 }
 
 test "a charge raises the alarm, and stops at the upper limit" {
   var battery = Battery.new(limits, 84, at(0s))
-  expect battery.command(-100.0) and not battery.is_high()
+  expect battery.execute(permit_for(-100.0)) and not battery.is_high()
   battery.advance(at(6m))
   expect battery.is_high() and not battery.is_full()
   battery.advance(at(36m))
   expect battery.is_full() and battery.power() == 0
-  expect not battery.command(-1.0) and battery.command(0.0)
+  expect not battery.execute(permit_for(-1.0)) and battery.execute(permit_for(0.0))
 }
 
 test "the charge doesn't depend on how often it's advanced" (steps: [u32]) {
   var often = Battery.new(limits, 50, at(0s)), elapsed = 0s
-  expect often.command(each(-333.3, 0.007))
+  expect often.execute(permit_for(each(-333.3, 0.007)))
   var once = copy often
   for micros in steps {
     elapsed += Int(micros) * 1us
@@ -64,17 +55,17 @@ test "the charge doesn't depend on how often it's advanced" (steps: [u32]) {
 test "the largest battery can run for a thousand years" {
   largest = Limits { ..limits, capacity: 100_000_000, charge_rating: 10_000_000 }
   var battery = Battery.new(largest, 10, at(0s))
-  expect battery.command(-1e7)
+  expect battery.execute(permit_for(-1e7))
   battery.advance(at(24h * 365_000))
   expect battery.charge_permille() == 900
 }
 
 test "each total counts what has flowed its way, and stops with the flow at a limit" {
   var battery = Battery.new(limits, 50, at(0s))
-  expect battery.command(0.001)
+  expect battery.execute(permit_for(0.001))
   battery.advance(at(7ms))
   expect battery.totals == Totals { charged: 0, discharged: 7 }
-  expect battery.command(-400.0)
+  expect battery.execute(permit_for(-400.0))
   battery.advance(at(5h))
   expect battery.totals == Totals { charged: 400 * millijoules_per_kwh + 7, discharged: 7 }
 }
@@ -89,7 +80,7 @@ test "the totals keep counting past 64 bits" {
 
   var battery = Battery.new(largest, 10, at(0s))
   for day in 1..=200 {
-    expect battery.command(if day % 2 == 1 { -1e7 } else { 1e7 })
+    expect battery.execute(permit_for(if day % 2 == 1 { -1e7 } else { 1e7 }))
     battery.advance(at(day * 24h))
   }
 

@@ -1,4 +1,4 @@
-fn at(elapsed: Duration) -> MonotonicTime { MonotonicTime.distant_past() + elapsed }
+import ./testing/samples { at }
 
 fn started(send_window: Window = 2) -> Link {
   settings = Settings {

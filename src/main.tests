@@ -5,7 +5,8 @@ import ./frame
 import ./testing/clients { ControlRoom }
 import ./testing/scenes { expect_answers, with_fresh_server, with_server }
 import ./testing/wire {
-  describe, execute, freeze, interrogation, read_totals, select, setpoint_command,
+  cancel_interrogation, cancel_selection, describe, execute, freeze, interrogation, read_totals,
+  select,
 }
 
 with scenarios
@@ -109,9 +110,9 @@ test "other types and other stations' messages are sent back" {
 
 test "an interrogation that's under way can be canceled, but not repeated" {
   with_server("--k 1", () => {
-    cancel: frame.Payload = [100, 1, 8, 0, 1, 0, 0, 0, 0, 20]
     var room = ControlRoom.start("a")
-    expect room.ask([interrogation, interrogation, cancel, cancel]) == ["interrogation confirmed"]
+    expect room.ask([interrogation, interrogation, cancel_interrogation, cancel_interrogation])
+      == ["interrogation confirmed"]
     expect room.acknowledge() == ["interrogation refused"]
     expect room.acknowledge() == ["interrogation canceled"]
     expect room.acknowledge() == ["interrogation not canceled"]
@@ -273,11 +274,11 @@ test "an execute is refused once its selection is gone" {
     match each(0..8) {
       0 => wait(3s)
       1 => expect room.command([execute(100.00001)]) == ["refused"]
-      2 => expect room.command([setpoint_command(6, 100.0, 1)]) == ["refused"]
+      2 => expect room.command([execute(100.0, qualifier: 1)]) == ["refused"]
       3 => expect room.command([select(200.0)]) == ["confirmed"]
       4 => expect room.command([select(501.0)]) == ["refused"]
       5 => {
-        cancel = setpoint_command(8, 100.0, 0x80)
+        cancel = cancel_selection(100.0)
         expect room.command([cancel, cancel]) == ["canceled", "not canceled"]
       }
       6 => expect room.send([:control(:stop), :control(:start)]).size == 2
@@ -295,7 +296,7 @@ test "an execute is refused once its selection is gone" {
 test "a command that's marked as a test, or is for another object, leaves the selection alone" {
   with_server("", () => {
     var room = ControlRoom.start("a")
-    var other = each(select(7.0), execute(100.0), setpoint_command(8, 100.0, 0x80))
+    var other = each(select(7.0), execute(100.0), cancel_selection(100.0))
     if each(true, false) { other[2] |= 0x80 } else { other[6] += 1 }
     expect room.command([select(100.0), other]).size == 2
     expect room.command([execute(100.0)]) == ["confirmed", "finished"]
@@ -583,9 +584,8 @@ test "the statuses are read when the confirmation is sent" {
 }
 
 test "a canceled interrogation's confirmation doesn't release the next one's reports" {
-  cancel: frame.Payload = [100, 1, 8, 0, 1, 0, 0, 0, 0, 20]
   expect_answers(
-    [select(0.0), interrogation, cancel, cancel, interrogation],
+    [select(0.0), interrogation, cancel_interrogation, cancel_interrogation, interrogation],
     [
       "setpoint confirmed",
       "interrogation confirmed",
@@ -616,9 +616,8 @@ test "a read and a general interrogation take turns, and a second read is refuse
 }
 
 test "the totals go first if they were read first, and a deactivation leaves them alone" {
-  cancel: frame.Payload = [100, 1, 8, 0, 1, 0, 0, 0, 0, 20]
   expect_answers(
-    [read_totals, cancel, interrogation],
+    [read_totals, cancel_interrogation, interrogation],
     [
       "counters confirmed",
       "interrogation not canceled",

@@ -2,7 +2,7 @@ import time
 import server/scenarios { move_clock, wait }
 import ./frame { Frame }
 import ./testing/clients { ControlRoom }
-import ./testing/scenes { with_fresh_server, with_server }
+import ./testing/scenes { with_client, with_fresh_server, with_server }
 import ./testing/wire {
   describe, execute, freeze, hex, in_june, messages, read_totals, select, synchronize, time_tags,
 }
@@ -102,6 +102,7 @@ test "only the control room commands a freeze, but any client may read" {
 }
 
 test "a total wraps at 2^31 watt-hours" {
+  // This battery gives 3 GWh in 18 minutes, and is then empty.
   with_server("--capacity-kwh 100000000 --max-discharge-kw 10000000 --min-percent 47", () => {
     var room = ControlRoom.start("a")
     expect room.command([select(1e7), execute(1e7)]).last() == "finished"
@@ -127,8 +128,7 @@ fn tagged(frames: [Frame]) -> List<Text> {
 }
 
 test "each second is frozen with its own energy, whether or not anyone is connected" {
-  with_server("--capacity-kwh 100000000 --meter-period 1s --k 100", () => {
-    var room = ControlRoom.start("a")
+  with_client("--meter-period 1s --k 100", room => {
     _ = room.ask([synchronize(in_june("12:30:00.237")), select(360.0), execute(360.0)])
     lines = tagged(room.listen(3s))
     expect room.acknowledge().is_empty()
@@ -147,8 +147,7 @@ test "each second is frozen with its own energy, whether or not anyone is connec
 }
 
 test "a jump forward freezes its last boundary, and none is frozen twice running" {
-  with_server("--capacity-kwh 100000000 --meter-period 15m", () => {
-    var room = ControlRoom.start("a")
+  with_client("--meter-period 15m", room => {
     expect tagged(room.submit([synchronize(in_june("12:14:59"))]))
       == ["12:00:00.000 4001=0/41", "12:00:00.000 4002=0/41"]
     expect room.listen(800ms).is_empty()

@@ -2,21 +2,13 @@
 import tasks
 import server/scenarios { wait }
 import ./testing/clients { ControlRoom }
-import ./testing/scenes { expect_answers, with_fresh_server, with_server }
+import ./testing/scenes { expect_answers, with_client, with_fresh_server, with_server }
 import ./testing/wire { describe, execute, hex, interrogation, messages, read_point, select }
 
 with scenarios
 
-// The battery is so large that its charge stays as it is.
-fn with_room(flags: Str, scene: fn(edit ControlRoom)) {
-  with_server("--capacity-kwh 100000000 {flags}", () => {
-    var room = ControlRoom.start("a")
-    scene(edit room)
-  })
-}
-
 test "a point read's only answer is the value" {
-  with_room("", room => {
+  with_client("", room => {
     expect messages(room.submit([hex("66 01 05 00 01 00 d1 07 00")]))
       == [hex("0d 01 05 00 01 00 d1 07 00 00 00 48 42 00")]
     expect room.acknowledge().is_empty() and room.listen(1s).is_empty()
@@ -42,7 +34,7 @@ test "a point read brings the battery up to date, between two of the station's r
 
 // test/run.py has this case with two addresses.
 test "a point's value goes to its originator, and to no other connection" {
-  with_room("--initial-percent 12", room => {
+  with_client("--initial-percent 12", room => {
     var other = ControlRoom.start("b")
     expect messages(room.submit([hex("66 01 05 09 01 00 eb 03 00")]))
       == [hex("01 01 05 09 01 00 eb 03 00 01")]
@@ -52,7 +44,7 @@ test "a point's value goes to its originator, and to no other connection" {
 }
 
 test "a point read leaves a selection alone, and sees its execute" {
-  with_room("", room => {
+  with_client("", room => {
     expect room.ask([select(100.0), read_point(2003)]) == ["setpoint confirmed", "value 2003=0"]
     expect room.command([execute(100.0)]) == ["confirmed", "finished"]
     expect room.ask([read_point(2002), read_point(2003), read_point(1002), read_point(1001)])
@@ -61,7 +53,7 @@ test "a point read leaves a selection alone, and sees its execute" {
 }
 
 test "a bad point read is sent back with its first fault, and leaves a selection alone" {
-  with_room("--k 100 --w 100", room => {
+  with_client("--k 100 --w 100", room => {
     expect room.command([select(100.0)]) == ["confirmed"]
     for (text, cause) in [
       ("66 01 05 00 0100 000000", 0x6f),
@@ -88,13 +80,13 @@ test "a bad point read is sent back with its first fault, and leaves a selection
 }
 
 test "a point read with a byte too many closes the connection" {
-  with_room("", room => {
+  with_client("", room => {
     expect room.ask([hex("66 01 05 00 01 00 d1 07 00 00")]).is_empty() and room.is_closed
   })
 }
 
 test "the points' values wait for the window, in the order asked" {
-  with_room("--k 1", room => {
+  with_client("--k 1", room => {
     expect room.ask([read_point(2001), read_point(1006), read_point(2001)]) == ["value 2001=50"]
     expect room.acknowledge() == ["value 1006=0"]
     expect room.acknowledge() == ["value 2001=50"]
@@ -103,7 +95,7 @@ test "the points' values wait for the window, in the order asked" {
 }
 
 test "unanswered point reads count toward the 10,000 waiting replies" {
-  with_room("--k 1", room => {
+  with_client("--k 1", room => {
     (last, extra) = each(
       (read_point(2001), read_point(2001)),
       (select(0.0), read_point(2001)),
@@ -174,7 +166,7 @@ test "points may be read during an interrogation, whose reports go after every t
 }
 
 test "waiting reads hold no event back, and later events don't put off a value that's been read" {
-  with_room("--k 1", room => {
+  with_client("--k 1", room => {
     var operator = ControlRoom.start("b")
     expect room.ask(List.filled(3, read_point(2003))) == ["value 2003=0"]
     expect operator.command([select(1.0), execute(1.0)]).last() == "finished"
@@ -192,7 +184,7 @@ test "waiting reads hold no event back, and later events don't put off a value t
 }
 
 test "an unanswered point read waits through a stop" {
-  with_room("--k 1", room => {
+  with_client("--k 1", room => {
     expect room.ask([read_point(2001), read_point(1006)]) == ["value 2001=50"]
     expect room.send([:control(:stop)]) == [:acknowledgment(2)]
     expect room.acknowledge() == ["stop_confirmed"]

@@ -1,42 +1,35 @@
 import server/scenarios { wait }
 import ./testing/clients { ControlRoom }
-import ./testing/scenes { hold_up, with_server }
+import ./testing/samples { setpoint_of }
+import ./testing/scenes { hold_up, with_client }
 import ./testing/wire { describe, execute, read_point, select }
 
-fn kilowatts(value: F32) -> Setpoint { Setpoint { kilowatt_bits: value.bits(), qualifier: 0 } }
-
-expect kilowatts(-250.0).watts() == -250_000
-expect kilowatts(0.1).watts() == 100
-expect kilowatts(0.0004).watts() == 0
-expect kilowatts(F32.nan()).watts() is none
-expect kilowatts(F32.infinity()).watts() is none
-expect kilowatts(F32.max_value()).watts() is none
+expect setpoint_of(-250.0).watts() == -250_000
+expect setpoint_of(0.1).watts() == 100
+expect setpoint_of(0.0004).watts() == 0
+expect setpoint_of(F32.nan()).watts() is none
+expect setpoint_of(F32.infinity()).watts() is none
+expect setpoint_of(F32.max_value()).watts() is none
 
 test "a selection is good for one execute, until the instant that it expires" {
   start = MonotonicTime.distant_past()
   var selector = Selector.new()
-  selector.select(kilowatts(5.0), start + 10s, stops: 0)
-  expect selector.execute(kilowatts(5.0), start + 9.999s, stops: 0) is not none
-  expect selector.execute(kilowatts(5.0), start + 9.999s, stops: 0) is none
+  selector.select(setpoint_of(5.0), start + 10s, stops: 0)
+  expect selector.execute(setpoint_of(5.0), start + 9.999s, stops: 0) is not none
+  expect selector.execute(setpoint_of(5.0), start + 9.999s, stops: 0) is none
 
-  selector.select(kilowatts(5.0), start + 10s, stops: 0)
-  expect selector.execute(kilowatts(5.0), start + 10s, stops: 0) is none
+  selector.select(setpoint_of(5.0), start + 10s, stops: 0)
+  expect selector.execute(setpoint_of(5.0), start + 10s, stops: 0) is none
 }
 
 // The rest run the real main on a simulated network and clock.
-
-fn with_two_clients(flags: Str, scene: fn(edit ControlRoom, edit ControlRoom)) {
-  with_server("--capacity-kwh 100000000 {flags}", () => {
-    var room = ControlRoom.start("room"), laptop = ControlRoom.start("laptop")
-    scene(edit room, edit laptop)
-  })
-}
 
 const accepted: List<Text> = ["setpoint confirmed", "setpoint confirmed", "setpoint finished"]
 
 test "a stop silently ends another connection's selection, even if the setpoint was 0"
     with scenarios {
-  with_two_clients("", (room, laptop) => {
+  with_client("", room => {
+    var laptop = ControlRoom.start("b")
     zero: F32 = each(0.0, -0.0, 0.0004)
     expect laptop.command([select(500.0)]) == ["confirmed"]
     expect room.ask([select(zero), execute(zero)]) == accepted
@@ -46,7 +39,8 @@ test "a stop silently ends another connection's selection, even if the setpoint 
 }
 
 test "a stop leaves a selection of 0 alone, and no other execute ends a selection" with scenarios {
-  with_two_clients("", (room, laptop) => {
+  with_client("", room => {
+    var laptop = ControlRoom.start("b")
     zero: F32 = each(0.0, -0.0, 0.0004)
     expect room.ask([select(0.0)]) + laptop.ask([select(zero)]) == accepted[..2]
     expect room.ask([execute(0.0)]) == accepted[1..]
@@ -61,7 +55,8 @@ test "a stop leaves a selection of 0 alone, and no other execute ends a selectio
 }
 
 test "an execute that waited through a hold-up doesn't undo a later stop" with scenarios {
-  with_two_clients("", (room, laptop) => {
+  with_client("", room => {
+    var laptop = ControlRoom.start("b")
     expect laptop.ask([select(500.0)]) + room.ask([select(0.0)]) == accepted[..2]
     simulate(only: [], () => {
       hold_up(170ms)
@@ -77,7 +72,7 @@ test "an execute that waited through a hold-up doesn't undo a later stop" with s
 
 test "a select that waited through a hold-up past its timeout is refused, but a stop works"
     with scenarios {
-  with_two_clients("--select-timeout 1s", (room, _) => {
+  with_client("--select-timeout 1s", room => {
     hold_up(3.2s)
     expect room.ask([select(500.0)]).is_empty()
     wait(3s)
@@ -96,7 +91,7 @@ test "a select that waited through a hold-up past its timeout is refused, but a 
 }
 
 test "a command that was abandoned in a long hold-up doesn't start the battery" with scenarios {
-  with_two_clients("", (room, _) => {
+  with_client("", room => {
     hold_up(20s)
     expect room.ask([select(500.0), execute(500.0)]).is_empty()
     wait(15s)
@@ -104,7 +99,7 @@ test "a command that was abandoned in a long hold-up doesn't start the battery" 
     wait(7s)
     expect ControlRoom.start("next").backlog.is_empty()
 
-    room = ControlRoom.start("room")
+    room = ControlRoom.start("a")
     expect room.measurements() == "2001=50 2002=0 2003=0"
     hold_up(3s)
     expect room.ask([select(500.0), execute(500.0)]).is_empty()
@@ -115,7 +110,7 @@ test "a command that was abandoned in a long hold-up doesn't start the battery" 
 test "whatever its timeout, a select is refused just in the second after a long hold-up"
     with scenarios {
   (timeout, length) = (each(200ms, 1s, 3s), each(800ms, 1.1s, 2.8s, 3.1s))
-  with_two_clients("--select-timeout {timeout.ms()}ms", (room, _) => {
+  with_client("--select-timeout {timeout.ms()}ms", room => {
     hold_up(length)
     ended = Clock.monotonic() + length
     for since in [10ms, 900ms, 1.1s] {

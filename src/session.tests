@@ -2,10 +2,10 @@
 // second may be too. Each checks what it's sent by the rules in NOTES.md, and keeps its own account
 // of the timers.
 import ./points { Point }
-import ./testing/samples { small_station }
+import ./testing/samples { at, small_station }
 import ./testing/wire {
-  describe, execute, freeze, in_june, interrogation, read_point, read_totals, readings, select,
-  setpoint_command, synchronize,
+  cancel_interrogation, cancel_selection, describe, execute, freeze, in_june, interrogation,
+  read_point, read_totals, readings, select, synchronize,
 }
 
 const window = 3
@@ -316,7 +316,7 @@ fn World.act(edit self, at: Size, action: Action) {
       reply = if room.reports.is_empty() { "not canceled" } else { "canceled" }
       room.reports.clear()
       room.ready.retain(((report, _)) => report == "totals")
-      room.ask([100, 1, 8, 0, 1, 0, 0, 0, 0, 20], ["interrogation {reply}"], @now)
+      room.ask(cancel_interrogation, ["interrogation {reply}"], @now)
     }
     :select(value) => {
       is_accepted = is_possible(value) and (value is :stop or @now >= @refuses_until)
@@ -345,7 +345,7 @@ fn World.act(edit self, at: Size, action: Action) {
     :cancel_selection => {
       reply = if held is none { "not canceled" } else { "canceled" }
       room.selected = none
-      room.ask(setpoint_command(8, 0.0, 0x80), ["setpoint {reply}"], @now)
+      room.ask(cancel_selection(0.0), ["setpoint {reply}"], @now)
     }
     :read_totals => {
       reply = if room.is_reading { "refused" } else { "confirmed" }

@@ -1,16 +1,8 @@
 import ./battery { Limits }
-import ./selection { Selector }
-import ./testing/samples { small_station }
+import ./testing/samples { permit_for, small_station }
 
 // A test's own clock stands still unless it waits.
 fn after(elapsed: Duration) -> MonotonicTime { Clock.monotonic() + elapsed }
-
-fn Station.command(edit self, kilowatts: F32) -> Bool {
-  setpoint = Setpoint { kilowatt_bits: kilowatts.bits(), qualifier: 0 }
-  var selector = Selector.new()
-  selector.select(setpoint, @clock.as_of + 1s, @stops)
-  @execute(selector.execute(setpoint, @clock.as_of, @stops) else panic("it was selected"))
-}
 
 fn Station.changes_from(self, first: Size) -> Text {
   List
@@ -23,7 +15,7 @@ fn Station.changes_from(self, first: Size) -> Text {
 
 test "each reading that changes makes one event" {
   var station = small_station(100)
-  expect station.command(36.0) and station.command(36.0)
+  expect station.execute(permit_for(36.0)) and station.execute(permit_for(36.0))
   expect station.changes_from(1) == "discharging=1 power=36000 setpoint=36000"
   station.advance(after(10ms))
   station.advance(after(1s))
@@ -35,14 +27,14 @@ test "each reading that changes makes one event" {
 
 test "while too many events wait, the battery can only be stopped" {
   var station = small_station(4)  // The end of initialization counts too.
-  expect station.command(36.0)
-  expect not station.command(20.0) and station.command(0.0)
-  expect station.acknowledge(5) and station.command(20.0)
+  expect station.execute(permit_for(36.0))
+  expect not station.execute(permit_for(20.0)) and station.execute(permit_for(0.0))
+  expect station.acknowledge(5) and station.execute(permit_for(20.0))
 }
 
 test "while too many events wait, no freeze is made, and its number and flag wait for the next" {
   var station = small_station(4)
-  expect station.command(36.0)
+  expect station.execute(permit_for(36.0))
   station.set_clock(Moment.epoch())
   expect not station.freeze() and station.event_count() == 4
   expect station.acknowledge(1) and station.freeze() and station.event_count() == 6
@@ -60,7 +52,7 @@ fn Station.freezes_from(self, first: Size) -> List<(Int, Int, Int)> {
 test "a station that was held up freezes each boundary with that instant's totals" {
   var station = small_station(100, 3s)
   station.set_clock(Moment.epoch() + 500ms)
-  expect station.command(36.0)
+  expect station.execute(permit_for(36.0))
   station.advance(after(14.5s))
   expect station.freezes_from(1) == [(3, 25, 1), (6, 55, 2), (9, 85, 3), (12, 100, 4), (15, 100, 5)]
 }
@@ -78,7 +70,7 @@ test "a hold-up just after the time is read isn't taken for a step of the machin
 test "a boundary that passes while too many events wait is never made up" {
   var station = small_station(7, 1s)
   station.set_clock(Moment.epoch())
-  expect station.command(3.6)
+  expect station.execute(permit_for(3.6))
   station.advance(after(5s))
   station.set_clock(Moment.epoch() + 60s)
   expect station.freezes_from(1) == [(1, 1, 1), (2, 2, 2)]
@@ -119,7 +111,7 @@ test "a jump back that lands exactly on a boundary doesn't freeze it" {
 
 test "an event that hasn't happened can't be acknowledged, and the station carries on" {
   var station = small_station(100)
-  expect station.command(36.0) and station.event_count() == 4
+  expect station.execute(permit_for(36.0)) and station.event_count() == 4
   expect not station.acknowledge(5) and station.first_unacknowledged() == 0
   expect station.acknowledge(4) and station.first_unacknowledged() == 4
 }
@@ -127,9 +119,11 @@ test "an event that hasn't happened can't be acknowledged, and the station carri
 test "as the events run out of numbers, the battery can still run down and be stopped" {
   last_count = events.max_count - reserve
   var station = Station { ..small_station(100), events: events.log_after(last_count) }
-  expect station.command(36.0) and not station.command(20.0) and not station.freeze()
+  expect station.execute(permit_for(36.0))
+    and not station.execute(permit_for(20.0))
+    and not station.freeze()
   for tenths in 0..=100 { station.advance(after(tenths * 100ms)) }
-  expect station.command(0.0)
+  expect station.execute(permit_for(0.0))
   expect station.changes_from(station.event_count() - 3) == "charge=40000 power=0 setpoint=0"
   expect station.event_count() == last_count + 108
 }
@@ -215,7 +209,7 @@ test "the freezes are those of a plain meter" (is_slow: Bool, steps: [Step]) {
     model.waiting = first - station.first_unacknowledged()
     model.expected.clear()
     match step {
-      :command(kilowatts) => if station.command(F32(kilowatts)) {
+      :command(kilowatts) => if station.execute(permit_for(F32(kilowatts))) {
         model.watts = 1000 * Int(kilowatts)
       }
       :pause(quarters, nudge) => {
@@ -275,7 +269,7 @@ test "wherever the machine stalls, each boundary is frozen once, on time, with i
   Clock.delays = delays
   began = Clock.monotonic()
   var station = Station.new(Battery.new(limits, 50, began), 1s)
-  expect station.command(3600.0)  // a watt-hour each millisecond
+  expect station.execute(permit_for(3600.0))  // a watt-hour each millisecond
   for _ in delays {
     station.advance(Clock.monotonic())
     expect station.freezes_from(1).all(((second, _, _)) => second <= Clock.elapsed.seconds())

@@ -1,7 +1,7 @@
 // These tests run the real main on a simulated network and clock.
 import server/scenarios { move_clock, wait }
 import ./testing/clients { ControlRoom }
-import ./testing/scenes { with_fresh_server, with_server }
+import ./testing/scenes { with_client, with_fresh_server, with_server }
 import ./testing/wire { execute, hex, in_june, messages, select, synchronize, time_tags }
 
 with scenarios
@@ -17,8 +17,7 @@ fn tag_of_change(edit room: ControlRoom, kilowatts: F32) -> Moment {
 fn is_just_after(tag: Moment, expected: Moment) -> Bool { expected <= tag < expected + 10ms }
 
 test "a synchronization is just confirmed, and gives the later time tags" {
-  with_server("--capacity-kwh 100000000", () => {
-    var room = ControlRoom.start("a")
+  with_client("", room => {
     asked = Clock.monotonic()
     expect messages(room.submit([hex("67 01 06 00 01 00 00 00 00 00 00 1e 0c 0f 06 1e")]))
       == [hex("67 01 07 00 01 00 00 00 00 00 00 1e 0c 0f 06 1e")]
@@ -29,8 +28,7 @@ test "a synchronization is just confirmed, and gives the later time tags" {
 }
 
 test "setting the clock doesn't move when a selection expires" {
-  with_server("--capacity-kwh 100000000 --select-timeout 2s", () => {
-    var room = ControlRoom.start("a")
+  with_client("--select-timeout 2s", room => {
     noon = in_june("12:00:00")
     expect room.ask([synchronize(noon)]) == ["clock confirmed"]
     expect room.command([select(200.0), synchronize(noon + 365 * 24h), execute(200.0)])

@@ -6,7 +6,7 @@ import ./options { Options }
 import ./station { Site }
 import ./testing/clients { ControlRoom }
 import ./testing/samples { small_station }
-import ./testing/scenes { hold_up, with_fresh_server }
+import ./testing/scenes { hold_up, steady_charge, with_fresh_server }
 import ./testing/wire { describe, execute, read_point, readings, select }
 
 // Serves with the default options, but leaves the Site to the test, which can count its calls.
@@ -41,7 +41,7 @@ test "a quiet connection waits once, for the whole of t3"
 // The end of initialization is sent at 0 s, and 100 kW is selected at 8 s. The scene begins at
 // 9.5 s, in a hold-up that lasts until 15.5 s.
 fn with_hold_up_past_t1(scene: fn(edit ControlRoom)) {
-  with_fresh_server("--capacity-kwh 100000000", () => {
+  with_fresh_server(steady_charge, () => {
     var room = ControlRoom.start("a")
     wait(8s)
     expect room.ask([select(100.0)]) == ["setpoint confirmed"]

@@ -4,6 +4,9 @@ import ../frame
 import ../main
 import ./clients { ControlRoom }
 
+// A battery so large that its charge, to 0.1%, stays as it is and makes no events.
+pub const steady_charge = "--capacity-kwh 100000000"
+
 pub fn with_fresh_server(flags: Str, scene: fn()) {
   scenarios.run(main.main, settings: "--listen 127.0.0.1:8090 {flags}".words().list(), scene)
 }
@@ -18,14 +21,18 @@ pub fn with_server(flags: Str, scene: fn()) {
   })
 }
 
-// Sends all the commands at once, and then acknowledges each frame in turn.
-pub fn expect_answers(commands: [frame.Payload], expected: [Text]) {
-  with_fresh_server("--k 1 --capacity-kwh 100000000", () => {
+// The same, with a steady charge and a client that has started data transfer.
+pub fn with_client(flags: Str, scene: fn(edit ControlRoom)) {
+  with_server("{steady_charge} {flags}", () => {
     var room = ControlRoom.start("a")
-    expect room.backlog == ["initialized"] and room.acknowledge().is_empty()
-    expect room.ask(commands) + room.drain() == expected
+    scene(edit room)
   })
 }
 
-// Stops the station for this long, as SIGSTOP and SIGCONT would, and returns at once.
+// Sends all the commands at once, and then acknowledges each frame in turn.
+pub fn expect_answers(commands: [frame.Payload], expected: [Text]) {
+  with_client("--k 1", room => { expect room.ask(commands) + room.drain() == expected })
+}
+
+// Holds the station up for this long, as SIGSTOP and SIGCONT would, and returns at once.
 pub fn hold_up(duration: Duration) { scenarios.main_host().pause(duration) }

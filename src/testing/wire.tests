@@ -6,6 +6,7 @@ import ../frame { Frame, Payload }
 pub fn hex(text: Str) -> Payload { codec.from_hex(text.replace(" ", "")) else panic("not hex") }
 
 pub const interrogation: Payload = [100, 1, 6, 0, 1, 0, 0, 0, 0, 20]
+pub const cancel_interrogation: Payload = [100, 1, 8, 0, 1, 0, 0, 0, 0, 20]
 pub const freeze: Payload = [101, 1, 6, 0, 1, 0, 0, 0, 0, 69]
 pub const read_totals: Payload = [101, 1, 6, 0, 1, 0, 0, 0, 0, 5]
 
@@ -13,11 +14,17 @@ pub fn read_point(address: u16) -> Payload {
   concat([[102, 1, 5, 0, 1, 0], address.le_bytes(), [0]])
 }
 
-pub fn select(kilowatts: F32) -> Payload { setpoint_command(6, kilowatts, 0x80) }
+const select_bit: u8 = 0x80
 
-pub fn execute(kilowatts: F32) -> Payload { setpoint_command(6, kilowatts, 0) }
+pub fn select(kilowatts: F32) -> Payload { setpoint_command(6, kilowatts, select_bit) }
 
-pub fn setpoint_command(cause: u8, kilowatts: F32, qualifier: u8) -> Payload {
+pub fn execute(kilowatts: F32, qualifier: u8 = 0) -> Payload {
+  setpoint_command(6, kilowatts, qualifier)
+}
+
+pub fn cancel_selection(kilowatts: F32) -> Payload { setpoint_command(8, kilowatts, select_bit) }
+
+fn setpoint_command(cause: u8, kilowatts: F32, qualifier: u8) -> Payload {
   concat([[50, 1, cause, 0, 1, 0, 0xb9, 0x0b, 0], kilowatts.bits().le_bytes(), [qualifier]])
 }
 
