@@ -12,16 +12,21 @@ import time
 
 START, START_CONFIRMED, TEST, TEST_CONFIRMED = 0x07, 0x0B, 0x43, 0x83
 CONFIRMED, FINISHED, REFUSED = 7, 10, 0x47
+SELECT_BIT = 0x80
 INTERROGATION = bytes([100, 1, 6, 0, 1, 0, 0, 0, 0, 20])
 INITIALIZED = bytes([70, 1, 4, 0, 1, 0, 0, 0, 0, 0])
 READ = bytes.fromhex("65 01 06 00 01 00 00 00 00 05")
 FREEZE = bytes.fromhex("65 01 06 00 01 00 00 00 00 45")
 SYNCHRONIZE = bytes.fromhex("67 01 06 00 01 00 00 00 00 00 00 1e 0c 0f 06 1e")  # 12:30 in June 2030
 
+# A battery so large that its charge, to 0.1%, stays as it is and makes no events.
+STEADY_CHARGE = "--capacity-kwh 100000000"
+
 
 @contextlib.contextmanager
-def station(flags):
-    command = [os.environ["PROGRAM"], "--listen", "127.0.0.1:" + os.environ["PORT"], *flags.split()]
+def station(*flags):
+    command = [os.environ["PROGRAM"], "--listen", "127.0.0.1:" + os.environ["PORT"]]
+    command += " ".join(flags).split()
     with open("station.log", "w") as log:
         process = subprocess.Popen(command, stdout=subprocess.PIPE, stderr=log)
     try:
@@ -43,8 +48,16 @@ def held_up(process, seconds):
     process.send_signal(signal.SIGCONT)
 
 
-def setpoint(kilowatts, qualifier):
+def setpoint_command(kilowatts, qualifier):
     return bytes([50, 1, 6, 0, 1, 0, 0xB9, 0x0B, 0]) + struct.pack("<fB", kilowatts, qualifier)
+
+
+def select(kilowatts):
+    return setpoint_command(kilowatts, SELECT_BIT)
+
+
+def execute(kilowatts):
+    return setpoint_command(kilowatts, 0)
 
 
 def read_point(address):
@@ -119,9 +132,9 @@ class Client:
         return message[2]
 
     def operate(self, kilowatts):
-        self.ask(setpoint(kilowatts, 0x80))
+        self.ask(select(kilowatts))
         assert self.read_reply(50) == CONFIRMED
-        self.ask(setpoint(kilowatts, 0))
+        self.ask(execute(kilowatts))
         assert [self.read_reply(50), self.read_reply(50)] == [CONFIRMED, FINISHED]
 
     def measure(self, address):
@@ -184,7 +197,7 @@ def events_are_kept_until_the_control_room_acknowledges_them():
         ("--control-room 127.0.0.1 --control-room 127.0.0.2", False),
         ("", False),
     ]:
-        with station(flags + " --capacity-kwh 100000000"):
+        with station(STEADY_CHARGE, flags):
             laptop = Client("127.0.0.2")
             assert laptop.read_message() == INITIALIZED
             laptop.operate(100)
@@ -212,7 +225,7 @@ def a_laptop_does_not_take_the_alarms():
 
 
 def numbers_wrap_around():
-    with station(""):
+    with station():
         client = Client()
         for count in range(17_000):
             client.operate(count % 2 + 1)
@@ -229,8 +242,8 @@ def leave_the_largest_backlog(source="127.0.0.1"):
         client = Client(source)
         for _ in range(3000):
             kilowatts = (len(asked) % 400 + 1) * (-1) ** len(asked)
-            client.ask(setpoint(kilowatts, 0x80))
-            client.ask(setpoint(kilowatts, 0))
+            client.ask(select(kilowatts))
+            client.ask(execute(kilowatts))
             asked.append(kilowatts)
         client.send_frame(TEST, 0)
         while client.read_frame()[0] != TEST_CONFIRMED:
@@ -239,7 +252,7 @@ def leave_the_largest_backlog(source="127.0.0.1"):
 
 
 def the_largest_backlog_arrives_through_the_largest_window():
-    with station("--k 32767 --capacity-kwh 100000000 --t1 60s"):
+    with station(STEADY_CHARGE, "--k 32767 --t1 60s"):
         asked = leave_the_largest_backlog()
         client = Client()
         assert client.read_message() == INITIALIZED
@@ -251,12 +264,12 @@ def the_largest_backlog_arrives_through_the_largest_window():
 
 
 def only_the_control_room_clears_the_largest_backlog():
-    with station("--control-room 127.0.0.2 --k 32767 --capacity-kwh 100000000 --t1 60s"):
+    with station(STEADY_CHARGE, "--control-room 127.0.0.2 --k 32767 --t1 60s"):
         leave_the_largest_backlog()
         laptop = Client()
         laptop.interrogate()
         laptop.acknowledge()
-        laptop.ask(setpoint(1, 0x80))
+        laptop.ask(select(1))
         assert laptop.read_reply(50) == REFUSED
 
         room = Client("127.0.0.2")
@@ -267,7 +280,7 @@ def only_the_control_room_clears_the_largest_backlog():
 
 
 def a_slow_reader_gets_further_with_each_connection():
-    with station("--k 32767 --capacity-kwh 100000000 --t1 60s"):
+    with station(STEADY_CHARGE, "--k 32767 --t1 60s"):
         asked = leave_the_largest_backlog()
 
         # Each reads and acknowledges 800 events of a window that the socket can't hold, and leaves.
@@ -283,7 +296,7 @@ def a_slow_reader_gets_further_with_each_connection():
 
 
 def refused_commands_change_nothing():
-    with station("--control-room 127.0.0.1 --capacity-kwh 100000000"):
+    with station(STEADY_CHARGE, "--control-room 127.0.0.1"):
         room, laptop = Client(), Client("127.0.0.2")
         assert laptop.drain() == room.drain() == [INITIALIZED]
         for client, message, cause in [
@@ -310,7 +323,7 @@ def refused_commands_change_nothing():
 
 
 def no_freeze_is_made_behind_the_largest_backlog():
-    with station("--control-room 127.0.0.1 --k 32767 --capacity-kwh 100000000 --t1 60s"):
+    with station(STEADY_CHARGE, "--control-room 127.0.0.1 --k 32767 --t1 60s"):
         leave_the_largest_backlog("127.0.0.2")
         room = Client()
         room.ask(FREEZE)
@@ -324,7 +337,7 @@ def no_freeze_is_made_behind_the_largest_backlog():
 
 def each_second_is_metered_exactly_through_a_stall():
     for is_set in (False, True):
-        with station("--meter-period 1s --capacity-kwh 100000000") as process:
+        with station(STEADY_CHARGE, "--meter-period 1s") as process:
             room = Client()
             if is_set:
                 room.ask(SYNCHRONIZE)
@@ -347,7 +360,7 @@ def each_second_is_metered_exactly_through_a_stall():
 
 
 def any_client_may_read_a_point():
-    with station("--initial-percent 12 --control-room 127.0.0.1 --capacity-kwh 100000000"):
+    with station(STEADY_CHARGE, "--initial-percent 12 --control-room 127.0.0.1"):
         room, laptop = Client(), Client("127.0.0.2")
         assert laptop.drain() == room.drain() == [INITIALIZED]
         laptop.ask(bytes.fromhex("66 01 05 09 01 00 eb 03 00"))
@@ -358,7 +371,7 @@ def any_client_may_read_a_point():
 
 
 def the_most_point_reads_wait_behind_the_largest_backlog():
-    with station("--w 32767 --capacity-kwh 100000000 --t1 120s --t2 60s"):
+    with station(STEADY_CHARGE, "--w 32767 --t1 120s --t2 60s"):
         leave_the_largest_backlog()
         client = Client()
         addresses = [2003, 1001, 2001, 1006] * 2500
@@ -384,30 +397,30 @@ def a_dead_link_is_closed():
 
 
 def an_earlier_execute_does_not_undo_a_stop():
-    with station("--w 32767 --capacity-kwh 100000000") as process:
+    with station(STEADY_CHARGE, "--w 32767") as process:
         room, laptop = Client(), Client("127.0.0.2")
         for reads in [9, 1000] * 10:
             for client, kilowatts in [(laptop, 500), (room, 0)]:
-                client.ask(setpoint(kilowatts, 0x80))
+                client.ask(select(kilowatts))
                 assert client.read_reply(50) == CONFIRMED
             with held_up(process, 0.17):
                 for _ in range(reads):
                     laptop.ask(read_point(2001))
-                laptop.ask(setpoint(500, 0))
+                laptop.ask(execute(500))
                 time.sleep(0.1)
-                room.ask(setpoint(0, 0))
+                room.ask(execute(0))
             assert [room.read_reply(50), room.read_reply(50)] == [CONFIRMED, FINISHED]
             laptop.drain()
             assert room.measure(2002) == 0
 
 
 def an_abandoned_command_does_not_start_the_battery():
-    with station("--select-timeout 1s --capacity-kwh 100000000") as process:
+    with station(STEADY_CHARGE, "--select-timeout 1s") as process:
         room = Client()
         room.drain()
         with held_up(process, 1.5):
-            room.ask(setpoint(500, 0x80))
-            room.ask(setpoint(500, 0))
+            room.ask(select(500))
+            room.ask(execute(500))
             room.close()
         time.sleep(0.2)
         room = Client()
@@ -415,7 +428,7 @@ def an_abandoned_command_does_not_start_the_battery():
 
 
 def a_busy_station_is_metered_exactly_through_hold_ups():
-    with station("--meter-period 1s --capacity-kwh 100000000 --t1 120s") as process:
+    with station(STEADY_CHARGE, "--meter-period 1s --t1 120s") as process:
         room = Client()
         room.operate(360)
         room.drain()
@@ -434,7 +447,7 @@ def a_busy_station_is_metered_exactly_through_hold_ups():
 
 
 def an_acknowledgment_counts_behind_other_frames():
-    with station("--t1 2s --t2 1s --w 32767 --capacity-kwh 100000000") as process:
+    with station(STEADY_CHARGE, "--t1 2s --t2 1s --w 32767") as process:
         clients = {reads: Client() for reads in (1, 1000, 4000)}
         assert all(client.read_message() == INITIALIZED for client in clients.values())
         with held_up(process, 2.5):
