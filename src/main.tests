@@ -2,7 +2,7 @@
 import tasks
 import server/scenarios { checkpoint, run_command, send_sigterm, wait, write_bytes }
 import ./frame
-import ./testing/clients { ControlRoom }
+import ./testing/clients { Client }
 import ./testing/scenes { expect_answers, with_fresh_server, with_server }
 import ./testing/wire {
   cancel_interrogation, cancel_selection, describe, execute, freeze, interrogation, read_totals,
@@ -34,29 +34,29 @@ test "a shutdown doesn't wait for an idle client" {
 
 test "data transfer starts and stops, and data outside it closes the connection" {
   with_server("", () => {
-    var room = ControlRoom.start("a")
-    expect room.send([:control(:stop)]) == [:control(:stop_confirmed)]
-    expect room.send([:numbered(0, 0, [1])]).is_empty() and room.is_closed
+    var client = Client.start("a")
+    expect client.send([:control(:stop)]) == [:control(:stop_confirmed)]
+    expect client.send([:numbered(0, 0, [1])]).is_empty() and client.is_closed
   })
 }
 
 test "an idle link is tested at t3, and closed t1 later unless it answers" {
   with_server("--t1 3s --t2 1s --t3 90s", () => {
-    var room = ControlRoom.start("a")
-    expect room.listen(89s).is_empty()
-    expect room.listen(1s) == [:control(:test)]
-    expect room.send([:control(:test_confirmed)]).is_empty()
-    expect room.listen(92s) == [:control(:test)] and not room.is_closed
-    expect room.listen(1s).is_empty() and room.is_closed
+    var client = Client.start("a")
+    expect client.listen(89s).is_empty()
+    expect client.listen(1s) == [:control(:test)]
+    expect client.send([:control(:test_confirmed)]).is_empty()
+    expect client.listen(92s) == [:control(:test)] and not client.is_closed
+    expect client.listen(1s).is_empty() and client.is_closed
   })
 }
 
 test "a peer that never speaks, or stops partway through a frame, is closed" {
   with_server("", () => {
-    var room = ControlRoom { name: "a" }
+    var client = Client { name: "a" }
     _ = write_bytes("a", if each(true, false) { [] } else { "\x68\x04".bytes }, 10ms)
-    _ = room.listen(36s)
-    expect room.is_closed
+    _ = client.listen(36s)
+    expect client.is_closed
   })
 }
 
@@ -90,8 +90,8 @@ test "settings that can't work are refused" {
 
 test "an interrogation reports every point" {
   with_server("--initial-percent 12", () => {
-    var room = ControlRoom.start("a")
-    expect room.ask([interrogation]) == [
+    var client = Client.start("a")
+    expect client.ask([interrogation]) == [
       "interrogation confirmed",
       "report 1001=0 1002=0 1003=1 1004=0 1005=0 1006=0",
       "report 2001=12 2002=0 2003=0",
@@ -102,69 +102,69 @@ test "an interrogation reports every point" {
 
 test "other types and other stations' messages are sent back" {
   with_server("--common-address 7", () => {
-    var room = ControlRoom.start("a")
-    expect room.ask([interrogation, [45, 1, 6, 0, 7, 0, 1, 0, 0, 1]])
+    var client = Client.start("a")
+    expect client.ask([interrogation, [45, 1, 6, 0, 7, 0, 1, 0, 0, 1]])
       == ["interrogation misaddressed", "type 45 unknown"]
   })
 }
 
 test "an interrogation that's under way can be canceled, but not repeated" {
   with_server("--k 1", () => {
-    var room = ControlRoom.start("a")
-    expect room.ask([interrogation, interrogation, cancel_interrogation, cancel_interrogation])
+    var client = Client.start("a")
+    expect client.ask([interrogation, interrogation, cancel_interrogation, cancel_interrogation])
       == ["interrogation confirmed"]
-    expect room.acknowledge() == ["interrogation refused"]
-    expect room.acknowledge() == ["interrogation canceled"]
-    expect room.acknowledge() == ["interrogation not canceled"]
-    expect room.acknowledge().is_empty()
+    expect client.acknowledge() == ["interrogation refused"]
+    expect client.acknowledge() == ["interrogation canceled"]
+    expect client.acknowledge() == ["interrogation not canceled"]
+    expect client.acknowledge().is_empty()
   })
 }
 
 test "while the window is full, frames are acknowledged, the link is tested, and t1 closes it" {
   with_server("--k 2 --w 3 --t1 9s --t2 2s --t3 4s", () => {
-    var room = ControlRoom.start("a")
-    expect room.ask([interrogation]).size == 2
-    expect room.ask([interrogation, interrogation, interrogation]) == ["acknowledged 4"]
-    expect room.ask([interrogation]).is_empty()
-    expect room.listen(1.5s).is_empty()
-    expect room.listen(1s) == [:acknowledgment(5)]
-    expect room.listen(2s) == [:control(:test)]
-    expect room.send([:control(:test_confirmed), :control(:test)]) == [:control(:test_confirmed)]
-    expect room.listen(3s).is_empty() and not room.is_closed
-    _ = room.listen(1.5s)
-    expect room.is_closed
+    var client = Client.start("a")
+    expect client.ask([interrogation]).size == 2
+    expect client.ask([interrogation, interrogation, interrogation]) == ["acknowledged 4"]
+    expect client.ask([interrogation]).is_empty()
+    expect client.listen(1.5s).is_empty()
+    expect client.listen(1s) == [:acknowledgment(5)]
+    expect client.listen(2s) == [:control(:test)]
+    expect client.send([:control(:test_confirmed), :control(:test)]) == [:control(:test_confirmed)]
+    expect client.listen(3s).is_empty() and not client.is_closed
+    _ = client.listen(1.5s)
+    expect client.is_closed
   })
 }
 
 test "the frames that the station sends later don't put back t1" {
   with_server("--k 100 --t1 9s --t2 2s", () => {
-    var room = ControlRoom.start("a")
+    var client = Client.start("a")
     for _ in 0..9 {
-      expect room.ask([interrogation]).size == 4 and not room.is_closed
-      _ = room.listen(1s)
+      expect client.ask([interrogation]).size == 4 and not client.is_closed
+      _ = client.listen(1s)
     }
 
-    expect room.is_closed
+    expect client.is_closed
   })
 }
 
 test "the frames that the station receives later don't put back t2" {
   with_server("--k 1 --w 100 --t1 9s --t2 2s", () => {
-    var room = ControlRoom.start("a")
-    expect room.ask([interrogation]).size == 1
+    var client = Client.start("a")
+    expect client.ask([interrogation]).size == 1
     for _ in 0..3 {
-      expect room.ask([interrogation]).is_empty() and room.listen(600ms).is_empty()
+      expect client.ask([interrogation]).is_empty() and client.listen(600ms).is_empty()
     }
 
-    expect room.listen(300ms) == [:acknowledgment(4)]
+    expect client.listen(300ms) == [:acknowledgment(4)]
   })
 }
 
 test "a confirmation of a start or a stop closes the connection" {
   with_server("", () => {
-    var room = ControlRoom.start("a")
-    expect room.send([:control(each(:start_confirmed, :stop_confirmed))]).is_empty()
-    expect room.is_closed
+    var client = Client.start("a")
+    expect client.send([:control(each(:start_confirmed, :stop_confirmed))]).is_empty()
+    expect client.is_closed
   })
 }
 
@@ -178,7 +178,7 @@ fn stop_reading(name: Str, first_number: frame.Sequence, followed_by: [frame.Fra
 
 test "a peer that stops reading is closed at t1" {
   with_server("--k 32767 --t1 5s --t2 1s", () => {
-    _ = ControlRoom.start("a")
+    _ = Client.start("a")
     stop_reading("a", first_number: 0)
     since = checkpoint()
     wait(4.5s)
@@ -191,8 +191,8 @@ test "a peer that stops reading is closed at t1" {
 
 test "a peer that stops reading is closed at t1 from its oldest unacknowledged frame" {
   with_server("--k 32767 --t1 5s --t2 1s", () => {
-    var room = ControlRoom.start("a")
-    expect room.ask([interrogation]).size == 4
+    var client = Client.start("a")
+    expect client.ask([interrogation]).size == 4
     wait(3s)
     stop_reading("a", first_number: 1)
     since = checkpoint()
@@ -206,10 +206,10 @@ test "a peer that stops reading is closed at t1 from its oldest unacknowledged f
 test "a peer that stops reading has the whole of t1, however long that is" {
   t1 = each(20s, 100s, 255s)
   with_server("--k 32767 --t1 {t1.seconds()}s --t3 1h", () => {
-    var room = ControlRoom.start("a")
+    var client = Client.start("a")
     stop_reading("a", first_number: 0)
     wait(t1 - 2s)
-    expect room.listen(1s).size == 400 and not room.is_closed
+    expect client.listen(1s).size == 400 and not client.is_closed
   })
 }
 
@@ -225,8 +225,8 @@ test "a peer that keeps testing the link and reads nothing is closed before it c
 
 test "a stop is carried out at once, even while the socket is full" {
   with_server("--k 32767", () => {
-    var room = ControlRoom.start("a"), watcher = ControlRoom.start("b")
-    expect room.ask([select(1.0), execute(1.0)]).size == 6
+    var client = Client.start("a"), watcher = Client.start("b")
+    expect client.ask([select(1.0), execute(1.0)]).size == 6
     expect watcher.listen(10ms).map(describe).last() == "event 2003=1"
     stop: List<frame.Frame> = [:numbered(402, 0, select(0.0)), :numbered(403, 0, execute(0.0))]
     stop_reading("a", first_number: 2, followed_by: stop)
@@ -236,70 +236,70 @@ test "a stop is carried out at once, even while the socket is full" {
 
 test "events that are acknowledged while the socket is full don't come again" {
   with_server("--k 32767 --t1 5s --t2 1s", () => {
-    var room = ControlRoom.start("a")
-    expect room.ask([select(1.0), execute(1.0)]).size == 6
+    var client = Client.start("a")
+    expect client.ask([select(1.0), execute(1.0)]).size == 6
     stop_reading("a", first_number: 2, followed_by: [:acknowledgment(6)])
     wait(6s)
-    expect ControlRoom.start("b").backlog == []
+    expect Client.start("b").backlog == []
   })
 }
 
 test "a frame that's acknowledged while the socket is full doesn't run into t1" {
   with_server("--k 32767 --t1 5s --t2 1s", () => {
-    var room = ControlRoom.start("a")
-    expect room.ask([interrogation]).size == 4
+    var client = Client.start("a")
+    expect client.ask([interrogation]).size == 4
     wait(3s)
     stop_reading("a", first_number: 1, followed_by: [:acknowledgment(4)])
     wait(3s)
-    expect room.listen(1s).map(describe) == List.filled(400, "type 200 with another cause")
-    expect not room.is_closed
+    expect client.listen(1s).map(describe) == List.filled(400, "type 200 with another cause")
+    expect not client.is_closed
   })
 }
 
 test "a selection changes nothing, and its execute sets the power, once" {
   with_server("", () => {
-    var room = ControlRoom.start("a")
-    expect room.command([select(-12.5)]) == ["confirmed"]
-    expect room.measurements() == "2001=50 2002=0 2003=0"
-    expect room.command([execute(-12.5)]) == ["confirmed", "finished"]
-    expect room.measurements() == "2001=50 2002=-12.5 2003=-12.5"
-    expect room.command([execute(-12.5)]) == ["refused"]
+    var client = Client.start("a")
+    expect client.command([select(-12.5)]) == ["confirmed"]
+    expect client.measurements() == "2001=50 2002=0 2003=0"
+    expect client.command([execute(-12.5)]) == ["confirmed", "finished"]
+    expect client.measurements() == "2001=50 2002=-12.5 2003=-12.5"
+    expect client.command([execute(-12.5)]) == ["refused"]
   })
 }
 
 test "an execute is refused once its selection is gone" {
   with_server("--select-timeout 3s", () => {
-    var room = ControlRoom.start("a")
-    expect room.command([select(100.0)]) == ["confirmed"]
+    var client = Client.start("a")
+    expect client.command([select(100.0)]) == ["confirmed"]
     match each(0..8) {
       0 => wait(3s)
-      1 => expect room.command([execute(100.00001)]) == ["refused"]
-      2 => expect room.command([execute(100.0, qualifier: 1)]) == ["refused"]
-      3 => expect room.command([select(200.0)]) == ["confirmed"]
-      4 => expect room.command([select(501.0)]) == ["refused"]
+      1 => expect client.command([execute(100.00001)]) == ["refused"]
+      2 => expect client.command([execute(100.0, qualifier: 1)]) == ["refused"]
+      3 => expect client.command([select(200.0)]) == ["confirmed"]
+      4 => expect client.command([select(501.0)]) == ["refused"]
       5 => {
         cancel = cancel_selection(100.0)
-        expect room.command([cancel, cancel]) == ["canceled", "not canceled"]
+        expect client.command([cancel, cancel]) == ["canceled", "not canceled"]
       }
-      6 => expect room.send([:control(:stop), :control(:start)]).size == 2
+      6 => expect client.send([:control(:stop), :control(:start)]).size == 2
       else => {
         scenarios.close("a")
-        room = ControlRoom.start("a")
+        client = Client.start("a")
       }
     }
 
-    expect room.command([execute(100.0)]) == ["refused"]
-    expect room.measurements() == "2001=50 2002=0 2003=0"
+    expect client.command([execute(100.0)]) == ["refused"]
+    expect client.measurements() == "2001=50 2002=0 2003=0"
   })
 }
 
 test "a command that's marked as a test, or is for another object, leaves the selection alone" {
   with_server("", () => {
-    var room = ControlRoom.start("a")
+    var client = Client.start("a")
     var other = each(select(7.0), execute(100.0), cancel_selection(100.0))
     if each(true, false) { other[2] |= 0x80 } else { other[6] += 1 }
-    expect room.command([select(100.0), other]).size == 2
-    expect room.command([execute(100.0)]) == ["confirmed", "finished"]
+    expect client.command([select(100.0), other]).size == 2
+    expect client.command([execute(100.0)]) == ["confirmed", "finished"]
   })
 }
 
@@ -307,21 +307,21 @@ test "no message that's one bit away from the selected execute sets the power" {
   with_server("", () => {
     for bit in 0..8 * execute(100.0).size {
       if bit / 8 == 3 { continue }  // Any originator may execute.
-      var room = ControlRoom.start("room-{bit}"), message = execute(100.0)
+      var client = Client.start("client-{bit}"), message = execute(100.0)
       message[bit / 8] ^= u8(1 << (bit % 8))
-      expect room.command([select(100.0)]) == ["confirmed"]
-      expect not room.ask([message]).has("setpoint finished")
-      scenarios.close(room.name)
+      expect client.command([select(100.0)]) == ["confirmed"]
+      expect not client.ask([message]).has("setpoint finished")
+      scenarios.close(client.name)
     }
 
-    var room = ControlRoom.start("a")
-    expect room.backlog.is_empty() and room.measurements() == "2001=50 2002=0 2003=0"
+    var client = Client.start("a")
+    expect client.backlog.is_empty() and client.measurements() == "2001=50 2002=0 2003=0"
   })
 }
 
 test "another connection can neither execute a selection nor spoil it" {
   with_server("", () => {
-    var owner = ControlRoom.start("a"), other = ControlRoom.start("b")
+    var owner = Client.start("a"), other = Client.start("b")
     expect owner.command([select(100.0)]) == ["confirmed"]
     expect other.command([execute(100.0), select(7.0)]) == ["refused", "confirmed"]
     wait(9s)
@@ -333,28 +333,28 @@ test "another connection can neither execute a selection nor spoil it" {
 test "a value past the rating, or that isn't a number, can't be selected or executed" {
   with_server("--max-charge-kw 200 --max-discharge-kw 300", () => {
     value: F32 = each(300.01, -200.01, F32.nan(), F32.infinity(), F32.min_value())
-    var room = ControlRoom.start("a")
-    expect room.command([select(value), execute(value)]) == ["refused", "refused"]
-    expect room.command([select(300.0), select(-200.0)]) == ["confirmed", "confirmed"]
+    var client = Client.start("a")
+    expect client.command([select(value), execute(value)]) == ["refused", "refused"]
+    expect client.command([select(300.0), select(-200.0)]) == ["confirmed", "confirmed"]
   })
 }
 
 test "an execute is refused if the battery has emptied since the selection" {
   with_server("--capacity-kwh 1 --k 500", () => {
-    var room = ControlRoom.start("a")
-    expect room.command([select(360.0), execute(360.0), select(5.0)]).last() == "confirmed"
+    var client = Client.start("a")
+    expect client.command([select(360.0), execute(360.0), select(5.0)]).last() == "confirmed"
     wait(4s)
-    expect room.command([execute(5.0), select(5.0)]) == ["refused", "refused"]
-    expect room.measurements() == "2001=10 2002=0 2003=360"
-    expect room.command([select(-5.0), execute(-5.0)]).last() == "finished"
+    expect client.command([execute(5.0), select(5.0)]) == ["refused", "refused"]
+    expect client.measurements() == "2001=10 2002=0 2003=360"
+    expect client.command([select(-5.0), execute(-5.0)]).last() == "finished"
   })
 }
 
 test "a charge stops at the upper limit that the user gave" {
   with_server("--capacity-kwh 1 --k 500 --max-percent 70 --alarm-margin 1", () => {
-    var room = ControlRoom.start("a")
-    expect room.ask([select(-360.0), execute(-360.0)]).has("setpoint finished")
-    expect room.listen(5s).map(describe).last_items(6) == [
+    var client = Client.start("a")
+    expect client.ask([select(-360.0), execute(-360.0)]).has("setpoint finished")
+    expect client.listen(5s).map(describe).last_items(6) == [
       "event 1004=1",
       "event 2001=69.1",  // It gains 1% between readings.
       "event 1001=0",
@@ -362,23 +362,23 @@ test "a charge stops at the upper limit that the user gave" {
       "event 2001=70",
       "event 2002=0",
     ]
-    expect room.command([select(-1.0), select(1.0)]) == ["refused", "confirmed"]
+    expect client.command([select(-1.0), select(1.0)]) == ["refused", "confirmed"]
   })
 }
 
-test "of control rooms that all execute at once, only the one that selected succeeds" {
+test "of clients that all execute at once, only the one that selected succeeds" {
   with_server("", () => {
-    var rooms = List.filled_by(3, i => ControlRoom.start("room-{i}"))
-    simulate(only: [], () => tasks.each(edit rooms, (i, room) => {
+    var clients = List.filled_by(3, i => Client.start("client-{i}"))
+    simulate(only: [], () => tasks.each(edit clients, (i, client) => {
       if i == 1 {
-        expect room.command([select(9.0)]) == ["confirmed"]
-        expect room.command([execute(9.0)]) == ["confirmed", "finished"]
+        expect client.command([select(9.0)]) == ["confirmed"]
+        expect client.command([execute(9.0)]) == ["confirmed", "finished"]
       } else {
-        for _ in 0..2 { expect room.command([execute(9.0)]) == ["refused"] }
+        for _ in 0..2 { expect client.command([execute(9.0)]) == ["refused"] }
       }
     }))
 
-    expect rooms[0].measurements() == "2001=50 2002=9 2003=9"
+    expect clients[0].measurements() == "2001=50 2002=9 2003=9"
   })
 }
 
@@ -386,10 +386,10 @@ const discharge_events: List<Text> = ["event 1002=1", "event 2002=360", "event 2
 
 test "every started connection is told of changes as they happen" {
   with_server("--t1 60s --t3 60s", () => {
-    var room = ControlRoom.start("a"), watcher = ControlRoom.start("b")
-    var unstarted = ControlRoom { name: "c" }
+    var client = Client.start("a"), watcher = Client.start("b")
+    var unstarted = Client { name: "c" }
     expect unstarted.listen(10ms).is_empty()
-    expect room.ask([select(360.0), execute(360.0)])[3..] == discharge_events
+    expect client.ask([select(360.0), execute(360.0)])[3..] == discharge_events
     expect watcher.listen(4s).map(describe) == discharge_events
     expect watcher.listen(12s).map(describe) == ["event 2001=49.9", "event 2001=49.8"]
     expect unstarted.listen(10ms).is_empty()
@@ -398,20 +398,20 @@ test "every started connection is told of changes as they happen" {
 
 test "a connection is woken for a change to the setpoint alone" {
   with_server("--capacity-kwh 1 --k 500", () => {
-    var room = ControlRoom.start("a"), watcher = ControlRoom.start("b")
-    _ = room.ask([select(360.0), execute(360.0)])
+    var client = Client.start("a"), watcher = Client.start("b")
+    _ = client.ask([select(360.0), execute(360.0)])
     expect watcher.listen(5s).map(describe).last() == "event 2002=0"
-    expect room.command([select(0.0), execute(0.0)]).last() == "finished"
+    expect client.command([select(0.0), execute(0.0)]).last() == "finished"
     expect watcher.listen(10ms).map(describe) == ["event 2003=0"]
   })
 }
 
 test "events go out between an interrogation's replies, in the order of their readings" {
   with_server("--k 1", () => {
-    var room = ControlRoom.start("a"), operator = ControlRoom.start("b")
-    expect room.ask([interrogation]) == ["interrogation confirmed"]
+    var client = Client.start("a"), operator = Client.start("b")
+    expect client.ask([interrogation]) == ["interrogation confirmed"]
     expect operator.command([select(36.0), execute(36.0)]).last() == "finished"
-    expect room.drain() == [
+    expect client.drain() == [
       "report 1001=0 1002=0 1003=0 1004=0 1005=0 1006=0",
       "event 1002=1",
       "event 2002=36",
@@ -424,41 +424,41 @@ test "events go out between an interrogation's replies, in the order of their re
 
 test "what a dead link didn't acknowledge, and what happened since, reaches the next connection" {
   with_server("--capacity-kwh 10 --min-percent 49 --alarm-margin 0", () => {
-    var first = ControlRoom.start("a")
+    var first = Client.start("a")
     _ = first.ask([select(360.0), execute(360.0)])
     _ = first.send([:acknowledgment(4)])  // the three replies and one event
     scenarios.close("a")
     wait(1m)
 
-    var second = ControlRoom.start("b")
+    var second = Client.start("b")
     expect second.backlog[..2] == discharge_events[1..]
     rest = second.drain()
     lines = second.backlog + rest
     expect lines.count(line => line.starts_with("event 2001")) == 10
     expect lines.last_items(5)
       == ["event 1002=0", "event 1003=1", "event 1005=1", "event 2001=49", "event 2002=0"]
-    expect ControlRoom.start("c").backlog.is_empty()
+    expect Client.start("c").backlog.is_empty()
   })
 }
 
 test "the next connection begins with the first event whose own frame wasn't acknowledged" {
   with_server("", () => {
     acknowledged = each(0..=6)  // of three replies and then three events
-    var first = ControlRoom.start("a")
+    var first = Client.start("a")
     expect first.ask([select(360.0), execute(360.0)]).size == 6
     _ = first.send([:acknowledgment(acknowledged)])
     scenarios.close("a")
-    expect ControlRoom.start("b").backlog == discharge_events[max(acknowledged - 3, 0)..]
+    expect Client.start("b").backlog == discharge_events[max(acknowledged - 3, 0)..]
   })
 }
 
 test "events wait through a stop, even if another connection acknowledges them" {
   with_server("", () => {
-    var room = ControlRoom.start("a"), operator = ControlRoom.start("b")
-    expect room.send([:control(:stop)]) == [:control(:stop_confirmed)]
+    var client = Client.start("a"), operator = Client.start("b")
+    expect client.send([:control(:stop)]) == [:control(:stop_confirmed)]
     expect operator.command([select(360.0), execute(360.0)]).last() == "finished"
-    expect room.listen(1s).is_empty()
-    expect room.send([:control(:start)])[1..].map(describe) == discharge_events
+    expect client.listen(1s).is_empty()
+    expect client.send([:control(:start)])[1..].map(describe) == discharge_events
   })
 }
 
@@ -469,14 +469,14 @@ test "each start of the station is announced, until the announcement is acknowle
       :numbered(0, 0, [0x46, 1, 4, 0, 7, 0, 0, 0, 0, 0]),
     ]
     for _ in 0..2 {
-      var first = ControlRoom { name: "a" }, second = ControlRoom { name: "b" }
+      var first = Client { name: "a" }, second = Client { name: "b" }
       expect first.send([:control(:start)]) == announced
       scenarios.close("a")
       expect second.send([:control(:start)]) == announced
       expect second.acknowledge().is_empty()
       expect second.send([:control(:stop), :control(:start)])
         == [:control(:stop_confirmed), :control(:start_confirmed)]
-      expect ControlRoom.start("c").backlog.is_empty()
+      expect Client.start("c").backlog.is_empty()
 
       for name in ["b", "c"] { scenarios.close(name) }
       send_sigterm()
@@ -487,12 +487,12 @@ test "each start of the station is announced, until the announcement is acknowle
 
 test "a crash that zeroes the setpoint is announced before any reading" {
   with_fresh_server("", () => {
-    var before = ControlRoom.start("a")
+    var before = Client.start("a")
     expect before.command([select(100.0), execute(100.0)]).last() == "finished"
     scenarios.kill()
     scenarios.start([])
 
-    var after = ControlRoom.start("b")
+    var after = Client.start("b")
     expect after.backlog == ["initialized"]
     expect after.measurements() == "2001=50 2002=0 2003=0"
   })
@@ -501,12 +501,12 @@ test "a crash that zeroes the setpoint is announced before any reading" {
 // A scene's clients are all at 127.0.0.1, so test/run.py has the cases with two addresses.
 test "a client that isn't the control room may set the power, and its events are kept" {
   with_fresh_server("--control-room 10.0.0.1 --control-room ::1 --k 1", () => {
-    var laptop = ControlRoom.start("a")
+    var laptop = Client.start("a")
     expect laptop.backlog == ["initialized"] and laptop.acknowledge().is_empty()
     expect laptop.command([select(360.0), execute(360.0)]) == ["confirmed", "confirmed", "finished"]
     expect laptop.acknowledged == 7
 
-    var next = ControlRoom.start("b")
+    var next = Client.start("b")
     expect next.backlog == ["initialized"] and next.drain() == discharge_events
   })
 }
@@ -514,11 +514,11 @@ test "a client that isn't the control room may set the power, and its events are
 test "an alarm gets through while commands are always outstanding" {
   k = each(1, 12)
   with_server("--k {k} --capacity-kwh 1 --initial-percent 20", () => {
-    var room = ControlRoom.start("a")
-    var lines = room.ask([select(500.0), execute(500.0)] + List.filled(2 * k, select(0.0)))
+    var client = Client.start("a")
+    var lines = client.ask([select(500.0), execute(500.0)] + List.filled(2 * k, select(0.0)))
     for _ in 0..60 {
-      room.acknowledged = room.received
-      lines += room.ask(List.filled(k, select(0.0)))
+      client.acknowledged = client.received
+      lines += client.ask(List.filled(k, select(0.0)))
     }
 
     expect lines.has("event 1003=1") and lines.has("event 1005=1")

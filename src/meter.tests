@@ -1,7 +1,7 @@
 import time
 import server/scenarios { move_clock, wait }
 import ./frame { Frame }
-import ./testing/clients { ControlRoom }
+import ./testing/clients { Client }
 import ./testing/scenes { with_client, with_fresh_server, with_server }
 import ./testing/wire {
   describe, execute, freeze, hex, in_june, messages, read_totals, select, synchronize, time_tags,
@@ -49,52 +49,52 @@ test "only the first freeze after a setting of more than 1 s is adjusted" {
 // The rest run the real main on a simulated network and clock.
 
 // Commands a freeze, and describes its two events.
-fn frozen(edit room: ControlRoom) -> List<Text> {
-  _ = room.drain()
-  lines = room.ask([freeze])
+fn frozen(edit client: Client) -> List<Text> {
+  _ = client.drain()
+  lines = client.ask([freeze])
   expect lines[..2] == ["counters confirmed", "counters finished"]
   lines[2..].map(line => "{line.trim_prefix("frozen ")}")
 }
 
-fn run_until(edit room: ControlRoom, kilowatts: F32, alarm: Str) {
-  lines = room.ask([select(kilowatts), execute(kilowatts)])
+fn run_until(edit client: Client, kilowatts: F32, alarm: Str) {
+  lines = client.ask([select(kilowatts), execute(kilowatts)])
   wait(1s)
-  expect (lines + room.drain()).has(alarm)
+  expect (lines + client.drain()).has(alarm)
 }
 
 test "a freeze is tagged by the clock, wakes every connection, and leaves a selection alone" {
   with_server("", () => {
-    var room = ControlRoom.start("a"), watcher = ControlRoom.start("b")
+    var client = Client.start("a"), watcher = Client.start("b")
     noon = in_june("12:00:00")
-    expect room.ask([select(1.0), synchronize(noon), freeze]).size == 6
+    expect client.ask([select(1.0), synchronize(noon), freeze]).size == 6
     frames = watcher.listen(10ms)
     expect frames.map(describe) == ["frozen 4001=0/41", "frozen 4002=0/41"]
     expect time_tags(frames) == [noon, noon]
-    expect room.command([execute(1.0)]) == ["confirmed", "finished"]
+    expect client.command([execute(1.0)]) == ["confirmed", "finished"]
   })
 }
 
 test "a read gives the running totals until there's a freeze, and then the latest freeze" {
   with_server("--capacity-kwh 1 --max-charge-kw 5000 --max-discharge-kw 5000", () => {
-    var room = ControlRoom.start("a")
-    run_until(edit room, 5000.0, "event 1005=1")
-    run_until(edit room, -5000.0, "event 1006=1")
-    expect messages(room.submit([hex("65 01 06 00 01 00 00 00 00 05")])) == [
+    var client = Client.start("a")
+    run_until(edit client, 5000.0, "event 1005=1")
+    run_until(edit client, -5000.0, "event 1006=1")
+    expect messages(client.submit([hex("65 01 06 00 01 00 00 00 00 05")])) == [
       hex("65 01 07 00 01 00 00 00 00 05"),
       hex("0f 02 25 00 01 00 a1 0f 00 20 03 00 00 00 a2 0f 00 90 01 00 00 00"),
       hex("65 01 0a 00 01 00 00 00 00 05"),
     ]
-    expect frozen(edit room) == ["4001=800/01", "4002=400/01"]
+    expect frozen(edit client) == ["4001=800/01", "4002=400/01"]
 
-    run_until(edit room, 5000.0, "event 1005=1")
-    expect room.ask([read_totals])[1] == "totals 4001=800/01 4002=400/01"
-    expect frozen(edit room) == ["4001=800/02", "4002=1200/02"]
+    run_until(edit client, 5000.0, "event 1005=1")
+    expect client.ask([read_totals])[1] == "totals 4001=800/01 4002=400/01"
+    expect frozen(edit client) == ["4001=800/02", "4002=1200/02"]
   })
 }
 
 test "only the control room commands a freeze, but any client may read" {
   with_fresh_server("--control-room 10.0.0.1", () => {
-    var laptop = ControlRoom.start("a")
+    var laptop = Client.start("a")
     expect laptop.ask([freeze]) == ["counters refused"]
     expect laptop.ask([read_totals])
       == ["counters confirmed", "totals 4001=0/00 4002=0/00", "counters finished"]
@@ -104,17 +104,17 @@ test "only the control room commands a freeze, but any client may read" {
 test "a total wraps at 2^31 watt-hours" {
   // This battery gives 3 GWh in 18 minutes, and is then empty.
   with_server("--capacity-kwh 100000000 --max-discharge-kw 10000000 --min-percent 47", () => {
-    var room = ControlRoom.start("a")
-    expect room.command([select(1e7), execute(1e7)]).last() == "finished"
+    var client = Client.start("a")
+    expect client.command([select(1e7), execute(1e7)]).last() == "finished"
     scenarios.close("a")
     wait(17m + 50s)
 
-    room = ControlRoom.start("b")
-    expect not room.backlog.has("event 1005=1") and not room.drain().has("event 1005=1")
-    expect room.listen(12s).map(describe).has("event 1005=1")
-    expect frozen(edit room) == ["4001=0/01", "4002=852516352/21"]
-    expect room.ask([read_totals])[1] == "totals 4001=0/01 4002=852516352/21"
-    expect frozen(edit room) == ["4001=0/02", "4002=852516352/02"]
+    client = Client.start("b")
+    expect not client.backlog.has("event 1005=1") and not client.drain().has("event 1005=1")
+    expect client.listen(12s).map(describe).has("event 1005=1")
+    expect frozen(edit client) == ["4001=0/01", "4002=852516352/21"]
+    expect client.ask([read_totals])[1] == "totals 4001=0/01 4002=852516352/21"
+    expect frozen(edit client) == ["4001=0/02", "4002=852516352/02"]
   })
 }
 
@@ -128,14 +128,14 @@ fn tagged(frames: [Frame]) -> List<Text> {
 }
 
 test "each second is frozen with its own energy, whether or not anyone is connected" {
-  with_client("--meter-period 1s --k 100", room => {
-    _ = room.ask([synchronize(in_june("12:30:00.237")), select(360.0), execute(360.0)])
-    lines = tagged(room.listen(3s))
-    expect room.acknowledge().is_empty()
+  with_client("--meter-period 1s --k 100", client => {
+    _ = client.ask([synchronize(in_june("12:30:00.237")), select(360.0), execute(360.0)])
+    lines = tagged(client.listen(3s))
+    expect client.acknowledge().is_empty()
     scenarios.close("a")
     wait(3s)
 
-    var next = ControlRoom { name: "b" }
+    var next = Client { name: "b" }
     var expected = List<Text>()
     for second in 1..=6 {
       expected.push("12:30:0{second}.000 4001=0/0{second + 1}")
@@ -147,28 +147,28 @@ test "each second is frozen with its own energy, whether or not anyone is connec
 }
 
 test "a jump forward freezes its last boundary, and none is frozen twice running" {
-  with_client("--meter-period 15m", room => {
-    expect tagged(room.submit([synchronize(in_june("12:14:59"))]))
+  with_client("--meter-period 15m", client => {
+    expect tagged(client.submit([synchronize(in_june("12:14:59"))]))
       == ["12:00:00.000 4001=0/41", "12:00:00.000 4002=0/41"]
-    expect room.listen(800ms).is_empty()
-    expect tagged(room.listen(200ms)) == ["12:15:00.000 4001=0/02", "12:15:00.000 4002=0/02"]
-    expect room.ask([synchronize(in_june("12:14:59"))]) == ["clock confirmed"]
-    expect room.listen(2s).is_empty()
-    expect tagged(room.submit([synchronize(in_june("13:05:00"))]) + room.listen(2s))
+    expect client.listen(800ms).is_empty()
+    expect tagged(client.listen(200ms)) == ["12:15:00.000 4001=0/02", "12:15:00.000 4002=0/02"]
+    expect client.ask([synchronize(in_june("12:14:59"))]) == ["clock confirmed"]
+    expect client.listen(2s).is_empty()
+    expect tagged(client.submit([synchronize(in_june("13:05:00"))]) + client.listen(2s))
       == ["13:00:00.000 4001=0/43", "13:00:00.000 4002=0/43"]
   })
 }
 
 test "until it's set, the boundaries follow the machine's clock, and its steps are jumps" {
   with_server("--meter-period 24h", () => {
-    var room = ControlRoom.start("a")
+    var client = Client.start("a")
     midnight = Clock.now().round_down(24h) + 72h
     move_clock(midnight - 1s - Clock.now())
-    frames = room.listen(2s)
+    frames = client.listen(2s)
     expect time_tags(frames) == [midnight - 24h, midnight - 24h, midnight, midnight]
     expect frames.map(describe).last_items(3)
       == ["frozen 4002=0/01", "frozen 4001=0/02", "frozen 4002=0/02"]
     move_clock(-2s)
-    expect room.listen(3s).is_empty()
+    expect client.listen(3s).is_empty()
   })
 }

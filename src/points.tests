@@ -1,29 +1,29 @@
 // These tests read points from the real main, on a simulated network and clock.
 import tasks
 import server/scenarios { wait }
-import ./testing/clients { ControlRoom }
+import ./testing/clients { Client }
 import ./testing/scenes { expect_answers, with_client, with_fresh_server, with_server }
 import ./testing/wire { describe, execute, hex, interrogation, messages, read_point, select }
 
 with scenarios
 
 test "a point read's only answer is the value" {
-  with_client("", room => {
-    expect messages(room.submit([hex("66 01 05 00 01 00 d1 07 00")]))
+  with_client("", client => {
+    expect messages(client.submit([hex("66 01 05 00 01 00 d1 07 00")]))
       == [hex("0d 01 05 00 01 00 d1 07 00 00 00 48 42 00")]
-    expect room.acknowledge().is_empty() and room.listen(1s).is_empty()
+    expect client.acknowledge().is_empty() and client.listen(1s).is_empty()
   })
 }
 
 test "a point read brings the battery up to date, between two of the station's readings" {
   with_fresh_server("--capacity-kwh 1", () => {
-    var room = ControlRoom.start("a")
-    expect room.command([select(360.0)]) == ["confirmed"]
+    var client = Client.start("a")
+    expect client.command([select(360.0)]) == ["confirmed"]
 
     wait(Clock.now().round_down(1s) + 1.01s - Clock.now())  // A reading falls on each second.
-    room.post(execute(360.0))
+    client.post(execute(360.0))
     wait(50ms)
-    expect room.ask([read_point(2001)]).last_items(4) == [
+    expect client.ask([read_point(2001)]).last_items(4) == [
       "event 2003=360",
       "event 2001=49.5",
       "value 2001=49.5",
@@ -34,27 +34,27 @@ test "a point read brings the battery up to date, between two of the station's r
 
 // test/run.py has this case with two addresses.
 test "a point's value goes to its originator, and to no other connection" {
-  with_client("--initial-percent 12", room => {
-    var other = ControlRoom.start("b")
-    expect messages(room.submit([hex("66 01 05 09 01 00 eb 03 00")]))
+  with_client("--initial-percent 12", client => {
+    var other = Client.start("b")
+    expect messages(client.submit([hex("66 01 05 09 01 00 eb 03 00")]))
       == [hex("01 01 05 09 01 00 eb 03 00 01")]
-    expect room.ask([read_point(1005)]) == ["value 1005=0"]
+    expect client.ask([read_point(1005)]) == ["value 1005=0"]
     expect other.listen(1s).is_empty()
   })
 }
 
 test "a point read leaves a selection alone, and sees its execute" {
-  with_client("", room => {
-    expect room.ask([select(100.0), read_point(2003)]) == ["setpoint confirmed", "value 2003=0"]
-    expect room.command([execute(100.0)]) == ["confirmed", "finished"]
-    expect room.ask([read_point(2002), read_point(2003), read_point(1002), read_point(1001)])
+  with_client("", client => {
+    expect client.ask([select(100.0), read_point(2003)]) == ["setpoint confirmed", "value 2003=0"]
+    expect client.command([execute(100.0)]) == ["confirmed", "finished"]
+    expect client.ask([read_point(2002), read_point(2003), read_point(1002), read_point(1001)])
       == ["value 2002=100", "value 2003=100", "value 1002=1", "value 1001=0"]
   })
 }
 
 test "a bad point read is sent back with its first fault, and leaves a selection alone" {
-  with_client("--k 100 --w 100", room => {
-    expect room.command([select(100.0)]) == ["confirmed"]
+  with_client("--k 100 --w 100", client => {
+    expect client.command([select(100.0)]) == ["confirmed"]
     for (text, cause) in [
       ("66 01 05 00 0100 000000", 0x6f),
       ("66 01 05 00 0100 b90b00", 0x6f),  // 3001
@@ -72,38 +72,38 @@ test "a bad point read is sent back with its first fault, and leaves a selection
     ] {
       var refusal = hex(text)
       refusal[2] = u8(cause)
-      expect messages(room.submit([hex(text)])) == [refusal]
+      expect messages(client.submit([hex(text)])) == [refusal]
     }
 
-    expect room.command([execute(100.0)]) == ["confirmed", "finished"]
+    expect client.command([execute(100.0)]) == ["confirmed", "finished"]
   })
 }
 
 test "a point read with a byte too many closes the connection" {
-  with_client("", room => {
-    expect room.ask([hex("66 01 05 00 01 00 d1 07 00 00")]).is_empty() and room.is_closed
+  with_client("", client => {
+    expect client.ask([hex("66 01 05 00 01 00 d1 07 00 00")]).is_empty() and client.is_closed
   })
 }
 
 test "the points' values wait for the window, in the order asked" {
-  with_client("--k 1", room => {
-    expect room.ask([read_point(2001), read_point(1006), read_point(2001)]) == ["value 2001=50"]
-    expect room.acknowledge() == ["value 1006=0"]
-    expect room.acknowledge() == ["value 2001=50"]
-    expect room.acknowledge().is_empty()
+  with_client("--k 1", client => {
+    expect client.ask([read_point(2001), read_point(1006), read_point(2001)]) == ["value 2001=50"]
+    expect client.acknowledge() == ["value 1006=0"]
+    expect client.acknowledge() == ["value 2001=50"]
+    expect client.acknowledge().is_empty()
   })
 }
 
 test "unanswered point reads count toward the 10,000 waiting replies" {
-  with_client("--k 1", room => {
+  with_client("--k 1", client => {
     (last, extra) = each(
       (read_point(2001), read_point(2001)),
       (select(0.0), read_point(2001)),
       (read_point(2001), select(0.0)),
     )
-    expect messages(room.submit(List.filled(10_000, read_point(2001)) + [last])).size == 1
-    expect room.send([:control(:test)]) == [:control(:test_confirmed)]
-    expect room.ask([extra]).is_empty() and room.is_closed
+    expect messages(client.submit(List.filled(10_000, read_point(2001)) + [last])).size == 1
+    expect client.send([:control(:test)]) == [:control(:test_confirmed)]
+    expect client.ask([extra]).is_empty() and client.is_closed
   })
 }
 
@@ -144,10 +144,10 @@ test "a value waits for the older events, and the other replies don't" {
 
 test "no value goes ahead of the end of initialization" {
   with_fresh_server("--k 1", () => {
-    var room = ControlRoom { name: "a" }
-    expect room.send([:control(:start), :numbered(0, 0, read_point(2001))])[1..].map(describe)
+    var client = Client { name: "a" }
+    expect client.send([:control(:start), :numbered(0, 0, read_point(2001))])[1..].map(describe)
       == ["initialized"]
-    expect room.drain() == ["value 2001=50"]
+    expect client.drain() == ["value 2001=50"]
   })
 }
 
@@ -166,13 +166,13 @@ test "points may be read during an interrogation, whose reports go after every t
 }
 
 test "waiting reads hold no event back, and later events don't put off a value that's been read" {
-  with_client("--k 1", room => {
-    var operator = ControlRoom.start("b")
-    expect room.ask(List.filled(3, read_point(2003))) == ["value 2003=0"]
+  with_client("--k 1", client => {
+    var operator = Client.start("b")
+    expect client.ask(List.filled(3, read_point(2003))) == ["value 2003=0"]
     expect operator.command([select(1.0), execute(1.0)]).last() == "finished"
-    expect room.acknowledge() == ["event 1002=1"]
+    expect client.acknowledge() == ["event 1002=1"]
     expect operator.command([select(2.0), execute(2.0)]).last() == "finished"
-    expect room.drain() == [
+    expect client.drain() == [
       "event 2002=1",
       "event 2003=1",
       "value 2003=1",
@@ -184,21 +184,21 @@ test "waiting reads hold no event back, and later events don't put off a value t
 }
 
 test "an unanswered point read waits through a stop" {
-  with_client("--k 1", room => {
-    expect room.ask([read_point(2001), read_point(1006)]) == ["value 2001=50"]
-    expect room.send([:control(:stop)]) == [:acknowledgment(2)]
-    expect room.acknowledge() == ["stop_confirmed"]
-    expect room.send([:control(:start)])[1..].map(describe) == ["value 1006=0"]
-    expect room.acknowledge().is_empty()
+  with_client("--k 1", client => {
+    expect client.ask([read_point(2001), read_point(1006)]) == ["value 2001=50"]
+    expect client.send([:control(:stop)]) == [:acknowledgment(2)]
+    expect client.acknowledge() == ["stop_confirmed"]
+    expect client.send([:control(:start)])[1..].map(describe) == ["value 1006=0"]
+    expect client.acknowledge().is_empty()
   })
 }
 
 test "clients that all read at once each get just their own values" {
   with_server("", () => {
-    var rooms = List.filled_by(3, i => ControlRoom.start("room-{i}"))
-    simulate(only: [], () => tasks.each(edit rooms, (i, room) => {
+    var clients = List.filled_by(3, i => Client.start("client-{i}"))
+    simulate(only: [], () => tasks.each(edit clients, (i, client) => {
       for address in [1001 + i, 1004 + i] {
-        expect room.ask([read_point(u16(address))]) + room.drain() == ["value {address}=0"]
+        expect client.ask([read_point(u16(address))]) + client.drain() == ["value {address}=0"]
       }
     }))
   })

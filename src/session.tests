@@ -21,7 +21,7 @@ table Timers    | t1: Duration | t3: Duration | w: link.Window {
 
 fn ip(text: Str) -> Addr { addr.parse(text) else panic("not an address") }
 
-table Client   | address: Str {
+table Role     | address: Str {
   control_room | "10.0.0.1"
   laptop       | "10.0.0.2"
 }
@@ -73,9 +73,10 @@ type Action =
 type Few = Int where 0 <= it <= 2
 type Tenths = Int where 0 <= it <= 35
 
-data Room {
+// A session, and what the client at its other end knows.
+data Peer {
   session: Session,
-  client: Client,
+  role: Role,
   timers: Timers,
   transfer: link.Transfer = :stopped,
 
@@ -105,37 +106,37 @@ data Room {
   frozen: List<Text> = [],                // each frozen total
 }
 
-fn Room.new(client: Client, timers: Timers, now: MonotonicTime) -> Room {
-  session = Session.new(timers.settings(), ip(client.address), now)
-  Room { session, client, timers, last_spoke: now }
+fn Peer.new(role: Role, timers: Timers, now: MonotonicTime) -> Peer {
+  session = Session.new(timers.settings(), ip(role.address), now)
+  Peer { session, role, timers, last_spoke: now }
 }
 
-fn Room.in_flight(self) -> Int { @received_at.size - @acknowledged }
+fn Peer.in_flight(self) -> Int { @received_at.size - @acknowledged }
 
-fn Room.held(self, now: MonotonicTime) -> Value? {
+fn Peer.held(self, now: MonotonicTime) -> Value? {
   (value, until) = try @selected
   if now < until and (value is :stop or @has_selected_since_stop) { value } else { none }
 }
 
-fn Room.is_dead(self, now: MonotonicTime) -> Bool {
+fn Peer.is_dead(self, now: MonotonicTime) -> Bool {
   [@received_at.get(@acknowledged), @tested_at].any(
     since => since is some(time) and now >= time + @timers.t1
   )
 }
 
-fn Room.is_ack_due(self, now: MonotonicTime) -> Bool {
+fn Peer.is_ack_due(self, now: MonotonicTime) -> Bool {
   oldest = @sent_at.get(@answered) else return false
   @transfer is :stopping or @sent_at.size - @answered >= @timers.w or now >= oldest + t2
 }
 
-fn Room.is_test_due(self, now: MonotonicTime) -> Bool {
+fn Peer.is_test_due(self, now: MonotonicTime) -> Bool {
   @tested_at is none and now >= @last_spoke + @timers.t3
 }
 
-fn Room.is_stop_due(self) -> Bool { @transfer is :stopping and @in_flight() == 0 }
+fn Peer.is_stop_due(self) -> Bool { @transfer is :stopping and @in_flight() == 0 }
 
 // Nothing comes before it's due.
-fn Room.exchange(edit self, sent: Frame?, now: MonotonicTime) {
+fn Peer.exchange(edit self, sent: Frame?, now: MonotonicTime) {
   if sent is not none { @last_spoke = now }
   for received in @session.step(sent, now) {
     match received {
@@ -164,7 +165,7 @@ fn Room.exchange(edit self, sent: Frame?, now: MonotonicTime) {
 }
 
 // Nothing that's due is still to come.
-fn Room.expect_up_to_date(self, now: MonotonicTime) {
+fn Peer.expect_up_to_date(self, now: MonotonicTime) {
   expect not @is_ack_due(now) and not @is_test_due(now) and not @is_stop_due()
   expect @confirmations.is_empty()
   if @transfer is :started and @in_flight() < window {
@@ -173,7 +174,7 @@ fn Room.expect_up_to_date(self, now: MonotonicTime) {
   }
 }
 
-fn Room.read(edit self, line: Str, message: Payload) {
+fn Peer.read(edit self, line: Str, message: Payload) {
   is_any_waiting = not @ready.is_empty() or @next_event != Site.event_count()
   must_yield = is_any_waiting and @went_ahead.last_items(2) == [true, true]
   reply = if must_yield { none } else { @take_due_reply() }
@@ -210,7 +211,7 @@ fn Room.read(edit self, line: Str, message: Payload) {
 
 // The oldest reply, unless that's a value with events still to go before it. Then it's the oldest
 // that isn't a value.
-fn Room.take_due_reply(edit self) -> Text? {
+fn Peer.take_due_reply(edit self) -> Text? {
   if (try @replies.first()).starts_with("value") {
     @value_after = @value_after else Site.event_count()
     if @next_event != @value_after {
@@ -221,24 +222,24 @@ fn Room.take_due_reply(edit self) -> Text? {
   @replies.remove(0)
 }
 
-fn Room.read_value(edit self, expected: Str, line: Str, message: Payload) {
+fn Peer.read_value(edit self, expected: Str, line: Str, message: Payload) {
   expect line.cut('=').0 == expected and @next_event != 0
   @value_after = none
   @expect_in_picture(message)
 }
 
 // Events keep the picture up to date, so a report or a value that differs from it is out of turn.
-fn Room.expect_in_picture(edit self, message: Payload) {
+fn Peer.expect_in_picture(edit self, message: Payload) {
   for (address, value) in readings(message) {
     expect @picture.get_or_insert(address, value) == value
   }
 }
 
-fn Room.expect_next_report(edit self) {
+fn Peer.expect_next_report(edit self) {
   if @reports.first() is some(next) { @ready.push((next, Site.event_count())) }
 }
 
-fn Room.read_report(edit self, line: Str, message: Payload) {
+fn Peer.read_report(edit self, line: Str, message: Payload) {
   if line.starts_with("totals") {
     expect line.ends_with(@frozen.last_items(2).join(" "))
     @is_reading = false
@@ -251,7 +252,7 @@ fn Room.read_report(edit self, line: Str, message: Payload) {
   @expect_in_picture(message)
 }
 
-fn Room.ask(edit self, message: Payload, replies: [Text], now: MonotonicTime) {
+fn Peer.ask(edit self, message: Payload, replies: [Text], now: MonotonicTime) {
   @replies.extend(replies)
   @sent_at.push(now)
   @exchange(:numbered(@sent_at.size - 1, @acknowledged, message), now)
@@ -259,17 +260,17 @@ fn Room.ask(edit self, message: Payload, replies: [Text], now: MonotonicTime) {
 
 data World {
   timers: Timers,
-  rooms: List<Room> = [],
+  peers: List<Peer> = [],
   now: MonotonicTime,
   delivered: Set<Size> = Set(),  // the events that the control room has acknowledged
   dead_links: Size = 0,
   refuses_until: MonotonicTime = MonotonicTime.distant_past(),  // after a long hold-up
 }
 
-fn World.new(timers: Timers, second: Client = :control_room) -> World {
+fn World.new(timers: Timers, second: Role = :control_room) -> World {
   var world = World { timers, now: Clock.monotonic() }
-  for at, client in [Client.control_room, second] {
-    world.rooms.push(Room.new(client, timers, world.now))
+  for at, role in [Role.control_room, second] {
+    world.peers.push(Peer.new(role, timers, world.now))
     world.act(at, :start)
   }
 
@@ -293,48 +294,48 @@ fn is_possible(value: Value) -> Bool {
   }
 }
 
-// A control room starts data transfer before it asks for anything.
+// A client starts data transfer before it asks for anything.
 fn Action.needs_transfer(self) -> Bool {
   self is :interrogate | :cancel_interrogation | :select(_) | :execute(_) | :cancel_selection
     or self is :read_totals | :read_point(_) | :freeze | :synchronize(_)
 }
 
 fn World.act(edit self, at: Size, action: Action) {
-  if action.needs_transfer() and @rooms[at].transfer is not :started { @act(at, :start) }
+  if action.needs_transfer() and @peers[at].transfer is not :started { @act(at, :start) }
 
   var setpoint = reading_of(:setpoint)
   first_undelivered = @first_undelivered()
-  edit room = @rooms[at]
-  held = room.held(@now)
+  edit peer = @peers[at]
+  held = peer.held(@now)
   match action {
     :interrogate => {
-      reply = if room.reports.is_empty() { "confirmed" } else { "refused" }
-      if room.reports.is_empty() { room.reports = ["report 1001", "report 2001"] }
-      room.ask(interrogation, ["interrogation {reply}"], @now)
+      reply = if peer.reports.is_empty() { "confirmed" } else { "refused" }
+      if peer.reports.is_empty() { peer.reports = ["report 1001", "report 2001"] }
+      peer.ask(interrogation, ["interrogation {reply}"], @now)
     }
     :cancel_interrogation => {
-      reply = if room.reports.is_empty() { "not canceled" } else { "canceled" }
-      room.reports.clear()
-      room.ready.retain(((report, _)) => report == "totals")
-      room.ask(cancel_interrogation, ["interrogation {reply}"], @now)
+      reply = if peer.reports.is_empty() { "not canceled" } else { "canceled" }
+      peer.reports.clear()
+      peer.ready.retain(((report, _)) => report == "totals")
+      peer.ask(cancel_interrogation, ["interrogation {reply}"], @now)
     }
     :select(value) => {
       is_accepted = is_possible(value) and (value is :stop or @now >= @refuses_until)
       reply = if is_accepted { "confirmed" } else { "refused" }
-      room.selected = if is_accepted { (value, @now + 1s) } else { none }
-      room.has_selected_since_stop = true
-      room.ask(select(value.kilowatts), ["setpoint {reply}"], @now)
+      peer.selected = if is_accepted { (value, @now + 1s) } else { none }
+      peer.has_selected_since_stop = true
+      peer.ask(select(value.kilowatts), ["setpoint {reply}"], @now)
     }
     :execute(value) => {
-      room.selected = none
+      peer.selected = none
       if held == value and is_possible(value) {
         setpoint = 1000 * (value.kilowatts.to_int() else panic("not a number"))
-        room.ask(execute(value.kilowatts), ["setpoint confirmed", "setpoint finished"], @now)
+        peer.ask(execute(value.kilowatts), ["setpoint confirmed", "setpoint finished"], @now)
         if value is :stop {
-          for edit any_room in @rooms { any_room.has_selected_since_stop = false }
+          for edit any_peer in @peers { any_peer.has_selected_since_stop = false }
         }
       } else {
-        room.ask(execute(value.kilowatts), ["setpoint refused"], @now)
+        peer.ask(execute(value.kilowatts), ["setpoint refused"], @now)
       }
     }
     :operate(value) => {
@@ -344,60 +345,60 @@ fn World.act(edit self, at: Size, action: Action) {
     :burst => for _ in 0..window + 3 { @act(at, :select(:stop)) }
     :cancel_selection => {
       reply = if held is none { "not canceled" } else { "canceled" }
-      room.selected = none
-      room.ask(cancel_selection(0.0), ["setpoint {reply}"], @now)
+      peer.selected = none
+      peer.ask(cancel_selection(0.0), ["setpoint {reply}"], @now)
     }
     :read_totals => {
-      reply = if room.is_reading { "refused" } else { "confirmed" }
-      room.is_reading = true
-      room.ask(read_totals, ["counters {reply}"], @now)
+      reply = if peer.is_reading { "refused" } else { "confirmed" }
+      peer.is_reading = true
+      peer.ask(read_totals, ["counters {reply}"], @now)
     }
     :read_point(point) => {
       before = Site.event_count()
-      room.ask(read_point(point.address), ["value {point.address}"], @now)
+      peer.ask(read_point(point.address), ["value {point.address}"], @now)
       expect Site.event_count() == before
     }
     :read_every_point => for point in Point.all { @act(at, :read_point(point)) }
     :freeze => {
       before = Site.event_count()
-      if room.client is :control_room {
-        room.ask(freeze, ["counters confirmed", "counters finished"], @now)
+      if peer.role is :control_room {
+        peer.ask(freeze, ["counters confirmed", "counters finished"], @now)
         expect Site.event_count() == before + 2
       } else {
-        room.ask(freeze, ["counters refused"], @now)
+        peer.ask(freeze, ["counters refused"], @now)
         expect Site.event_count() == before
       }
     }
     :synchronize(tenths) => {
-      reply = if room.client is :control_room { "confirmed" } else { "refused" }
-      room.ask(synchronize(in_june("12:00:00") + tenths * tick), ["clock {reply}"], @now)
+      reply = if peer.role is :control_room { "confirmed" } else { "refused" }
+      peer.ask(synchronize(in_june("12:00:00") + tenths * tick), ["clock {reply}"], @now)
     }
     :acknowledge(all_but) => {
-      room.acknowledged = max(room.received_at.size - all_but, room.acknowledged)
-      for number, event in room.event_frames {
-        if room.client is :control_room and number < room.acknowledged { @delivered.add(event) }
+      peer.acknowledged = max(peer.received_at.size - all_but, peer.acknowledged)
+      for number, event in peer.event_frames {
+        if peer.role is :control_room and number < peer.acknowledged { @delivered.add(event) }
       }
 
-      room.exchange(:acknowledgment(room.acknowledged), @now)
+      peer.exchange(:acknowledgment(peer.acknowledged), @now)
     }
     :start => {
-      room.transfer = :started
-      room.next_event = room.next_event else first_undelivered
-      room.confirmations.push(:start_confirmed)
-      room.exchange(:control(:start), @now)
+      peer.transfer = :started
+      peer.next_event = peer.next_event else first_undelivered
+      peer.confirmations.push(:start_confirmed)
+      peer.exchange(:control(:start), @now)
     }
     :stop => {
-      room.transfer = :stopping
-      room.selected = none
-      room.exchange(:control(:stop), @now)
+      peer.transfer = :stopping
+      peer.selected = none
+      peer.exchange(:control(:stop), @now)
     }
     :test_link => {
-      room.confirmations.push(:test_confirmed)
-      room.exchange(:control(:test), @now)
+      peer.confirmations.push(:test_confirmed)
+      peer.exchange(:control(:test), @now)
     }
     :confirm_test => {
-      room.tested_at = none
-      room.exchange(:control(:test_confirmed), @now)
+      peer.tested_at = none
+      peer.exchange(:control(:test_confirmed), @now)
     }
     :pause(tenths) => for _ in 0..tenths {
       @now += tick
@@ -410,7 +411,7 @@ fn World.act(edit self, at: Size, action: Action) {
       Site.advance(@now)
     }
     :reconnect(starts) => {
-      room = Room.new(room.client, @timers, @now)
+      peer = Peer.new(peer.role, @timers, @now)
       if starts { @act(at, :start) }
     }
   }
@@ -422,28 +423,28 @@ fn World.act(edit self, at: Size, action: Action) {
 
 // Wakes just the sessions that ask to be woken, as talk.stet does, and replaces the dead links.
 fn World.settle(edit self) {
-  for edit room in @rooms {
-    is_woken = room.session.link.next_deadline() <= @now or room.session.can_send_event()
-    if room.is_dead(@now) {
+  for edit peer in @peers {
+    is_woken = peer.session.link.next_deadline() <= @now or peer.session.can_send_event()
+    if peer.is_dead(@now) {
       expect is_woken
-      expect room.session.step(none, @now) fails link.Fault.no_reply
-      room = Room.new(room.client, @timers, @now)
+      expect peer.session.step(none, @now) fails link.Fault.no_reply
+      peer = Peer.new(peer.role, @timers, @now)
       @dead_links += 1
     } else if is_woken {
-      room.exchange(none, @now)
+      peer.exchange(none, @now)
     }
 
-    room.expect_up_to_date(@now)
+    peer.expect_up_to_date(@now)
   }
 
   expect 40_000 <= reading_of(:charge) <= 60_000
 }
 
 fn World.drain(edit self, at: Size) {
-  while @rooms[at].in_flight() > 0 { @act(at, :acknowledge(0)) }
+  while @peers[at].in_flight() > 0 { @act(at, :acknowledge(0)) }
 }
 
-fn play(timers: Timers, steps: [(Bool, Action)], second: Client = :control_room) -> World {
+fn play(timers: Timers, steps: [(Bool, Action)], second: Role = :control_room) -> World {
   var world = World.new(timers, second)
   for (is_second, action) in steps {
     world.act(if is_second { 1 } else { 0 }, action)
@@ -454,22 +455,22 @@ fn play(timers: Timers, steps: [(Bool, Action)], second: Client = :control_room)
     world.drain(at)
     world.act(at, :interrogate)
     world.drain(at)
-    room = world.rooms[at]
-    expect room.next_event == Site.event_count() and room.picture.size == 9
+    peer = world.peers[at]
+    expect peer.next_event == Site.event_count() and peer.picture.size == 9
   }
 
   expect world.delivered.size == Site.event_count()
   world
 }
 
-test "whatever two clients do, the rules hold" (second: Client, steps: [(Bool, Action)])
+test "whatever two clients do, the rules hold" (second: Role, steps: [(Bool, Action)])
     with Site = small_station(100_000, period: 2s) {
   _ = play(:never_reached, steps, second)
 }
 
 test "whatever two clients do, the rules hold as links are tested and given up" (
   tests_first: Bool,
-  second: Client,
+  second: Role,
   steps: [(Bool, Action)],
 ) with Site = small_station(100_000) {
   _ = play(if tests_first { :test_first } else { :give_up_first }, steps, second)
@@ -542,7 +543,7 @@ test "a connection that falls too far behind is closed, and never skips an event
     world.drain(0)
   }
 
-  expect world.rooms[1].session.step(:acknowledgment(window), world.now) fails FellBehind {}
+  expect world.peers[1].session.step(:acknowledgment(window), world.now) fails FellBehind {}
 }
 
 test "a peer that asks without taking the answers is closed" with Site = small_station(8) {

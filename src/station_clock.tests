@@ -1,15 +1,15 @@
 // These tests run the real main on a simulated network and clock.
 import server/scenarios { move_clock, wait }
-import ./testing/clients { ControlRoom }
+import ./testing/clients { Client }
 import ./testing/scenes { with_client, with_fresh_server, with_server }
 import ./testing/wire { execute, hex, in_june, messages, select, synchronize, time_tags }
 
 with scenarios
 
 // Changes the power, and returns the time tag of the events that that makes.
-fn tag_of_change(edit room: ControlRoom, kilowatts: F32) -> Moment {
-  _ = room.drain()
-  tags = time_tags(room.submit([select(kilowatts), execute(kilowatts)]))
+fn tag_of_change(edit client: Client, kilowatts: F32) -> Moment {
+  _ = client.drain()
+  tags = time_tags(client.submit([select(kilowatts), execute(kilowatts)]))
   expect tags.size >= 2 and tags.all(tag => tag == tags[0])
   tags[0]
 }
@@ -17,37 +17,38 @@ fn tag_of_change(edit room: ControlRoom, kilowatts: F32) -> Moment {
 fn is_just_after(tag: Moment, expected: Moment) -> Bool { expected <= tag < expected + 10ms }
 
 test "a synchronization is just confirmed, and gives the later time tags" {
-  with_client("", room => {
+  with_client("", client => {
     asked = Clock.monotonic()
-    expect messages(room.submit([hex("67 01 06 00 01 00 00 00 00 00 00 1e 0c 0f 06 1e")]))
+    expect messages(client.submit([hex("67 01 06 00 01 00 00 00 00 00 00 1e 0c 0f 06 1e")]))
       == [hex("67 01 07 00 01 00 00 00 00 00 00 1e 0c 0f 06 1e")]
-    expect room.listen(asked + 2s - Clock.monotonic()).is_empty()
-    tags = time_tags(room.submit([select(100.0), execute(100.0)]))
+    expect client.listen(asked + 2s - Clock.monotonic()).is_empty()
+    tags = time_tags(client.submit([select(100.0), execute(100.0)]))
     expect tags.size == 3 and tags.all(tag => is_just_after(tag, in_june("12:30:02")))
   })
 }
 
 test "setting the clock doesn't move when a selection expires" {
-  with_client("--select-timeout 2s", room => {
+  with_client("--select-timeout 2s", client => {
     noon = in_june("12:00:00")
-    expect room.ask([synchronize(noon)]) == ["clock confirmed"]
-    expect room.command([select(200.0), synchronize(noon + 365 * 24h), execute(200.0)])
+    expect client.ask([synchronize(noon)]) == ["clock confirmed"]
+    expect client.command([select(200.0), synchronize(noon + 365 * 24h), execute(200.0)])
       == ["confirmed", "confirmed", "finished"]
-    expect room.ask([select(300.0), synchronize(noon)]) == ["setpoint confirmed", "clock confirmed"]
+    expect client.ask([select(300.0), synchronize(noon)])
+      == ["setpoint confirmed", "clock confirmed"]
     wait(2s)
-    expect room.command([execute(300.0)]) == ["refused"]
+    expect client.command([execute(300.0)]) == ["refused"]
   })
 }
 
 test "setting the clock changes neither the charge, a link's timers nor an existing event" {
   with_server("--t1 3s --t2 1s --t3 90s", () => {
-    var room = ControlRoom.start("a")
-    events = messages(room.submit([select(100.0), execute(100.0)]))[3..]
-    expect room.ask([synchronize(in_june("12:00:00") - each(0, 10_000) * 24h)]).size == 1
-    expect room.listen(2.5s).is_empty() and not room.is_closed
-    expect room.listen(500ms).is_empty() and room.is_closed
+    var client = Client.start("a")
+    events = messages(client.submit([select(100.0), execute(100.0)]))[3..]
+    expect client.ask([synchronize(in_june("12:00:00") - each(0, 10_000) * 24h)]).size == 1
+    expect client.listen(2.5s).is_empty() and not client.is_closed
+    expect client.listen(500ms).is_empty() and client.is_closed
 
-    var next = ControlRoom { name: "b" }
+    var next = Client { name: "b" }
     expect messages(next.send([:control(:start)])) == events
     expect next.measurements() == "2001=50 2002=100 2003=100"
   })
@@ -55,25 +56,25 @@ test "setting the clock changes neither the charge, a link's timers nor an exist
 
 test "the clock is the machine's until it's set, and again after a restart" {
   with_server("", () => {
-    var room = ControlRoom.start("a")
+    var client = Client.start("a")
     move_clock(each(1h, -1h))
-    expect (tag_of_change(edit room, 1.0) - Clock.now()).abs() < 1s
+    expect (tag_of_change(edit client, 1.0) - Clock.now()).abs() < 1s
 
-    expect room.ask([synchronize(in_june("12:00:00"))]) == ["clock confirmed"]
+    expect client.ask([synchronize(in_june("12:00:00"))]) == ["clock confirmed"]
     expect Clock.now() < in_june("00:00:00")
     move_clock(1h)
-    expect (tag_of_change(edit room, 2.0) - in_june("12:00:00")).abs() < 1s
+    expect (tag_of_change(edit client, 2.0) - in_june("12:00:00")).abs() < 1s
 
     scenarios.kill()
     scenarios.start([])
-    room = ControlRoom.start("b")
-    expect (tag_of_change(edit room, 3.0) - Clock.now()).abs() < 1s
+    client = Client.start("b")
+    expect (tag_of_change(edit client, 3.0) - Clock.now()).abs() < 1s
   })
 }
 
 test "only the control room sets the clock" {
   with_fresh_server("--control-room 10.0.0.1", () => {
-    var laptop = ControlRoom.start("a")
+    var laptop = Client.start("a")
     expect laptop.ask([synchronize(in_june("12:00:00"))]) == ["clock refused"]
     expect (tag_of_change(edit laptop, 1.0) - Clock.now()).abs() < 1s
   })

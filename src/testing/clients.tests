@@ -1,39 +1,38 @@
-// A client's end of a connection, for tests that run the real main.
+// A client's end of a connection, for tests that run the real main. Every client is at 127.0.0.1,
+// so it counts as the control room unless --control-room names only other addresses.
 import server/scenarios { write_bytes, write_bytes_until }
 import ../frame { Frame, Payload }
 import ./wire { describe, interrogation }
 
 // `sent` and `received` count numbered frames.
-pub data ControlRoom {
+pub data Client {
   name: Text,
   sent: Size = 0,
   received: Size = 0,
   acknowledged: Size = 0,
   is_closed: Bool = false,
-  backlog: List<Text> = [],  // what came straight after the start
+  backlog: List<Text> = [],  // the events that came straight after its STARTDT
 }
 
 // Connects and starts data transfer.
-pub fn ControlRoom.start(name: Str) -> ControlRoom {
-  var room = ControlRoom { name }
-  frames = room.send([:control(:start)])
+pub fn Client.start(name: Str) -> Client {
+  var client = Client { name }
+  frames = client.send([:control(:start)])
   expect frames.first() == :control(:start_confirmed)
-  room.backlog = frames[1..].map(describe)
-  room
+  client.backlog = frames[1..].map(describe)
+  client
 }
 
 // Sends frames, and returns those that come straight back.
-pub fn ControlRoom.send(edit self, frames: [Frame]) -> List<Frame> {
+pub fn Client.send(edit self, frames: [Frame]) -> List<Frame> {
   @take_in(write_bytes(@name, frames.flat_map(outgoing => outgoing.encode()), 10ms))
 }
 
 // Sends messages without acknowledging anything more, and describes what comes straight back.
-pub fn ControlRoom.ask(edit self, messages: [Payload]) -> List<Text> {
-  @submit(messages).map(describe)
-}
+pub fn Client.ask(edit self, messages: [Payload]) -> List<Text> { @submit(messages).map(describe) }
 
 // Like `ask`, but it returns the frames themselves.
-pub fn ControlRoom.submit(edit self, messages: [Payload]) -> List<Frame> {
+pub fn Client.submit(edit self, messages: [Payload]) -> List<Frame> {
   var frames = List<Frame>()
   for message in messages {
     frames.push(:numbered(@sent % 32_768, @acknowledged % 32_768, message))
@@ -44,28 +43,28 @@ pub fn ControlRoom.submit(edit self, messages: [Payload]) -> List<Frame> {
 }
 
 // Sends a message in no time, and leaves what comes back for the next call.
-pub fn ControlRoom.post(edit self, message: Payload) {
+pub fn Client.post(edit self, message: Payload) {
   bytes = Frame.numbered(@sent % 32_768, @acknowledged % 32_768, message).encode()
   @sent += 1
   expect write_bytes_until(@name, bytes, 0s, _ => true).bytes().is_empty()
 }
 
 // Like `ask`, but it keeps the window open, and leaves out all but the replies to setpoints.
-pub fn ControlRoom.command(edit self, messages: [Payload]) -> List<Text> {
+pub fn Client.command(edit self, messages: [Payload]) -> List<Text> {
   (@ask(messages) + @drain()).filter_map(
     line => line.strip_prefix("setpoint ").map(rest => "{rest}")
   )
 }
 
 // Interrogates the station, and describes the measurements that it reports.
-pub fn ControlRoom.measurements(edit self) -> Text {
+pub fn Client.measurements(edit self) -> Text {
   lines = @ask([interrogation]) + @drain()
   report = lines.first_where(line => line.starts_with("report 2001")) else panic("no report")
   report.trim_prefix("report ")
 }
 
 // Acknowledges until nothing more arrives, and describes all that did.
-pub fn ControlRoom.drain(edit self) -> List<Text> {
+pub fn Client.drain(edit self) -> List<Text> {
   var lines = List<Text>()
   loop {
     more = @acknowledge()
@@ -75,17 +74,17 @@ pub fn ControlRoom.drain(edit self) -> List<Text> {
 }
 
 // Acknowledges all that has arrived, and describes what comes straight back.
-pub fn ControlRoom.acknowledge(edit self) -> List<Text> {
+pub fn Client.acknowledge(edit self) -> List<Text> {
   @acknowledged = @received
   @send([:acknowledgment(@acknowledged % 32_768)]).map(describe)
 }
 
 // Returns the frames that arrive in the given time.
-pub fn ControlRoom.listen(edit self, duration: Duration) -> List<Frame> {
+pub fn Client.listen(edit self, duration: Duration) -> List<Frame> {
   @take_in(write_bytes_until(@name, [], duration, _ => false))
 }
 
-fn ControlRoom.take_in(edit self, reply: scenarios.Reply) -> List<Frame> {
+fn Client.take_in(edit self, reply: scenarios.Reply) -> List<Frame> {
   @is_closed = reply.is_closed()
   bytes = reply.bytes()
   var frames = List<Frame>(), at = 0

@@ -2,7 +2,7 @@
 import server/scenarios
 import ../frame
 import ../main
-import ./clients { ControlRoom }
+import ./clients { Client }
 
 // A battery so large that its charge, to 0.1%, stays as it is and makes no events.
 pub const steady_charge = "--capacity-kwh 100000000"
@@ -14,7 +14,7 @@ pub fn with_fresh_server(flags: Str, scene: fn()) {
 // An earlier connection has already acknowledged the end of initialization.
 pub fn with_server(flags: Str, scene: fn()) {
   with_fresh_server(flags, () => {
-    var earlier = ControlRoom.start("earlier")
+    var earlier = Client.start("earlier")
     expect earlier.backlog == ["initialized"] and earlier.acknowledge().is_empty()
     scenarios.close(earlier.name)
     scene()
@@ -22,16 +22,16 @@ pub fn with_server(flags: Str, scene: fn()) {
 }
 
 // The same, with a steady charge and a client that has started data transfer.
-pub fn with_client(flags: Str, scene: fn(edit ControlRoom)) {
+pub fn with_client(flags: Str, scene: fn(edit Client)) {
   with_server("{steady_charge} {flags}", () => {
-    var room = ControlRoom.start("a")
-    scene(edit room)
+    var client = Client.start("a")
+    scene(edit client)
   })
 }
 
 // Sends all the commands at once, and then acknowledges each frame in turn.
 pub fn expect_answers(commands: [frame.Payload], expected: [Text]) {
-  with_client("--k 1", room => { expect room.ask(commands) + room.drain() == expected })
+  with_client("--k 1", client => { expect client.ask(commands) + client.drain() == expected })
 }
 
 // Holds the station up for this long, as SIGSTOP and SIGCONT would, and returns at once.
