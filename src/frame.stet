@@ -10,14 +10,15 @@ pub const sequence_modulus = 32_768
 pub type Sequence = Int where 0 <= it < sequence_modulus
 pub type Payload = List<u8> where 1 <= it.size <= max_length - control_size
 
-// The link-control functions: STARTDT, STOPDT and TESTFR, and their confirmations.
-pub table Control | code: u8 {
-  start           | 0x07
-  start_confirmed | 0x0b
-  stop            | 0x13
-  stop_confirmed  | 0x23
-  test            | 0x43
-  test_confirmed  | 0x83
+// The link-control functions and their confirmations. STARTDT turns data transfer on, STOPDT turns
+// it off, and TESTFR tests the link.
+pub table Control   | code: u8 {
+  startdt           | 0x07
+  startdt_confirmed | 0x0b
+  stopdt            | 0x13
+  stopdt_confirmed  | 0x23
+  test              | 0x43
+  test_confirmed    | 0x83
 }
 
 // The I, S and U formats. `expects` is the number of the next frame that the sender expects, so it

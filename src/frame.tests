@@ -1,4 +1,4 @@
-expect Frame.control(:start).encode() == [0x68, 4, 0x07, 0, 0, 0]
+expect Frame.control(:startdt).encode() == [0x68, 4, 0x07, 0, 0, 0]
 expect Frame.acknowledgment(32_767).encode() == [0x68, 4, 0x01, 0, 0xfe, 0xff]
 expect Frame.numbered(128, 3, [9]).encode() == [0x68, 5, 0x00, 0x01, 0x06, 0, 9]
 

@@ -12,9 +12,9 @@ pub data Settings {
   idle_time: Duration,      // t3
 }
 
-// While it's `stopping`, the station waits for its frames to be acknowledged, and only then
-// confirms the stop.
-pub type Transfer = stopped | started | stopping
+// While it's `ending`, the station waits for its frames to be acknowledged, and only then
+// confirms the STOPDT.
+pub type Transfer = off | on | ending
 
 // A frame that awaits its acknowledgment, which will vouch for the station's first `events` events.
 pub data Sent { at: MonotonicTime, events: Size }
@@ -24,7 +24,7 @@ pub data Owed { count: Size, since: MonotonicTime }
 
 pub type Link {
   pub readonly settings: Settings,
-  pub readonly transfer: Transfer = :stopped,
+  pub readonly transfer: Transfer = :off,
   pub readonly next_to_send: Sequence = 0,
   pub readonly next_to_receive: Sequence = 0,
   pub readonly in_flight: Deque<Sent> = Deque(),
@@ -65,7 +65,7 @@ Fault is Shown {
 
 pub fn Link.new(settings: Settings, now: MonotonicTime) -> Link {
   claim result.settings == settings and result.last_heard == now
-  claim result.transfer is :stopped and result.events_delivered == 0
+  claim result.transfer is :off and result.events_delivered == 0
   claim result.in_flight.is_empty() and result.owed is none and result.test_sent is none
 
   Link { settings, last_heard: now }
@@ -103,10 +103,10 @@ pub fn Link.receive(edit self, received: Frame, now: MonotonicTime) -> Frame? fa
   claim fails
     == ((old self).acknowledged_by(received) > old @in_flight.size
       or (received is :numbered(number, _, _)
-        and (number != old @next_to_receive or old @transfer is not :started))
-      or received is :control(:start_confirmed) | :control(:stop_confirmed))
+        and (number != old @next_to_receive or old @transfer is not :on))
+      or received is :control(:startdt_confirmed) | :control(:stopdt_confirmed))
 
-  // An arrival restarts t3, may start t2, and stops t1 for just what it answers.
+  // An arrival restarts t3, may start t2, and ends t1 for just what it answers.
   claim @last_heard == now
   claim if succeeds { (old self).is_owed_after(received, now, @owed) }
   claim if succeeds {
@@ -123,29 +123,29 @@ pub fn Link.receive(edit self, received: Frame, now: MonotonicTime) -> Frame? fa
   }
 
   claim @transfer == match received {
-    :control(:start) => :started
-    :control(:stop) => :stopping
+    :control(:startdt) => :on
+    :control(:stopdt) => :ending
     else => old @transfer
   }
 
   @last_heard = now
   match received {
     :numbered(number, expects, _) => {
-      if @transfer is not :started { fail Fault.not_started }
+      if @transfer is not :on { fail Fault.not_started }
       if number != @next_to_receive { fail Fault.out_of_sequence }
       @release(expects)
       @next_to_receive = following(number)
       @owed = Owed { count: (@owed?.count else 0) + 1, since: @owed?.since else now }
     }
     :acknowledgment(expects) => @release(expects)
-    :control(:start) => {
-      @transfer = :started
-      return :control(:start_confirmed)
+    :control(:startdt) => {
+      @transfer = :on
+      return :control(:startdt_confirmed)
     }
-    :control(:stop) => @transfer = :stopping
+    :control(:stopdt) => @transfer = :ending
     :control(:test) => return :control(:test_confirmed)
     :control(:test_confirmed) => @test_sent = none
-    :control(:start_confirmed) | :control(:stop_confirmed) => fail Fault.stray_confirmation
+    :control(:startdt_confirmed) | :control(:stopdt_confirmed) => fail Fault.stray_confirmation
   }
 
   none
@@ -172,14 +172,12 @@ fn Link.release(edit self, expects: Sequence) fails Fault {
   }
 }
 
-pub fn Link.can_send(self) -> Bool {
-  @transfer is :started and @in_flight.size < @settings.send_window
-}
+pub fn Link.can_send(self) -> Bool { @transfer is :on and @in_flight.size < @settings.send_window }
 
 // Returns the next numbered frame, which also acknowledges all that has been received. `events` is
 // how many events the control room will have had once it gets this frame.
 pub fn Link.send(edit self, take payload: Payload, events: Size, now: MonotonicTime) -> Frame {
-  proved require @transfer is :started and @in_flight.size < @settings.send_window
+  proved require @transfer is :on and @in_flight.size < @settings.send_window
   claim result is :numbered(number, _, _) and number == old @next_to_send
   claim @next_to_send == (old @next_to_send + 1) % sequence_modulus
   claim @in_flight.size == old @in_flight.size + 1
@@ -270,17 +268,17 @@ pub fn Link.due_frames(edit self, now: MonotonicTime, is_catching_up: Bool = fal
     @is_on_time(now, is_catching_up) and result.all(due => due is not :numbered(_, _, _))
   }
 
-  // It stops t2 only by acknowledging, and starts t1 only by testing.
+  // It ends t2 only by acknowledging, and starts t1 only by testing.
   claim @owed == old @owed
     or (succeeds and @owed is none and result.has(:acknowledgment(@next_to_receive)))
   claim @test_sent == old @test_sent
     or (succeeds and @test_sent == now and result.has(:control(:test)))
 
-  // A stop is confirmed just when nothing is left in flight.
+  // A STOPDT is confirmed just when nothing is left in flight.
   claim if succeeds {
-    is_done = old @transfer is :stopping and @in_flight.is_empty()
-    result.has(:control(:stop_confirmed)) == is_done
-      and @transfer == if is_done { :stopped } else { old @transfer }
+    is_done = old @transfer is :ending and @in_flight.is_empty()
+    result.has(:control(:stopdt_confirmed)) == is_done
+      and @transfer == if is_done { :off } else { old @transfer }
   }
 
   if @reply_deadline() is some(deadline) and now >= deadline and not is_catching_up {
@@ -293,9 +291,9 @@ pub fn Link.due_frames(edit self, now: MonotonicTime, is_catching_up: Bool = fal
     frames.push(:acknowledgment(@next_to_receive))
   }
 
-  if @transfer is :stopping and @in_flight.is_empty() {
-    @transfer = :stopped
-    frames.push(:control(:stop_confirmed))
+  if @transfer is :ending and @in_flight.is_empty() {
+    @transfer = :off
+    frames.push(:control(:stopdt_confirmed))
   }
 
   if @test_deadline() is some(deadline) and now >= deadline {
@@ -308,7 +306,7 @@ pub fn Link.due_frames(edit self, now: MonotonicTime, is_catching_up: Bool = fal
 
 fn Link.is_ack_due(self, now: MonotonicTime) -> Bool {
   owed = @owed else return false
-  @transfer is :stopping
+  @transfer is :ending
     or owed.count >= @settings.receive_window
     or now >= owed.since + @settings.ack_delay
 }

@@ -10,7 +10,7 @@ fn started(send_window: Window = 2) -> Link {
   }
 
   var link = Link.new(settings, at(0s))
-  expect link.receive(:control(:start), at(0s)) == :control(:start_confirmed)
+  expect link.receive(:control(:startdt), at(0s)) == :control(:startdt_confirmed)
   link
 }
 
@@ -90,15 +90,15 @@ test "only its confirmation answers a test" {
   expect link.due_frames(at(56s)) fails :no_reply
 }
 
-test "a stop is confirmed once both sides have acknowledged everything" {
+test "a STOPDT is confirmed once both sides have acknowledged everything" {
   var link = started()
   _ = link.send([1], 0, at(0s))
   link.hear(:numbered(0, 0, [1]))
-  link.hear(:control(:stop))
+  link.hear(:control(:stopdt))
   expect not link.can_send()
   expect link.due_frames(at(0s)) == [:acknowledgment(1)]
   link.hear(:acknowledgment(1))
-  expect link.due_frames(at(0s)) == [:control(:stop_confirmed)]
+  expect link.due_frames(at(0s)) == [:control(:stopdt_confirmed)]
   expect link.receive(:numbered(1, 1, [1]), at(0s)) fails :not_started
 }
 

@@ -32,10 +32,10 @@ test "a shutdown doesn't wait for an idle client" {
   })
 }
 
-test "data transfer starts and stops, and data outside it closes the connection" {
+test "a STOPDT is confirmed, and data after it closes the connection" {
   with_server("", () => {
     var client = Client.start("a")
-    expect client.send([:control(:stop)]) == [:control(:stop_confirmed)]
+    expect client.send([:control(:stopdt)]) == [:control(:stopdt_confirmed)]
     expect client.send([:numbered(0, 0, [1])]).is_empty() and client.is_closed
   })
 }
@@ -51,7 +51,7 @@ test "an idle link is tested at t3, and closed t1 later unless it answers" {
   })
 }
 
-test "a peer that never speaks, or stops partway through a frame, is closed" {
+test "a peer that never speaks, or stalls partway through a frame, is closed" {
   with_server("", () => {
     var client = Client { name: "a" }
     _ = write_bytes("a", if each(true, false) { [] } else { "\x68\x04".bytes }, 10ms)
@@ -160,10 +160,10 @@ test "the frames that the station receives later don't put back t2" {
   })
 }
 
-test "a confirmation of a start or a stop closes the connection" {
+test "a confirmation of a STARTDT or a STOPDT closes the connection" {
   with_server("", () => {
     var client = Client.start("a")
-    expect client.send([:control(each(:start_confirmed, :stop_confirmed))]).is_empty()
+    expect client.send([:control(each(:startdt_confirmed, :stopdt_confirmed))]).is_empty()
     expect client.is_closed
   })
 }
@@ -281,7 +281,7 @@ test "an execute is refused once its selection is gone" {
         cancel = cancel_selection(100.0)
         expect client.command([cancel, cancel]) == ["canceled", "not canceled"]
       }
-      6 => expect client.send([:control(:stop), :control(:start)]).size == 2
+      6 => expect client.send([:control(:stopdt), :control(:startdt)]).size == 2
       else => {
         scenarios.close("a")
         client = Client.start("a")
@@ -452,30 +452,30 @@ test "the next connection begins with the first event whose own frame wasn't ack
   })
 }
 
-test "events wait through a stop, even if another connection acknowledges them" {
+test "events wait through a STOPDT, even if another connection acknowledges them" {
   with_server("", () => {
     var client = Client.start("a"), operator = Client.start("b")
-    expect client.send([:control(:stop)]) == [:control(:stop_confirmed)]
+    expect client.send([:control(:stopdt)]) == [:control(:stopdt_confirmed)]
     expect operator.command([select(360.0), execute(360.0)]).last() == "finished"
     expect client.listen(1s).is_empty()
-    expect client.send([:control(:start)])[1..].map(describe) == discharge_events
+    expect client.send([:control(:startdt)])[1..].map(describe) == discharge_events
   })
 }
 
 test "each start of the station is announced, until the announcement is acknowledged" {
   with_fresh_server("--common-address 7", () => {
     announced: List<frame.Frame> = [
-      :control(:start_confirmed),
+      :control(:startdt_confirmed),
       :numbered(0, 0, [0x46, 1, 4, 0, 7, 0, 0, 0, 0, 0]),
     ]
     for _ in 0..2 {
       var first = Client { name: "a" }, second = Client { name: "b" }
-      expect first.send([:control(:start)]) == announced
+      expect first.send([:control(:startdt)]) == announced
       scenarios.close("a")
-      expect second.send([:control(:start)]) == announced
+      expect second.send([:control(:startdt)]) == announced
       expect second.acknowledge().is_empty()
-      expect second.send([:control(:stop), :control(:start)])
-        == [:control(:stop_confirmed), :control(:start_confirmed)]
+      expect second.send([:control(:stopdt), :control(:startdt)])
+        == [:control(:stopdt_confirmed), :control(:startdt_confirmed)]
       expect Client.start("c").backlog.is_empty()
 
       for name in ["b", "c"] { scenarios.close(name) }

@@ -142,7 +142,7 @@ test "each second is frozen with its own energy, whether or not anyone is connec
       expected.push("12:30:0{second}.000 4002={100 * second - 24}/0{second + 1}")
     }
 
-    expect lines + tagged(next.send([:control(:start)])) == expected
+    expect lines + tagged(next.send([:control(:startdt)])) == expected
   })
 }
 

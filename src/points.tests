@@ -145,7 +145,7 @@ test "a value waits for the older events, and the other replies don't" {
 test "no value goes ahead of the end of initialization" {
   with_fresh_server("--k 1", () => {
     var client = Client { name: "a" }
-    expect client.send([:control(:start), :numbered(0, 0, read_point(2001))])[1..].map(describe)
+    expect client.send([:control(:startdt), :numbered(0, 0, read_point(2001))])[1..].map(describe)
       == ["initialized"]
     expect client.drain() == ["value 2001=50"]
   })
@@ -183,12 +183,12 @@ test "waiting reads hold no event back, and later events don't put off a value t
   })
 }
 
-test "an unanswered point read waits through a stop" {
+test "an unanswered point read waits through a STOPDT" {
   with_client("--k 1", client => {
     expect client.ask([read_point(2001), read_point(1006)]) == ["value 2001=50"]
-    expect client.send([:control(:stop)]) == [:acknowledgment(2)]
-    expect client.acknowledge() == ["stop_confirmed"]
-    expect client.send([:control(:start)])[1..].map(describe) == ["value 1006=0"]
+    expect client.send([:control(:stopdt)]) == [:acknowledgment(2)]
+    expect client.acknowledge() == ["stopdt_confirmed"]
+    expect client.send([:control(:startdt)])[1..].map(describe) == ["value 1006=0"]
     expect client.acknowledge().is_empty()
   })
 }

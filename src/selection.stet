@@ -14,8 +14,8 @@ pub fn Setpoint.watts(self) -> Int? { (F64(@kilowatts()) * 1000.0).round().to_in
 
 pub fn Setpoint.is_zero(self) -> Bool { @watts() == 0 }
 
-// How many times the battery has been stopped, by any connection. It's only compared, to tell
-// whether there has been a stop since, so it may wrap.
+// A stop is an accepted execute that rounds to 0 W, and this counts those of every connection. It's
+// only compared, to tell whether there has been a stop since, so it may wrap.
 pub type StopCount = u64
 
 pub data Selection { setpoint: Setpoint, expires: MonotonicTime, stops: StopCount }

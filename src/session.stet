@@ -36,9 +36,9 @@ pub type Session {
   claim @link.events_delivered <= @outbox.next_event
   claim every sent in @link.in_flight { sent.events <= @outbox.next_event }
   claim if not @has_started {
-    @link.transfer is not :started and @link.in_flight.is_empty() and @link.events_delivered == 0
+    @link.transfer is not :on and @link.in_flight.is_empty() and @link.events_delivered == 0
   }
-  claim if @outbox.has_point_read() { @has_started }  // So the first start's new outbox drops none.
+  claim if @outbox.has_point_read() { @has_started }  // So the first STARTDT drops none.
 
   claim every method {
     @settings == old @settings and @is_control_room == old @is_control_room
@@ -126,10 +126,10 @@ pub fn Session.step(
 
   claim before Site.execute { Site.advance(now) called }
 
-  // One selection is good for one execute, and doesn't outlast a stop.
+  // One selection is good for one execute, and doesn't outlast a STOPDT.
   claim Site.execute.calls.size <= 1
   claim if Site.execute called { @selector.selection is none }
-  claim if succeeds and received == :control(:stop) { @selector.selection is none }
+  claim if succeeds and received == :control(:stopdt) { @selector.selection is none }
 
   // An execute that doesn't match uses the selection up too.
   claim if succeeds and received is some(:numbered(_, _, payload)) {
@@ -202,11 +202,11 @@ pub fn Session.step(
       and every i in waiting.size..@link.in_flight.size { @link.in_flight[i].at == now }
   }
 
-  // A stop is confirmed just when nothing is left in flight.
+  // A STOPDT is confirmed just when nothing is left in flight.
   claim if succeeds {
-    is_stopping = received == :control(:stop)
-      or (old @link.transfer is :stopping and received != :control(:start))
-    result.has(:control(:stop_confirmed)) == (is_stopping and @link.in_flight.is_empty())
+    is_ending = received == :control(:stopdt)
+      or (old @link.transfer is :ending and received != :control(:startdt))
+    result.has(:control(:stopdt_confirmed)) == (is_ending and @link.in_flight.is_empty())
   }
 
   // t2 runs from the first frame that's owed an acknowledgment, until one is sent.
@@ -235,18 +235,18 @@ pub fn Session.step(
 
   // A connection begins at the first event that isn't marked, and from then on carries on from
   // where it was. Its frames vouch for no more events than they've carried.
-  spec is_first_start = received == :control(:start) and not old @has_started
-  claim if succeeds { @has_started == (old @has_started or is_first_start) }
-  claim if succeeds and is_first_start {
+  spec is_first_startdt = received == :control(:startdt) and not old @has_started
+  claim if succeeds { @has_started == (old @has_started or is_first_startdt) }
+  claim if succeeds and is_first_startdt {
     any Site.first_unacknowledged returned first { @has_carried(numbered_in(result), first) }
   }
 
-  claim if succeeds and not is_first_start {
+  claim if succeeds and not is_first_startdt {
     @has_carried(numbered_in(result), old @outbox.next_event)
   }
 
   // Until an event has been marked, a connection is told of the restart before anything else.
-  claim if succeeds and is_first_start and last Site.first_unacknowledged returned 0 {
+  claim if succeeds and is_first_startdt and last Site.first_unacknowledged returned 0 {
     if site_announces_first() { @begins_with_announcement(numbered_in(result)) }
   }
 
@@ -260,14 +260,14 @@ pub fn Session.step(
       and message == payload
   }
 
-  claim if Outbox.new called { is_first_start }
+  claim if Outbox.new called { is_first_startdt }
 
   // All that it chooses is sent, once.
   claim if succeeds { numbered_in(result).size == items_chosen() }
 
   // No event or point read is left waiting while the window has room.
   claim if succeeds
-      and @link.transfer is :started
+      and @link.transfer is :on
       and @link.in_flight.size < @link.settings.send_window {
     last Site.snapshot returned latest
       and @outbox.next_event == latest.event_count
@@ -359,12 +359,12 @@ fn Session.receive(edit self, incoming: Frame, now: MonotonicTime) -> Frame? {
 
   match incoming {
     :numbered(_, _, payload) => @answer(asdu.parse(payload, @settings.address), now)
-    :control(:start) if not @has_started => {
-      // After a later stop and start, it carries on from where it was.
+    :control(:startdt) if not @has_started => {
+      // After a later STOPDT and STARTDT, it carries on from where it was.
       @has_started = true
       @outbox = Outbox.new(first_event: Site.first_unacknowledged())
     }
-    :control(:stop) => @selector.clear()
+    :control(:stopdt) => @selector.clear()
     :control(_) | :acknowledgment(_) => {}
   }
 

@@ -62,8 +62,8 @@ type Action =
   | synchronize(past_noon: Tenths)
   | burst  // more commands than the window has room to answer
   | acknowledge(all_but: Few)
-  | start
-  | stop
+  | startdt
+  | stopdt
   | test_link
   | confirm_test
   | pause(tenths: Tenths)
@@ -78,7 +78,7 @@ data Peer {
   session: Session,
   role: Role,
   timers: Timers,
-  transfer: link.Transfer = :stopped,
+  transfer: link.Transfer = :off,
 
   // What it has sent.
   last_spoke: MonotonicTime,
@@ -126,14 +126,14 @@ fn Peer.is_dead(self, now: MonotonicTime) -> Bool {
 
 fn Peer.is_ack_due(self, now: MonotonicTime) -> Bool {
   oldest = @sent_at.get(@answered) else return false
-  @transfer is :stopping or @sent_at.size - @answered >= @timers.w or now >= oldest + t2
+  @transfer is :ending or @sent_at.size - @answered >= @timers.w or now >= oldest + t2
 }
 
 fn Peer.is_test_due(self, now: MonotonicTime) -> Bool {
   @tested_at is none and now >= @last_spoke + @timers.t3
 }
 
-fn Peer.is_stop_due(self) -> Bool { @transfer is :stopping and @in_flight() == 0 }
+fn Peer.is_stopdt_due(self) -> Bool { @transfer is :ending and @in_flight() == 0 }
 
 // Nothing comes before it's due.
 fn Peer.exchange(edit self, sent: Frame?, now: MonotonicTime) {
@@ -141,7 +141,7 @@ fn Peer.exchange(edit self, sent: Frame?, now: MonotonicTime) {
   for received in @session.step(sent, now) {
     match received {
       :numbered(number, expects, message) => {
-        expect @transfer is :started and @in_flight() < window
+        expect @transfer is :on and @in_flight() < window
         expect number == @received_at.size and expects == @sent_at.size
         @read(describe(received), message)
         @received_at.push(now)
@@ -155,9 +155,9 @@ fn Peer.exchange(edit self, sent: Frame?, now: MonotonicTime) {
         expect @is_test_due(now)
         @tested_at = now
       }
-      :control(:stop_confirmed) => {
-        expect @is_stop_due() and @answered == @sent_at.size
-        @transfer = :stopped
+      :control(:stopdt_confirmed) => {
+        expect @is_stopdt_due() and @answered == @sent_at.size
+        @transfer = :off
       }
       :control(control) => expect @confirmations.pop() == control
     }
@@ -166,9 +166,9 @@ fn Peer.exchange(edit self, sent: Frame?, now: MonotonicTime) {
 
 // Nothing that's due is still to come.
 fn Peer.expect_up_to_date(self, now: MonotonicTime) {
-  expect not @is_ack_due(now) and not @is_test_due(now) and not @is_stop_due()
+  expect not @is_ack_due(now) and not @is_test_due(now) and not @is_stopdt_due()
   expect @confirmations.is_empty()
-  if @transfer is :started and @in_flight() < window {
+  if @transfer is :on and @in_flight() < window {
     expect @replies.is_empty() and @reports.is_empty() and not @is_reading
     expect @next_event == Site.event_count()
   }
@@ -271,7 +271,7 @@ fn World.new(timers: Timers, second: Role = :control_room) -> World {
   var world = World { timers, now: Clock.monotonic() }
   for at, role in [Role.control_room, second] {
     world.peers.push(Peer.new(role, timers, world.now))
-    world.act(at, :start)
+    world.act(at, :startdt)
   }
 
   world
@@ -301,7 +301,7 @@ fn Action.needs_transfer(self) -> Bool {
 }
 
 fn World.act(edit self, at: Size, action: Action) {
-  if action.needs_transfer() and @peers[at].transfer is not :started { @act(at, :start) }
+  if action.needs_transfer() and @peers[at].transfer is not :on { @act(at, :startdt) }
 
   var setpoint = reading_of(:setpoint)
   first_undelivered = @first_undelivered()
@@ -381,16 +381,16 @@ fn World.act(edit self, at: Size, action: Action) {
 
       peer.exchange(:acknowledgment(peer.acknowledged), @now)
     }
-    :start => {
-      peer.transfer = :started
+    :startdt => {
+      peer.transfer = :on
       peer.next_event = peer.next_event else first_undelivered
-      peer.confirmations.push(:start_confirmed)
-      peer.exchange(:control(:start), @now)
+      peer.confirmations.push(:startdt_confirmed)
+      peer.exchange(:control(:startdt), @now)
     }
-    :stop => {
-      peer.transfer = :stopping
+    :stopdt => {
+      peer.transfer = :ending
       peer.selected = none
-      peer.exchange(:control(:stop), @now)
+      peer.exchange(:control(:stopdt), @now)
     }
     :test_link => {
       peer.confirmations.push(:test_confirmed)
@@ -412,7 +412,7 @@ fn World.act(edit self, at: Size, action: Action) {
     }
     :reconnect(starts) => {
       peer = Peer.new(peer.role, @timers, @now)
-      if starts { @act(at, :start) }
+      if starts { @act(at, :startdt) }
     }
   }
 
@@ -451,7 +451,7 @@ fn play(timers: Timers, steps: [(Bool, Action)], second: Role = :control_room) -
   }
 
   for at in 0..2 {
-    world.act(at, :start)
+    world.act(at, :startdt)
     world.drain(at)
     world.act(at, :interrogate)
     world.drain(at)
@@ -527,9 +527,9 @@ test "point reads share a full window with events and reports, in any order"
   _ = play(:never_reached, actions.map(action => (false, action)))
 }
 
-test "a link dies at t1 whether it's started, stopping or stopped, and its events aren't lost"
+test "a link dies at t1 whether transfer is on, ending or off, and its events aren't lost"
     with Site = small_station(100_000) {
-  last: List<Action> = each([], [:stop], [:stop, :acknowledge(0)])
+  last: List<Action> = each([], [:stopdt], [:stopdt, :acknowledge(0)])
   actions: List<Action> = [:operate(:discharge)] + last + [:pause(35), :pause(10)]
   world = play(each(:test_first, :give_up_first), actions.map(action => (false, action)))
   expect world.dead_links == 2

@@ -49,7 +49,7 @@ test "setting the clock changes neither the charge, a link's timers nor an exist
     expect client.listen(500ms).is_empty() and client.is_closed
 
     var next = Client { name: "b" }
-    expect messages(next.send([:control(:start)])) == events
+    expect messages(next.send([:control(:startdt)])) == events
     expect next.measurements() == "2001=50 2002=100 2003=100"
   })
 }

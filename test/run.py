@@ -10,7 +10,7 @@ import subprocess
 import threading
 import time
 
-START, START_CONFIRMED, TEST, TEST_CONFIRMED = 0x07, 0x0B, 0x43, 0x83
+STARTDT, STARTDT_CONFIRMED, TEST, TEST_CONFIRMED = 0x07, 0x0B, 0x43, 0x83
 CONFIRMED, FINISHED, REFUSED = 7, 10, 0x47
 SELECT_BIT = 0x80
 INTERROGATION = bytes([100, 1, 6, 0, 1, 0, 0, 0, 0, 20])
@@ -85,8 +85,8 @@ class Client:
         self.sent = self.received = self.acknowledged = 0
         self.events = []  # (address, value, time tag)
         self.frozen = []  # (address, watt-hours, last byte, time)
-        self.send_frame(START, 0)
-        assert self.read_frame() == bytes([START_CONFIRMED, 0, 0, 0])
+        self.send_frame(STARTDT, 0)
+        assert self.read_frame() == bytes([STARTDT_CONFIRMED, 0, 0, 0])
 
     def send_frame(self, first, second, message=b""):
         self.socket.sendall(struct.pack("<BBHH", 0x68, 4 + len(message), first, second) + message)

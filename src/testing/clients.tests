@@ -17,8 +17,8 @@ pub data Client {
 // Connects and starts data transfer.
 pub fn Client.start(name: Str) -> Client {
   var client = Client { name }
-  frames = client.send([:control(:start)])
-  expect frames.first() == :control(:start_confirmed)
+  frames = client.send([:control(:startdt)])
+  expect frames.first() == :control(:startdt_confirmed)
   client.backlog = frames[1..].map(describe)
   client
 }
