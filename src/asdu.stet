@@ -189,7 +189,7 @@ fn parse_command(bytes: [u8], station: StationAddress) -> Command? {
   parse_value(command_type, bytes[value_at..], is_cancel) else refusal
 }
 
-// The test bit counts as part of the cause here, since a read has no confirmation to refuse.
+// The test bit counts as part of the cause here, since a point read has no confirmation to refuse.
 fn parse_point_read(cause: u8, object: Int) -> Command {
   if cause != requested { return :unsupported(:unknown_cause) }
   :read_point(Point.at(object) else return :unsupported(:unknown_object))
@@ -257,7 +257,7 @@ pub fn Request.report_totals(self, metered: Freeze) -> Payload {
 
 // Answers a point read.
 pub fn Request.report_value(self, reading: Reading) -> Payload {
-  // It repeats the read's count, cause, originator, station and object.
+  // It repeats the point read's count, cause, originator, station and object.
   claim every station: Int {
     if is_point_read(@bytes, station, reading.point) { result[1..9] == @bytes[1..] }
   }

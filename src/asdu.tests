@@ -30,7 +30,7 @@ test "what the station doesn't do is sent back with the reason" {
     ("32 01 86 00 0201 b90b00 0000c842 00", 0xc7),  // a test
     ("32 01 88 00 0201 b90b00 0000c842 80", 0xc9),  // a test of a deactivation
     ("64 01 06 00 0201 000000 15", 0x47),           // of a group
-    ("65 01 06 00 0201 000000 01", 0x47),           // a read of a group
+    ("65 01 06 00 0201 000000 01", 0x47),           // a group's totals
     ("65 01 06 00 0201 000000 85", 0x47),           // a freeze and a reset
     ("65 01 06 00 0201 000000 c5", 0x47),           // a reset
     ("65 01 08 00 0201 000000 45", 0x6d),
@@ -76,7 +76,7 @@ test "a broadcast interrogation is answered to its originator, under the station
   expect asked.report(:measurement, readings) == hex("0d 01 14 07 0201 d20700 0000c8c2 00")
 }
 
-test "a broadcast read is answered to its originator, under the station's address" {
+test "a broadcast read of the totals is answered to its originator, under the station's address" {
   asked = request("65 01 06 07 ffff 000000 05")
   running = battery.Totals { charged: 3_600_000, discharged: 7_200_000 }
   expect asked.reply(:finished) == hex("65 01 0a 07 0201 000000 05")

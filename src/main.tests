@@ -599,7 +599,7 @@ test "a canceled interrogation's confirmation doesn't release the next one's rep
   )
 }
 
-test "a read and a general interrogation take turns, and a second read is refused" {
+test "the totals and an interrogation take turns, and a second read of the totals is refused" {
   expect_answers(
     [interrogation, read_totals, read_totals],
     [

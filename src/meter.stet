@@ -34,7 +34,7 @@ pub data Count {
 pub data Freeze { totals: Totals, previous: Totals, number: FreezeNumber, is_adjusted: Bool }
 
 pub fn Freeze.count(self, counter: Counter) -> Count {
-  // These are written from the ticket, and share no constant with the code.
+  // These spell their numbers out, so that they share no constant with the code.
   spec total = if counter.address == 4001 { @totals.charged } else { @totals.discharged }
   spec earlier = if counter.address == 4001 { @previous.charged } else { @previous.discharged }
   claim result.watt_hours == total / 3_600_000 % 2_147_483_648
@@ -140,7 +140,8 @@ pub fn Meter.due_at_jump(self, from: Moment, to: Moment) -> Moment? {
   if boundary > from and boundary != @last_boundary { boundary } else { none }
 }
 
-// What a read gives: the latest freeze, or before any, the running totals with no number or flag.
+// What a read of the totals gives: the latest freeze, or before any, the running totals with no
+// number or flag.
 pub fn Meter.read(self, running: Totals) -> Freeze {
   @latest else Freeze { totals: running, previous: running, number: 0, is_adjusted: false }
 }

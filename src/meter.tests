@@ -74,7 +74,7 @@ test "a freeze is tagged by the clock, wakes every connection, and leaves a sele
   })
 }
 
-test "a read gives the running totals until there's a freeze, and then the latest freeze" {
+test "a read of the totals gives the running ones until there's a freeze, and then the latest" {
   with_server("--capacity-kwh 1 --max-charge-kw 5000 --max-discharge-kw 5000", () => {
     var client = Client.start("a")
     run_until(edit client, 5000.0, "event 1005=1")
@@ -92,7 +92,7 @@ test "a read gives the running totals until there's a freeze, and then the lates
   })
 }
 
-test "only the control room commands a freeze, but any client may read" {
+test "only the control room commands a freeze, but any client may read the totals" {
   with_fresh_server("--control-room 10.0.0.1", () => {
     var laptop = Client.start("a")
     expect laptop.ask([freeze]) == ["counters refused"]

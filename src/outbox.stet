@@ -18,7 +18,7 @@ pub const max_replies = 10_000
 
 const max_replies_ahead = 2
 
-// A general interrogation reports the statuses and then the measurements. A read of the counters
+// A general interrogation reports the statuses and then the measurements. A read of the totals
 // reports the totals.
 pub type Topic = statuses | measurements | totals
 

@@ -165,7 +165,7 @@ test "points may be read during an interrogation, whose reports go after every t
   ])
 }
 
-test "waiting reads hold no event back, and later events don't put off a value that's been read" {
+test "waiting point reads hold no event back, and later events don't put off a value once it's read" {
   with_client("--k 1", client => {
     var operator = Client.start("b")
     expect client.ask(List.filled(3, read_point(2003))) == ["value 2003=0"]
@@ -193,7 +193,7 @@ test "an unanswered point read waits through a STOPDT" {
   })
 }
 
-test "clients that all read at once each get just their own values" {
+test "clients that all read points at once each get just their own values" {
   with_server("", () => {
     var clients = List.filled_by(3, i => Client.start("client-{i}"))
     simulate(only: [], () => tasks.each(edit clients, (i, client) => {

@@ -8,9 +8,9 @@ import ./frame { Frame }
 const largest_packet = 64 << 10
 
 // All that had reached the station at `as_of` is within the connection's first `end` bytes.
-data Backlog { as_of: MonotonicTime, end: Int }
+data Arrived { as_of: MonotonicTime, end: Int }
 
-pub type Receiver { bytes_taken: Int = 0, backlog: Backlog? = none }
+pub type Receiver { bytes_taken: Int = 0, arrived: Arrived? = none }
 
 pub fn Receiver.new() -> Receiver { Receiver {} }
 
@@ -42,9 +42,9 @@ pub fn Receiver.is_catching_up(
 
   due = deadline else return false
   if now < due or not has_input(connection) { return false }
-  if @backlog is some(backlog) and due <= backlog.as_of { return @bytes_taken < backlog.end }
+  if @arrived is some(arrived) and due <= arrived.as_of { return @bytes_taken < arrived.end }
 
-  @backlog = Backlog { as_of: now, end: @bytes_taken + most_bytes_waiting(connection) }
+  @arrived = Arrived { as_of: now, end: @bytes_taken + most_bytes_waiting(connection) }
   true
 }
 

@@ -91,8 +91,8 @@ data Peer {
   confirmations: List<frame.Control> = [],
   replies: List<Text> = [],
   value_after: Size? = none,  // how many events go before the next value, once it has been read
-  reports: List<Text> = [],  // a general interrogation's
-  is_reading: Bool = false,  // the totals
+  reports: List<Text> = [],   // a general interrogation's
+  awaits_totals: Bool = false,
   ready: List<(Text, Size)> = [],  // the reports that have been read, and after how many events
 
   // What it has received.
@@ -143,7 +143,7 @@ fn Peer.exchange(edit self, sent: Frame?, now: MonotonicTime) {
       :numbered(number, expects, message) => {
         expect @transfer is :on and @in_flight() < window
         expect number == @received_at.size and expects == @sent_at.size
-        @read(describe(received), message)
+        @take_in(describe(received), message)
         @received_at.push(now)
         @answered = expects
       }
@@ -169,19 +169,19 @@ fn Peer.expect_up_to_date(self, now: MonotonicTime) {
   expect not @is_ack_due(now) and not @is_test_due(now) and not @is_stopdt_due()
   expect @confirmations.is_empty()
   if @transfer is :on and @in_flight() < window {
-    expect @replies.is_empty() and @reports.is_empty() and not @is_reading
+    expect @replies.is_empty() and @reports.is_empty() and not @awaits_totals
     expect @next_event == Site.event_count()
   }
 }
 
-fn Peer.read(edit self, line: Str, message: Payload) {
+fn Peer.take_in(edit self, line: Str, message: Payload) {
   is_any_waiting = not @ready.is_empty() or @next_event != Site.event_count()
   must_yield = is_any_waiting and @went_ahead.last_items(2) == [true, true]
   reply = if must_yield { none } else { @take_due_reply() }
   @went_ahead.push(reply is not none and is_any_waiting)
 
   if reply is some(expected) {
-    if expected.starts_with("value") { return @read_value(expected, line, message) }
+    if expected.starts_with("value") { return @take_in_value(expected, line, message) }
     expect line == expected
     if line == "interrogation confirmed" and not @replies.has(line) { @expect_next_report() }
     if line == "counters confirmed" and message[9] == 5 {
@@ -190,7 +190,7 @@ fn Peer.read(edit self, line: Str, message: Payload) {
   } else if @ready.first() is some((_, place)) and @next_event == place {
     expect line.starts_with(@ready.remove(0).0)
     expect @next_event != 0  // No reading comes before the end of initialization.
-    @read_report(line, message)
+    @take_in_report(line, message)
   } else {
     number = @next_event else panic("it hasn't started")
     expect message == asdu.event_message(Site.event(number) else panic("no such event"), 1)
@@ -222,7 +222,7 @@ fn Peer.take_due_reply(edit self) -> Text? {
   @replies.remove(0)
 }
 
-fn Peer.read_value(edit self, expected: Str, line: Str, message: Payload) {
+fn Peer.take_in_value(edit self, expected: Str, line: Str, message: Payload) {
   expect line.cut('=').0 == expected and @next_event != 0
   @value_after = none
   @expect_in_picture(message)
@@ -239,10 +239,10 @@ fn Peer.expect_next_report(edit self) {
   if @reports.first() is some(next) { @ready.push((next, Site.event_count())) }
 }
 
-fn Peer.read_report(edit self, line: Str, message: Payload) {
+fn Peer.take_in_report(edit self, line: Str, message: Payload) {
   if line.starts_with("totals") {
     expect line.ends_with(@frozen.last_items(2).join(" "))
-    @is_reading = false
+    @awaits_totals = false
     return @replies.push("counters finished")
   }
 
@@ -349,8 +349,8 @@ fn World.act(edit self, at: Size, action: Action) {
       peer.ask(cancel_selection(0.0), ["setpoint {reply}"], @now)
     }
     :read_totals => {
-      reply = if peer.is_reading { "refused" } else { "confirmed" }
-      peer.is_reading = true
+      reply = if peer.awaits_totals { "refused" } else { "confirmed" }
+      peer.awaits_totals = true
       peer.ask(read_totals, ["counters {reply}"], @now)
     }
     :read_point(point) => {
@@ -509,7 +509,7 @@ test "an execute and an interrogation share a full window, in either order"
   _ = play(:never_reached, actions.map(action => (false, action)), :laptop)
 }
 
-test "a read, a freeze and an interrogation share a full window, in any order"
+test "a read of the totals, a freeze and an interrogation share a full window, in any order"
     with Site = small_station(100_000, period: 1s) {
   var actions: List<Action> = [:synchronize(0), :operate(:discharge), :pause(15)]
   for _ in 0..3 { actions.push(each(:read_totals, :freeze, :interrogate)) }

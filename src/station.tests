@@ -128,7 +128,8 @@ test "as the events run out of numbers, the battery can still run down and be st
   expect station.event_count() == last_count + 108
 }
 
-// A plain meter, written from the ticket, that goes one millisecond at a time.
+// A plain meter that goes one millisecond at a time. It follows NOTES.md, and shares no code with
+// the station.
 data Model {
   period_ms: Int,
   clock_ms: Int = 0,

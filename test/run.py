@@ -15,7 +15,7 @@ CONFIRMED, FINISHED, REFUSED = 7, 10, 0x47
 SELECT_BIT = 0x80
 INTERROGATION = bytes([100, 1, 6, 0, 1, 0, 0, 0, 0, 20])
 INITIALIZED = bytes([70, 1, 4, 0, 1, 0, 0, 0, 0, 0])
-READ = bytes.fromhex("65 01 06 00 01 00 00 00 00 05")
+READ_TOTALS = bytes.fromhex("65 01 06 00 01 00 00 00 00 05")
 FREEZE = bytes.fromhex("65 01 06 00 01 00 00 00 00 45")
 SYNCHRONIZE = bytes.fromhex("67 01 06 00 01 00 00 00 00 00 00 1e 0c 0f 06 1e")  # 12:30 in June 2030
 
@@ -299,13 +299,14 @@ def refused_commands_change_nothing():
     with station(STEADY_CHARGE, "--control-room 127.0.0.1"):
         room, laptop = Client(), Client("127.0.0.2")
         assert laptop.drain() == room.drain() == [INITIALIZED]
+        commands = (SYNCHRONIZE, READ_TOTALS, FREEZE)
         for client, message, cause in [
             (room, with_byte(with_byte(SYNCHRONIZE, 13, 30), 14, 2), REFUSED),  # 30 February
             (room, with_byte(SYNCHRONIZE, 11, 60), REFUSED),  # minute 60
             (room, with_byte(SYNCHRONIZE, 11, 0x80 + 30), REFUSED),  # invalid
-            *[(room, with_byte(READ, 9, qualifier), REFUSED) for qualifier in (1, 133, 197)],
-            *[(room, with_byte(good, 2, 8), 0x40 + 45) for good in (SYNCHRONIZE, READ, FREEZE)],
-            *[(room, with_byte(good, 6, 1), 0x40 + 47) for good in (SYNCHRONIZE, READ, FREEZE)],
+            *[(room, with_byte(READ_TOTALS, 9, qualifier), REFUSED) for qualifier in (1, 133, 197)],
+            *[(room, with_byte(good, 2, 8), 0x40 + 45) for good in commands],
+            *[(room, with_byte(good, 6, 1), 0x40 + 47) for good in commands],
             (laptop, SYNCHRONIZE, REFUSED),
             (laptop, FREEZE, REFUSED),
         ]:
@@ -313,9 +314,10 @@ def refused_commands_change_nothing():
             assert client.drain() == [with_byte(message, 2, cause)]
 
         zeros = bytes.fromhex("0f 02 25 00 01 00 a1 0f 00 00 00 00 00 00 a2 0f 00 00 00 00 00 00")
-        for client, message in [(room, READ[:4] + b"\xff\xff" + READ[6:]), (laptop, READ)]:
+        broadcast = READ_TOTALS[:4] + b"\xff\xff" + READ_TOTALS[6:]
+        answers = [with_byte(READ_TOTALS, 2, CONFIRMED), zeros, with_byte(READ_TOTALS, 2, FINISHED)]
+        for client, message in [(room, broadcast), (laptop, READ_TOTALS)]:
             client.ask(message)
-            answers = [with_byte(READ, 2, CONFIRMED), zeros, with_byte(READ, 2, FINISHED)]
             assert client.drain() == answers
 
         room.operate(1)

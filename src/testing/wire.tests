@@ -28,7 +28,7 @@ fn setpoint_command(cause: u8, kilowatts: F32, qualifier: u8) -> Payload {
   concat([[50, 1, cause, 0, 1, 0, 0xb9, 0x0b, 0], kilowatts.bits().le_bytes(), [qualifier]])
 }
 
-// The ticket's times are on 15 June 2030.
+// A time on 15 June 2030, which is years ahead of the simulated machine's clock.
 pub fn in_june(time_of_day: Str) -> Moment {
   time.parse("2030-06-15T{time_of_day}Z") else panic("not a time")
 }
