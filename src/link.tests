@@ -1,4 +1,10 @@
+import server/scenarios
+import ./testing/clients { Client }
 import ./testing/samples { at }
+import ./testing/scenes { with_server }
+import ./testing/wire { interrogation }
+
+with scenarios
 
 fn started(send_window: Window = 2) -> Link {
   settings = Settings {
@@ -125,4 +131,73 @@ test "t1 runs from when a frame or a test is written, which puts back no earlier
   link.note_written(due, at(50s))
   link.note_written([:control(:test_confirmed)], at(60s))
   expect link.reply_deadline() == at(65s)
+}
+
+// The rest run the real main on a simulated network and clock.
+
+test "a STOPDT is confirmed, and data after it closes the connection" {
+  with_server("", () => {
+    var client = Client.start("a")
+    expect client.send([:control(:stopdt)]) == [:control(:stopdt_confirmed)]
+    expect client.send([:numbered(0, 0, [1])]).is_empty() and client.is_closed
+  })
+}
+
+test "a confirmation of a STARTDT or a STOPDT closes the connection" {
+  with_server("", () => {
+    var client = Client.start("a")
+    expect client.send([:control(each(:startdt_confirmed, :stopdt_confirmed))]).is_empty()
+    expect client.is_closed
+  })
+}
+
+test "an idle link is tested at t3, and closed t1 later unless it answers" {
+  with_server("--t1 3s --t2 1s --t3 90s", () => {
+    var client = Client.start("a")
+    expect client.listen(89s).is_empty()
+    expect client.listen(1s) == [:control(:test)]
+    expect client.send([:control(:test_confirmed)]).is_empty()
+    expect client.listen(92s) == [:control(:test)] and not client.is_closed
+    expect client.listen(1s).is_empty() and client.is_closed
+  })
+}
+
+test "while the window is full, frames are acknowledged, the link is tested, and t1 closes it" {
+  with_server("--k 2 --w 3 --t1 9s --t2 2s --t3 4s", () => {
+    var client = Client.start("a")
+    expect client.ask([interrogation]).size == 2
+    expect client.ask([interrogation, interrogation, interrogation]) == ["acknowledged 4"]
+    expect client.ask([interrogation]).is_empty()
+    expect client.listen(1.5s).is_empty()
+    expect client.listen(1s) == [:acknowledgment(5)]
+    expect client.listen(2s) == [:control(:test)]
+    expect client.send([:control(:test_confirmed), :control(:test)]) == [:control(:test_confirmed)]
+    expect client.listen(3s).is_empty() and not client.is_closed
+    _ = client.listen(1.5s)
+    expect client.is_closed
+  })
+}
+
+test "the frames that the station sends later don't put back t1" {
+  with_server("--k 100 --t1 9s --t2 2s", () => {
+    var client = Client.start("a")
+    for _ in 0..9 {
+      expect client.ask([interrogation]).size == 4 and not client.is_closed
+      _ = client.listen(1s)
+    }
+
+    expect client.is_closed
+  })
+}
+
+test "the frames that the station receives later don't put back t2" {
+  with_server("--k 1 --w 100 --t1 9s --t2 2s", () => {
+    var client = Client.start("a")
+    expect client.ask([interrogation]).size == 1
+    for _ in 0..3 {
+      expect client.ask([interrogation]).is_empty() and client.listen(600ms).is_empty()
+    }
+
+    expect client.listen(300ms) == [:acknowledgment(4)]
+  })
 }

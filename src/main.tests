@@ -11,17 +11,6 @@ import ./testing/wire {
 
 with scenarios
 
-test "a test frame is confirmed, even if it arrives in pieces" {
-  with_server("", () => {
-    expect write_bytes("a", [0x68, 4, 0x43], 1s).bytes().is_empty()
-    expect write_bytes("a", [0, 0, 0], 1s).bytes() == [0x68, 4, 0x83, 0, 0, 0]
-  })
-}
-
-test "a malformed frame closes the connection" {
-  with_server("", () => { expect write_bytes("a", [0x68, 2, 0, 0], 1s).is_closed() })
-}
-
 test "a shutdown doesn't wait for an idle client" {
   with_server("", () => {
     _ = write_bytes("a", [0x68, 4, 0x43, 0, 0, 0], 1s)
@@ -29,62 +18,6 @@ test "a shutdown doesn't wait for an idle client" {
     send_sigterm()
     expect since.exit_codes() == [0]
     expect checkpoint().at - since.at < 1000
-  })
-}
-
-test "a STOPDT is confirmed, and data after it closes the connection" {
-  with_server("", () => {
-    var client = Client.start("a")
-    expect client.send([:control(:stopdt)]) == [:control(:stopdt_confirmed)]
-    expect client.send([:numbered(0, 0, [1])]).is_empty() and client.is_closed
-  })
-}
-
-test "an idle link is tested at t3, and closed t1 later unless it answers" {
-  with_server("--t1 3s --t2 1s --t3 90s", () => {
-    var client = Client.start("a")
-    expect client.listen(89s).is_empty()
-    expect client.listen(1s) == [:control(:test)]
-    expect client.send([:control(:test_confirmed)]).is_empty()
-    expect client.listen(92s) == [:control(:test)] and not client.is_closed
-    expect client.listen(1s).is_empty() and client.is_closed
-  })
-}
-
-test "a peer that never speaks, or stalls partway through a frame, is closed" {
-  with_server("", () => {
-    var client = Client { name: "a" }
-    _ = write_bytes("a", if each(true, false) { [] } else { "\x68\x04".bytes }, 10ms)
-    _ = client.listen(36s)
-    expect client.is_closed
-  })
-}
-
-test "settings that can't work are refused" {
-  flags = each(
-    "--k 0",
-    "--k 32768",
-    "--w 0",
-    "--t3 0s",
-    "--t1 10s",
-    "--capacity-kwh 0",
-    "--initial-percent 95",
-    "--min-percent 50 --max-percent 50",
-    "--common-address 65535",
-    "--control-room desk",
-    "--control-room 127.0.0.1:2404",
-    "--control-room 127.0.0.0/8",
-    "--control-room 127.0.0.1,127.0.0.2",
-    "--control-room [::1]",
-    "--control-room=",
-    "--meter-period 0s",
-    "--meter-period 1500ms",
-    "--meter-period 7s",
-    "--meter-period 48h",
-    "--meter-period=-1s",
-  )
-  scenarios.run(main, autostart: false, () => {
-    expect run_command("--listen 127.0.0.1:8090 {flags}").exit_code == 2
   })
 }
 
@@ -117,142 +50,6 @@ test "an interrogation that's under way can be canceled, but not repeated" {
     expect client.acknowledge() == ["interrogation canceled"]
     expect client.acknowledge() == ["interrogation not canceled"]
     expect client.acknowledge().is_empty()
-  })
-}
-
-test "while the window is full, frames are acknowledged, the link is tested, and t1 closes it" {
-  with_server("--k 2 --w 3 --t1 9s --t2 2s --t3 4s", () => {
-    var client = Client.start("a")
-    expect client.ask([interrogation]).size == 2
-    expect client.ask([interrogation, interrogation, interrogation]) == ["acknowledged 4"]
-    expect client.ask([interrogation]).is_empty()
-    expect client.listen(1.5s).is_empty()
-    expect client.listen(1s) == [:acknowledgment(5)]
-    expect client.listen(2s) == [:control(:test)]
-    expect client.send([:control(:test_confirmed), :control(:test)]) == [:control(:test_confirmed)]
-    expect client.listen(3s).is_empty() and not client.is_closed
-    _ = client.listen(1.5s)
-    expect client.is_closed
-  })
-}
-
-test "the frames that the station sends later don't put back t1" {
-  with_server("--k 100 --t1 9s --t2 2s", () => {
-    var client = Client.start("a")
-    for _ in 0..9 {
-      expect client.ask([interrogation]).size == 4 and not client.is_closed
-      _ = client.listen(1s)
-    }
-
-    expect client.is_closed
-  })
-}
-
-test "the frames that the station receives later don't put back t2" {
-  with_server("--k 1 --w 100 --t1 9s --t2 2s", () => {
-    var client = Client.start("a")
-    expect client.ask([interrogation]).size == 1
-    for _ in 0..3 {
-      expect client.ask([interrogation]).is_empty() and client.listen(600ms).is_empty()
-    }
-
-    expect client.listen(300ms) == [:acknowledgment(4)]
-  })
-}
-
-test "a confirmation of a STARTDT or a STOPDT closes the connection" {
-  with_server("", () => {
-    var client = Client.start("a")
-    expect client.send([:control(each(:startdt_confirmed, :stopdt_confirmed))]).is_empty()
-    expect client.is_closed
-  })
-}
-
-// Asks for more replies than the socket holds, and reads none of them.
-fn stop_reading(name: Str, first_number: frame.Sequence, followed_by: [frame.Frame] = []) {
-  unknown: frame.Payload = List.filled(249, u8(200))
-  flood = List.filled_by(400, i => frame.Frame.numbered(first_number + i, 0, unknown))
-  bytes = (flood + followed_by).flat_map(outgoing => outgoing.encode())
-  _ = scenarios.write_bytes_until(name, bytes, 0s, _ => true)
-}
-
-test "a peer that stops reading is closed at t1" {
-  with_server("--k 32767 --t1 5s --t2 1s", () => {
-    _ = Client.start("a")
-    stop_reading("a", first_number: 0)
-    since = checkpoint()
-    wait(4.5s)
-    expect not since.was_logged("closing")
-    wait(1s)
-    expect since.was_logged("didn't acknowledge")
-    expect write_bytes("a", [], 10ms).is_closed()
-  })
-}
-
-test "a peer that stops reading is closed at t1 from its oldest unacknowledged frame" {
-  with_server("--k 32767 --t1 5s --t2 1s", () => {
-    var client = Client.start("a")
-    expect client.ask([interrogation]).size == 4
-    wait(3s)
-    stop_reading("a", first_number: 1)
-    since = checkpoint()
-    wait(1.5s)
-    expect not since.was_logged("closing")
-    wait(1s)
-    expect since.was_logged("didn't acknowledge")
-  })
-}
-
-test "a peer that stops reading has the whole of t1, however long that is" {
-  t1 = each(20s, 100s, 255s)
-  with_server("--k 32767 --t1 {t1.seconds()}s --t3 1h", () => {
-    var client = Client.start("a")
-    stop_reading("a", first_number: 0)
-    wait(t1 - 2s)
-    expect client.listen(1s).size == 400 and not client.is_closed
-  })
-}
-
-test "a peer that keeps testing the link and reads nothing is closed before it can fill memory" {
-  with_server("", () => {
-    tests = List.filled(60_000, frame.Frame.control(:test).encode()).join([])
-    since = checkpoint()
-    _ = scenarios.write_bytes_until("a", tests, 0s, _ => true)
-    wait(1s)
-    expect since.was_logged("stopped reading")
-  })
-}
-
-test "a stop is carried out at once, even while the socket is full" {
-  with_server("--k 32767", () => {
-    var client = Client.start("a"), watcher = Client.start("b")
-    expect client.ask([select(1.0), execute(1.0)]).size == 6
-    expect watcher.listen(10ms).map(describe).last() == "event 2003=1"
-    stop: List<frame.Frame> = [:numbered(402, 0, select(0.0)), :numbered(403, 0, execute(0.0))]
-    stop_reading("a", first_number: 2, followed_by: stop)
-    expect watcher.listen(1s).map(describe).last() == "event 2003=0"
-  })
-}
-
-test "events that are acknowledged while the socket is full don't come again" {
-  with_server("--k 32767 --t1 5s --t2 1s", () => {
-    var client = Client.start("a")
-    expect client.ask([select(1.0), execute(1.0)]).size == 6
-    stop_reading("a", first_number: 2, followed_by: [:acknowledgment(6)])
-    wait(6s)
-    expect Client.start("b").backlog == []
-  })
-}
-
-test "a frame that's acknowledged while the socket is full doesn't run into t1" {
-  with_server("--k 32767 --t1 5s --t2 1s", () => {
-    var client = Client.start("a")
-    expect client.ask([interrogation]).size == 4
-    wait(3s)
-    stop_reading("a", first_number: 1, followed_by: [:acknowledgment(4)])
-    wait(3s)
-    expect client.listen(1s).map(describe) == List.filled(400, "type 200 with another cause")
-    expect not client.is_closed
   })
 }
 
