@@ -1,5 +1,8 @@
+import server/scenarios
 import ./battery
-import ./testing/wire { hex, readings }
+import ./testing/clients { Client }
+import ./testing/scenes { with_server }
+import ./testing/wire { hex, interrogation, readings }
 
 fn request(text: Str) -> Request { parse(hex(text), 0x0102) }
 
@@ -137,4 +140,12 @@ test "every time tag of the century reads back as its time" (day: u16, ms: u32) 
   var tag = List<u8>()
   put_time(edit tag, moment)
   expect parse_time(tag) == moment
+}
+
+test "other types and other stations' messages are sent back" with scenarios {
+  with_server("--common-address 7", () => {
+    var client = Client.start("a")
+    expect client.ask([interrogation, [45, 1, 6, 0, 7, 0, 1, 0, 0, 1]])
+      == ["interrogation misaddressed", "type 45 unknown"]
+  })
 }

@@ -1,4 +1,8 @@
+import server/scenarios { wait }
+import ./testing/clients { Client }
 import ./testing/samples { at, permit_for }
+import ./testing/scenes { with_server }
+import ./testing/wire { describe, execute, select }
 
 const limits = Limits {
   capacity: 1000,
@@ -86,4 +90,43 @@ test "the totals keep counting past 64 bits" {
 
   cycled = 100 * i128(80_000_000 * millijoules_per_kwh)
   expect battery.totals == Totals { charged: cycled, discharged: cycled }
+}
+
+// The rest run the real main on a simulated network and clock.
+
+test "a value past the rating, or that isn't a number, can't be selected or executed"
+    with scenarios {
+  with_server("--max-charge-kw 200 --max-discharge-kw 300", () => {
+    value: F32 = each(300.01, -200.01, F32.nan(), F32.infinity(), F32.min_value())
+    var client = Client.start("a")
+    expect client.command([select(value), execute(value)]) == ["refused", "refused"]
+    expect client.command([select(300.0), select(-200.0)]) == ["confirmed", "confirmed"]
+  })
+}
+
+test "an execute is refused if the battery has emptied since the selection" with scenarios {
+  with_server("--capacity-kwh 1 --k 500", () => {
+    var client = Client.start("a")
+    expect client.command([select(360.0), execute(360.0), select(5.0)]).last() == "confirmed"
+    wait(4s)
+    expect client.command([execute(5.0), select(5.0)]) == ["refused", "refused"]
+    expect client.measurements() == "2001=10 2002=0 2003=360"
+    expect client.command([select(-5.0), execute(-5.0)]).last() == "finished"
+  })
+}
+
+test "a charge stops at the upper limit that the user gave" with scenarios {
+  with_server("--capacity-kwh 1 --k 500 --max-percent 70 --alarm-margin 1", () => {
+    var client = Client.start("a")
+    expect client.ask([select(-360.0), execute(-360.0)]).has("setpoint finished")
+    expect client.listen(5s).map(describe).last_items(6) == [
+      "event 1004=1",
+      "event 2001=69.1",  // It gains 1% between readings.
+      "event 1001=0",
+      "event 1006=1",
+      "event 2001=70",
+      "event 2002=0",
+    ]
+    expect client.command([select(-1.0), select(1.0)]) == ["refused", "confirmed"]
+  })
 }

@@ -5,8 +5,7 @@ import ./frame
 import ./testing/clients { Client }
 import ./testing/scenes { expect_answers, with_fresh_server, with_server }
 import ./testing/wire {
-  cancel_interrogation, cancel_selection, describe, execute, freeze, interrogation, read_totals,
-  select,
+  cancel_interrogation, describe, execute, freeze, interrogation, read_totals, select,
 }
 
 with scenarios
@@ -33,14 +32,6 @@ test "an interrogation reports every point" {
   })
 }
 
-test "other types and other stations' messages are sent back" {
-  with_server("--common-address 7", () => {
-    var client = Client.start("a")
-    expect client.ask([interrogation, [45, 1, 6, 0, 7, 0, 1, 0, 0, 1]])
-      == ["interrogation misaddressed", "type 45 unknown"]
-  })
-}
-
 test "an interrogation that's under way can be canceled, but not repeated" {
   with_server("--k 1", () => {
     var client = Client.start("a")
@@ -50,132 +41,6 @@ test "an interrogation that's under way can be canceled, but not repeated" {
     expect client.acknowledge() == ["interrogation canceled"]
     expect client.acknowledge() == ["interrogation not canceled"]
     expect client.acknowledge().is_empty()
-  })
-}
-
-test "a selection changes nothing, and its execute sets the power, once" {
-  with_server("", () => {
-    var client = Client.start("a")
-    expect client.command([select(-12.5)]) == ["confirmed"]
-    expect client.measurements() == "2001=50 2002=0 2003=0"
-    expect client.command([execute(-12.5)]) == ["confirmed", "finished"]
-    expect client.measurements() == "2001=50 2002=-12.5 2003=-12.5"
-    expect client.command([execute(-12.5)]) == ["refused"]
-  })
-}
-
-test "an execute is refused once its selection is gone" {
-  with_server("--select-timeout 3s", () => {
-    var client = Client.start("a")
-    expect client.command([select(100.0)]) == ["confirmed"]
-    match each(0..8) {
-      0 => wait(3s)
-      1 => expect client.command([execute(100.00001)]) == ["refused"]
-      2 => expect client.command([execute(100.0, qualifier: 1)]) == ["refused"]
-      3 => expect client.command([select(200.0)]) == ["confirmed"]
-      4 => expect client.command([select(501.0)]) == ["refused"]
-      5 => {
-        cancel = cancel_selection(100.0)
-        expect client.command([cancel, cancel]) == ["canceled", "not canceled"]
-      }
-      6 => expect client.send([:control(:stopdt), :control(:startdt)]).size == 2
-      else => {
-        scenarios.close("a")
-        client = Client.start("a")
-      }
-    }
-
-    expect client.command([execute(100.0)]) == ["refused"]
-    expect client.measurements() == "2001=50 2002=0 2003=0"
-  })
-}
-
-test "a command that's marked as a test, or is for another object, leaves the selection alone" {
-  with_server("", () => {
-    var client = Client.start("a")
-    var other = each(select(7.0), execute(100.0), cancel_selection(100.0))
-    if each(true, false) { other[2] |= 0x80 } else { other[6] += 1 }
-    expect client.command([select(100.0), other]).size == 2
-    expect client.command([execute(100.0)]) == ["confirmed", "finished"]
-  })
-}
-
-test "no message that's one bit away from the selected execute sets the power" {
-  with_server("", () => {
-    for bit in 0..8 * execute(100.0).size {
-      if bit / 8 == 3 { continue }  // Any originator may execute.
-      var client = Client.start("client-{bit}"), message = execute(100.0)
-      message[bit / 8] ^= u8(1 << (bit % 8))
-      expect client.command([select(100.0)]) == ["confirmed"]
-      expect not client.ask([message]).has("setpoint finished")
-      scenarios.close(client.name)
-    }
-
-    var client = Client.start("a")
-    expect client.backlog.is_empty() and client.measurements() == "2001=50 2002=0 2003=0"
-  })
-}
-
-test "another connection can neither execute a selection nor spoil it" {
-  with_server("", () => {
-    var owner = Client.start("a"), other = Client.start("b")
-    expect owner.command([select(100.0)]) == ["confirmed"]
-    expect other.command([execute(100.0), select(7.0)]) == ["refused", "confirmed"]
-    wait(9s)
-    expect owner.command([execute(100.0)]) == ["confirmed", "finished"]
-    expect other.measurements() == "2001=50 2002=100 2003=100"
-  })
-}
-
-test "a value past the rating, or that isn't a number, can't be selected or executed" {
-  with_server("--max-charge-kw 200 --max-discharge-kw 300", () => {
-    value: F32 = each(300.01, -200.01, F32.nan(), F32.infinity(), F32.min_value())
-    var client = Client.start("a")
-    expect client.command([select(value), execute(value)]) == ["refused", "refused"]
-    expect client.command([select(300.0), select(-200.0)]) == ["confirmed", "confirmed"]
-  })
-}
-
-test "an execute is refused if the battery has emptied since the selection" {
-  with_server("--capacity-kwh 1 --k 500", () => {
-    var client = Client.start("a")
-    expect client.command([select(360.0), execute(360.0), select(5.0)]).last() == "confirmed"
-    wait(4s)
-    expect client.command([execute(5.0), select(5.0)]) == ["refused", "refused"]
-    expect client.measurements() == "2001=10 2002=0 2003=360"
-    expect client.command([select(-5.0), execute(-5.0)]).last() == "finished"
-  })
-}
-
-test "a charge stops at the upper limit that the user gave" {
-  with_server("--capacity-kwh 1 --k 500 --max-percent 70 --alarm-margin 1", () => {
-    var client = Client.start("a")
-    expect client.ask([select(-360.0), execute(-360.0)]).has("setpoint finished")
-    expect client.listen(5s).map(describe).last_items(6) == [
-      "event 1004=1",
-      "event 2001=69.1",  // It gains 1% between readings.
-      "event 1001=0",
-      "event 1006=1",
-      "event 2001=70",
-      "event 2002=0",
-    ]
-    expect client.command([select(-1.0), select(1.0)]) == ["refused", "confirmed"]
-  })
-}
-
-test "of clients that all execute at once, only the one that selected succeeds" {
-  with_server("", () => {
-    var clients = List.filled_by(3, i => Client.start("client-{i}"))
-    simulate(only: [], () => tasks.each(edit clients, (i, client) => {
-      if i == 1 {
-        expect client.command([select(9.0)]) == ["confirmed"]
-        expect client.command([execute(9.0)]) == ["confirmed", "finished"]
-      } else {
-        for _ in 0..2 { expect client.command([execute(9.0)]) == ["refused"] }
-      }
-    }))
-
-    expect clients[0].measurements() == "2001=50 2002=9 2003=9"
   })
 }
 

@@ -1,8 +1,11 @@
+import tasks
 import server/scenarios { wait }
 import ./testing/clients { Client }
 import ./testing/samples { setpoint_of }
-import ./testing/scenes { hold_up, with_client }
-import ./testing/wire { describe, execute, read_point, select }
+import ./testing/scenes { hold_up, with_client, with_server }
+import ./testing/wire { cancel_selection, describe, execute, read_point, select }
+
+with scenarios
 
 expect setpoint_of(-250.0).watts() == -250_000
 expect setpoint_of(0.1).watts() == 100
@@ -24,10 +27,99 @@ test "a selection is good for one execute, until the instant that it expires" {
 
 // The rest run the real main on a simulated network and clock.
 
+test "a selection changes nothing, and its execute sets the power, once" {
+  with_server("", () => {
+    var client = Client.start("a")
+    expect client.command([select(-12.5)]) == ["confirmed"]
+    expect client.measurements() == "2001=50 2002=0 2003=0"
+    expect client.command([execute(-12.5)]) == ["confirmed", "finished"]
+    expect client.measurements() == "2001=50 2002=-12.5 2003=-12.5"
+    expect client.command([execute(-12.5)]) == ["refused"]
+  })
+}
+
+test "an execute is refused once its selection is gone" {
+  with_server("--select-timeout 3s", () => {
+    var client = Client.start("a")
+    expect client.command([select(100.0)]) == ["confirmed"]
+    match each(0..8) {
+      0 => wait(3s)
+      1 => expect client.command([execute(100.00001)]) == ["refused"]
+      2 => expect client.command([execute(100.0, qualifier: 1)]) == ["refused"]
+      3 => expect client.command([select(200.0)]) == ["confirmed"]
+      4 => expect client.command([select(501.0)]) == ["refused"]
+      5 => {
+        cancel = cancel_selection(100.0)
+        expect client.command([cancel, cancel]) == ["canceled", "not canceled"]
+      }
+      6 => expect client.send([:control(:stopdt), :control(:startdt)]).size == 2
+      else => {
+        scenarios.close("a")
+        client = Client.start("a")
+      }
+    }
+
+    expect client.command([execute(100.0)]) == ["refused"]
+    expect client.measurements() == "2001=50 2002=0 2003=0"
+  })
+}
+
+test "a command that's marked as a test, or is for another object, leaves the selection alone" {
+  with_server("", () => {
+    var client = Client.start("a")
+    var other = each(select(7.0), execute(100.0), cancel_selection(100.0))
+    if each(true, false) { other[2] |= 0x80 } else { other[6] += 1 }
+    expect client.command([select(100.0), other]).size == 2
+    expect client.command([execute(100.0)]) == ["confirmed", "finished"]
+  })
+}
+
+test "no message that's one bit away from the selected execute sets the power" {
+  with_server("", () => {
+    for bit in 0..8 * execute(100.0).size {
+      if bit / 8 == 3 { continue }  // Any originator may execute.
+      var client = Client.start("client-{bit}"), message = execute(100.0)
+      message[bit / 8] ^= u8(1 << (bit % 8))
+      expect client.command([select(100.0)]) == ["confirmed"]
+      expect not client.ask([message]).has("setpoint finished")
+      scenarios.close(client.name)
+    }
+
+    var client = Client.start("a")
+    expect client.backlog.is_empty() and client.measurements() == "2001=50 2002=0 2003=0"
+  })
+}
+
+test "another connection can neither execute a selection nor spoil it" {
+  with_server("", () => {
+    var owner = Client.start("a"), other = Client.start("b")
+    expect owner.command([select(100.0)]) == ["confirmed"]
+    expect other.command([execute(100.0), select(7.0)]) == ["refused", "confirmed"]
+    wait(9s)
+    expect owner.command([execute(100.0)]) == ["confirmed", "finished"]
+    expect other.measurements() == "2001=50 2002=100 2003=100"
+  })
+}
+
+test "of clients that all execute at once, only the one that selected succeeds" {
+  with_server("", () => {
+    var clients = List.filled_by(3, i => Client.start("client-{i}"))
+    simulate(only: [], () => tasks.each(edit clients, (i, client) => {
+      if i == 1 {
+        expect client.command([select(9.0)]) == ["confirmed"]
+        expect client.command([execute(9.0)]) == ["confirmed", "finished"]
+      } else {
+        for _ in 0..2 { expect client.command([execute(9.0)]) == ["refused"] }
+      }
+    }))
+
+    expect clients[0].measurements() == "2001=50 2002=9 2003=9"
+  })
+}
+
 const accepted: List<Text> = ["setpoint confirmed", "setpoint confirmed", "setpoint finished"]
 
-test "a stop silently ends another connection's selection, even if the setpoint was 0"
-    with scenarios {
+test "a stop silently ends another connection's selection, even if the setpoint was 0" {
   with_client("", client => {
     var other = Client.start("b")
     zero: F32 = each(0.0, -0.0, 0.0004)
@@ -38,7 +130,7 @@ test "a stop silently ends another connection's selection, even if the setpoint 
   })
 }
 
-test "a stop leaves a selection of 0 alone, and no other execute ends a selection" with scenarios {
+test "a stop leaves a selection of 0 alone, and no other execute ends a selection" {
   with_client("", client => {
     var other = Client.start("b")
     zero: F32 = each(0.0, -0.0, 0.0004)
@@ -54,7 +146,7 @@ test "a stop leaves a selection of 0 alone, and no other execute ends a selectio
   })
 }
 
-test "an execute that waited through a hold-up doesn't undo a later stop" with scenarios {
+test "an execute that waited through a hold-up doesn't undo a later stop" {
   with_client("", client => {
     var other = Client.start("b")
     expect other.ask([select(500.0)]) + client.ask([select(0.0)]) == accepted[..2]
@@ -70,8 +162,7 @@ test "an execute that waited through a hold-up doesn't undo a later stop" with s
   })
 }
 
-test "a select that waited through a hold-up past its timeout is refused, but a stop works"
-    with scenarios {
+test "a select that waited through a hold-up past its timeout is refused, but a stop works" {
   with_client("--select-timeout 1s", client => {
     hold_up(3.2s)
     expect client.ask([select(500.0)]).is_empty()
@@ -90,7 +181,7 @@ test "a select that waited through a hold-up past its timeout is refused, but a 
   })
 }
 
-test "a command that was abandoned in a long hold-up doesn't start the battery" with scenarios {
+test "a command that was abandoned in a long hold-up doesn't start the battery" {
   with_client("", client => {
     hold_up(20s)
     expect client.ask([select(500.0), execute(500.0)]).is_empty()
@@ -107,8 +198,7 @@ test "a command that was abandoned in a long hold-up doesn't start the battery" 
   })
 }
 
-test "whatever its timeout, a select is refused just in the second after a long hold-up"
-    with scenarios {
+test "whatever its timeout, a select is refused just in the second after a long hold-up" {
   (timeout, length) = (each(200ms, 1s, 3s), each(800ms, 1.1s, 2.8s, 3.1s))
   with_client("--select-timeout {timeout.ms()}ms", client => {
     hold_up(length)
