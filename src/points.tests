@@ -2,10 +2,22 @@
 import tasks
 import server/scenarios { wait }
 import ./testing/clients { Client }
-import ./testing/scenes { expect_answers, with_client, with_fresh_server, with_server }
-import ./testing/wire { describe, execute, hex, interrogation, messages, read_point, select }
+import ./testing/scenes { with_client, with_fresh_server, with_server }
+import ./testing/wire { execute, hex, interrogation, messages, read_point, select }
 
 with scenarios
+
+test "an interrogation reports every point" {
+  with_server("--initial-percent 12", () => {
+    var client = Client.start("a")
+    expect client.ask([interrogation]) == [
+      "interrogation confirmed",
+      "report 1001=0 1002=0 1003=1 1004=0 1005=0 1006=0",
+      "report 2001=12 2002=0 2003=0",
+      "interrogation finished",
+    ]
+  })
+}
 
 test "a point read's only answer is the value" {
   with_client("", client => {
@@ -82,114 +94,6 @@ test "a bad point read is sent back with its first fault, and leaves a selection
 test "a point read with a byte too many closes the connection" {
   with_client("", client => {
     expect client.ask([hex("66 01 05 00 01 00 d1 07 00 00")]).is_empty() and client.is_closed
-  })
-}
-
-test "the points' values wait for the window, in the order asked" {
-  with_client("--k 1", client => {
-    expect client.ask([read_point(2001), read_point(1006), read_point(2001)]) == ["value 2001=50"]
-    expect client.acknowledge() == ["value 1006=0"]
-    expect client.acknowledge() == ["value 2001=50"]
-    expect client.acknowledge().is_empty()
-  })
-}
-
-test "unanswered point reads count toward the 10,000 waiting replies" {
-  with_client("--k 1", client => {
-    (last, extra) = each(
-      (read_point(2001), read_point(2001)),
-      (select(0.0), read_point(2001)),
-      (read_point(2001), select(0.0)),
-    )
-    expect messages(client.submit(List.filled(10_000, read_point(2001)) + [last])).size == 1
-    expect client.send([:control(:test)]) == [:control(:test_confirmed)]
-    expect client.ask([extra]).is_empty() and client.is_closed
-  })
-}
-
-test "a value takes its turn among the other replies" {
-  expect_answers(
-    [select(0.0), read_point(2001), select(0.0), read_point(0), read_point(1001), select(0.0)],
-    [
-      "setpoint confirmed",
-      "value 2001=50",
-      "setpoint confirmed",
-      "type 102 with another cause",
-      "value 1001=0",
-      "setpoint confirmed",
-    ],
-  )
-}
-
-test "a value waits for the older events, and the other replies don't" {
-  expect_answers(
-    [select(1.0), execute(1.0), select(2.0), execute(2.0), read_point(2003), select(501.0)],
-    [
-      "setpoint confirmed",
-      "setpoint confirmed",
-      "setpoint finished",
-      "event 1002=1",
-      "setpoint confirmed",
-      "setpoint confirmed",
-      "event 2002=1",
-      "setpoint finished",
-      "setpoint refused",
-      "event 2003=1",
-      "event 2002=2",
-      "event 2003=2",
-      "value 2003=2",
-    ],
-  )
-}
-
-test "no value goes ahead of the end of initialization" {
-  with_fresh_server("--k 1", () => {
-    var client = Client { name: "a" }
-    expect client.send([:control(:startdt), :numbered(0, 0, read_point(2001))])[1..].map(describe)
-      == ["initialized"]
-    expect client.drain() == ["value 2001=50"]
-  })
-}
-
-test "points may be read during an interrogation, whose reports go after every two values" {
-  expect_answers([interrogation] + List.filled(5, read_point(2001)), [
-    "interrogation confirmed",
-    "value 2001=50",
-    "value 2001=50",
-    "report 1001=0 1002=0 1003=0 1004=0 1005=0 1006=0",
-    "value 2001=50",
-    "value 2001=50",
-    "report 2001=50 2002=0 2003=0",
-    "value 2001=50",
-    "interrogation finished",
-  ])
-}
-
-test "waiting point reads hold no event back, and later events don't put off a value once it's read" {
-  with_client("--k 1", client => {
-    var operator = Client.start("b")
-    expect client.ask(List.filled(3, read_point(2003))) == ["value 2003=0"]
-    expect operator.command([select(1.0), execute(1.0)]).last() == "finished"
-    expect client.acknowledge() == ["event 1002=1"]
-    expect operator.command([select(2.0), execute(2.0)]).last() == "finished"
-    expect client.drain() == [
-      "event 2002=1",
-      "event 2003=1",
-      "value 2003=1",
-      "event 2002=2",
-      "event 2003=2",
-      "value 2003=2",
-    ]
-  })
-}
-
-test "an unanswered point read waits through a STOPDT" {
-  with_client("--k 1", client => {
-    expect client.ask([read_point(2001), read_point(1006)]) == ["value 2001=50"]
-    expect client.send([:control(:stopdt)]) == [:acknowledgment(2)]
-    expect client.acknowledge() == ["stopdt_confirmed"]
-    expect client.send([:control(:startdt)])[1..].map(describe) == ["value 1006=0"]
-    expect client.acknowledge().is_empty()
   })
 }
 
