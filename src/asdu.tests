@@ -2,7 +2,7 @@ import server/scenarios
 import ./battery
 import ./testing/clients { Client }
 import ./testing/scenes { with_server }
-import ./testing/wire { hex, interrogation, readings }
+import ./testing/wire { hex, interrogation }
 
 fn request(text: Str) -> Request { parse(hex(text), 0x0102) }
 

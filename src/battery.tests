@@ -1,8 +1,8 @@
 import server/scenarios { wait }
 import ./testing/clients { Client }
 import ./testing/samples { at, permit_for }
-import ./testing/scenes { with_server }
-import ./testing/wire { describe, execute, select }
+import ./testing/scenes { with_client, with_server }
+import ./testing/wire { describe, execute, read_point, select }
 
 const limits = Limits {
   capacity: 1000,
@@ -101,6 +101,17 @@ test "a value past the rating, or that isn't a number, can't be selected or exec
     var client = Client.start("a")
     expect client.command([select(value), execute(value)]) == ["refused", "refused"]
     expect client.command([select(300.0), select(-200.0)]) == ["confirmed", "confirmed"]
+  })
+}
+
+test "a value is rounded to a watt before it's compared with the rating" with scenarios {
+  with_client("--max-charge-kw 0", client => {
+    expect client.command([select(500.001), select(-0.001)]) == ["refused", "refused"]
+    for (value, rounded) in [(F32(500.0004), "500"), (F32(-0.0004), "0")] {
+      expect client.command([select(value), execute(value)])
+        == ["confirmed", "confirmed", "finished"]
+      expect client.ask([read_point(2003)]) == ["value 2003={rounded}"]
+    }
   })
 }
 

@@ -1,6 +1,6 @@
 import server/scenarios { wait }
 import ./testing/clients { Client }
-import ./testing/scenes { with_fresh_server, with_server }
+import ./testing/scenes { with_client, with_fresh_server, with_server }
 import ./testing/wire { describe, execute, select }
 
 with scenarios
@@ -69,6 +69,20 @@ test "what a dead link didn't acknowledge, and what happened since, reaches the 
     expect lines.last_items(5)
       == ["event 1002=0", "event 1003=1", "event 1005=1", "event 2001=49", "event 2002=0"]
     expect Client.start("c").backlog.is_empty()
+  })
+}
+
+test "an execute that can't be confirmed is carried out, and the next connection gets its events" {
+  with_client("--k 1 --t1 2s --t2 1s", client => {
+    asked = Clock.monotonic()
+    expect client.ask([select(100.0), execute(100.0)]) == ["setpoint confirmed"]
+    expect client.listen(asked + 1.99s - Clock.monotonic()) == [:acknowledgment(2)]
+    expect not client.is_closed
+    expect client.listen(20ms).is_empty() and client.is_closed
+
+    var next = Client.start("b")
+    expect next.backlog == ["event 1002=1"]
+    expect next.drain() == ["event 2002=100", "event 2003=100"]
   })
 }
 

@@ -1,6 +1,5 @@
 // These tests start and end the real main, on a simulated network and clock.
-import tasks
-import server/scenarios { checkpoint, run_command, send_sigterm, wait, write_bytes }
+import server/scenarios { checkpoint, send_sigterm, write_bytes }
 import ./frame
 import ./testing/clients { Client }
 import ./testing/scenes { with_fresh_server, with_server }

@@ -127,6 +127,17 @@ fn tagged(frames: [Frame]) -> List<Text> {
   })
 }
 
+test "settings of less than 1 s each add up with no adjusted bit" {
+  with_client("", client => {
+    noon = in_june("12:00:00")
+    expect tagged(client.submit([synchronize(noon), freeze]))
+      == ["12:00:00.000 4001=0/41", "12:00:00.000 4002=0/41"]
+    settings = [0.9s, 1.8s, 2.7s].map(past_noon => synchronize(noon + past_noon))
+    expect tagged(client.submit(settings + [freeze]))
+      == ["12:00:02.700 4001=0/02", "12:00:02.700 4002=0/02"]
+  })
+}
+
 test "each second is frozen with its own energy, whether or not anyone is connected" {
   with_client("--meter-period 1s --k 100", client => {
     _ = client.ask([synchronize(in_june("12:30:00.237")), select(360.0), execute(360.0)])

@@ -3,7 +3,7 @@ import server/scenarios { wait }
 import ./testing/clients { Client }
 import ./testing/samples { setpoint_of }
 import ./testing/scenes { hold_up, with_client, with_server }
-import ./testing/wire { cancel_selection, describe, execute, read_point, select }
+import ./testing/wire { cancel_selection, describe, execute, messages, read_point, select }
 
 with scenarios
 
@@ -26,6 +26,9 @@ test "a selection is good for one execute, until the instant that it expires" {
 }
 
 // The rest run the real main on a simulated network and clock.
+
+// The replies to a select and its execute.
+const accepted: List<Text> = ["setpoint confirmed", "setpoint confirmed", "setpoint finished"]
 
 test "a selection changes nothing, and its execute sets the power, once" {
   with_server("", () => {
@@ -90,6 +93,18 @@ test "no message that's one bit away from the selected execute sets the power" {
   })
 }
 
+test "any originator on the connection may execute its selection, and gets its own replies" {
+  with_client("", client => {
+    var selected = select(100.0), executed = execute(100.0)
+    selected[3] = 7
+    executed[3] = 9
+    replies = client.submit([selected, executed])[..3]
+    expect replies.map(describe) == accepted
+    expect messages(replies).map(reply => reply[3]) == [7, 9, 9]
+    expect client.ask([read_point(2002)]) == ["value 2002=100"]
+  })
+}
+
 test "another connection can neither execute a selection nor spoil it" {
   with_server("", () => {
     var owner = Client.start("a"), other = Client.start("b")
@@ -117,8 +132,6 @@ test "of clients that all execute at once, only the one that selected succeeds" 
   })
 }
 
-const accepted: List<Text> = ["setpoint confirmed", "setpoint confirmed", "setpoint finished"]
-
 test "a stop silently ends another connection's selection, even if the setpoint was 0" {
   with_client("", client => {
     var other = Client.start("b")
@@ -143,6 +156,29 @@ test "a stop leaves a selection of 0 alone, and no other execute ends a selectio
       == ["confirmed", "confirmed", "finished", "refused"]
     expect other.command([execute(500.0)]) == ["confirmed", "finished"]
     expect other.ask([read_point(2002)]) == ["value 2002=500"]
+  })
+}
+
+test "an execute of -0 doesn't match a selection of 0, and so is no stop" {
+  with_client("", client => {
+    var other = Client.start("b")
+    expect client.command([select(500.0)]) == ["confirmed"]
+    expect other.command([select(0.0), execute(-0.0)]) == ["confirmed", "refused"]
+    expect client.command([execute(500.0)]) == ["confirmed", "finished"]
+    expect client.ask([read_point(2002)]) == ["value 2002=500"]
+  })
+}
+
+test "a selection of 0 expires in a hold-up like any other, and a new one works at once" {
+  with_client("--select-timeout 1s", client => {
+    expect client.command([select(100.0), execute(100.0), select(0.0)])
+      == ["confirmed", "confirmed", "finished", "confirmed"]
+    hold_up(2s)
+    expect client.ask([execute(0.0)]).is_empty()
+    expect client.listen(2.1s).map(describe) == ["setpoint refused"]
+    expect client.ask([read_point(2002)]) == ["value 2002=100"]
+    expect client.ask([select(0.0), execute(0.0)])[..3] == accepted
+    expect client.ask([read_point(2002)]) == ["value 2002=0"]
   })
 }
 

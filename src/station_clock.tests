@@ -1,8 +1,10 @@
 // These tests run the real main on a simulated network and clock.
 import server/scenarios { move_clock, wait }
 import ./testing/clients { Client }
-import ./testing/scenes { with_client, with_fresh_server, with_server }
-import ./testing/wire { execute, hex, in_june, messages, select, synchronize, time_tags }
+import ./testing/scenes { hold_up, with_client, with_fresh_server, with_server }
+import ./testing/wire {
+  describe, execute, hex, in_june, messages, read_totals, select, synchronize, time_tags,
+}
 
 with scenarios
 
@@ -77,5 +79,19 @@ test "only the control room sets the clock" {
     var laptop = Client.start("a")
     expect laptop.ask([synchronize(in_june("12:00:00"))]) == ["clock refused"]
     expect (tag_of_change(edit laptop, 1.0) - Clock.now()).abs() < 1s
+  })
+}
+
+test "an alarm in a hold-up is tagged with its end, though the totals are exact" {
+  with_server("--capacity-kwh 1 --initial-percent 20", () => {
+    var client = Client.start("a")
+    expect client.ask([select(360.0), execute(360.0)]).has("setpoint finished")
+    _ = client.acknowledge()
+    ended = Clock.now() + 5s
+    hold_up(5s)
+    alarms = client.listen(5.2s).filter(received => describe(received) == "event 1005=1")
+    expect time_tags(alarms) is [tag] and is_just_after(tag, ended.round_down(1ms))
+    expect client.acknowledge().is_empty()
+    expect client.ask([read_totals])[1] == "totals 4001=0/00 4002=100/00"
   })
 }

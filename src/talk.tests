@@ -7,7 +7,7 @@ import ./station { Site }
 import ./testing/clients { Client }
 import ./testing/samples { small_station }
 import ./testing/scenes { hold_up, steady_charge, with_fresh_server }
-import ./testing/wire { describe, execute, read_point, readings, select }
+import ./testing/wire { describe, execute, read_point, select }
 
 // Serves with the default options, but leaves the Site to the test, which can count its calls.
 fn serve() -> u8 {

@@ -19,14 +19,15 @@ READ_TOTALS = bytes.fromhex("65 01 06 00 01 00 00 00 00 05")
 FREEZE = bytes.fromhex("65 01 06 00 01 00 00 00 00 45")
 SYNCHRONIZE = bytes.fromhex("67 01 06 00 01 00 00 00 00 00 00 1e 0c 0f 06 1e")  # 12:30 in June 2030
 
+COMMAND = [os.environ["PROGRAM"], "--listen", "127.0.0.1:" + os.environ["PORT"]]
+
 # A battery so large that its charge, to 0.1%, stays as it is and makes no events.
 STEADY_CHARGE = "--capacity-kwh 100000000"
 
 
 @contextlib.contextmanager
 def station(*flags):
-    command = [os.environ["PROGRAM"], "--listen", "127.0.0.1:" + os.environ["PORT"]]
-    command += " ".join(flags).split()
+    command = COMMAND + " ".join(flags).split()
     with open("station.log", "w") as log:
         process = subprocess.Popen(command, stdout=subprocess.PIPE, stderr=log)
     try:
@@ -472,6 +473,13 @@ def a_flood_that_acknowledges_nothing_is_closed():
         assert 2 <= time.monotonic() - began < 10
 
 
+def a_second_station_cannot_take_the_port():
+    with station(STEADY_CHARGE):
+        second = subprocess.run(COMMAND + STEADY_CHARGE.split(), capture_output=True, timeout=30)
+        assert second.returncode == 1 and b"listening" not in second.stdout + second.stderr
+        assert Client().measure(2001) == 50
+
+
 for check in [
     many_clients_see_a_discharge,
     events_are_kept_until_the_control_room_acknowledges_them,
@@ -491,6 +499,7 @@ for check in [
     a_busy_station_is_metered_exactly_through_hold_ups,
     an_acknowledgment_counts_behind_other_frames,
     a_flood_that_acknowledges_nothing_is_closed,
+    a_second_station_cannot_take_the_port,
 ]:
     began = time.monotonic()
     check()
