@@ -14,12 +14,12 @@ const totals_type: u8 = 15       // M_IT_NA_1
 const frozen_type: u8 = 37       // M_IT_TB_1
 const initialized_type: u8 = 70  // M_EI_NA_1
 
-table CommandType | id: u8 | value_size: Size | may_broadcast: Bool | may_cancel: Bool {
-  setpoint        | 50     | 5                | false               | true   // C_SE_NC_1
-  interrogation   | 100    | 1                | true                | true   // C_IC_NA_1
-  counter         | 101    | 1                | true                | false  // C_CI_NA_1
-  point_read      | 102    | 0                | false               | false  // C_RD_NA_1
-  synchronization | 103    | 7                | true                | false  // C_CS_NA_1
+table CommandType | id: u8 | value_size: Size | may_broadcast: Bool {
+  setpoint        | 50     | 5                | false  // C_SE_NC_1
+  interrogation   | 100    | 1                | true   // C_IC_NA_1
+  counter         | 101    | 1                | true   // C_CI_NA_1
+  point_read      | 102    | 0                | false  // C_RD_NA_1
+  synchronization | 103    | 7                | true   // C_CS_NA_1
 }
 
 fn CommandType.of(id: u8) -> CommandType? { CommandType.all.first_where(known => known.id == id) }
@@ -168,54 +168,60 @@ pub fn parse(payload: Payload, station: StationAddress) -> Request fails BadMess
   Request { command, bytes }
 }
 
+// Returns none for a malformed message. Otherwise a bad one is sent back with its first fault, in
+// the order of these checks.
 fn parse_command(bytes: [u8], station: StationAddress) -> Command? {
   [type_id, count, cause, _, _, _, ..] = bytes else return none
   command_type = CommandType.of(type_id) else return :unsupported(:unknown_type)
   value_at = header_size + object_address_size
   if count != 1 or bytes.size != value_at + command_type.value_size { return none }
+  if Int(try bytes.le16(4)) != station { return :unsupported(:unknown_station) }
+  if not command_type.knows_cause(cause) { return :unsupported(:unknown_cause) }
 
   object = Int(try bytes.le16(header_size)) + 0x1_0000 * Int(bytes[header_size + 2])
-  if Int(try bytes.le16(4)) != station { return :unsupported(:unknown_station) }
-  if command_type is :point_read { return parse_point_read(cause, object) }
-
-  is_cancel = command_type.may_cancel and (cause & ~test_bit) == deactivation
-  known_object = if command_type is :setpoint { points.command_address } else { 0 }
-  if not is_cancel and (cause & ~test_bit) != activation { return :unsupported(:unknown_cause) }
-  if object != known_object { return :unsupported(:unknown_object) }
+  value = bytes[value_at..]
+  is_cancel = (cause & ~test_bit) == deactivation
+  refusal = Command.unsupported(if is_cancel { :not_canceled } else { :refused })
+  command: Command = match command_type {
+    :setpoint if object == points.command_address =>
+      parse_setpoint(try value.le32(0), value[4], is_cancel)
+    :interrogation if object == 0 => parse_interrogation(value[0], is_cancel) else refusal
+    :counter if object == 0 => parse_counter(value[0]) else refusal
+    :point_read if Point.at(object) is some(point) => :read_point(point)
+    :synchronization if object == 0 => parse_synchronization(value) else refusal
+    else => return :unsupported(:unknown_object)
+  }
 
   // A message that's marked as a test must not operate anything.
-  refusal = Command.unsupported(if is_cancel { :not_canceled } else { :refused })
-  if (cause & test_bit) != 0 { return refusal }
-  parse_value(command_type, bytes[value_at..], is_cancel) else refusal
+  if (cause & test_bit) != 0 { refusal } else { command }
 }
 
-// The test bit counts as part of the cause here, since a point read has no confirmation to refuse.
-fn parse_point_read(cause: u8, object: Int) -> Command {
-  if cause != requested { return :unsupported(:unknown_cause) }
-  :read_point(Point.at(object) else return :unsupported(:unknown_object))
-}
-
-// Returns none for a value that the station refuses.
-fn parse_value(command_type: CommandType, value: [u8], is_cancel: Bool) -> Command? {
-  qualifier = try value.last()
-  match command_type {
-    :setpoint => {
-      if is_cancel { return :cancel_selection }
-      setpoint = Setpoint { kilowatt_bits: try value.le32(0), qualifier: qualifier & ~select_bit }
-      if (qualifier & select_bit) != 0 { :select(setpoint) } else { :execute(setpoint) }
-    }
-    :interrogation => {
-      if qualifier != whole_station { return none }
-      if is_cancel { :cancel_interrogation } else { :interrogate }
-    }
-    :counter => {
-      if qualifier == read_all_counters { return :read_totals }
-      if qualifier == freeze_all_counters { :freeze } else { none }
-    }
-    :synchronization => :synchronize(try parse_time(value))
-    :point_read => none  // It has no value.
+fn CommandType.knows_cause(self, cause: u8) -> Bool {
+  match self {
+    // It has no confirmation in which to refuse a test, so the test bit makes an unknown cause.
+    :point_read => cause == requested
+    :counter | :synchronization => (cause & ~test_bit) == activation
+    :setpoint | :interrogation => [activation, deactivation].has(cause & ~test_bit)
   }
 }
+
+fn parse_setpoint(kilowatt_bits: u32, qualifier: u8, is_cancel: Bool) -> Command {
+  if is_cancel { return :cancel_selection }
+  setpoint = Setpoint { kilowatt_bits, qualifier: qualifier & ~select_bit }
+  if (qualifier & select_bit) != 0 { :select(setpoint) } else { :execute(setpoint) }
+}
+
+fn parse_interrogation(qualifier: u8, is_cancel: Bool) -> Command? {
+  if qualifier != whole_station { return none }
+  if is_cancel { :cancel_interrogation } else { :interrogate }
+}
+
+fn parse_counter(qualifier: u8) -> Command? {
+  if qualifier == read_all_counters { return :read_totals }
+  if qualifier == freeze_all_counters { :freeze } else { none }
+}
+
+fn parse_synchronization(value: [u8]) -> Command? { :synchronize(try parse_time(value)) }
 
 // CP56Time2a, in UTC. The masks leave out the weekday and the reserved bits.
 fn parse_time(bytes: [u8]) -> Moment? {
