@@ -18,19 +18,26 @@ pub const max_replies = 10_000
 
 const max_replies_ahead = 2
 
-// A general interrogation reports the statuses and then the measurements. A read of the totals
+// A general interrogation reports the statuses and then the measurements. A counter interrogation
 // reports the totals.
-pub type Topic = statuses | measurements | totals
+pub type InterrogationKind = general | counter
+
+pub table Topic | kind: InterrogationKind {
+  statuses      | :general
+  measurements  | :general
+  totals        | :counter
+}
 
 pub data Report { request: Request, topic: Topic, snapshot: Snapshot }
 
-type Interrogation =
-  | idle
-  | accepted(request: Request, confirmation_at: Size)
-  | reporting(next: Report)
+// A place among the replies. It comes when `replies_sent` reaches this number.
+type Turn = Int
 
-// Its turn comes once `turn` of the other replies have been sent.
-data PointRead { request: Request, point: Point, turn: Int }
+// One that has been accepted. In its turn, its confirmation is sent and `topic` is read.
+data Interrogation { request: Request, topic: Topic, turn: Turn }
+
+// In its turn, `point` is read.
+data PointRead { request: Request, point: Point, turn: Turn }
 
 // A point's value as it stood after the first `event_count` events.
 data Sample { value: Int, event_count: Size }
@@ -39,23 +46,30 @@ pub type Item = reply(Payload) | value(Request, Reading) | report(Report) | even
 
 pub type Outbox {
   replies: Deque<Payload> = Deque(),
-  replies_sent: Int = 0,  // how many have left `replies`
-  point_reads: Deque<PointRead> = Deque(),
-  sample: Sample? = none,   // for the oldest point read, once its turn has come
+  replies_sent: Turn = 0,   // how many have left `replies`
   replies_ahead: Size = 0,  // how many in a row have been sent while an event or a report waited
-  general: Interrogation = :idle,
-  counters: Interrogation = :idle,
-  are_totals_first: Bool = false,  // which was read first, while both have a report waiting
+  point_reads: Deque<PointRead> = Deque(),
+  sample: Sample? = none,  // for the oldest point read, once its turn has come
+  unconfirmed: List<Interrogation> = [],
+  reports: List<Report> = [],  // those that have been read and not yet sent, oldest first
   pub readonly next_event: Size,
 }
-  claim every report in @waiting_reports() { @next_event <= report.snapshot.event_count }
-  claim if @waiting_reports() is [first, second] {
-    first.snapshot.event_count <= second.snapshot.event_count
+  // Only one interrogation of each kind is under way, and its turn is that of its confirmation.
+  claim @count_under_way(:general) <= 1 and @count_under_way(:counter) <= 1
+  claim every asked in @unconfirmed {
+    @replies_sent <= asked.turn < @replies_sent + @replies.size
+      and @replies[asked.turn - @replies_sent] == asked.request.reply(:confirmed)
   }
-  claim if @general is :reporting(report) { report.topic is not :totals }
-  claim if @counters is :reporting(report) { report.topic is :totals }
-  claim if @general is :accepted(request, at) { @replies.get(at) == request.reply(:confirmed) }
-  claim if @counters is :accepted(request, at) { @replies.get(at) == request.reply(:confirmed) }
+  claim every i, later in @unconfirmed {
+    every earlier in @unconfirmed[..i] { earlier.turn < later.turn }
+  }
+
+  // No report is older than an event that has been sent, or than a report ahead of it.
+  claim every report in @reports { @next_event <= report.snapshot.event_count }
+  claim every i, later in @reports {
+    every earlier in @reports[..i] { earlier.snapshot.event_count <= later.snapshot.event_count }
+  }
+
   claim @replies_ahead <= 2
   claim every method except [next] {
     @next_event == old @next_event and @replies_ahead == old @replies_ahead
@@ -76,17 +90,9 @@ spec fn Outbox.has_point_read_due(self) -> Bool {
   @point_reads.first() is some(oldest) and oldest.turn <= @replies_sent
 }
 
-// The reports that have been read and not yet sent, in the order that they'll go.
-spec fn Outbox.waiting_reports(self) -> [Report] {
-  match (@general, @counters) {
-    (:reporting(readings), :reporting(totals)) => if @are_totals_first {
-      [totals, readings]
-    } else {
-      [readings, totals]
-    }
-    (:reporting(report), _) | (_, :reporting(report)) => [report]
-    else => []
-  }
+spec fn Outbox.count_under_way(self, kind: InterrogationKind) -> Int {
+  @unconfirmed.count(asked => asked.topic.kind == kind)
+    + @reports.count(report => report.topic.kind == kind)
 }
 
 pub data TooManyReplies {}
@@ -103,20 +109,45 @@ pub fn Outbox.reply(edit self, request: Request, reply: Reply) {
   @replies.push_back(request.reply(reply))
 }
 
-pub fn Outbox.interrogate(edit self, request: Request) {
-  claim if old @general is :idle { @general == :accepted(request, old @replies.size) }
+fn Outbox.next_turn(self) -> Turn { @replies_sent + @replies.size }
 
-  if @general is not :idle { return @reply(request, :refused) }
-  @reply(request, :confirmed)
-  @general = :accepted(request, @replies.size - 1)
+fn Outbox.is_under_way(self, kind: InterrogationKind) -> Bool {
+  @unconfirmed.any(asked => asked.topic.kind == kind)
+    or @reports.any(report => report.topic.kind == kind)
+}
+
+pub fn Outbox.interrogate(edit self, request: Request) {
+  claim if (old self).count_under_way(:general) == 0 { @has_accepted(old self, request, :statuses) }
+
+  @accept(request, :statuses)
 }
 
 pub fn Outbox.read_totals(edit self, request: Request) {
-  claim if old @counters is :idle { @counters == :accepted(request, old @replies.size) }
+  claim if (old self).count_under_way(:counter) == 0 { @has_accepted(old self, request, :totals) }
 
-  if @counters is not :idle { return @reply(request, :refused) }
+  @accept(request, :totals)
+}
+
+spec fn Outbox.has_accepted(self, before: Outbox, request: Request, topic: Topic) -> Bool {
+  @unconfirmed.last() is some(newest)
+    and newest.request == request
+    and newest.topic == topic
+    and newest.turn == before.replies_sent + before.replies.size
+}
+
+// Accepts an interrogation whose first report is of `topic`, unless one of its kind is under way.
+fn Outbox.accept(edit self, request: Request, topic: Topic) {
+  if @is_under_way(topic.kind) { return @reply(request, :refused) }
+  turn = @next_turn()
   @reply(request, :confirmed)
-  @counters = :accepted(request, @replies.size - 1)
+  @unconfirmed.push(Interrogation { request, topic, turn })
+}
+
+// Only a general interrogation can be canceled.
+pub fn Outbox.cancel_interrogation(edit self, request: Request) {
+  @reply(request, if @is_under_way(:general) { :canceled } else { :not_canceled })
+  @unconfirmed.retain(asked => asked.topic.kind is not :general)
+  @reports.retain(report => report.topic.kind is not :general)
 }
 
 pub fn Outbox.read_point(edit self, request: Request, point: Point) {
@@ -124,12 +155,7 @@ pub fn Outbox.read_point(edit self, request: Request, point: Point) {
     == (old @point_reads).items()
       + [PointRead { request, point, turn: @replies_sent + @replies.size }]
 
-  @point_reads.push_back(PointRead { request, point, turn: @replies_sent + @replies.size })
-}
-
-pub fn Outbox.cancel_interrogation(edit self, request: Request) {
-  @reply(request, if @general is :idle { :not_canceled } else { :canceled })
-  @general = :idle
+  @point_reads.push_back(PointRead { request, point, turn: @next_turn() })
 }
 
 // Takes the next thing to send. `latest` is the station as it is now.
@@ -146,21 +172,33 @@ pub fn Outbox.next(edit self, latest: Snapshot) -> Item? {
   // A report is no older than any event before it, and no newer than any event after it.
   claim if result is some(:report(report)) { report.snapshot.event_count == @next_event }
 
-  // The events that are waiting when one report is sent go out before the next.
-  claim if result is some(:report(sent)) and sent.topic is :statuses {
-    @general == :reporting(Report { request: sent.request, topic: :measurements, snapshot: latest })
+  // The statuses or the totals are read just as their confirmation is sent, so no report goes
+  // before its own. The measurements are read as the statuses are sent, so the events that are
+  // waiting then go between the two. Reports go in the order that they were read.
+  spec is_reply = result is some(:reply(_))
+  spec waiting = old @reports
+  claim if is_reply
+      and (old @unconfirmed).first() is some(asked)
+      and asked.turn == old @replies_sent {
+    @unconfirmed == (old @unconfirmed)[1..]
+      and @reports
+        == waiting + [Report { request: asked.request, topic: asked.topic, snapshot: latest }]
+  } else {
+    @unconfirmed == old @unconfirmed and (result is some(:report(_)) or @reports == waiting)
   }
 
-  // Reports go in the order that they were read.
-  spec waiting = (old self).waiting_reports()
-  claim match result {
-    some(:report(report)) =>
-      waiting.first() == report and waiting[1..].is_prefix_of(@waiting_reports())
-    else => waiting.is_prefix_of(@waiting_reports())
+  claim if result is some(:report(sent)) {
+    waiting.first() == sent
+      and if sent.topic is :statuses {
+        @reports
+          == waiting[1..]
+            + [Report { request: sent.request, topic: :measurements, snapshot: latest }]
+      } else {
+        @reports == waiting[1..]
+      }
   }
 
   // Replies go first, in their order, unless two in a row have gone ahead of what's waiting.
-  spec is_reply = result is some(:reply(_))
   spec is_value = result is some(:value(_, _))
   spec was_waiting = old @next_event < latest.event_count or not waiting.is_empty()
   spec may_reply = not (was_waiting and old @replies_ahead == 2)
@@ -192,12 +230,7 @@ pub fn Outbox.next(edit self, latest: Snapshot) -> Item? {
   // No report or point read is left waiting either.
   claim if not waiting.is_empty() or (old self).has_point_read() { result is not none }
 
-  // The statuses and the totals are read just as their confirmations are sent, so no report goes
-  // before its own.
-  claim is_read_when_confirmed(old @general, @general, is_reply, :statuses, latest)
-  claim is_read_when_confirmed(old @counters, @counters, is_reply, :totals, latest)
-
-  is_waiting = @next_event < latest.event_count or @first_report() is not none
+  is_waiting = @next_event < latest.event_count or not @reports.is_empty()
   must_yield = is_waiting and @replies_ahead == max_replies_ahead
   if not must_yield and (@next_value(latest) else @next_reply(latest)) is some(reply) {
     @replies_ahead = if is_waiting { @replies_ahead + 1 } else { 0 }
@@ -211,34 +244,11 @@ pub fn Outbox.next(edit self, latest: Snapshot) -> Item? {
   :event(@next_event - 1)
 }
 
-spec fn is_read_when_confirmed(
-  before: Interrogation,
-  after: Interrogation,
-  is_reply: Bool,
-  topic: Topic,
-  latest: Snapshot,
-) -> Bool {
-  match before {
-    :idle => after is :idle
-    :accepted(request, at) => if is_reply and at == 0 {
-      after == :reporting(Report { request, topic, snapshot: latest })
-    } else {
-      after is :accepted(_, left) and left == if is_reply { at - 1 } else { at }
-    }
-    :reporting(_) => after is not :accepted(_, _)
-  }
-}
-
 // This is never so, since the station's count of events doesn't go back.
 fn Outbox.is_ahead_of(self, latest: Snapshot) -> Bool {
   @next_event > latest.event_count
-    or @general.is_ahead_of(latest)
-    or @counters.is_ahead_of(latest)
+    or @reports.any(report => report.snapshot.event_count > latest.event_count)
     or (@sample is some(sample) and sample.event_count > latest.event_count)
-}
-
-fn Interrogation.is_ahead_of(self, latest: Snapshot) -> Bool {
-  self is :reporting(report) and report.snapshot.event_count > latest.event_count
 }
 
 // Answers the oldest point read, once its turn has come and the events from before then have gone.
@@ -264,52 +274,29 @@ fn Outbox.next_value(edit self, latest: Snapshot) -> Item? {
 fn Outbox.next_reply(edit self, latest: Snapshot) -> Item? {
   proved require not @is_ahead_of(latest)
 
-  if @general.count_reply(:statuses, latest) { @are_totals_first = true }
-  if @counters.count_reply(:totals, latest) { @are_totals_first = false }
+  if @unconfirmed.first()?.turn == @replies_sent {
+    Interrogation { request, topic, .. } = @unconfirmed.remove(0)
+    @reports.push(Report { request, topic, snapshot: latest })
+  }
+
   reply = try @replies.pop_front()
   @replies_sent += 1
   :reply(reply)
-}
-
-// Notes that a reply is being sent. If that's the confirmation, it reads `topic` and returns true.
-fn Interrogation.count_reply(edit self, topic: Topic, latest: Snapshot) -> Bool {
-  :accepted(request, at) = self else return false
-  is_confirmation = at == 0
-  self = if is_confirmation {
-    :reporting(Report { request, topic, snapshot: latest })
-  } else {
-    :accepted(request, at - 1)
-  }
-
-  is_confirmation
-}
-
-fn Outbox.first_report(self) -> read Report? {
-  if @counters is :reporting(totals) and (@are_totals_first or @general is not :reporting(_)) {
-    return totals
-  }
-
-  if @general is :reporting(readings) { readings } else { none }
 }
 
 // Takes the report that was read first, once the events from before then have been sent.
 fn Outbox.next_report(edit self, latest: Snapshot) -> Report? {
   proved require not @is_ahead_of(latest)
 
-  waiting = try @first_report()
-  if waiting.snapshot.event_count != @next_event { return none }
+  oldest = try @reports.first()
+  if oldest.snapshot.event_count != @next_event { return none }
 
-  report = copy waiting
+  report = @reports.remove(0)
   match report.topic {
-    :statuses => {
-      @general = :reporting(Report { ..report, topic: :measurements, snapshot: latest })
-      @are_totals_first = true
-      return report
-    }
-    :measurements => @general = :idle
-    :totals => @counters = :idle
+    :statuses =>
+      @reports.push(Report { request: report.request, topic: :measurements, snapshot: latest })
+    :measurements | :totals => @reply(report.request, :finished)
   }
 
-  @reply(report.request, :finished)
   report
 }
