@@ -1,5 +1,6 @@
 // One connection's link: whether data transfer is on, the numbering and acknowledgment of frames,
-// and the timers. It's given the time and does no input or output.
+// and the timers. It's given the time and does no input or output. talk.stet says when a link is
+// given up.
 import ./frame { Frame, Payload, Sequence, sequence_modulus }
 
 pub type Window = Int where 1 <= it < sequence_modulus
@@ -222,68 +223,42 @@ pub fn Link.note_written(edit self, frames: [Frame], now: MonotonicTime) {
   if frames.has(:control(:test)) { @test_sent = now }
 }
 
-// No timer has run out with nothing done about it, except t1 while the answer may be waiting.
-pub spec fn Link.is_on_time(self, now: MonotonicTime, is_catching_up: Bool) -> Bool {
-  may_wait = @in_flight.first() is not some(_) or @is_within_t1(@in_flight[0].at, now)
+// No acknowledgment or test is overdue.
+pub spec fn Link.is_on_time(self, now: MonotonicTime) -> Bool {
   may_owe = if @owed is some(owed) {
     now < owed.since + @settings.ack_delay and owed.count < @settings.receive_window
   } else {
     true
   }
 
-  (may_wait or is_catching_up) and may_owe and match @test_sent {
-    some(tested) => tested == now or @is_within_t1(tested, now) or is_catching_up
-    none => now < @last_heard + @settings.idle_time
-  }
-}
-
-spec fn Link.is_within_t1(self, sent: MonotonicTime, now: MonotonicTime) -> Bool {
-  now < sent + @settings.reply_timeout
+  may_owe and (@test_sent is not none or now < @last_heard + @settings.idle_time)
 }
 
 // Returns the acknowledgment and the link-control frames that are due. None of them waits for room
-// in the window. `is_catching_up` is whether frames that have arrived may yet answer in time.
-pub fn Link.due_frames(edit self, now: MonotonicTime, is_catching_up: Bool = false) -> List<Frame>
-    fails Fault {
-  // The link is given up just when its oldest frame or its test has waited for t1, and the answer
-  // can't be waiting to be read.
-  spec t1 = old @settings.reply_timeout
-  spec is_overdue = (old @in_flight.first() is some(sent) and now >= sent.at + t1)
-    or (old @test_sent is some(tested) and now >= tested + t1)
-  claim fails == (is_overdue and not is_catching_up)
-
+// in the window.
+pub fn Link.due_frames(edit self, now: MonotonicTime) -> List<Frame> {
   // Nothing that has waited for t2 goes unacknowledged, and nor do w frames.
-  claim if succeeds and old @owed is some(owed) {
+  claim if old @owed is some(owed) {
     if now >= owed.since + @settings.ack_delay or owed.count >= @settings.receive_window {
       result.has(:acknowledgment(@next_to_receive))
     }
   }
 
   // A link that has been silent for t3 is tested, unless a test is already under way.
-  claim if succeeds and old @test_sent is none and now >= @last_heard + @settings.idle_time {
+  claim if old @test_sent is none and now >= @last_heard + @settings.idle_time {
     result.has(:control(:test)) and @test_sent == now
   }
 
-  claim if succeeds {
-    @is_on_time(now, is_catching_up) and result.all(due => due is not :numbered(_, _, _))
-  }
+  claim @is_on_time(now) and result.all(due => due is not :numbered(_, _, _))
 
   // It ends t2 only by acknowledging, and starts t1 only by testing.
-  claim @owed == old @owed
-    or (succeeds and @owed is none and result.has(:acknowledgment(@next_to_receive)))
-  claim @test_sent == old @test_sent
-    or (succeeds and @test_sent == now and result.has(:control(:test)))
+  claim @owed == old @owed or (@owed is none and result.has(:acknowledgment(@next_to_receive)))
+  claim @test_sent == old @test_sent or (@test_sent == now and result.has(:control(:test)))
 
   // A STOPDT is confirmed just when nothing is left in flight.
-  claim if succeeds {
-    is_done = old @transfer is :ending and @in_flight.is_empty()
-    result.has(:control(:stopdt_confirmed)) == is_done
-      and @transfer == if is_done { :off } else { old @transfer }
-  }
-
-  if @reply_deadline() is some(deadline) and now >= deadline and not is_catching_up {
-    fail Fault.no_reply
-  }
+  spec is_done = old @transfer is :ending and old @in_flight.is_empty()
+  claim result.has(:control(:stopdt_confirmed)) == is_done
+    and @transfer == if is_done { :off } else { old @transfer }
 
   var frames = List<Frame>()
   if @is_ack_due(now) {
@@ -311,9 +286,18 @@ fn Link.is_ack_due(self, now: MonotonicTime) -> Bool {
     or now >= owed.since + @settings.ack_delay
 }
 
-// When the link counts as dead, if the station is waiting for a reply.
+// When t1 runs out, if the station is waiting for a reply.
 pub fn Link.reply_deadline(self) -> MonotonicTime? {
   earlier(@in_flight.first()?.at, @test_sent).map(sent => sent + @settings.reply_timeout)
+}
+
+pub fn Link.has_t1_run_out(self, now: MonotonicTime) -> Bool {
+  spec t1 = @settings.reply_timeout
+  claim result
+    == ((@in_flight.first() is some(sent) and now >= sent.at + t1)
+      or (@test_sent is some(tested) and now >= tested + t1))
+
+  @reply_deadline() is some(deadline) and now >= deadline
 }
 
 fn Link.test_deadline(self) -> MonotonicTime? {

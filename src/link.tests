@@ -82,18 +82,18 @@ test "t1 runs from when the oldest unacknowledged frame was sent" {
   _ = link.send([1], 0, at(0s))
   _ = link.send([1], 0, at(4s))
   link.hear(:acknowledgment(1), 14s)
-  expect link.due_frames(at(18.999s)).is_empty()
-  expect link.due_frames(at(19s)) fails :no_reply
+  expect link.due_frames(at(18.999s)).is_empty() and not link.has_t1_run_out(at(18.999s))
+  expect link.has_t1_run_out(at(19s))
 }
 
 test "only its confirmation answers a test" {
   var link = started()
   expect link.due_frames(at(20s)) == [:control(:test)]
   link.hear(:control(:test_confirmed), 21s)
-  expect link.next_deadline() == at(41s)
+  expect link.next_deadline() == at(41s) and not link.has_t1_run_out(at(41s))
   expect link.due_frames(at(41s)) == [:control(:test)]
   link.hear(:acknowledgment(0), 50s)
-  expect link.due_frames(at(56s)) fails :no_reply
+  expect link.has_t1_run_out(at(56s))
 }
 
 test "a STOPDT is confirmed once both sides have acknowledged everything" {

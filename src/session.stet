@@ -71,14 +71,8 @@ pub fn Session.new(settings: Settings, peer: Addr?, now: MonotonicTime) -> Sessi
 }
 
 // Handles a frame, if one has arrived, and returns the frames to send now. A failure ends the
-// connection. It never waits, so no other connection acts in the middle of it. While it
-// `is_catching_up` with frames that have already arrived, it doesn't give up at t1.
-pub fn Session.step(
-  edit self,
-  received: Frame?,
-  now: MonotonicTime,
-  is_catching_up: Bool = false,
-) -> List<Frame> {
+// connection. It never waits, so no other connection acts in the middle of it.
+pub fn Session.step(edit self, received: Frame?, now: MonotonicTime) -> List<Frame> {
   // The battery is only told a value that this frame's bytes execute, and that this connection has
   // selected and not yet let expire.
   claim before Site.execute(permit) {
@@ -187,8 +181,8 @@ pub fn Session.step(
       and Site.freeze never called
   }
 
-  // However full the window is, no timer is left overdue.
-  claim if succeeds { @link.is_on_time(now, is_catching_up) }
+  // However full the window is, no acknowledgment or test is left overdue.
+  claim if succeeds { @link.is_on_time(now) }
 
   // Each numbered frame gets the next number, and holds its place in the window, with the time
   // that it left, until it's acknowledged.
@@ -282,7 +276,7 @@ pub fn Session.step(
   }
 
   sent = @fill_window(now)
-  due = @link.due_frames(now, is_catching_up)
+  due = @link.due_frames(now)
   prove numbered_in(frames) == [] and numbered_in(due) == [] and numbered_in(sent) == sent
   prove numbered_in(frames + sent + due) == sent
   frames + sent + due

@@ -138,7 +138,9 @@ fn Peer.is_stopdt_due(self) -> Bool { @transfer is :ending and @in_flight() == 0
 // Nothing comes before it's due.
 fn Peer.exchange(edit self, sent: Frame?, now: MonotonicTime) {
   if sent is not none { @last_spoke = now }
-  for received in @session.step(sent, now) {
+  frames = @session.step(sent, now)
+  expect not @session.link.has_t1_run_out(now)
+  for received in frames {
     match received {
       :numbered(number, expects, message) => {
         expect @transfer is :on and @in_flight() < window
@@ -427,7 +429,8 @@ fn World.settle(edit self) {
     is_woken = peer.session.link.next_deadline() <= @now or peer.session.can_send_event()
     if peer.is_dead(@now) {
       expect is_woken
-      expect peer.session.step(none, @now) fails link.Fault.no_reply
+      _ = peer.session.step(none, @now)
+      expect peer.session.link.has_t1_run_out(@now)
       peer = Peer.new(peer.role, @timers, @now)
       @dead_links += 1
     } else if is_woken {

@@ -1,6 +1,17 @@
 // Runs one connection: it moves frames between the socket and the session, and keeps time for it.
+//
+// This is the whole of when a link is given up at t1:
+// 1. A numbered frame's or a test's t1 starts just after it's first offered to the socket. So a
+//    hold-up before the write doesn't count against the peer, but a wait for room in the socket
+//    does. Only the frame's acknowledgment, or the test's confirmation, ends it.
+// 2. When t1 is found to have run out, that answer may be waiting unread, as after a hold-up. So
+//    the connection first catches up. It handles frames as usual until no whole one is waiting, or
+//    until it has read as much as its socket could then hold, so that a flood can't keep it open.
+// 3. Once it isn't catching up, a step that leaves t1 run out closes the connection, and that
+//    step's frames aren't sent.
 import sockets { Sockets }
 import server/listener { Connection, EndReason }
+import ./frame { Frame }
 import ./link
 import ./receiver { Receiver }
 import ./sender { Sender }
@@ -32,12 +43,8 @@ pub fn handle_connection(edit connection: Connection, settings: Settings) fails 
       and time == now
   }
 
-  // Only the receiver puts off giving up, and it looks at the socket after that time was read.
-  claim before Session.step(_, _, now, is_catching_up) {
-    last Receiver.is_catching_up(_, _, _, time) returned answer
-      and time == now
-      and answer == is_catching_up
-  }
+  // Every step is followed by a look at t1.
+  claim never uses Session.step except [step_or_give_up]
 
   // Only this connection's own address makes it the control room.
   claim before Session.step(stepped, _, _) {
@@ -95,8 +102,7 @@ pub fn handle_connection(edit connection: Connection, settings: Settings) fails 
     frames = {
       received = if woken_by is :input { receiver.take_frame(edit connection) } else { none }
       now = read_clock()
-      is_catching_up = receiver.is_catching_up(connection, session.link.reply_deadline(), now)
-      session.step(received, now, is_catching_up)
+      step_or_give_up(edit session, edit receiver, connection, received, now)
     } catch e {
       return Log.line("closing a connection: {e}")
     }
@@ -108,6 +114,29 @@ pub fn handle_connection(edit connection: Connection, settings: Settings) fails 
       return Log.line("closing a connection: it keeps sending, and has stopped reading")
     }
   }
+}
+
+// Returns the frames to send, or fails if the link is dead.
+fn step_or_give_up(
+  edit session: Session,
+  edit receiver: Receiver,
+  connection: Connection,
+  received: Frame?,
+  now: MonotonicTime,
+) -> List<Frame> {
+  // After a good step, the link is given up just when t1 has run out, and the receiver has found
+  // since `now` that the answer can't be waiting to be read.
+  claim fails
+    == (Session.step never returned _
+      or (session.link.has_t1_run_out(now) and last Receiver.is_catching_up returned false))
+  claim before Session.step {
+    last Receiver.is_catching_up(_, _, _, time) returned _ and time == now
+  }
+
+  is_catching_up = receiver.is_catching_up(connection, session.link.reply_deadline(), now)
+  frames = session.step(received, now)
+  if session.link.has_t1_run_out(now) and not is_catching_up { fail link.Fault.no_reply }
+  frames
 }
 
 // The station reads the clock too, so the claims above need a name for the connection's readings.
