@@ -17,8 +17,12 @@ pub data Settings {
 // confirms the STOPDT.
 pub type Transfer = off | on | ending
 
+// The t1 of a numbered frame or a test. It isn't running until `start_t1` says that the frame has
+// been written, since the station may be held up between making a frame and writing it.
+pub type T1 = unwritten | running(since: MonotonicTime)
+
 // A frame that awaits its acknowledgment, which will vouch for the station's first `events` events.
-pub data Sent { at: MonotonicTime, events: Size }
+pub data Sent { t1: T1, events: Size }
 
 // The frames that have been received and not yet acknowledged.
 pub data Owed { count: Size, since: MonotonicTime }
@@ -32,24 +36,35 @@ pub type Link {
   pub readonly events_delivered: Size = 0,
   pub readonly owed: Owed? = none,
   pub readonly last_heard: MonotonicTime,
-  pub readonly test_sent: MonotonicTime? = none,
+  pub readonly test: T1? = none,  // while one awaits its confirmation
 }
   claim @in_flight.size <= @settings.send_window
   claim every method { @settings == old @settings }
 
-  // No timer is put back while it runs, which for t1 is from `note_written`. Only an arrival ends
-  // the wait for a frame's acknowledgment, or the silence that t3 measures.
+  // Only the newest frames can be unwritten.
+  claim is_written_in_order(@in_flight.items())
+
+  // No timer is put back while it runs. Only an arrival ends the wait for a frame's acknowledgment,
+  // or the silence that t3 measures.
   claim every method {
     if old @owed is some(was) and @owed is some(owed) { owed.since == was.since }
   }
-  claim every method except [note_written] {
-    if old @test_sent is some(was) and @test_sent is some(tested) { tested == was }
+  claim every method {
+    if old @test is some(:running(_)) and @test is not none { @test == old @test }
   }
-  claim every method except [receive, release, note_written] {
+  claim every method except [receive, release, start_t1] {
     (old @in_flight).items().is_prefix_of(@in_flight.items())
   }
   claim every method except [receive, release] { @last_heard == old @last_heard }
   claim every method except [receive, release] { @events_delivered == old @events_delivered }
+
+spec fn is_written_in_order(frames: [Sent]) -> Bool {
+  every i in 0..frames.size {
+    every j in i..frames.size {
+      if frames[i].t1 is :unwritten { frames[j].t1 is :unwritten }
+    }
+  }
+}
 
 // Each of these ends the connection.
 pub table Fault      | description: Literal {
@@ -67,7 +82,7 @@ Fault is Shown {
 pub fn Link.new(settings: Settings, now: MonotonicTime) -> Link {
   claim result.settings == settings and result.last_heard == now
   claim result.transfer is :off and result.events_delivered == 0
-  claim result.in_flight.is_empty() and result.owed is none and result.test_sent is none
+  claim result.in_flight.is_empty() and result.owed is none and result.test is none
 
   Link { settings, last_heard: now }
 }
@@ -114,7 +129,7 @@ pub fn Link.receive(edit self, received: Frame, now: MonotonicTime) -> Frame? fa
     @in_flight.items() == (old @in_flight).items()[(old self).acknowledged_by(received)..]
   }
 
-  claim @test_sent == if received == :control(:test_confirmed) { none } else { old @test_sent }
+  claim @test == if received == :control(:test_confirmed) { none } else { old @test }
 
   claim if succeeds { @events_delivered == (old self).delivered_after(received) }
   claim if succeeds and received is :numbered(number, _, _) {
@@ -145,7 +160,7 @@ pub fn Link.receive(edit self, received: Frame, now: MonotonicTime) -> Frame? fa
     }
     :control(:stopdt) => @transfer = :ending
     :control(:test) => return :control(:test_confirmed)
-    :control(:test_confirmed) => @test_sent = none
+    :control(:test_confirmed) => @test = none
     :control(:startdt_confirmed) | :control(:stopdt_confirmed) => fail Fault.stray_confirmation
   }
 
@@ -168,6 +183,8 @@ fn Link.release(edit self, expects: Sequence) fails Fault {
   outstanding = (@next_to_send - expects).floor_mod(sequence_modulus)
   if outstanding > @in_flight.size { fail Fault.bad_acknowledgment }
   while @in_flight.size > outstanding {
+    invariant is_written_in_order(@in_flight.items())
+
     @events_delivered = @in_flight[0].events
     @in_flight.pop_front()
   }
@@ -177,50 +194,53 @@ pub fn Link.can_send(self) -> Bool { @transfer is :on and @in_flight.size < @set
 
 // Returns the next numbered frame, which also acknowledges all that has been received. `events` is
 // how many events the control room will have had once it gets this frame.
-pub fn Link.send(edit self, take payload: Payload, events: Size, now: MonotonicTime) -> Frame {
+pub fn Link.send(edit self, take payload: Payload, events: Size) -> Frame {
   proved require @transfer is :on and @in_flight.size < @settings.send_window
   claim result is :numbered(number, _, _) and number == old @next_to_send
   claim @next_to_send == (old @next_to_send + 1) % sequence_modulus
   claim @in_flight.size == old @in_flight.size + 1
 
-  // Its own t1 starts now, and no other frame's or test's is touched.
-  claim @in_flight.items() == (old @in_flight).items() + [Sent { at: now, events }]
-  claim @test_sent == old @test_sent
+  // It joins the window, and no other frame's or test's t1 is touched.
+  claim @in_flight.items() == (old @in_flight).items() + [Sent { t1: :unwritten, events }]
+  claim @test == old @test
   claim result == :numbered(old @next_to_send, @next_to_receive, old payload) and @owed is none
 
   number = @next_to_send
   @next_to_send = following(number)
-  @in_flight.push_back(Sent { at: now, events })
+  @in_flight.push_back(Sent { t1: :unwritten, events })
   @owed = none
   :numbered(number, @next_to_receive, payload)
 }
 
-// Starts t1 afresh for `frames`, which are the newest and have just been offered to the socket. The
-// station may have been held up since it made them, and the peer couldn't answer meanwhile.
-pub fn Link.note_written(edit self, frames: [Frame], now: MonotonicTime) {
-  require frames.count(written => written is :numbered(_, _, _)) <= @in_flight.size
-
-  // No earlier frame's or test's t1 is touched.
-  spec older = old @in_flight.size - frames.count(written => written is :numbered(_, _, _))
+// Starts t1 for the new frames and any new test, which have just been offered to the socket.
+pub fn Link.start_t1(edit self, now: MonotonicTime) {
   claim @in_flight.size == old @in_flight.size
-  claim every i in 0..@in_flight.size {
-    was = (old @in_flight)[i]
-    @in_flight[i] == if i < older { was } else { Sent { at: now, events: was.events } }
+  claim every i, was in old @in_flight {
+    @in_flight[i] == Sent { ..was, t1: was.t1.once_written(now) }
   }
 
-  claim @test_sent == if frames.has(:control(:test)) { now } else { old @test_sent }
+  claim @test == (old @test).map(was => was.once_written(now))
 
-  count = frames.count(written => written is :numbered(_, _, _))
-  for i in @in_flight.size - count..@in_flight.size {
-    invariant every j in 0..@in_flight.size {
-      was = (old @in_flight)[j]
-      @in_flight[j] == if older <= j < i { Sent { at: now, events: was.events } } else { was }
+  for i in reverse 0..@in_flight.size {
+    invariant every j, was in old @in_flight {
+      @in_flight[j] == if j < i { was } else { Sent { ..was, t1: was.t1.once_written(now) } }
     }
 
-    @in_flight[i].at = now
+    if @in_flight[i].t1 is :running(_) { break }
+    @in_flight[i].t1 = :running(now)
   }
 
-  if frames.has(:control(:test)) { @test_sent = now }
+  if @test is some(:unwritten) { @test = :running(now) }
+}
+
+// One that's already running isn't put back.
+spec fn T1.once_written(self, now: MonotonicTime) -> T1 {
+  if self is :unwritten { :running(now) } else { self }
+}
+
+// t1 is running for every frame in flight, and for any test.
+pub spec fn Link.is_all_written(self) -> Bool {
+  @test is not some(:unwritten) and every sent in @in_flight { sent.t1 is :running(_) }
 }
 
 // No acknowledgment or test is overdue.
@@ -231,7 +251,7 @@ pub spec fn Link.is_on_time(self, now: MonotonicTime) -> Bool {
     true
   }
 
-  may_owe and (@test_sent is not none or now < @last_heard + @settings.idle_time)
+  may_owe and (@test is not none or now < @last_heard + @settings.idle_time)
 }
 
 // Returns the acknowledgment and the link-control frames that are due. None of them waits for room
@@ -245,15 +265,15 @@ pub fn Link.due_frames(edit self, now: MonotonicTime) -> List<Frame> {
   }
 
   // A link that has been silent for t3 is tested, unless a test is already under way.
-  claim if old @test_sent is none and now >= @last_heard + @settings.idle_time {
-    result.has(:control(:test)) and @test_sent == now
+  claim if old @test is none and now >= @last_heard + @settings.idle_time {
+    result.has(:control(:test)) and @test is some(:unwritten)
   }
 
   claim @is_on_time(now) and result.all(due => due is not :numbered(_, _, _))
 
-  // It ends t2 only by acknowledging, and starts t1 only by testing.
+  // It ends t2 only by acknowledging, and awaits a confirmation only by testing.
   claim @owed == old @owed or (@owed is none and result.has(:acknowledgment(@next_to_receive)))
-  claim @test_sent == old @test_sent or (@test_sent == now and result.has(:control(:test)))
+  claim @test == old @test or (@test is some(:unwritten) and result.has(:control(:test)))
 
   // A STOPDT is confirmed just when nothing is left in flight.
   spec is_done = old @transfer is :ending and old @in_flight.is_empty()
@@ -272,7 +292,7 @@ pub fn Link.due_frames(edit self, now: MonotonicTime) -> List<Frame> {
   }
 
   if @test_deadline() is some(deadline) and now >= deadline {
-    @test_sent = now
+    @test = :unwritten
     frames.push(:control(:test))
   }
 
@@ -288,39 +308,46 @@ fn Link.is_ack_due(self, now: MonotonicTime) -> Bool {
 
 // When t1 runs out, if the station is waiting for a reply.
 pub fn Link.reply_deadline(self) -> MonotonicTime? {
-  earlier(@in_flight.first()?.at, @test_sent).map(sent => sent + @settings.reply_timeout)
+  oldest = earlier(running_since(@in_flight.first()?.t1), running_since(@test))
+  oldest.map(since => since + @settings.reply_timeout)
+}
+
+fn running_since(t1: T1?) -> MonotonicTime? {
+  if t1 is some(:running(since)) { since } else { none }
 }
 
 pub fn Link.has_t1_run_out(self, now: MonotonicTime) -> Bool {
   spec t1 = @settings.reply_timeout
   claim result
-    == ((@in_flight.first() is some(sent) and now >= sent.at + t1)
-      or (@test_sent is some(tested) and now >= tested + t1))
+    == ((@in_flight.first()?.t1 is some(:running(sent)) and now >= sent + t1)
+      or (@test is some(:running(tested)) and now >= tested + t1))
 
   @reply_deadline() is some(deadline) and now >= deadline
 }
 
 fn Link.test_deadline(self) -> MonotonicTime? {
-  if @test_sent is none { @last_heard + @settings.idle_time } else { none }
+  if @test is none { @last_heard + @settings.idle_time } else { none }
 }
 
 // When `due_frames` next has something to do, if nothing arrives first.
 pub fn Link.next_deadline(self) -> MonotonicTime {
+  proved require @is_all_written()
+
   // No timer is slept through.
-  claim if @in_flight.first() is some(sent) { result <= sent.at + @settings.reply_timeout }
-  claim if @owed is some(owed) { result <= owed.since + @settings.ack_delay }
-  claim match @test_sent {
-    some(tested) => result <= tested + @settings.reply_timeout
-    none => result <= @last_heard + @settings.idle_time
+  claim if @in_flight.first()?.t1 is some(:running(sent)) {
+    result <= sent + @settings.reply_timeout
   }
 
+  claim if @owed is some(owed) { result <= owed.since + @settings.ack_delay }
+  claim if @test is some(:running(tested)) { result <= tested + @settings.reply_timeout }
+  claim if @test is none { result <= @last_heard + @settings.idle_time }
+
   // And one of them does run out then.
-  claim (@in_flight.first() is some(sent) and result == sent.at + @settings.reply_timeout)
+  claim (@in_flight.first()?.t1 is some(:running(sent))
+      and result == sent + @settings.reply_timeout)
     or (@owed is some(owed) and result == owed.since + @settings.ack_delay)
-    or match @test_sent {
-      some(tested) => result == tested + @settings.reply_timeout
-      none => result == @last_heard + @settings.idle_time
-    }
+    or (@test is some(:running(tested)) and result == tested + @settings.reply_timeout)
+    or (@test is none and result == @last_heard + @settings.idle_time)
 
   ack_deadline = @owed.map(owed => owed.since + @settings.ack_delay)
   earlier(earlier(@reply_deadline(), @test_deadline()), ack_deadline)

@@ -24,8 +24,13 @@ fn Link.hear(edit self, received: Frame, elapsed: Duration = 0s) {
   expect @receive(received, at(elapsed)) is none
 }
 
-fn Link.fill_window(edit self, elapsed: Duration = 0s) {
-  while @can_send() { _ = @send([1], 0, at(elapsed)) }
+fn Link.write_frame(edit self, elapsed: Duration = 0s) {
+  _ = @send([1], 0)
+  @start_t1(at(elapsed))
+}
+
+fn Link.fill_window(edit self) {
+  while @can_send() { @write_frame() }
 }
 
 test "an acknowledgment opens the window by as much as it covers" {
@@ -34,7 +39,7 @@ test "an acknowledgment opens the window by as much as it covers" {
   link.hear(:acknowledgment(0))
   expect not link.can_send()
   link.hear(:numbered(0, 1, [1]))
-  expect link.send([7], 0, at(0s)) == :numbered(2, 1, [7])
+  expect link.send([7], 0) == :numbered(2, 1, [7])
   expect not link.can_send()
 }
 
@@ -43,7 +48,7 @@ test "numbers wrap around in both directions" {
   for count in 0..70_000 {
     number = count % 32_768
     link.hear(:numbered(number, number, [1]))
-    expect link.send([1], 0, at(0s)) == :numbered(number, (count + 1) % 32_768, [1])
+    expect link.send([1], 0) == :numbered(number, (count + 1) % 32_768, [1])
   }
 }
 
@@ -79,8 +84,8 @@ test "frames are acknowledged after w of them, or t2 after the first" {
 
 test "t1 runs from when the oldest unacknowledged frame was sent" {
   var link = started()
-  _ = link.send([1], 0, at(0s))
-  _ = link.send([1], 0, at(4s))
+  link.write_frame(0s)
+  link.write_frame(4s)
   link.hear(:acknowledgment(1), 14s)
   expect link.due_frames(at(18.999s)).is_empty() and not link.has_t1_run_out(at(18.999s))
   expect link.has_t1_run_out(at(19s))
@@ -89,16 +94,18 @@ test "t1 runs from when the oldest unacknowledged frame was sent" {
 test "only its confirmation answers a test" {
   var link = started()
   expect link.due_frames(at(20s)) == [:control(:test)]
+  link.start_t1(at(20s))
   link.hear(:control(:test_confirmed), 21s)
   expect link.next_deadline() == at(41s) and not link.has_t1_run_out(at(41s))
   expect link.due_frames(at(41s)) == [:control(:test)]
+  link.start_t1(at(41s))
   link.hear(:acknowledgment(0), 50s)
   expect link.has_t1_run_out(at(56s))
 }
 
 test "a STOPDT is confirmed once both sides have acknowledged everything" {
   var link = started()
-  _ = link.send([1], 0, at(0s))
+  link.write_frame(0s)
   link.hear(:numbered(0, 0, [1]))
   link.hear(:control(:stopdt))
   expect not link.can_send()
@@ -110,8 +117,8 @@ test "a STOPDT is confirmed once both sides have acknowledged everything" {
 
 test "events count as delivered only when their frame is acknowledged" {
   var link = started()
-  _ = link.send([1], 41, at(0s))
-  _ = link.send([1], 42, at(0s))
+  _ = link.send([1], 41)
+  _ = link.send([1], 42)
   expect link.events_delivered == 0
   link.hear(:acknowledgment(1))
   expect link.events_delivered == 41
@@ -119,17 +126,17 @@ test "events count as delivered only when their frame is acknowledged" {
 
 test "t1 runs from when a frame or a test is written, which puts back no earlier one's" {
   var link = started()
-  _ = link.send([1], 0, at(0s))
-  second = link.send([1], 0, at(1s))
-  link.note_written([:control(:test_confirmed), second], at(9s))
+  link.write_frame(0s)
+  _ = link.send([1], 0)
+  link.start_t1(at(9s))
   expect link.reply_deadline() == at(15s)
   link.hear(:acknowledgment(1), 10s)
   expect link.reply_deadline() == at(24s)
 
   link.hear(:acknowledgment(2), 10s)
-  due = link.due_frames(at(30s))
-  link.note_written(due, at(50s))
-  link.note_written([:control(:test_confirmed)], at(60s))
+  expect link.due_frames(at(30s)) == [:control(:test)] and not link.has_t1_run_out(at(50s))
+  link.start_t1(at(50s))
+  link.start_t1(at(60s))
   expect link.reply_deadline() == at(65s)
 }
 

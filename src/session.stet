@@ -184,8 +184,8 @@ pub fn Session.step(edit self, received: Frame?, now: MonotonicTime) -> List<Fra
   // However full the window is, no acknowledgment or test is left overdue.
   claim if succeeds { @link.is_on_time(now) }
 
-  // Each numbered frame gets the next number, and holds its place in the window, with the time
-  // that it left, until it's acknowledged.
+  // Each numbered frame gets the next number, and holds its place in the window until
+  // it's acknowledged.
   claim if succeeds {
     sent = numbered_in(result)
     waiting = (old @link).in_flight.items()[(old @link).acknowledged_by(received)..]
@@ -193,7 +193,7 @@ pub fn Session.step(edit self, received: Frame?, now: MonotonicTime) -> List<Fra
       and @link.next_to_send == (old @link.next_to_send + sent.size) % 32_768
       and @link.in_flight.size == waiting.size + sent.size
       and waiting.is_prefix_of(@link.in_flight.items())
-      and every i in waiting.size..@link.in_flight.size { @link.in_flight[i].at == now }
+      and every i in waiting.size..@link.in_flight.size { @link.in_flight[i].t1 is :unwritten }
   }
 
   // A STOPDT is confirmed just when nothing is left in flight.
@@ -210,12 +210,12 @@ pub fn Session.step(edit self, received: Frame?, now: MonotonicTime) -> List<Fra
         and result.any(outgoing => acknowledges(outgoing, @link.next_to_receive)))
   }
 
-  // t3 runs from the last arrival, and a test's t1 from when it left until it's confirmed.
+  // t3 runs from the last arrival, and a test is awaited from when it's sent until it's confirmed.
   claim @link.last_heard == if received is none { old @link.last_heard } else { now }
   claim if succeeds {
-    unanswered = if received == :control(:test_confirmed) { none } else { old @link.test_sent }
-    @link.test_sent == unanswered
-      or (unanswered is none and @link.test_sent == now and result.has(:control(:test)))
+    unanswered = if received == :control(:test_confirmed) { none } else { old @link.test }
+    @link.test == unanswered
+      or (unanswered is none and @link.test is some(:unwritten) and result.has(:control(:test)))
   }
 
   // Only the control room marks events, and just as far as a frame that it has acknowledged vouches
@@ -247,7 +247,7 @@ pub fn Session.step(edit self, received: Frame?, now: MonotonicTime) -> List<Fra
   // The outbox chooses each numbered frame, going by the station as it is now, and its count of the
   // replies that have gone ahead lasts from step to step.
   claim before Outbox.next(_, given) { last Site.snapshot returned latest and given == latest }
-  claim before Link.send(_, payload, _, _) {
+  claim before Link.send(_, payload, _) {
     last Outbox.next returned some(item)
       and last Session.message(_, chosen) returned message
       and chosen == item
@@ -275,7 +275,7 @@ pub fn Session.step(edit self, received: Frame?, now: MonotonicTime) -> List<Fra
     frames.push(confirmation)
   }
 
-  sent = @fill_window(now)
+  sent = @fill_window()
   due = @link.due_frames(now)
   prove numbered_in(frames) == [] and numbered_in(due) == [] and numbered_in(sent) == sent
   prove numbered_in(frames + sent + due) == sent
@@ -283,9 +283,9 @@ pub fn Session.step(edit self, received: Frame?, now: MonotonicTime) -> List<Fra
 }
 
 // Returns a numbered frame for each thing that's waiting, as far as the window has room.
-fn Session.fill_window(edit self, now: MonotonicTime) -> List<Frame> {
+fn Session.fill_window(edit self) -> List<Frame> {
   claim if succeeds {
-    has_sent(old @link, result, now, @link) and @has_carried(result, old @outbox.next_event)
+    has_sent(old @link, result, @link) and @has_carried(result, old @outbox.next_event)
   }
 
   claim if succeeds { result.size == items_chosen() }
@@ -304,7 +304,7 @@ fn Session.fill_window(edit self, now: MonotonicTime) -> List<Frame> {
   var frames = List<Frame>()
   latest = Site.snapshot()
   while @link.can_send() {
-    invariant has_sent(old @link, frames, now, @link)
+    invariant has_sent(old @link, frames, @link)
     invariant @has_carried(frames, old @outbox.next_event)
     invariant frames.size == items_chosen()
     invariant if is_at_beginning and site_announces_first() {
@@ -312,14 +312,16 @@ fn Session.fill_window(edit self, now: MonotonicTime) -> List<Frame> {
     }
 
     item = @outbox.next(latest) else break
-    frames.push(@link.send(@message(item), @outbox.next_event, now))
+    frames.push(@link.send(@message(item), @outbox.next_event))
   }
 
   frames
 }
 
-pub fn Session.note_written(edit self, frames: [Frame], now: MonotonicTime) {
-  @link.note_written(frames, now)
+// Call this once a step's frames have been offered to the socket. A step can't start their t1
+// itself, since it ends before they're written.
+pub fn Session.start_t1(edit self, now: MonotonicTime) {
+  @link.start_t1(now)
 
   // Each frame still vouches for the same events.
   prove every i, sent in @link.in_flight { sent.events == (old @link).in_flight[i].events }

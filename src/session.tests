@@ -140,6 +140,7 @@ fn Peer.exchange(edit self, sent: Frame?, now: MonotonicTime) {
   if sent is not none { @last_spoke = now }
   frames = @session.step(sent, now)
   expect not @session.link.has_t1_run_out(now)
+  @session.start_t1(now)
   for received in frames {
     match received {
       :numbered(number, expects, message) => {

@@ -24,8 +24,8 @@ spec fn acknowledges(sent: Frame, next: Int) -> Bool {
   sent is :numbered(_, expects, _) | :acknowledgment(expects) and expects == next
 }
 
-// The link went from `before` to `after` by sending just these frames, at `now`.
-spec fn has_sent(before: Link, frames: [Frame], now: MonotonicTime, after: Link) -> Bool {
+// The link went from `before` to `after` by sending just these frames.
+spec fn has_sent(before: Link, frames: [Frame], after: Link) -> Bool {
   is_numbered_from(frames, before.next_to_send)
     and after.next_to_send == (before.next_to_send + frames.size) % 32_768
     and match frames.last() {
@@ -34,7 +34,9 @@ spec fn has_sent(before: Link, frames: [Frame], now: MonotonicTime, after: Link)
     }
     and after.in_flight.size == before.in_flight.size + frames.size
     and before.in_flight.items().is_prefix_of(after.in_flight.items())
-    and every i in before.in_flight.size..after.in_flight.size { after.in_flight[i].at == now }
+    and every i in before.in_flight.size..after.in_flight.size {
+      after.in_flight[i].t1 is :unwritten
+    }
 }
 
 // `frames`, which are the newest in flight, carry the events from `first` up to the outbox's next,

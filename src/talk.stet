@@ -55,13 +55,12 @@ pub fn handle_connection(edit connection: Connection, settings: Settings) fails 
   // What a step returns goes to the sender before the next step.
   claim before Session.step { is_last_step_written() }
 
-  // t1 starts afresh only for what the last step returned, and by the clock.
-  claim before Session.note_written(_, written, now) {
-    last Session.step returned frames
-      and frames == written
-      and last read_clock returned time
-      and time == now
+  // Its t1 then starts, by the clock, and also before the next step.
+  claim before Session.start_t1(_, now) {
+    is_last_step_written() and last read_clock returned time and time == now
   }
+
+  claim before Session.step(stepped, _, _) { stepped.link.is_all_written() }
 
   // A wait lasts just until the link's next timer. It's only shorter if the socket didn't take all
   // that it was last offered.
@@ -86,7 +85,7 @@ pub fn handle_connection(edit connection: Connection, settings: Settings) fails 
   var receiver = Receiver.new(), sender = Sender.new()
   loop {
     invariant sender.unsent.is_empty() == not is_socket_full()
-    invariant is_last_step_written()
+    invariant is_last_step_written() and session.link.is_all_written()
     invariant last read_clock returned time and time == now
 
     connection.mark_idle()
@@ -109,7 +108,7 @@ pub fn handle_connection(edit connection: Connection, settings: Settings) fails 
 
     sender.write(connection.socket, frames)
     now = read_clock()
-    session.note_written(frames, now)
+    session.start_t1(now)
     if sender.unsent.size > max_unsent(settings) {
       return Log.line("closing a connection: it keeps sending, and has stopped reading")
     }
