@@ -8,9 +8,6 @@ import ./session
 import ./station { Site, Station }
 import ./talk
 
-// Session.answer, whose claims say when it may, is the only way to the setpoint.
-claim never uses Site.execute except [session.Session.answer]
-
 // Only a step, whose claims say when it may, moves the setpoint, marks an event as acknowledged,
 // sets the clock or commands a freeze.
 claim never uses Site.execute except [session.Session.step]

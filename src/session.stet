@@ -1,5 +1,5 @@
 // What the station does for one connection, apart from reading and writing its socket.
-part session_terms
+part session_rules
 
 import addr { Addr }
 import ./asdu { Request, StationAddress }
@@ -7,7 +7,7 @@ import ./frame { Frame, Payload }
 import ./link { Link }
 import ./outbox { Item, Outbox, TooManyReplies }
 import ./points { Point }
-import ./selection { Selector, Setpoint }
+import ./selection { Selection, Selector, Setpoint }
 import ./station { Site }
 
 pub data Settings {
@@ -73,63 +73,19 @@ pub fn Session.new(settings: Settings, peer: Addr?, now: MonotonicTime) -> Sessi
 // Handles a frame, if one has arrived, and returns the frames to send now. A failure ends the
 // connection. It never waits, so no other connection acts in the middle of it.
 pub fn Session.step(edit self, received: Frame?, now: MonotonicTime) -> List<Frame> {
-  // The battery is only told a value that this frame's bytes execute, and that this connection has
-  // selected and not yet let expire.
-  claim before Site.execute(permit) {
-    received is some(:numbered(_, _, payload))
-      and asdu.is_execute(payload, old @settings.address, permit.setpoint)
-      and old @selector.selection is some(held)
-      and held.setpoint == permit.setpoint
-      and now < held.expires
-  }
+  // session_rules.stet spells out each rule that's named here, in this order.
+  spec was = old self
 
-  // After a stop, only a later select starts the battery.
-  claim if @selector.selection is some(held) and old @selector.selection != held {
-    last Site.stop_count returned stops and held.stops == stops
-  }
-
-  claim before Site.execute {
-    old @selector.selection is some(held) and has_outlasted_stops(held)
-  }
-
-  // Only the bytes of a select make a selection, and it lasts for the timeout from now.
-  claim if @selector.selection is some(held) and old @selector.selection != held {
-    received is some(:numbered(_, _, payload))
-      and asdu.is_select(payload, @settings.address, held.setpoint)
-      and held.expires == now + @settings.select_timeout
-  }
-
-  // Just after a long hold-up, only 0 W can be selected.
+  // Select before execute.
+  claim if @selection_made_since(was) is some(made) { was.may_select(made, received, now) }
   claim before Site.may_be_stale(timeout) {
-    timeout == old @settings.select_timeout and Site.advance(now) called
+    timeout == was.settings.select_timeout and Site.advance(now) called
   }
 
-  claim if @selector.selection is some(held) and old @selector.selection != held {
-    held.setpoint.watts() == 0 or last Site.may_be_stale returned false
-  }
-
-  // Unless a stop has ended its selection, an execute that matches does reach the battery, which
-  // has first been brought up to date.
-  claim if succeeds
-      and received is some(:numbered(_, _, payload))
-      and old @selector.selection is some(held) {
-    if asdu.is_execute(payload, @settings.address, held.setpoint) and now < held.expires {
-      Site.stop_count called and (Site.execute called or not has_outlasted_stops(held))
-    }
-  }
-
-  claim before Site.execute { Site.advance(now) called }
-
-  // One selection is good for one execute, and doesn't outlast a STOPDT.
-  claim Site.execute.calls.size <= 1
-  claim if Site.execute called { @selector.selection is none }
-  claim if succeeds and received == :control(:stopdt) { @selector.selection is none }
-
-  // An execute that doesn't match uses the selection up too.
-  claim if succeeds and received is some(:numbered(_, _, payload)) {
-    every setpoint: Setpoint {
-      if asdu.is_execute(payload, @settings.address, setpoint) { @selector.selection is none }
-    }
+  claim before Site.execute(permit) { was.may_execute(permit.setpoint, received, now) }
+  claim if succeeds { was.has_tried_matching_execute(received, now) }
+  claim if Site.execute called or (succeeds and was.is_execute_or_stopdt(received)) {
+    @selector.selection is none
   }
 
   // Only the control room sets the clock, to the time that this frame's bytes give, as of now.
@@ -370,19 +326,7 @@ fn Session.receive(edit self, incoming: Frame, now: MonotonicTime) -> Frame? {
 fn Session.answer(edit self, request: Request, now: MonotonicTime) {
   proved require @has_started
 
-  // The battery is only told a value that this request executes and this connection has selected.
-  claim before Site.execute(permit) {
-    request.command == :execute(permit.setpoint)
-      and old @selector.selection is some(held)
-      and held.setpoint == permit.setpoint
-      and now < held.expires
-  }
-
-  // Only a select makes a selection, and it lasts for the timeout.
-  claim if @selector.selection is some(held) and old @selector.selection != held {
-    request.command == :select(held.setpoint) and held.expires == now + @settings.select_timeout
-  }
-
+  // A deactivation ends the selection, as an execute does.
   claim if succeeds and request.command is :execute(_) | :cancel_selection {
     @selector.selection is none
   }

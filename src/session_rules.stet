@@ -1,9 +1,71 @@
-// The terms that a session's claims use. None of this is built.
+// The rules that `Session.step` claims, each followed by the terms that it uses. None of this is
+// built. `was` is the session as the step began.
 part of session
 
+// Select before execute.
+
+spec fn Session.selection_made_since(self, was: Session) -> Selection? {
+  if @selector.selection == was.selector.selection { none } else { @selector.selection }
+}
+
+// Only the bytes of a select make a selection. It lasts for the timeout from now, and remembers how
+// many stops there have been. Just after a long hold-up, it can only be of 0 W.
+spec fn Session.may_select(self, made: Selection, received: Frame?, now: MonotonicTime) -> Bool {
+  received is some(:numbered(_, _, payload))
+    and asdu.is_select(payload, @settings.address, made.setpoint)
+    and made.expires == now + @settings.select_timeout
+    and last Site.stop_count returned stops
+    and made.stops == stops
+    and (made.setpoint.watts() == 0 or last Site.may_be_stale returned false)
+}
+
+// The battery is only told a value that this frame's bytes execute, and that this connection has
+// selected. That selection hasn't expired, been ended by a stop or been used already, and the
+// battery has first been brought up to date.
+spec fn Session.may_execute(
+  self,
+  setpoint: Setpoint,
+  received: Frame?,
+  now: MonotonicTime,
+) -> Bool {
+  @selector.selection is some(held)
+    and held.setpoint == setpoint
+    and @is_execute_in_time(held, received, now)
+    and has_outlasted_stops(held)
+    and Site.execute never called
+    and Site.advance(now) called
+}
+
+// And such an execute does reach the battery.
+spec fn Session.has_tried_matching_execute(self, received: Frame?, now: MonotonicTime) -> Bool {
+  if @selector.selection is some(held) and @is_execute_in_time(held, received, now) {
+    Site.stop_count called and (Site.execute called or not has_outlasted_stops(held))
+  } else {
+    true
+  }
+}
+
+spec fn Session.is_execute_in_time(
+  self,
+  held: Selection,
+  received: Frame?,
+  now: MonotonicTime,
+) -> Bool {
+  received is some(:numbered(_, _, payload))
+    and asdu.is_execute(payload, @settings.address, held.setpoint)
+    and now < held.expires
+}
+
 // It's of 0 W, or the station has counted no stop since it was made.
-spec fn has_outlasted_stops(held: selection.Selection) -> Bool {
+spec fn has_outlasted_stops(held: Selection) -> Bool {
   held.setpoint.watts() == 0 or (last Site.stop_count returned stops and stops == held.stops)
+}
+
+// Either ends the selection, even if the execute doesn't match it.
+spec fn Session.is_execute_or_stopdt(self, received: Frame?) -> Bool {
+  received == :control(:stopdt)
+    or (received is some(:numbered(_, _, payload))
+      and any setpoint: Setpoint { asdu.is_execute(payload, @settings.address, setpoint) })
 }
 
 spec fn numbered_in(frames: [Frame]) -> [Frame] {
