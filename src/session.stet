@@ -88,141 +88,43 @@ pub fn Session.step(edit self, received: Frame?, now: MonotonicTime) -> List<Fra
     @selector.selection is none
   }
 
-  // Only the control room sets the clock, to the time that this frame's bytes give, as of now.
-  claim before Site.set_clock(time) {
-    old @is_control_room
-      and received is some(:numbered(_, _, payload))
-      and asdu.is_synchronization(payload, old @settings.address, time)
-      and Site.advance(now) called
-  }
-
-  // Nor does anyone else command a freeze, and only the bytes of one do.
-  claim before Site.freeze {
-    old @is_control_room
-      and received is some(:numbered(_, _, payload))
-      and asdu.is_freeze(payload, old @settings.address)
-      and Site.advance(now) called
-  }
-
-  claim if succeeds and @is_control_room and received is some(:numbered(_, _, payload)) {
-    if asdu.is_freeze(payload, @settings.address) { Site.freeze called }
-  }
-
+  // The clock and the meter are the control room's, and their commands leave a selection alone.
+  claim before Site.set_clock(time) { was.may_set_clock(time, received, now) }
+  claim before Site.freeze { was.is_freeze_command(received) and Site.advance(now) called }
+  claim if succeeds and was.is_freeze_command(received) { Site.freeze called }
   claim if Site.set_clock called or Site.freeze called {
-    @selector.selection == old @selector.selection
+    @selector.selection == was.selector.selection
   }
 
-  // Each point read joins the outbox once, with its own bytes and point, and nothing else does.
-  claim Outbox.read_point.calls.size <= 1
-  claim before Outbox.read_point(_, request, point) {
-    received is some(:numbered(_, _, payload))
-      and request.bytes == payload
-      and asdu.is_point_read(payload, old @settings.address, point)
+  // Each point read joins the outbox once. Good or bad, it operates nothing.
+  claim before Outbox.read_point(_, request, point) { was.may_read_point(request, point, received) }
+  claim if succeeds and was.is_good_point_read(received) { Outbox.read_point called }
+  claim if received is some(:numbered(_, _, [102, ..])) { @has_operated_nothing(was) }
+
+  // The window and the timers.
+  claim if succeeds { keeps_window(was.link, received, result, @link) }
+  claim if succeeds { confirms_stopdt(was.link, received, result, @link) }
+  claim if succeeds { keeps_timers(was.link, received, now, result, @link) }
+  claim @link.last_heard == if received is none { was.link.last_heard } else { now }  // for t3
+
+  // No event is lost, and a restart is announced first.
+  claim before Site.acknowledge(count) { was.may_mark_events(count, received) }
+  claim if succeeds { @has_counted_delivery(was, received) }
+  claim if succeeds {
+    @has_sent_events_in_order(was, received, numbered_in(result))
   }
 
-  claim if succeeds and received is some(:numbered(_, _, payload)) {
-    every point: Point {
-      if asdu.is_point_read(payload, @settings.address, point) { Outbox.read_point called }
-    }
+  claim if succeeds and was.owes_announcement(received) {
+    @begins_with_announcement(numbered_in(result))
   }
 
-  // No value or report is read from a battery that hasn't first been brought up to date.
+  // The outbox chooses each numbered frame, from a battery that has been brought up to date. It
+  // lasts from step to step, and so does its count of the replies that have gone ahead.
   claim before Site.snapshot { Site.advance(now) called }
-
-  // Good or bad, a point read operates nothing.
-  claim if received is some(:numbered(_, _, payload)) and payload is [102, ..] {
-    @selector.selection == old @selector.selection
-      and Site.execute never called
-      and Site.set_clock never called
-      and Site.freeze never called
-  }
-
-  // However full the window is, no acknowledgment or test is left overdue.
-  claim if succeeds { @link.is_on_time(now) }
-
-  // Each numbered frame gets the next number, and holds its place in the window until
-  // it's acknowledged.
-  claim if succeeds {
-    sent = numbered_in(result)
-    waiting = (old @link).in_flight.items()[(old @link).acknowledged_by(received)..]
-    is_numbered_from(sent, old @link.next_to_send)
-      and @link.next_to_send == (old @link.next_to_send + sent.size) % 32_768
-      and @link.in_flight.size == waiting.size + sent.size
-      and waiting.is_prefix_of(@link.in_flight.items())
-      and every i in waiting.size..@link.in_flight.size { @link.in_flight[i].t1 is :unwritten }
-  }
-
-  // A STOPDT is confirmed just when nothing is left in flight.
-  claim if succeeds {
-    is_ending = received == :control(:stopdt)
-      or (old @link.transfer is :ending and received != :control(:startdt))
-    result.has(:control(:stopdt_confirmed)) == (is_ending and @link.in_flight.is_empty())
-  }
-
-  // t2 runs from the first frame that's owed an acknowledgment, until one is sent.
-  claim if succeeds {
-    (old @link).is_owed_after(received, now, @link.owed)
-      or (@link.owed is none
-        and result.any(outgoing => acknowledges(outgoing, @link.next_to_receive)))
-  }
-
-  // t3 runs from the last arrival, and a test is awaited from when it's sent until it's confirmed.
-  claim @link.last_heard == if received is none { old @link.last_heard } else { now }
-  claim if succeeds {
-    unanswered = if received == :control(:test_confirmed) { none } else { old @link.test }
-    @link.test == unanswered
-      or (unanswered is none and @link.test is some(:unwritten) and result.has(:control(:test)))
-  }
-
-  // Only the control room marks events, and just as far as a frame that it has acknowledged vouches
-  // for them.
-  claim before Site.acknowledge { old @is_control_room }
-  claim if succeeds and @is_control_room and received is not none { Site.acknowledge called }
-  claim before Site.acknowledge(count) { count == (old @link).delivered_after(received) }
-  claim if succeeds {
-    @link.events_delivered == (old @link).delivered_after(received)
-  }
-
-  // A connection begins at the first event that isn't marked, and from then on carries on from
-  // where it was. Its frames vouch for no more events than they've carried.
-  spec is_first_startdt = received == :control(:startdt) and not old @has_started
-  claim if succeeds { @has_started == (old @has_started or is_first_startdt) }
-  claim if succeeds and is_first_startdt {
-    any Site.first_unacknowledged returned first { @has_carried(numbered_in(result), first) }
-  }
-
-  claim if succeeds and not is_first_startdt {
-    @has_carried(numbered_in(result), old @outbox.next_event)
-  }
-
-  // Until an event has been marked, a connection is told of the restart before anything else.
-  claim if succeeds and is_first_startdt and last Site.first_unacknowledged returned 0 {
-    if site_announces_first() { @begins_with_announcement(numbered_in(result)) }
-  }
-
-  // The outbox chooses each numbered frame, going by the station as it is now, and its count of the
-  // replies that have gone ahead lasts from step to step.
   claim before Outbox.next(_, given) { last Site.snapshot returned latest and given == latest }
-  claim before Link.send(_, payload, _) {
-    last Outbox.next returned some(item)
-      and last Session.message(_, chosen) returned message
-      and chosen == item
-      and message == payload
-  }
-
-  claim if Outbox.new called { is_first_startdt }
-
-  // All that it chooses is sent, once.
-  claim if succeeds { numbered_in(result).size == items_chosen() }
-
-  // No event or point read is left waiting while the window has room.
-  claim if succeeds
-      and @link.transfer is :on
-      and @link.in_flight.size < @link.settings.send_window {
-    last Site.snapshot returned latest
-      and @outbox.next_event == latest.event_count
-      and not @outbox.has_point_read()
-  }
+  claim before Link.send(_, payload, _) { is_outbox_choice(payload) }
+  claim if succeeds { @has_sent_all_it_can(numbered_in(result)) }
+  claim if Outbox.new called { was.is_first_startdt(received) }
 
   Site.advance(now)
 
@@ -244,12 +146,7 @@ fn Session.fill_window(edit self) -> List<Frame> {
     has_sent(old @link, result, @link) and @has_carried(result, old @outbox.next_event)
   }
 
-  claim if succeeds { result.size == items_chosen() }
-  claim if succeeds and @link.can_send() {
-    last Site.snapshot returned latest
-      and @outbox.next_event == latest.event_count
-      and not @outbox.has_point_read()
-  }
+  claim if succeeds { @has_sent_all_it_can(result) }
 
   // An outbox that's new, and at the station's first event, sends that first.
   spec is_at_beginning = (old @link).can_send() and old @outbox == Outbox.new(first_event: 0)
