@@ -1,5 +1,5 @@
 // Takes one connection's frames from its socket, and knows whether an answer may still be among
-// those that were waiting when t1 was found to have run out.
+// those that were waiting when t1 was found to have run out. talk.stet has the whole rule.
 import net
 import sockets { Sockets }
 import server/listener { Connection, EndReason }

@@ -78,10 +78,7 @@ pub fn Session.step(edit self, received: Frame?, now: MonotonicTime) -> List<Fra
 
   // Select before execute.
   claim if @selection_made_since(was) is some(made) { was.may_select(made, received, now) }
-  claim before Site.may_be_stale(timeout) {
-    timeout == was.settings.select_timeout and Site.advance(now) called
-  }
-
+  claim before Site.may_be_stale(timeout) { was.may_ask_about_hold_ups(timeout, now) }
   claim before Site.execute(permit) { was.may_execute(permit.setpoint, received, now) }
   claim if succeeds { was.has_tried_matching_execute(received, now) }
   claim if Site.execute called or (succeeds and was.is_execute_or_stopdt(received)) {
@@ -110,16 +107,13 @@ pub fn Session.step(edit self, received: Frame?, now: MonotonicTime) -> List<Fra
   // No event is lost, and a restart is announced first.
   claim before Site.acknowledge(count) { was.may_mark_events(count, received) }
   claim if succeeds { @has_counted_delivery(was, received) }
-  claim if succeeds {
-    @has_sent_events_in_order(was, received, numbered_in(result))
-  }
-
+  claim if succeeds { @keeps_event_order(was, received, numbered_in(result)) }
   claim if succeeds and was.owes_announcement(received) {
     @begins_with_announcement(numbered_in(result))
   }
 
-  // The outbox chooses each numbered frame, from a battery that has been brought up to date. It
-  // lasts from step to step, and so does its count of the replies that have gone ahead.
+  // The outbox chooses each numbered frame, once the battery has been brought up to date. Only the
+  // first STARTDT replaces it, so its count of the replies that have gone ahead outlasts a step.
   claim before Site.snapshot { Site.advance(now) called }
   claim before Outbox.next(_, given) { last Site.snapshot returned latest and given == latest }
   claim before Link.send(_, payload, _) { is_outbox_choice(payload) }

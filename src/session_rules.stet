@@ -1,5 +1,5 @@
 // The rules that `Session.step` claims, each followed by the terms that it uses. None of this is
-// built. `was` is the session as the step began.
+// built. `was` is the session as the step began, and so is `self` in a rule that's called on it.
 part of session
 
 // Select before execute.
@@ -17,6 +17,12 @@ spec fn Session.may_select(self, made: Selection, received: Frame?, now: Monoton
     and last Site.stop_count returned stops
     and made.stops == stops
     and (made.setpoint.watts() == 0 or last Site.may_be_stale returned false)
+}
+
+// That hold-up is one longer than the select timeout, and the station has had the chance to notice
+// it.
+spec fn Session.may_ask_about_hold_ups(self, timeout: Duration, now: MonotonicTime) -> Bool {
+  timeout == @settings.select_timeout and Site.advance(now) called
 }
 
 // The battery is only told a value that this frame's bytes execute, and that this connection has
@@ -195,12 +201,7 @@ spec fn Session.has_counted_delivery(self, was: Session, received: Frame?) -> Bo
 
 // A connection begins at the first event that isn't marked, and from then on carries on from where
 // it was. Its frames vouch for no more events than they've carried.
-spec fn Session.has_sent_events_in_order(
-  self,
-  was: Session,
-  received: Frame?,
-  sent: [Frame],
-) -> Bool {
+spec fn Session.keeps_event_order(self, was: Session, received: Frame?, sent: [Frame]) -> Bool {
   if was.is_first_startdt(received) {
     @has_started and any Site.first_unacknowledged returned first { @has_carried(sent, first) }
   } else {

@@ -55,7 +55,7 @@ pub fn handle_connection(edit connection: Connection, settings: Settings) fails 
   // What a step returns goes to the sender before the next step.
   claim before Session.step { is_last_step_written() }
 
-  // Its t1 then starts, by the clock, and also before the next step.
+  // Once those frames are written, their t1 starts at the clock's time, before the next step.
   claim before Session.start_t1(_, now) {
     is_last_step_written() and last read_clock returned time and time == now
   }
