@@ -3,10 +3,13 @@
 import contextlib
 import datetime
 import os
+import pathlib
 import signal
 import socket
 import struct
 import subprocess
+import sys
+import textwrap
 import threading
 import time
 
@@ -480,6 +483,14 @@ def a_second_station_cannot_take_the_port():
         assert Client().measure(2001) == 50
 
 
+def the_example_prints_what_the_readme_shows():
+    project = pathlib.Path(__file__).resolve().parent.parent
+    with station("--control-room 127.0.0.1"):
+        example = [sys.executable, project / "example.py", os.environ["PORT"]]
+        printed = subprocess.check_output(example, text=True, timeout=30)
+    assert f"\n\n{textwrap.indent(printed, '    ')}\n" in (project / "README.md").read_text()
+
+
 for check in [
     many_clients_see_a_discharge,
     events_are_kept_until_the_control_room_acknowledges_them,
@@ -500,6 +511,7 @@ for check in [
     an_acknowledgment_counts_behind_other_frames,
     a_flood_that_acknowledges_nothing_is_closed,
     a_second_station_cannot_take_the_port,
+    the_example_prints_what_the_readme_shows,
 ]:
     began = time.monotonic()
     check()
