@@ -50,7 +50,7 @@ charges it. The station's own address, the *common address*, is 1 by default.
 | 2001 | state of charge, to 0.1% | M_ME_NC_1 (13) | M_ME_TF_1 (36) |
 | 2002 | power that's flowing, in kW | 13 | 36 |
 | 2003 | setpoint in force, in kW | 13 | 36 |
-| 4001, 4002 | the *totals* of energy charged and discharged, in Wh | M_IT_NA_1 (15) | M_IT_TB_1 (37) |
+| 4001, 4002 | *totals* of energy charged and discharged, in Wh | M_IT_NA_1 (15) | M_IT_TB_1 (37) |
 
 - A **general interrogation**, C_IC_NA_1 (100), reports every point but the totals.
 - A **point read**, C_RD_NA_1 (102), asks for one of those points. Its only answer is the value,
@@ -101,8 +101,8 @@ cue to interrogate.
 - Settings of 1 s or less can add up to a period that's much too short or long, with no adjusted
   bit.
 
-**A stall of the machine, or *hold-up*, hides when things happened.** Afterward the station makes the
-freezes that it missed, and reads what has reached it before it gives a link up. For 1 s after a
+**A stall of the machine, or *hold-up*, hides when things happened.** Afterward the station makes
+the freezes that it missed, and reads what has reached it before it gives a link up. For 1 s after a
 hold-up that was longer than both 1 s and `--select-timeout`, it refuses to select any power but 0.
 - An alarm that arose in a hold-up is tagged with the hold-up's end, and no flag says so.
 - Frames that wait on different connections may be read in any order, and the execute that's read

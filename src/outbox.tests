@@ -243,7 +243,7 @@ test "points may be read during an interrogation, whose reports go after every t
   ])
 }
 
-test "waiting point reads hold no event back, and later events don't put off a value once it's read" {
+test "waiting point reads hold no event back, and no later event puts off a value once it's read" {
   with_client("--k 1", client => {
     var operator = Client.start("b")
     expect client.ask(List.filled(3, read_point(2003))) == ["value 2003=0"]
